@@ -1,0 +1,70 @@
+const stat_tail = "2424 2424 1524 0 -1 4194304 144 0 0 0 0 0 0 0 20 0 1 0 11463 2990080 442 "
+  + "18446744073709551615 93992455262208 93992455280137 140725703070624 0 0 0 0 0 0 1 0 0 17 2\n"
+
+const status = "Name:\tsleep\nUmask:\t0027\nUid:\t1\t2\t3\t4\nGid:\t5\t6\t7\t8\nGroups:\t20 30 \n"
+
+const limits = """
+  Limit                     Soft Limit           Hard Limit           Units
+  Max open files            1024                 unlimited            files
+  Max nice priority         0                    5
+  """
+
+test "a process's name can't disguise the fields after it" {
+  name = each("sleep", "a) Z 1 (b", "", "two\nlines")
+  expect parse_stat("2445 ({name}) S {stat_tail}") == Stat {
+    name,
+    parent: 2424,
+    session: 1524,
+    started: 11463,
+    stack_start: 140725703070624,
+    has_exited: false,
+    is_kernel_thread: false,
+  }
+}
+
+expect parse_stat("1 (a) Z {stat_tail}")?.has_exited == true
+expect parse_stat("2 (a) S {stat_tail.replace("4194304", "2129984")}")?.is_kernel_thread == true
+expect parse_stat("1 (a) S 0 1") is none
+
+expect parse_words("").is_empty()
+expect parse_words("a\0\0b c\0") == ["a", "", "b c"]
+expect parse_words("nginx: worker") == ["nginx: worker"]
+
+test "the first value of a name counts, and later ones are kept apart" {
+  expect parse_environment("A=1=2\0B=\0junk\0A=3\0") == :known(Environment {
+    values: Map.of_pairs([("A", "1=2"), ("B", "")]),
+    repeats: [Variable { name: "A", value: "3" }],
+  })
+}
+
+expect parse_environment("") == :known(Environment {})
+
+test "an environment that a title has replaced is unreadable" {
+  contents = each("\0\0\0\0", "\0", "worker\0A=1\0", "a=b\0\0\0", "a=b     ", "    \0")
+  expect parse_environment(contents) == :unreadable(:overwritten)
+}
+
+test "limits are read by name" {
+  parsed = parse_limits(limits) else panic("the sample is valid")
+  expect parsed.keys() == ["open files", "nice priority"]
+  expect parsed.get("open files") == Limit { soft: 1024, hard: launch.unlimited, unit: "files" }
+  expect parsed.get("nice priority") == Limit { soft: 0, hard: 5, unit: "" }
+}
+
+expect parse_limits("") is none
+expect parse_umask(status) == 0o27
+expect parse_umask("Name:\tUmask: 7\n") is none
+expect parse_user(status) == User { id: 4, groups: [20, 30, 8] }
+
+test "no damage makes a parser panic" (position: u16, new_byte: u8?) {
+  for sample in ["1 (a) S {stat_tail}", status, limits, "A=1\0B=2\0"] {
+    var contents = copy sample.bytes
+    index = Int(position) % contents.size
+    if new_byte is some(byte) { contents[index] = byte } else { contents.truncate(index) }
+    _ = parse_stat(contents)
+    _ = parse_environment(contents)
+    _ = parse_limits(contents)
+    _ = parse_umask(contents)
+    _ = parse_user(contents)
+  }
+}
