@@ -29,3 +29,41 @@ pub data Limit { soft: u64, hard: u64, unit: Text }
 
 // Whose permissions a process uses to reach files.
 pub data User { id: Int, groups: List<Int> }
+
+// Two paths lead to the same file exactly when these are equal.
+pub data FileId { device: Int, inode: Int }
+
+// A folder has no path if it was removed, or is out of this program's sight.
+pub data Folder { path: Text?, id: FileId }
+
+pub type Identity =
+  | running(pid: Int, name: Text, started: Int)
+  | out_of_sight(pid: Int)  // a parent that couldn't be looked at
+  | lost                    // the launcher of a process that has since been adopted
+
+// Linux keeps the environment and the arguments as they were at the start. It has only the present
+// value of the rest.
+pub data Launch {
+  identity: Identity,
+  environment: Reading<Environment>,
+  arguments: Reading<List<Text>>,
+  limits: Reading<Map<Text, Limit>>,
+  folder: Reading<Folder>,
+  umask: Reading<Int>,
+  user: Reading<User>,
+}
+
+pub fn Launch.unreadable(take identity: Identity, obstacle: Obstacle) -> Launch {
+  Launch {
+    identity,
+    environment: :unreadable(obstacle),
+    arguments: :unreadable(obstacle),
+    limits: :unreadable(obstacle),
+    folder: :unreadable(obstacle),
+    umask: :unreadable(obstacle),
+    user: :unreadable(obstacle),
+  }
+}
+
+// A process, and then each of its ancestors, with the nearest first.
+pub type Ancestry = List<Launch> where it.size > 0

@@ -85,6 +85,9 @@ fn parse_amount(word: Str) -> u64? {
   if word == "unlimited" { launch.unlimited } else { word.to_u64() }
 }
 
+// A thread has a folder in /proc too. This is the ID of the process that it belongs to.
+pub fn parse_pid(status: [u8]) -> Int? { (try status_field(status, "Tgid:")).to_int() }
+
 // Linux has given the mask since version 4.7.
 pub fn parse_umask(status: [u8]) -> Int? { (try status_field(status, "Umask:")).parse_digits(8) }
 

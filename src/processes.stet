@@ -1,0 +1,129 @@
+// Reads a running process and its ancestors from /proc.
+import file_details
+import io
+import system
+import ./launch { Ancestry, Environment, FileId, Folder, Launch, Obstacle, Reading }
+import ./proc_files { Stat }
+
+const max_attempts = 3
+
+pub data CannotRead { pid: Int, obstacle: Obstacle }
+
+// A launch, and the state that the process was in both before and after that was read.
+data Snapshot { pid: Int, stat: Stat, launch: Launch }
+
+// Fails only if the process itself can't be looked at. Such an ancestor is kept as unreadable.
+pub fn read_ancestry(id: Int) -> Ancestry {
+  pid = parsed(read_file(id, "status"), status => proc_files.parse_pid(status))
+  var child = take_snapshot(if pid is :known(found) { found } else { id })
+  if child.stat.has_exited { fail CannotRead { pid: id, obstacle: :exited } }
+
+  var ancestry: List<Launch> = [child.launch], seen = Set.of([child.pid])
+  while child.stat.parent != 0 {
+    parent_pid = child.stat.parent
+    parent = take_snapshot(parent_pid) catch e {
+      ancestry.push(Launch.unreadable(:out_of_sight(parent_pid), e.obstacle))
+      break
+    }
+
+    // The parent has exited during the climb, and a newer process has its ID.
+    if parent.stat.started > child.stat.started or seen.has(parent_pid) {
+      ancestry.push(Launch.unreadable(:out_of_sight(parent_pid), :exited))
+      break
+    }
+
+    if was_adopted(child, parent) { ancestry.push(Launch.unreadable(:lost, :exited)) }
+    ancestry.push(parent.launch)
+    seen.add(parent_pid)
+    child = parent
+  }
+
+  ancestry
+}
+
+// A process is in the session of the one that launched it, unless it leads a session of its own.
+fn was_adopted(child: Snapshot, parent: Snapshot) -> Bool {
+  child.stat.session != parent.stat.session and child.stat.session != child.pid
+}
+
+// The files are read one at a time, so without the second look at stat, they could describe two
+// different programs, or two processes that had the same ID.
+fn take_snapshot(pid: Int) -> Snapshot {
+  for _ in 0..max_attempts {
+    stat = read_stat(pid)
+    found = read_launch(pid, stat)
+    if read_stat(pid) == stat { return Snapshot { pid, stat, launch: found } }
+  }
+
+  fail CannotRead { pid, obstacle: :changing }
+}
+
+fn read_stat(pid: Int) -> Stat {
+  match parsed(read_file(pid, "stat"), contents => proc_files.parse_stat(contents)) {
+    :known(stat) => stat
+    :unreadable(obstacle) => fail CannotRead { pid, obstacle }
+  }
+}
+
+fn read_launch(pid: Int, stat: Stat) -> Launch {
+  identity = launch.Identity.running(pid, stat.name, stat.started)
+  if stat.has_exited { return Launch.unreadable(identity, :exited) }
+  if stat.is_kernel_thread { return Launch.unreadable(identity, :kernel_thread) }
+
+  status = read_file(pid, "status")
+  environment: Reading<Environment> = match read_file(pid, "environ") {
+    :known(contents) => proc_files.parse_environment(contents)
+    :unreadable(obstacle) => :unreadable(obstacle)
+  }
+
+  // A title reaches the environment's memory only by filling that of the arguments first.
+  arguments: Reading<List<Text>> = if environment is :unreadable(:overwritten) {
+    :unreadable(:overwritten)
+  } else {
+    parsed(read_file(pid, "cmdline"), contents => some(proc_files.parse_words(contents)))
+  }
+
+  Launch {
+    identity,
+    environment,
+    arguments,
+    limits: parsed(read_file(pid, "limits"), contents => proc_files.parse_limits(contents)),
+    folder: read_folder(pid),
+    umask: parsed(status, contents => proc_files.parse_umask(contents)),
+    user: parsed(status, contents => proc_files.parse_user(contents)),
+  }
+}
+
+fn read_folder(pid: Int) -> Reading<Folder> {
+  link = system.any_path("/proc/{pid}/cwd")
+  found = file_details.metadata(link, follow: true) catch e { return :unreadable(obstacle_of(e)) }
+  metadata = found else return :unreadable(:hidden)
+  id = FileId { device: metadata.device, inode: metadata.inode }
+  path = io.real_path(link) catch e {
+    if e.reason is :missing { return :known(Folder { path: none, id }) }
+    return :unreadable(obstacle_of(e))
+  }
+
+  :known(Folder { path, id })
+}
+
+fn read_file(pid: Int, name: Str) -> Reading<List<u8>> {
+  contents = io.read("/proc/{pid}/{name}") catch e { return :unreadable(obstacle_of(e)) }
+  :known(contents)
+}
+
+fn parsed<T: Owned>(file: Reading<List<u8>>, parse: fn([u8]) -> T?) -> Reading<T> {
+  match file {
+    :known(contents) => :known(parse(contents) else return :unreadable(:unrecognized))
+    :unreadable(obstacle) => :unreadable(obstacle)
+  }
+}
+
+fn obstacle_of(error: io.Error) -> Obstacle {
+  match error.reason {
+    :denied => :denied
+    :missing => :hidden
+    :changed => :changing
+    else => :failed
+  }
+}

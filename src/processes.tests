@@ -1,0 +1,74 @@
+import system { FakeDisk }
+import ./fake_proc { Process }
+
+with Fs, Disk, FileInfo, FileControl = FakeDisk.new()
+
+fn identities(pid: Int) -> List<launch.Identity> { read_ancestry(pid).map(each => each.identity) }
+
+fn job(pid: Int) -> launch.Identity { :running(pid, "job", 100) }
+
+test "reads every part of a launch" {
+  fake_proc.add(Process { pid: 5, environment: ["A=1"], arguments: ["job", "-v"], umask: "0077" })
+  found = read_ancestry(5)[0]
+  expect found.environment == :known(Environment { values: Map.of_pairs([("A", "1")]) })
+  expect found.arguments == :known(["job", "-v"])
+  expect found.limits is :known(limits) and limits.get("open files")?.soft == 1024
+  expect found.folder is :known(folder) and folder.path == "/home"
+  expect found.umask == :known(0o77)
+}
+
+test "climbs to the top" {
+  for pid in 1..=3 { fake_proc.add(Process { pid, parent: pid - 1 }) }
+  expect identities(3) == [job(3), job(2), job(1)]
+}
+
+test "a process that isn't running is refused" {
+  fake_proc.add(Process { pid: 5, state: "Z" })
+  expect read_ancestry(5) fails CannotRead { pid: 5, obstacle: :exited }
+  expect read_ancestry(6) fails CannotRead { pid: 6, obstacle: :hidden }
+}
+
+test "a thread stands for its process" {
+  fake_proc.add(Process { pid: 5 })
+  fake_proc.write("/proc/6/status", "Tgid:\t5\n")
+  expect identities(6) == [job(5)]
+}
+
+test "one unreadable file leaves the others known" {
+  fake_proc.add(Process { pid: 5 })
+  Fs.denied = ["/proc/5/environ"]
+  found = read_ancestry(5)[0]
+  expect found.environment == :unreadable(:denied)
+  expect found.umask == :known(0o22)
+}
+
+test "a title hides the arguments along with the environment" {
+  fake_proc.add(Process { pid: 5, environment: ["", ""], arguments: ["job: idle"] })
+  expect read_ancestry(5)[0].arguments == :unreadable(:overwritten)
+}
+
+test "a parent that is gone, or whose ID was reused, ends the climb" {
+  fake_proc.add(Process { pid: 3, parent: 2 })
+  if each(false, true) { fake_proc.add(Process { pid: 2, parent: 1, started: 101 }) }
+  expect identities(3) == [job(3), :out_of_sight(2)]
+}
+
+test "a circle of reused IDs ends the climb" {
+  fake_proc.add(Process { pid: 3, parent: 2 })
+  fake_proc.add(Process { pid: 2, parent: 3 })
+  expect identities(3) == [job(3), job(2), :out_of_sight(3)]
+}
+
+test "an adopted process has a lost launcher, and a session's leader doesn't" {
+  fake_proc.add(Process { pid: 1 })
+  fake_proc.add(Process { pid: 5, parent: 1, session: 4 })
+  fake_proc.add(Process { pid: 6, parent: 1, session: 6 })
+  expect identities(5) == [job(5), :lost, job(1)]
+  expect identities(6) == [job(6), job(1)]
+}
+
+test "a process that changes while it's read is read again" {
+  fake_proc.add(Process { pid: 5 })
+  Fs.read.answer_next(:ok(copy Process { pid: 5, name: "sh" }.stat().bytes))
+  expect take_snapshot(5).launch.identity == job(5)
+}
