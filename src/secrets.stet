@@ -1,0 +1,127 @@
+// Decides which variables are secret, and takes their values out of other text.
+import system
+import ./launch { Launch }
+
+const mask_text = "***"
+
+// A name is taken for secret if one of these comes between its underscores.
+const secret_words: List<Text> = [
+  "APIKEY", "AUTHORIZATION", "CREDENTIAL", "CREDENTIALS", "KEY", "PASS", "PASSPHRASE", "PASSWD",
+  "PASSWORD", "PGPASSWORD", "SECRET", "SECRETS", "TOKEN",
+]
+
+// A variable that only looks secret may be a switch such as USE_TOKEN=false, and masking so short
+// a value everywhere would garble the report.
+const shortest_guessed_secret = 6
+
+pub type Secrets { marks: List<Text>, pub readonly values: List<List<u8>> }
+
+// Takes the values from every ancestor too, since one may have turned a variable into an argument.
+pub fn Secrets.collect(marks: [Text], launches: [Launch]) -> Secrets {
+  var values = Set<List<u8>>()
+  for each in launches {
+    :known(environment) = each.environment else continue
+    for name, value in environment.values {
+      if must_mask(marks, name, value) { values.add(system.raw_name_bytes(value)) }
+    }
+
+    for repeat in environment.repeats {
+      if must_mask(marks, repeat.name, repeat.value) {
+        values.add(system.raw_name_bytes(repeat.value))
+      }
+    }
+  }
+
+  Secrets { marks: copy marks, values: values.keys() }
+}
+
+fn must_mask(marks: [Text], name: Str, value: Str) -> Bool {
+  is_marked(marks, name) or (value.size >= shortest_guessed_secret and looks_secret(name))
+}
+
+fn is_marked(marks: [Text], name: Str) -> Bool {
+  marks.any(mark => matches(mark.upper_ascii(), name.upper_ascii()))
+}
+
+// In a pattern, * stands for any text.
+fn matches(pattern: Str, name: Str) -> Bool {
+  (prefix, some(after_prefix)) = pattern.cut('*') else return pattern == name
+  var rest = name.strip_prefix(prefix) else return false
+  parts = after_prefix.split('*').list()
+  for at, part in parts {
+    if at == parts.size - 1 { return rest.ends_with(part) }
+    rest = rest.cut_text(part).1 else return false
+  }
+
+  true
+}
+
+fn looks_secret(name: Str) -> Bool {
+  name.upper_ascii().split('_').any(word => secret_words.any(each => each == word))
+}
+
+pub fn Secrets.has_marks(self) -> Bool { not @marks.is_empty() }
+
+pub fn Secrets.is_secret(self, name: Str) -> Bool { is_marked(@marks, name) or looks_secret(name) }
+
+// Returns whether the text, which is in `system.decode_file_name`'s form, holds a secret.
+pub fn Secrets.appear_in(self, text: Str) -> Bool {
+  @first_in(system.raw_name_bytes(text)) is not none
+}
+
+pub spec fn is_free_of(text: [u8], values: [List<u8>]) -> Bool {
+  every value in values { value.size == 0 or not text.contains(value) }
+}
+
+pub fn Secrets.mask(self, text: [u8]) -> List<u8> {
+  claim is_free_of(result, @values)
+  claim if is_free_of(text, @values) { result == text }
+
+  if @first_in(text) is none { return copy text }
+  var masked = replace_covered(text, @covered_bytes(text))
+
+  // A secret that has stars in it can be spelled again with a mask's. Each pass shortens the text.
+  while @first_in(masked) is some(value) { masked = masked.replace(value, "") }
+  masked
+}
+
+fn Secrets.first_in(self, text: [u8]) -> List<u8>? {
+  claim (result is none) == is_free_of(text, @values)
+
+  for value in @values {
+    if 0 < value.size <= text.size and text.contains(value) { return value }
+  }
+
+  none
+}
+
+// Secrets may overlap, so replacing them one after another could leave a part of one showing.
+fn Secrets.covered_bytes(self, text: [u8]) -> List<Bool> {
+  var covered = List.filled(text.size, false)
+  for value in @values {
+    if value.is_empty() { continue }
+    var from = 0, covered_to = 0
+    while text[from..].find_bytes(value) is some(offset) {
+      start = from + offset
+      covered[max(start, covered_to)..start + value.size].fill(true)
+      covered_to = start + value.size
+      from = start + 1
+    }
+  }
+
+  covered
+}
+
+// Each run becomes one mask, whose size says nothing about the secret's.
+fn replace_covered(text: [u8], covered: [Bool]) -> List<u8> {
+  var masked = List<u8>()
+  for at, byte in text {
+    if not covered[at] {
+      masked.push(byte)
+    } else if at == 0 or not covered[at - 1] {
+      masked.extend(mask_text)
+    }
+  }
+
+  masked
+}

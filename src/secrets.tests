@@ -1,0 +1,55 @@
+import ./proc_files
+
+fn collected(marks: [Text], environments: [Text]) -> Secrets {
+  Secrets.collect(marks, environments.map(contents => Launch {
+    ..Launch.unreadable(:lost, :exited),
+    environment: proc_files.parse_environment(contents),
+  }))
+}
+
+fn masked(values: [Text], text: Str) -> Text {
+  collected(["S"], values.map(value => "S={value}\0")).mask(text).utf8_lossy()
+}
+
+test "a mark is a name or a pattern, in either case" {
+  secrets = collected(["db_url", "AWS_*", "*_DSN", "A*B*B"], [])
+  expect secrets.is_secret(each("DB_URL", "AWS_", "AWS_ID", "my_dsn", "ABB", "AxByB"))
+  expect not secrets.is_secret(each("DB_URL2", "X_AWS_ID", "MY_DSN2", "AB"))
+}
+
+test "some names are secret without a mark" {
+  secrets = collected([], [])
+  expect secrets.is_secret(each("GITHUB_TOKEN", "npm_password", "AWS_SECRET_ACCESS_KEY"))
+  expect not secrets.is_secret(each("TOKENIZERS_PARALLELISM", "KEYBOARD", "PWD"))
+}
+
+test "values come from every process, and from repeated names" {
+  secrets = collected(["S"], ["S=one\0S=two\0OTHER=plain\0", "S=three\0"])
+  expect secrets.mask("one two three plain") == "*** *** *** plain".bytes
+}
+
+test "a short value is masked elsewhere only if it's marked" {
+  environment = "USE_TOKEN=false\0TOKEN=abcdef\0"
+  expect collected([], [environment]).mask("false abcdef") == "false ***".bytes
+  expect collected(["USE_TOKEN"], [environment]).mask("false abcdef") == "*** ***".bytes
+}
+
+expect masked(["abc", "abcdef"], "<abcdef>") == "<***>"
+expect masked(["abcd", "cdef"], "<abcdef>") == "<***>"
+expect masked(["aba"], "<ababa>") == "<***>"
+expect masked(["x", "a**"], "ax") == "*"
+expect masked([""], "text") == "text"
+
+table Symbol | text: Str {
+  a          | "a"
+  b          | "b"
+  star       | "*"
+}
+
+fn spell(symbols: [Symbol]) -> Text { symbols.map(symbol => "{symbol.text}").join("") }
+
+test "masking ends, and leaves no secret" (values: List<List<Symbol>>, text: List<Symbol>) {
+  words = values.map(value => spell(value)).filter(word => word != "")
+  shown = masked(words, spell(text))
+  expect not words.any(word => shown.contains(word))
+}
