@@ -15,6 +15,13 @@ pub table Obstacle | explanation: Str {
 
 pub type Reading<T> = known(T) | unreadable(Obstacle)
 
+pub fn Reading.map<T, U: Owned>(self, f: fn(T) -> U) -> Reading<U> {
+  match self {
+    :known(value) => :known(f(value))
+    :unreadable(obstacle) => :unreadable(obstacle)
+  }
+}
+
 pub data Variable { name: Text, value: Text }
 
 pub data Environment {

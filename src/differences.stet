@@ -1,0 +1,142 @@
+// Finds the ways in which two launches differ.
+import ./launch { Folder, Launch, Limit, Obstacle, Reading }
+import ./search_paths
+
+pub type Subject = variable(Text) | search_path(Text) | arguments | limit(Text) | folder | umask
+
+// Two values are equal exactly when there's nothing to report.
+pub type Value =
+  | unset
+  | text(Text)
+  | entries(List<Text>)
+  | words(List<Text>)
+  | limit(Limit)
+  | folder(Folder)
+  | umask(Int)
+
+pub data Difference { subject: Subject, working: Value, failing: Value }
+
+pub fn value_of(process: Launch, subject: Subject) -> Reading<Value> {
+  match subject {
+    :variable(name) => process.environment.map(environment => {
+      if environment.values.get(name) is some(value) { Value.text(value) } else { Value.unset }
+    })
+    :search_path(name) => process.environment.map(environment => {
+      value = environment.values.get(name) else return Value.unset
+      Value.entries(search_paths.entries(name, value))
+    })
+    :limit(name) => process.limits.map(limits => {
+      if limits.get(name) is some(limit) { Value.limit(limit) } else { Value.unset }
+    })
+    :arguments => process.arguments.map(words => Value.words(words))
+    :folder => process.folder.map(folder => Value.folder(folder))
+    :umask => process.umask.map(mask => Value.umask(mask))
+  }
+}
+
+// `path_names` are the variables that hold search paths.
+pub fn between(working: Launch, failing: Launch, path_names: [Text]) -> List<Difference> {
+  // Nothing is reported unless it was read on both sides, and differs.
+  claim every found in result {
+    value_of(working, found.subject) == :known(found.working)
+      and value_of(failing, found.subject) == :known(found.failing)
+      and found.working != found.failing
+  }
+
+  // Nothing that was read on both sides, and differs, is missed.
+  claim every subject: Subject {
+    if is_compared(subject, path_names) and differs(working, failing, subject) {
+      any found in result { found.subject == subject }
+    }
+  }
+
+  all = subjects(working, failing, path_names)
+  var found_so_far = List<Difference>()
+  for at, subject in all {
+    invariant every done in all[..at] {
+      if differs(working, failing, done) {
+        any found in found_so_far { found.subject == done }
+      }
+    }
+
+    :known(good) = value_of(working, subject) else continue
+    :known(bad) = value_of(failing, subject) else continue
+    if good != bad {
+      found_so_far.push(Difference { subject, working: good, failing: bad })
+    }
+  }
+
+  found_so_far
+}
+
+spec fn differs(working: Launch, failing: Launch, subject: Subject) -> Bool {
+  value_of(working, subject) is :known(good)
+    and value_of(failing, subject) is :known(bad)
+    and good != bad
+}
+
+// Each variable is compared in just one way.
+spec fn is_compared(subject: Subject, path_names: [Text]) -> Bool {
+  match subject {
+    :variable(name) => not path_names.has(name)
+    :search_path(name) => path_names.has(name)
+    else => true
+  }
+}
+
+fn subjects(working: Launch, failing: Launch, path_names: [Text]) -> List<Subject> {
+  claim every subject: Subject {
+    if is_compared(subject, path_names) and differs(working, failing, subject) {
+      result.has(subject)
+    }
+  }
+
+  var all: List<Subject> = [:arguments, :folder, :umask]
+  if working.limits is :known(good) and failing.limits is :known(bad) {
+    all += sorted_names(good, bad).map(name => Subject.limit(name))
+  }
+
+  if working.environment is :known(good) and failing.environment is :known(bad) {
+    all += sorted_names(good.values, bad.values).map(name => {
+      if path_names.has(name) { Subject.search_path(name) } else { Subject.variable(name) }
+    })
+  }
+
+  all
+}
+
+fn sorted_names<V>(first: Map<Text, V>, second: Map<Text, V>) -> List<Text> {
+  claim every name: Text { result.has(name) == (first.has(name) or second.has(name)) }
+
+  (first.keys() + second.keys().filter(name => not first.has(name))).sorted()
+}
+
+// A part of a launch that can't be compared.
+pub data Unread { part: Text, obstacle: Obstacle }
+
+pub fn unread_parts(process: Launch) -> List<Unread> {
+  claim result.is_empty()
+    == (process.environment is :known(_)
+      and process.arguments is :known(_)
+      and process.limits is :known(_)
+      and process.folder is :known(_)
+      and process.umask is :known(_))
+
+  var parts = List<Unread>()
+  note_unread(edit parts, "environment", process.environment)
+  note_unread(edit parts, "arguments", process.arguments)
+  note_unread(edit parts, "limits", process.limits)
+  note_unread(edit parts, "working folder", process.folder)
+  note_unread(edit parts, "file creation mask", process.umask)
+  parts
+}
+
+fn note_unread<T>(edit parts: List<Unread>, part: Str, reading: Reading<T>) {
+  if reading is :unreadable(obstacle) { parts.push(Unread { part, obstacle }) }
+}
+
+// Returns the items of `these` that `those` lacks, in order.
+pub fn only_in(these: [Text], those: [Text]) -> List<Text> {
+  others = Set.of(those)
+  these.filter(item => not others.has(item))
+}

@@ -1,0 +1,43 @@
+import ./launch { FileId }
+import ./samples { sample }
+
+fn differing(working: Launch, failing: Launch) -> List<Subject> {
+  between(working, failing, ["PATH"]).map(difference => difference.subject)
+}
+
+test "a variable differs if it's changed, added, removed or emptied" {
+  working = sample(["SAME=1", "D=1", "C=1", "A="])
+  failing = sample(["B=1", "C=2", "SAME=1", "D="])
+  expect between(working, failing, []) == [
+    Difference { subject: :variable("A"), working: :text(""), failing: :unset },
+    Difference { subject: :variable("B"), working: :unset, failing: :text("1") },
+    Difference { subject: :variable("C"), working: :text("1"), failing: :text("2") },
+    Difference { subject: :variable("D"), working: :text("1"), failing: :text("") },
+  ]
+}
+
+test "later duplicates count in other variables, but not in a search path" {
+  expect differing(sample(["PATH=/a:/b", "X=/a:/b"]), sample(["PATH=/a:/b:/a", "X=/a:/b:/a"]))
+    == [:variable("X")]
+}
+
+test "an earlier duplicate changes the order, so it counts" {
+  expect differing(sample(["PATH=/a:/b"]), sample(["PATH=/b:/a:/b"])) == [:search_path("PATH")]
+}
+
+test "arguments, folders, masks and limits are compared" {
+  failing = Launch {
+    ..sample(arguments: ["-v"]),
+    folder: :known(Folder { path: "/home", id: FileId { device: 1, inode: 2 } }),
+    umask: :known(0o77),
+    limits: :known(Map.of_pairs([("open files", Limit { soft: 1, hard: 3, unit: "files" })])),
+  }
+
+  expect differing(sample(), failing) == [:arguments, :folder, :umask, :limit("open files")]
+}
+
+test "what can't be read isn't taken for empty" {
+  hidden = Launch { ..sample(), environment: :unreadable(:denied) }
+  expect differing(sample(["A=1"]), hidden).is_empty()
+  expect unread_parts(hidden) == [Unread { part: "environment", obstacle: :denied }]
+}
