@@ -64,9 +64,11 @@ pub fn Secrets.has_marks(self) -> Bool { not @marks.is_empty() }
 
 pub fn Secrets.is_secret(self, name: Str) -> Bool { is_marked(@marks, name) or looks_secret(name) }
 
-// Returns whether the text, which is in `system.decode_file_name`'s form, holds a secret.
-pub fn Secrets.appear_in(self, text: Str) -> Bool {
-  @first_in(system.raw_name_bytes(text)) is not none
+// Returns whether splitting the text at `separator` may cut a secret into pieces, which `mask`
+// wouldn't recognize.
+pub fn Secrets.would_be_cut(self, text: Str, separator: u8) -> Bool {
+  bytes = system.raw_name_bytes(text)
+  @values.any(value => value.has(separator) and bytes.contains(value))
 }
 
 pub spec fn is_free_of(text: [u8], values: [List<u8>]) -> Bool {

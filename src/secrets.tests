@@ -53,3 +53,10 @@ test "masking ends, and leaves no secret" (values: List<List<Symbol>>, text: Lis
   shown = masked(words, spell(text))
   expect not words.any(word => shown.contains(word))
 }
+
+test "a secret is cut only by a separator that it holds" {
+  secrets = collected(["S"], ["S=user:pass\0"])
+  expect secrets.would_be_cut("/a/user:pass/b", ':')
+  expect not secrets.would_be_cut("/a/user:other", ':')
+  expect not secrets.would_be_cut("a user:pass", ' ')
+}
