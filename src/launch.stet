@@ -2,7 +2,7 @@
 // `system.decode_file_name`'s form, so bytes that aren't UTF-8 are kept exactly.
 
 // Why something couldn't be read.
-pub table Obstacle | explanation: Str {
+pub table Obstacle | explanation: Literal {
   denied           | "permission denied"
   exited           | "the process has exited"
   hidden           | "the process has exited or is hidden"

@@ -1,0 +1,148 @@
+// Puts an account into words. All text from a process goes through a Display.
+import ./account { Account, Finding }
+import ./differences { Difference, Subject, Value, only_in }
+import ./display { Display }
+import ./launch { Folder, Identity, Launch }
+
+pub data Report { account: Account, display: Display }
+
+pub fn Report.text(self) -> Text {
+  var paragraphs: List<List<Text>> = [
+    [
+      "Working: {@process(@account.working[0].identity)}",
+      "Failing: {@process(@account.failing[0].identity)}",
+    ],
+  ]
+
+  match @account.verdict() {
+    :alike => paragraphs.push(["No meaningful differences."])
+    :unsure => paragraphs.push(["No meaningful differences in what could be read."])
+    :different => {}
+  }
+
+  for at, finding in @account.findings { paragraphs.push(@finding(at + 1, finding)) }
+  paragraphs.push(@unread("working", @account.working[0]) + @unread("failing", @account.failing[0]))
+  paragraphs.filter(lines => not lines.is_empty()).map(lines => lines.join("\n") + "\n").join("\n")
+}
+
+fn Report.process(self, identity: Identity) -> Text {
+  match identity {
+    :running(pid, name, _) => "{@display.word(name)} (pid {pid})"
+    :out_of_sight(pid) => "pid {pid}"
+    :lost => "a lost launcher"
+  }
+}
+
+fn Report.unread(self, side: Str, process: Launch) -> List<Text> {
+  differences.unread_parts(process).map(unread => {
+    "Not compared: the {side} side's {unread.part} ({unread.obstacle.explanation})."
+  })
+}
+
+fn Report.finding(self, number: Int, finding: Finding) -> List<Text> {
+  details = @values(finding.difference)
+  var lines: List<Text> = ["{number}. {@headline(finding)}"]
+  for detail in details { lines.push("   {detail}") }
+  lines
+}
+
+fn Report.headline(self, finding: Finding) -> Text {
+  difference = finding.difference
+  name = @subject(difference.subject)
+  if difference.working is :unset { return "{name} is set only on the failing side" }
+  if difference.failing is :unset { return "{name} is set only on the working side" }
+  if difference.subject is :arguments { "{name} differ" } else { "{name} differs" }
+}
+
+fn Report.subject(self, subject: Subject) -> Text {
+  match subject {
+    :variable(name) | :search_path(name) => @display.word(name)
+    :arguments => "The arguments"
+    :limit(name) => "The limit on {name}"
+    :folder => "The working folder"
+    :umask => "The file creation mask"
+  }
+}
+
+// Returns whether the subject's values, and all that's worked out from them, have to be left out.
+fn Report.is_withheld(self, subject: Subject) -> Bool {
+  secrets = @display.secrets
+  [@account.working[0], @account.failing[0]].any(process => match subject {
+    :variable(name) => secrets.is_secret(name)
+    :search_path(name) => secrets.is_secret(name)
+      or (differences.value_of(process, :variable(name)) is :known(:text(whole))
+        and secrets.would_be_cut(whole, ':'))
+    // Anyone may read the arguments, but masking them takes the secrets in the environment.
+    :arguments => (secrets.has_marks() and process.environment is :unreadable(_))
+      or (process.arguments is :known(words) and secrets.would_be_cut(words.join(" "), ' '))
+    :limit(_) | :folder | :umask => false
+  })
+}
+
+fn Report.values(self, difference: Difference) -> List<Text> {
+  if @is_withheld(difference.subject) {
+    return ["working: {withheld(difference.working)}", "failing: {withheld(difference.failing)}"]
+  }
+
+  good = @value(difference.working)
+  bad = @value(difference.failing)
+  both: List<Text> = [
+    "working: {@display.excerpt(good, bad)}",
+    "failing: {@display.excerpt(bad, good)}",
+  ]
+
+  both + match (difference.working, difference.failing) {
+    (:entries(first), :entries(second)) => @list_changes(first, second)
+    (:words(first), :words(second)) => @list_changes(first, second)
+    (:folder(first), :folder(second)) if first.path == second.path => ["they are separate folders"]
+    else => []
+  }
+}
+
+fn withheld(value: Value) -> Str {
+  match value {
+    :unset => "not set"
+    :text(text) if text == "" => "empty"
+    else => "hidden"
+  }
+}
+
+fn Report.value(self, value: Value) -> Text {
+  match value {
+    :unset => "not set"
+    :text(text) => @display.quoted(text)
+    :entries(entries) => @display.quoted(entries.join(":"))
+    :words(words) => @display.words(words)
+    :limit(limit) => "{amount(limit.soft, limit.unit)}, hard limit {amount(limit.hard, limit.unit)}"
+    :folder(folder) => @folder(folder)
+    :umask(mask) => mask.to_radix(8, 4)
+  }
+}
+
+fn amount(number: u64, unit: Str) -> Text {
+  if number == launch.unlimited { "unlimited" } else { "{number} {unit}".trim() }
+}
+
+fn Report.folder(self, folder: Folder) -> Text {
+  path = folder.path else return "a folder that was removed, or is out of sight"
+  @display.word(path)
+}
+
+fn Report.list_changes(self, working: [Text], failing: [Text]) -> List<Text> {
+  removed = only_in(working, failing)
+  added = only_in(failing, working)
+  var lines = List<Text>()
+  if not removed.is_empty() { lines.push("only working: {@display.list(removed)}") }
+  if not added.is_empty() { lines.push("only failing: {@display.list(added)}") }
+
+  shared_working = only_in(working, removed)
+  shared_failing = only_in(failing, added)
+  at = shared_working.common_prefix(shared_failing).size
+  if shared_working.get(at) is some(first) and shared_failing.get(at) is some(second) {
+    lines.push(
+      "order: working has {@display.word(first)} where failing has {@display.word(second)}"
+    )
+  }
+
+  lines
+}
