@@ -1,0 +1,143 @@
+// Finds where in the two ancestries a difference came in. An ancestor is named by its height: 0 is
+// the compared process, 1 is its parent, and so on.
+import ./differences { Difference, Subject, Value, only_in }
+import ./launch { Launch, Reading }
+
+// The value changed on the way down from `above` to `below`. Those between them are unreadable.
+pub data Change { below: Size, above: Size }
+
+pub fn Change.is_pinned(self) -> Bool { @above - @below == 1 }
+
+// One side's changes, with the earliest first, and the ancestor from which they start.
+pub data Trail { top: Size, changes: List<Change> }
+
+// If `is_complete`, the trails start from the same value. Otherwise the sides differed already, as
+// far up as they could be read.
+pub data Origin { working: Trail, failing: Trail, is_complete: Bool }
+
+// Returns the height on each side of the nearest ancestor that both have.
+pub fn common_ancestor(working: [Launch], failing: [Launch]) -> (Size, Size)? {
+  for height, ancestor in working {
+    if ancestor.identity is :lost { continue }
+    if failing.find_where(other => other.identity == ancestor.identity) is some(other_height) {
+      return (height, other_height)
+    }
+  }
+
+  none
+}
+
+// Each ancestry should end at the common ancestor, since nothing above it can tell the sides apart.
+pub fn trace_back(difference: Difference, working: [Launch], failing: [Launch]) -> Origin {
+  claim every change in result.working.changes { was_seen(change, difference.subject, working) }
+  claim every change in result.failing.changes { was_seen(change, difference.subject, failing) }
+
+  if difference is Difference { subject: :arguments, working: :words(good), failing: :words(bad) } {
+    distinct = Set.of(only_in(good, bad) + only_in(bad, good))
+    return locate(
+      working.map(process => process.arguments.map(words => passed_on(words, distinct, good, bad))),
+      failing.map(process => process.arguments.map(words => passed_on(words, distinct, good, bad))),
+    )
+  }
+
+  locate(
+    working.map(process => differences.value_of(process, difference.subject)),
+    failing.map(process => differences.value_of(process, difference.subject)),
+  )
+}
+
+// The processes at both ends of the change could be read, and they really differ.
+spec fn was_seen(change: Change, subject: Subject, ancestry: [Launch]) -> Bool {
+  change.below < change.above < ancestry.size
+    and differences.value_of(ancestry[change.below], subject) is :known(lower)
+    and differences.value_of(ancestry[change.above], subject) is :known(upper)
+    and lower != upper
+}
+
+// Arguments aren't inherited, but wrappers pass them on. So only the `distinct` words, which just
+// one side has, are followed. If the sides only arrange the same words differently, there are none,
+// and the whole lists are followed.
+fn passed_on(words: [Text], distinct: Set<Text>, good: [Text], bad: [Text]) -> Value {
+  if distinct.is_empty() and (words == good or words == bad) { return :words(copy words) }
+  :words(Set.of(words.filter(word => distinct.has(word))).keys().sorted())
+}
+
+// Whatever happened above the last value that the sides had in common didn't make them differ.
+fn locate(working: [Reading<Value>], failing: [Reading<Value>]) -> Origin {
+  claim is_sound(result.working.changes, working) and is_sound(result.failing.changes, failing)
+
+  (working_top, failing_top) = last_agreement(working, failing) else return Origin {
+    working: trail(working, highest_known(working)),
+    failing: trail(failing, highest_known(failing)),
+    is_complete: false,
+  }
+
+  Origin {
+    working: trail(working, working_top),
+    failing: trail(failing, failing_top),
+    is_complete: true,
+  }
+}
+
+fn last_agreement(working: [Reading<Value>], failing: [Reading<Value>]) -> (Size, Size)? {
+  var lowest = Map<Value, Size>()
+  for height, reading in reverse failing {
+    if reading is :known(value) { lowest[value] = height }
+  }
+
+  for height, reading in working {
+    if reading is :known(value) and lowest.get(value) is some(other) { return (height, other) }
+  }
+
+  none
+}
+
+fn highest_known(values: [Reading<Value>]) -> Size {
+  values.find_last_where(value => value is :known(_)) else panic("a difference has known values")
+}
+
+// Both ends of each change were read, and they differ.
+spec fn is_sound(changes: [Change], values: [Reading<Value>]) -> Bool {
+  every change in changes {
+    change.below < change.above < values.size
+      and values[change.below] is :known(_)
+      and values[change.above] is :known(_)
+      and values[change.below] != values[change.above]
+  }
+}
+
+spec fn is_readable_change(values: [Reading<Value>], height: Int) -> Bool {
+  0 <= height < values.size - 1
+    and values[height] is :known(child)
+    and values[height + 1] is :known(parent)
+    and child != parent
+}
+
+fn trail(values: [Reading<Value>], top: Size) -> Trail {
+  require top < values.size and values[top] is :known(_)
+  claim is_sound(result.changes, values)
+
+  // Every step below `top` that can be pinned is pinned.
+  claim every height in 0..top {
+    if is_readable_change(values, height) {
+      result.changes.has(Change { below: height, above: height + 1 })
+    }
+  }
+
+  var changes = List<Change>(), above = top
+  for below in reverse 0..top {
+    invariant below <= above <= top and values[above] is :known(_)
+    invariant if values[below] is :known(_) { above == below }
+    invariant every height in below..top {
+      if is_readable_change(values, height) {
+        changes.has(Change { below: height, above: height + 1 })
+      }
+    }
+
+    if values[below] is :unreadable(_) { continue }
+    if values[below] != values[above] { changes.push(Change { below, above }) }
+    above = below
+  }
+
+  Trail { top, changes }
+}
