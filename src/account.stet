@@ -1,10 +1,17 @@
 // All that a comparison found out, before it's put into words.
 import ./differences { Difference }
 import ./launch { Ancestry }
+import ./origins { Origin }
 
-pub data Finding { difference: Difference }
+pub data Finding { difference: Difference, origin: Origin }
 
-pub data Account { working: Ancestry, failing: Ancestry, findings: List<Finding> }
+// If the processes `are_related`, each ancestry ends at the nearest ancestor that both have.
+pub data Account {
+  working: Ancestry,
+  failing: Ancestry,
+  are_related: Bool,
+  findings: List<Finding>,
+}
 
 pub table Verdict | exit_code: u8 {
   alike           | 0
@@ -13,11 +20,19 @@ pub table Verdict | exit_code: u8 {
 }
 
 // `path_names` are the variables that hold search paths.
-pub fn investigate(take working: Ancestry, take failing: Ancestry, path_names: [Text]) -> Account {
-  findings = differences.between(working[0], failing[0], path_names)
-    .map(difference => { Finding { difference } })
+pub fn investigate(working: Ancestry, failing: Ancestry, path_names: [Text]) -> Account {
+  common = origins.common_ancestor(working, failing)
+  (good, bad) = if common is some((working_height, failing_height)) {
+    (working[..working_height + 1], failing[..failing_height + 1])
+  } else {
+    (working[..], failing[..])
+  }
 
-  Account { working, failing, findings }
+  findings = differences.between(good[0], bad[0], path_names).map(difference => {
+    Finding { difference, origin: origins.trace_back(difference, good, bad) }
+  })
+
+  Account { working: copy good, failing: copy bad, are_related: common is not none, findings }
 }
 
 pub fn Account.verdict(self) -> Verdict {

@@ -119,3 +119,57 @@ test "bad process IDs are refused" with scenarios {
     expect run_command(each("20 20", "20", "20 0", "20 x")).exit_code == 2
   })
 }
+
+test "a difference is pinned where it first appears, and followed down" with scenarios {
+  runner = Process { ..launchers[2], environment: ["TZ=UTC"] }
+  wrapper = Process { pid: 4, parent: 3, name: "wrap", environment: ["TZ=UTC"] }
+  bad = Process { ..failing, parent: 4, environment: ["TZ=CET"] }
+  with_processes([runner, wrapper, working, bad], () => {
+    expect_lines("""
+      Working: job (pid 20) < bash (pid 2) < init (pid 1)
+      Failing: job (pid 30) < wrap (pid 4) < runner (pid 3) < init (pid 1)
+      Their ancestries meet at init (pid 1).
+      """)
+
+    expect_lines("""
+         failing: "CET"
+         first appears on the failing side in runner (pid 3), a child of init (pid 1)
+         changes again on the failing side in job (pid 30), a child of wrap (pid 4)
+      """)
+  })
+}
+
+test "nobody is blamed for a step with an unreadable side" with scenarios {
+  with_processes([working, Process { ..failing, environment: ["TZ=CET"] }], () => {
+    deny("/proc/3/environ")
+    expect_lines(
+      "   failing: \"CET\"\n   not pinned: changes on the failing side between init (pid 1) and "
+        + "job (pid 30); can't read runner (pid 3): permission denied"
+    )
+
+    deny("/proc/1/environ")
+    expect_lines(
+      "   failing: \"CET\"\n   not pinned: bash (pid 2) and job (pid 30) already differ, and nothing "
+        + "above could be compared"
+    )
+  })
+}
+
+test "the parent that adopted a process isn't blamed" with scenarios {
+  with_processes([working, Process { ..failing, parent: 1, session: 9, umask: "0077" }], () => {
+    expect_lines(
+      "   failing: 0077\n   not pinned: changes on the failing side between init (pid 1) and "
+        + "job (pid 30); can't read a lost launcher: the process has exited"
+    )
+  })
+}
+
+test "one process may be the other's parent, or no relation" with scenarios {
+  child = Process { ..failing, parent: 20, umask: "0077" }
+  with_processes([working, child, Process { pid: 40, umask: "0002" }], () => {
+    expect_lines("   first appears on the failing side in job (pid 30), a child of job (pid 20)")
+    report = run_command("20 40").stdout
+    expect report.contains("They have no ancestor in common that can be seen.\n")
+    expect report.contains("not pinned: init (pid 1) and job (pid 40) already differ")
+  })
+}

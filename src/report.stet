@@ -3,17 +3,12 @@ import ./account { Account, Finding }
 import ./differences { Difference, Subject, Value, only_in }
 import ./display { Display }
 import ./launch { Folder, Identity, Launch }
+import ./origins { Change }
 
 pub data Report { account: Account, display: Display }
 
 pub fn Report.text(self) -> Text {
-  var paragraphs: List<List<Text>> = [
-    [
-      "Working: {@process(@account.working[0].identity)}",
-      "Failing: {@process(@account.failing[0].identity)}",
-    ],
-  ]
-
+  var paragraphs: List<List<Text>> = [@heading()]
   match @account.verdict() {
     :alike => paragraphs.push(["No meaningful differences."])
     :unsure => paragraphs.push(["No meaningful differences in what could be read."])
@@ -21,8 +16,24 @@ pub fn Report.text(self) -> Text {
   }
 
   for at, finding in @account.findings { paragraphs.push(@finding(at + 1, finding)) }
-  paragraphs.push(@unread("working", @account.working[0]) + @unread("failing", @account.failing[0]))
+  paragraphs.push(@caveats())
   paragraphs.filter(lines => not lines.is_empty()).map(lines => lines.join("\n") + "\n").join("\n")
+}
+
+fn Report.heading(self) -> List<Text> {
+  [
+    "Working: {@ancestry(@account.working)}",
+    "Failing: {@ancestry(@account.failing)}",
+    if @account.are_related {
+      "Their ancestries meet at {@process(@account.working[@account.working.size - 1].identity)}."
+    } else {
+      "They have no ancestor in common that can be seen."
+    },
+  ]
+}
+
+fn Report.ancestry(self, launches: [Launch]) -> Text {
+  @display.first_few(launches, each => @process(each.identity)).join(" < ")
 }
 
 fn Report.process(self, identity: Identity) -> Text {
@@ -33,6 +44,15 @@ fn Report.process(self, identity: Identity) -> Text {
   }
 }
 
+fn Report.caveats(self) -> List<Text> {
+  var lines = @unread("working", @account.working[0]) + @unread("failing", @account.failing[0])
+  if @account.findings.any(each => each.difference.subject is :limit(_) | :folder | :umask) {
+    lines.push("Folders, limits and masks are as they are now, and may have changed since launch.")
+  }
+
+  lines
+}
+
 fn Report.unread(self, side: Str, process: Launch) -> List<Text> {
   differences.unread_parts(process).map(unread => {
     "Not compared: the {side} side's {unread.part} ({unread.obstacle.explanation})."
@@ -40,7 +60,7 @@ fn Report.unread(self, side: Str, process: Launch) -> List<Text> {
 }
 
 fn Report.finding(self, number: Int, finding: Finding) -> List<Text> {
-  details = @values(finding.difference)
+  details = @values(finding.difference) + @origin(finding)
   var lines: List<Text> = ["{number}. {@headline(finding)}"]
   for detail in details { lines.push("   {detail}") }
   lines
@@ -145,4 +165,48 @@ fn Report.list_changes(self, working: [Text], failing: [Text]) -> List<Text> {
   }
 
   lines
+}
+
+fn Report.origin(self, finding: Finding) -> List<Text> {
+  origin = finding.origin
+  var lines = List<Text>()
+  if not origin.is_complete {
+    good = @process(@account.working[origin.working.top].identity)
+    bad = @process(@account.failing[origin.failing.top].identity)
+    lines.push("not pinned: {good} and {bad} already differ, and nothing above could be compared")
+  }
+
+  for (side, trail, ancestry) in [
+    ("working", origin.working, @account.working[..]),
+    ("failing", origin.failing, @account.failing[..]),
+  ] {
+    for at, change in trail.changes {
+      lines.push(
+        if change.is_pinned() {
+          verb = if at == 0 and origin.is_complete { "first appears" } else { "changes again" }
+          child = @process(ancestry[change.below].identity)
+          parent = @process(ancestry[change.above].identity)
+          "{verb} on the {side} side in {child}, a child of {parent}"
+        } else {
+          "not pinned: changes on the {side} side {@gap(change, finding.difference.subject, ancestry)}"
+        }
+      )
+    }
+  }
+
+  lines
+}
+
+fn Report.gap(self, change: Change, subject: Subject, ancestry: [Launch]) -> Text {
+  unread = @display.first_few(ancestry[change.below + 1..change.above], process => {
+    :unreadable(obstacle) = differences.value_of(process, subject) else {
+      panic("a change skips only unreadable ancestors")
+    }
+
+    "{@process(process.identity)}: {obstacle.explanation}"
+  })
+
+  above = @process(ancestry[change.above].identity)
+  below = @process(ancestry[change.below].identity)
+  "between {above} and {below}; can't read {unread.join("; ")}"
 }

@@ -57,4 +57,12 @@ rmdir elsewhere
 expect_exit 1 "$good" "$pid"
 expect_text 'failing: a folder that was removed'
 
+# The runner stays alive as the job's parent.
+printf '#!/bin/sh\necho $$ > runner.pid\n./job "$1" &\nwait\n' > runner
+chmod +x runner
+env -i PATH=/usr/bin:/bin ONLY_IN_RUNNER=1 ./runner run.pid &
+await run.pid
+expect_exit 1 "$good" "$pid"
+expect_text "first appears on the failing side in runner (pid $(cat runner.pid)), a child of"
+
 expect_exit 2 "$good" 99999999
