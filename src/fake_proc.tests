@@ -50,3 +50,8 @@ pub fn write(path: Str, contents: [u8]) {
 pub fn link(target: Str, at: Str) {
   file_details.make_symlink(system.any_path(target), system.any_path(at))
 }
+
+pub fn install(path: Str, mode: Int = 0o755) {
+  write(path, "")
+  file_details.chmod(system.any_path(path), mode)
+}

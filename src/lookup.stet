@@ -1,0 +1,121 @@
+// Lists what a search path would find for a given process, which has its own root, working folder
+// and user.
+import file_details
+import io
+import system
+import unix { Metadata }
+import ./launch { FileId, User }
+
+const max_links = 40  // Linux's own limit for one path
+
+pub table Wanted | noun: Str {
+  programs       | "programs"
+  files          | "files"
+}
+
+// `path` is as the process would spell it, and `folder` is the entry in which the search ended.
+pub data Found { path: Text, file: FileId, folder: FileId }
+
+// What each name selects. That may be wrong if there are `unread` places.
+pub data Catalog { by_name: Map<Text, Found> = Map(), unread: List<Text> = [] }
+
+// `path` leads through /proc/PID/root or /proc/PID/cwd, and then through no link.
+data Place { path: Text, metadata: Metadata }
+
+data Viewpoint { root: Place, folder: Place, user: User }
+
+pub fn catalog(pid: Int, user: User, entries: [Text], wanted: Wanted) -> Catalog {
+  viewpoint = viewpoint_of(pid, user) else return Catalog { unread: copy entries }
+  var all = Catalog {}
+  for entry in entries {
+    viewpoint.add_folder(edit all, entry, wanted) catch _ { all.unread.push(entry) }
+  }
+
+  // If the process exited meanwhile, its folders only seemed to be missing.
+  if viewpoint_of(pid, user) is none { Catalog { unread: copy entries } } else { all }
+}
+
+fn viewpoint_of(pid: Int, user: User) -> Viewpoint? {
+  root = try linked_place("/proc/{pid}/root")
+  Viewpoint { root, folder: try linked_place("/proc/{pid}/cwd"), user }
+}
+
+fn linked_place(path: Str) -> Place? {
+  metadata = file_details.metadata(system.any_path(path), follow: true) catch _ { return none }
+  Place { path, metadata: try metadata }
+}
+
+fn Viewpoint.add_folder(self, edit all: Catalog, entry: Str, wanted: Wanted) {
+  folder = @resolve(@folder, entry) else return
+  if folder.metadata.kind is not :folder {
+    // An archive, such as a jar, may hold what's wanted, but never a program.
+    if wanted is :files { all.unread.push(entry) }
+    return
+  }
+
+  if not may_execute(@user, folder.metadata) { return }
+  prefix = if entry == "" { "." } else { entry.trim_suffix("/") }
+  for name in io.list_names(system.any_path(folder.path)) {
+    if all.by_name.has(name) { continue }
+    path = "{prefix}/{name}"
+    target = @resolve(folder, name) catch _ {
+      all.unread.push(path)
+      continue
+    }
+
+    if target is some(file) and (wanted is :files or @is_program(file.metadata)) {
+      all.by_name[name] = Found { path, file: id_of(file), folder: id_of(folder) }
+    }
+  }
+}
+
+// Returns none if the process would find nothing there. Links are followed here, since the system
+// would take an absolute one from this program's root, and not from a container's.
+fn Viewpoint.resolve(self, start: Place, path: Str) -> Place? {
+  var place = if path.starts_with("/") { @root } else { start }
+  var pending = names_in_reverse(path), links = 0
+  while pending.pop() is some(name) {
+    if place.metadata.kind is not :folder or not may_execute(@user, place.metadata) { return none }
+    if name == "." or (name == ".." and id_of(place) == id_of(@root)) { continue }
+
+    next = "{place.path}/{name}"
+    metadata = try file_details.metadata(system.any_path(next), follow: false)
+    if metadata.kind is :link {
+      links += 1
+      if links > max_links { return none }
+      target = system.decode_file_name(file_details.link_target(system.any_path(next)))
+      if target.starts_with("/") { place = @root }
+      pending += names_in_reverse(target)
+    } else {
+      place = Place { path: next, metadata }
+    }
+  }
+
+  place
+}
+
+fn names_in_reverse(path: Str) -> List<Text> {
+  path.split('/').filter(name => name != "").map(name => "{name}").reversed()
+}
+
+fn id_of(place: Place) -> FileId {
+  FileId { device: place.metadata.device, inode: place.metadata.inode }
+}
+
+fn Viewpoint.is_program(self, file: Metadata) -> Bool {
+  file.kind is :file and may_execute(@user, file)
+}
+
+// To execute a folder is to pass through it.
+fn may_execute(user: User, file: Metadata) -> Bool {
+  if user.id == 0 { return file.kind is :folder or (file.mode & 0o111) != 0 }
+  bit = if file.user == user.id {
+    0o100
+  } else if user.groups.has(file.group) {
+    0o010
+  } else {
+    0o001
+  }
+
+  (file.mode & bit) != 0
+}
