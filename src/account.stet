@@ -2,8 +2,9 @@
 import ./differences { Difference }
 import ./launch { Ancestry }
 import ./origins { Origin }
+import ./selections { Selection }
 
-pub data Finding { difference: Difference, origin: Origin }
+pub data Finding { difference: Difference, origin: Origin, selection: Selection? }
 
 // If the processes `are_related`, each ancestry ends at the nearest ancestor that both have.
 pub data Account {
@@ -29,7 +30,11 @@ pub fn investigate(working: Ancestry, failing: Ancestry, path_names: [Text]) -> 
   }
 
   findings = differences.between(good[0], bad[0], path_names).map(difference => {
-    Finding { difference, origin: origins.trace_back(difference, good, bad) }
+    Finding {
+      difference,
+      origin: origins.trace_back(difference, good, bad),
+      selection: selections.of_difference(difference, good[0], bad[0]),
+    }
   })
 
   Account { working: copy good, failing: copy bad, are_related: common is not none, findings }

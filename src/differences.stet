@@ -105,7 +105,7 @@ fn subjects(working: Launch, failing: Launch, path_names: [Text]) -> List<Subjec
   all
 }
 
-fn sorted_names<V>(first: Map<Text, V>, second: Map<Text, V>) -> List<Text> {
+pub fn sorted_names<V>(first: Map<Text, V>, second: Map<Text, V>) -> List<Text> {
   claim every name: Text { result.has(name) == (first.has(name) or second.has(name)) }
 
   (first.keys() + second.keys().filter(name => not first.has(name))).sorted()

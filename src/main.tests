@@ -173,3 +173,21 @@ test "one process may be the other's parent, or no relation" with scenarios {
     expect report.contains("not pinned: init (pid 1) and job (pid 40) already differ")
   })
 }
+
+test "the programs that a path selects are named, unless it's secret" with scenarios {
+  good = Process { ..working, environment: ["PATH=/new:/old"] }
+  with_processes([good, Process { ..failing, environment: ["PATH=/old"] }], () => {
+    for path in ["/new/job", "/old/job", "/new/cc"] { fake_proc.install(path) }
+    expect_lines("""
+      1. PATH differs, and selects different programs
+         working: "/new:/old"
+         failing: "/old"
+         only working: /new
+         programs affected:
+           job (in the command): working finds /new/job, failing /old/job
+           cc: working finds /new/cc, failing nothing
+      """)
+
+    expect not run_command("20 30 --secret PATH").stdout.contains("/")
+  })
+}

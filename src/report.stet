@@ -4,6 +4,7 @@ import ./differences { Difference, Subject, Value, only_in }
 import ./display { Display }
 import ./launch { Folder, Identity, Launch }
 import ./origins { Change }
+import ./selections { Choice }
 
 pub data Report { account: Account, display: Display }
 
@@ -60,18 +61,29 @@ fn Report.unread(self, side: Str, process: Launch) -> List<Text> {
 }
 
 fn Report.finding(self, number: Int, finding: Finding) -> List<Text> {
-  details = @values(finding.difference) + @origin(finding)
-  var lines: List<Text> = ["{number}. {@headline(finding)}"]
+  details = @values(finding.difference) + @selection(finding) + @origin(finding)
+  var lines: List<Text> = ["{number}. {@headline(finding.difference)}{consequence(finding)}"]
   for detail in details { lines.push("   {detail}") }
   lines
 }
 
-fn Report.headline(self, finding: Finding) -> Text {
-  difference = finding.difference
+fn Report.headline(self, difference: Difference) -> Text {
   name = @subject(difference.subject)
   if difference.working is :unset { return "{name} is set only on the failing side" }
   if difference.failing is :unset { return "{name} is set only on the working side" }
   if difference.subject is :arguments { "{name} differ" } else { "{name} differs" }
+}
+
+fn consequence(finding: Finding) -> Text {
+  selection = finding.selection else return ""
+  noun = selection.wanted.noun
+  link = if finding.difference.subject is :folder { "and PATH" } else { "and" }
+  match selection.effect() {
+    :same => ", {link} selects the same {noun}"
+    :other_links => ", {link} reaches the same {noun} by other links"
+    :different => ", {link} selects different {noun}"
+    :unsure => ", {link} may select different {noun}"
+  }
 }
 
 fn Report.subject(self, subject: Subject) -> Text {
@@ -165,6 +177,42 @@ fn Report.list_changes(self, working: [Text], failing: [Text]) -> List<Text> {
   }
 
   lines
+}
+
+fn Report.selection(self, finding: Finding) -> List<Text> {
+  selection = finding.selection else return []
+  if @is_withheld(:search_path(selection.variable)) { return [] }
+
+  var lines = List<Text>()
+  difference = finding.difference
+  if selection.wanted is :programs
+      and (difference.working is :unset or difference.failing is :unset) {
+    lines.push("without PATH, the search is taken to be {selections.default_path.join(":")}")
+  }
+
+  if not selection.choices.is_empty() {
+    lines.push("{selection.wanted.noun} affected:")
+    lines += @display
+      .first_few(selection.choices, choice => @choice(choice))
+      .map(line => "  {line}")
+  }
+
+  if not selection.unread.is_empty() {
+    lines.push("couldn't look in: {@display.list(selection.unread)}")
+  }
+
+  lines
+}
+
+fn Report.choice(self, choice: Choice) -> Text {
+  outcome = match choice.outcome {
+    :replaced(good, bad) => "working finds {@display.word(good)}, failing {@display.word(bad)}"
+    :only_working(good) => "working finds {@display.word(good)}, failing nothing"
+    :relinked(good, bad) => "one file, as {@display.word(good)} and as {@display.word(bad)}"
+    :only_failing(bad) => "working finds nothing, failing {@display.word(bad)}"
+  }
+
+  "{@display.word(choice.name)}{if choice.is_named { " (in the command)" } else { "" }}: {outcome}"
 }
 
 fn Report.origin(self, finding: Finding) -> List<Text> {

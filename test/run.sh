@@ -65,4 +65,16 @@ await run.pid
 expect_exit 1 "$good" "$pid"
 expect_text "first appears on the failing side in runner (pid $(cat runner.pid)), a child of"
 
+mkdir tools
+cp job tools/sleep
+env -i PATH="$here/tools:/usr/bin:/bin" ./job shadowed.pid &
+await shadowed.pid
+expect_exit 1 "$good" "$pid"
+expect_text 'PATH differs, and selects different programs'
+expect_text "sleep (in the command): working finds /usr/bin/sleep, failing $here/tools/sleep"
+
+rm tools/sleep
+expect_exit 1 "$good" "$pid"
+expect_text 'PATH differs, and selects the same programs'
+
 expect_exit 2 "$good" 99999999

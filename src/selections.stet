@@ -1,0 +1,107 @@
+// Works out whether two search paths select different programs.
+import ./differences { Difference, Value }
+import ./launch { Launch }
+import ./lookup { Catalog, Found, Wanted }
+
+// What the C library searches when PATH isn't set. A shell may search more.
+pub const default_path: List<Text> = ["/bin", "/usr/bin"]
+
+// How the two searches for one name end, with the most telling first.
+pub type Outcome =
+  | replaced(working: Text, failing: Text)
+  | only_working(Text)
+  // One file, reached from different folders. That matters to some, such as a virtual
+  // environment's python.
+  | relinked(working: Text, failing: Text)
+  | only_failing(Text)
+
+// `is_named` means that the name is in either process's command line.
+pub data Choice { name: Text, outcome: Outcome, is_named: Bool }
+
+// Names that aren't in `choices` select the same on both sides, unless something is `unread`.
+pub data Selection { variable: Text, wanted: Wanted, choices: List<Choice>, unread: List<Text> }
+
+// Returns none if the difference has no bearing on a search.
+pub fn of_difference(difference: Difference, working: Launch, failing: Launch) -> Selection? {
+  match difference.subject {
+    :search_path(name) => search(name, difference.working, difference.failing, working, failing)
+    :folder => {
+      // One PATH can select different programs by its relative entries. If PATH differs too, its
+      // own finding covers those.
+      :known(path) = differences.value_of(working, :search_path("PATH")) else return none
+      if differences.value_of(failing, :search_path("PATH")) != :known(path) { return none }
+      if searched("PATH", path).all(entry => entry.starts_with("/")) { return none }
+      search("PATH", path, path, working, failing)
+    }
+    :variable(_) | :arguments | :limit(_) | :umask => none
+  }
+}
+
+fn search(variable: Str, good: Value, bad: Value, working: Launch, failing: Launch) -> Selection {
+  wanted: Wanted = if variable == "PATH" { :programs } else { :files }
+  first = catalog_of(working, searched(variable, good), wanted)
+  second = catalog_of(failing, searched(variable, bad), wanted)
+  Selection {
+    variable,
+    wanted,
+    choices: choices(first, second, Set.of(command_names(working) + command_names(failing))),
+    unread: Set.of(first.unread + second.unread).keys(),
+  }
+}
+
+fn searched(variable: Str, value: Value) -> List<Text> {
+  if value is :entries(entries) { entries } else if variable == "PATH" { default_path } else { [] }
+}
+
+fn catalog_of(process: Launch, entries: [Text], wanted: Wanted) -> Catalog {
+  if process.identity is :running(pid, _, _) and process.user is :known(user) {
+    lookup.catalog(pid, user, entries, wanted)
+  } else {
+    Catalog { unread: copy entries }
+  }
+}
+
+// The last part of each word, so that both `/opt/bin/python` and `sh -c "python x"` name python.
+fn command_names(process: Launch) -> List<Text> {
+  :known(arguments) = process.arguments else return []
+  arguments.flat_map(argument => {
+    argument.words().map(word => "{word.cut_last('/').1 else word}")
+  })
+}
+
+fn choices(working: Catalog, failing: Catalog, named: Set<Text>) -> List<Choice> {
+  differences.sorted_names(working.by_name, failing.by_name)
+    .filter_map(name => {
+      outcome = try outcome_of(working.by_name.get(name), failing.by_name.get(name))
+      Choice { name, outcome, is_named: named.has(name) }
+    })
+    .sorted_by(choice => (not choice.is_named, position(choice.outcome)))
+}
+
+// Returns none if the searches end alike, however the folder is spelled.
+fn outcome_of(working: Found?, failing: Found?) -> Outcome? {
+  match (working, failing) {
+    (some(good), some(bad)) if good.file != bad.file => :replaced(good.path, bad.path)
+    (some(good), some(bad)) if good.folder != bad.folder => :relinked(good.path, bad.path)
+    (some(good), none) => :only_working(good.path)
+    (none, some(bad)) => :only_failing(bad.path)
+    else => none
+  }
+}
+
+table position(outcome: Outcome) -> Int {
+  :replaced(_, _)  => 0
+  :only_working(_) => 1
+  :relinked(_, _)  => 2
+  :only_failing(_) => 3
+}
+
+pub type Effect = same | other_links | different | unsure
+
+pub fn Selection.effect(self) -> Effect {
+  claim (result is :same) == (@choices.is_empty() and @unread.is_empty())
+
+  if not @unread.is_empty() { return :unsure }
+  if @choices.is_empty() { return :same }
+  if @choices.all(choice => choice.outcome is :relinked(_, _)) { :other_links } else { :different }
+}
