@@ -2,16 +2,19 @@
 import ./differences { Difference }
 import ./launch { Ancestry }
 import ./origins { Origin }
+import ./ranking { Concern }
 import ./selections { Selection }
 
-pub data Finding { difference: Difference, origin: Origin, selection: Selection? }
+pub data Finding { difference: Difference, origin: Origin, selection: Selection?, concern: Concern }
+
+pub fn Finding.is_meaningful(self) -> Bool { @concern.tier is not :noise }
 
 // If the processes `are_related`, each ancestry ends at the nearest ancestor that both have.
 pub data Account {
   working: Ancestry,
   failing: Ancestry,
   are_related: Bool,
-  findings: List<Finding>,
+  findings: List<Finding>,  // with the likeliest cause first
 }
 
 pub table Verdict | exit_code: u8 {
@@ -22,6 +25,12 @@ pub table Verdict | exit_code: u8 {
 
 // `path_names` are the variables that hold search paths.
 pub fn investigate(working: Ancestry, failing: Ancestry, path_names: [Text]) -> Account {
+  // Ranking loses no difference, and adds none.
+  claim result.findings.size == differences.between(working[0], failing[0], path_names).size
+  claim every difference in differences.between(working[0], failing[0], path_names) {
+    any finding in result.findings { finding.difference == difference }
+  }
+
   common = origins.common_ancestor(working, failing)
   (good, bad) = if common is some((working_height, failing_height)) {
     (working[..working_height + 1], failing[..failing_height + 1])
@@ -29,25 +38,28 @@ pub fn investigate(working: Ancestry, failing: Ancestry, path_names: [Text]) -> 
     (working[..], failing[..])
   }
 
-  findings = differences.between(good[0], bad[0], path_names).map(difference => {
+  var findings = differences.between(working[0], failing[0], path_names).map(difference => {
+    selection = selections.of_difference(difference, working[0], failing[0])
     Finding {
       difference,
       origin: origins.trace_back(difference, good, bad),
-      selection: selections.of_difference(difference, good[0], bad[0]),
+      selection,
+      concern: ranking.concern(difference, selection),
     }
   })
 
+  findings.sort_by(finding => Int(finding.concern))
   Account { working: copy good, failing: copy bad, are_related: common is not none, findings }
 }
 
 pub fn Account.verdict(self) -> Verdict {
-  claim (result is :different) == not @findings.is_empty()
+  claim (result is :different) == any finding in @findings { finding.concern.tier is not :noise }
   claim if result is :alike {
     differences.unread_parts(@working[0]).is_empty()
       and differences.unread_parts(@failing[0]).is_empty()
   }
 
-  if not @findings.is_empty() { return :different }
+  if @findings.any(finding => finding.is_meaningful()) { return :different }
   unread = differences.unread_parts(@working[0]) + differences.unread_parts(@failing[0])
   if unread.is_empty() { :alike } else { :unsure }
 }

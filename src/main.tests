@@ -191,3 +191,44 @@ test "the programs that a path selects are named, unless it's secret" with scena
     expect not run_command("20 30 --secret PATH").stdout.contains("/")
   })
 }
+
+test "the account is ranked" with scenarios {
+  good = Process { ..working, environment: ["A=1", "B=1", "PATH=/a", "SHLVL=1"] }
+  bad = Process {
+    ..failing,
+    environment: ["A=2", "LD_PRELOAD=x", "PATH=/b", "TZ=UTC"],
+    open_files: "64 4096",
+  }
+
+  with_processes([good, bad], () => {
+    outline = run_command("20 30").stdout.lines().filter(line => line != "" and line[0] != ' ')
+    expect outline[3..].map(line => "{line}") == [
+      "== Likely causes ==",
+      "1. LD_PRELOAD is set only on the failing side",
+      "2. The limit on open files differs",
+      "== Possible causes ==",
+      "3. TZ is set only on the failing side",
+      "4. B is set only on the working side",
+      "5. A differs",
+      "== Unlikely causes ==",
+      "6. PATH differs, and selects the same programs",
+      "Session noise, which --all shows: SHLVL",
+      "Folders, limits and masks are as they are now, and may have changed since launch.",
+    ]
+  })
+}
+
+test "session noise alone isn't a meaningful difference" with scenarios {
+  with_processes([working, Process { ..failing, environment: ["SHLVL=2", "_=job"] }], () => {
+    expect_lines(
+      "No meaningful differences.\n\nSession noise, which --all shows: SHLVL, _",
+      exit_code: 0,
+    )
+
+    expect_lines(
+      "== Session noise ==\n\n1. SHLVL is set only on the failing side",
+      "-a",
+      exit_code: 0,
+    )
+  })
+}

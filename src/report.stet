@@ -16,7 +16,18 @@ pub fn Report.text(self) -> Text {
     :different => {}
   }
 
-  for at, finding in @account.findings { paragraphs.push(@finding(at + 1, finding)) }
+  findings = @account.findings
+  for at, finding in findings {
+    if not finding.is_meaningful() and not @display.shows_all {
+      paragraphs.push([@noise(findings[at..])])
+      break
+    }
+
+    tier = finding.concern.tier
+    if at == 0 or findings[at - 1].concern.tier != tier { paragraphs.push(["== {tier.title} =="]) }
+    paragraphs.push(@finding(at + 1, finding))
+  }
+
   paragraphs.push(@caveats())
   paragraphs.filter(lines => not lines.is_empty()).map(lines => lines.join("\n") + "\n").join("\n")
 }
@@ -43,6 +54,11 @@ fn Report.process(self, identity: Identity) -> Text {
     :out_of_sight(pid) => "pid {pid}"
     :lost => "a lost launcher"
   }
+}
+
+fn Report.noise(self, findings: [Finding]) -> Text {
+  names = findings.map(finding => @subject(finding.difference.subject))
+  "Session noise, which --all shows: {names.join(", ")}"
 }
 
 fn Report.caveats(self) -> List<Text> {

@@ -1,6 +1,7 @@
 // Decides which variables are secret, and takes their values out of other text.
 import system
 import ./launch { Launch }
+import ./name_patterns
 
 const mask_text = "***"
 
@@ -40,20 +41,7 @@ fn must_mask(marks: [Text], name: Str, value: Str) -> Bool {
 }
 
 fn is_marked(marks: [Text], name: Str) -> Bool {
-  marks.any(mark => matches(mark.upper_ascii(), name.upper_ascii()))
-}
-
-// In a pattern, * stands for any text.
-fn matches(pattern: Str, name: Str) -> Bool {
-  (prefix, some(after_prefix)) = pattern.cut('*') else return pattern == name
-  var rest = name.strip_prefix(prefix) else return false
-  parts = after_prefix.split('*').list()
-  for at, part in parts {
-    if at == parts.size - 1 { return rest.ends_with(part) }
-    rest = rest.cut_text(part).1 else return false
-  }
-
-  true
+  marks.any(mark => name_patterns.matches(mark.upper_ascii(), name.upper_ascii()))
 }
 
 fn looks_secret(name: Str) -> Bool {

@@ -1,0 +1,38 @@
+import ./launch { Limit }
+import ./lookup { Wanted }
+import ./selections { Choice, Outcome }
+
+fn of_name(name: Str) -> Concern { of_variable(name, :text("x")) }
+
+expect of_name("LD_PRELOAD") == :code_loading
+expect of_name("https_proxy") == :behavior_setting
+expect of_name("SHLVL") == :session_bookkeeping
+expect of_name("DB_PWD") == :other_variable
+expect of_variable("DB_PWD", :unset) == :missing_variable
+
+fn of_limit(soft: u64, hard: u64) -> Concern {
+  working = Value.limit(Limit { soft: 10, hard: 20, unit: "" })
+  failing = Value.limit(Limit { soft, hard, unit: "" })
+  concern(Difference { subject: :limit("processes"), working, failing }, none)
+}
+
+expect of_limit(9, 20) == :lower_limit
+expect of_limit(launch.unlimited, launch.unlimited) == :other_limit
+expect of_limit(10, 10) == :other_limit
+
+fn of_outcomes(
+  wanted: Wanted,
+  outcomes: [Outcome],
+  is_named: Bool = false,
+  unread: [Text] = [],
+) -> Concern {
+  choices = outcomes.map(outcome => Choice { name: "cc", outcome, is_named })
+  of_search(Selection { variable: "P", wanted, choices, unread: copy unread })
+}
+
+expect of_outcomes(:programs, [:relinked("a", "b")], is_named: true) == :command_replaced
+expect of_outcomes(:programs, [:only_working("a")]) == :selection_changed
+expect of_outcomes(:programs, [:only_failing("a")]) == :search_path
+expect of_outcomes(:programs, []) == :same_programs
+expect of_outcomes(:programs, [], unread: ["/a"]) == :search_path
+expect of_outcomes(:files, []) == :search_path
