@@ -25,6 +25,33 @@ test "an earlier duplicate changes the order, so it counts" {
   expect differing(sample(["PATH=/a:/b"]), sample(["PATH=/b:/a:/b"])) == [:search_path("PATH")]
 }
 
+table Entry | text: Str {
+  a         | "/a"
+  b         | "/b"
+  here      | ""
+}
+
+test "paths are alike just when their folders first come in the same order" (
+  good: List<Entry>,
+  bad: List<Entry>,
+) {
+  (first, second) = ([Entry.a] + good, [Entry.a] + bad)
+  is_alike = Entry.all.all(x => {
+    first.has(x) == second.has(x)
+      and Entry.all.all(y => comes_before(first, x, y) == comes_before(second, x, y))
+  })
+
+  expect differing(with_path(first), with_path(second)).is_empty() == is_alike
+}
+
+fn comes_before(path: [Entry], x: Entry, y: Entry) -> Bool {
+  path.find(x) is some(i) and path.find(y) is some(j) and i < j
+}
+
+fn with_path(path: [Entry]) -> Launch {
+  sample(["PATH={path.map(entry => "{entry.text}").join(":")}"])
+}
+
 test "arguments, folders, masks and limits are compared" {
   failing = Launch {
     ..sample(arguments: ["-v"]),

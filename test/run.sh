@@ -77,4 +77,11 @@ rm tools/sleep
 expect_exit 1 "$good" "$pid"
 expect_text 'PATH differs, and selects the same programs'
 
+# The launcher exits at once, so the job is adopted by a process in another session.
+env -i PATH=/usr/bin:/bin setsid sh -c 'umask 027; ./job orphan.pid &'
+await orphan.pid
+expect_exit 1 "$good" "$pid"
+expect_text '< a lost launcher <'
+if grep 'on the failing side in' out; then exit 1; fi
+
 expect_exit 2 "$good" 99999999

@@ -1,0 +1,41 @@
+#!/bin/sh
+# Compares launches that are near the kernel's limit on arguments and environment, which is usually
+# 2 MiB, with one of them under 100 ancestors.
+set -eu
+
+started=
+trap 'kill $started 2> /dev/null || :' EXIT
+
+# Stays alive as the parent of another copy, until the last one becomes a job.
+cat > nest <<'END'
+#!/bin/sh
+if [ "$1" -gt 0 ]; then ./nest $(($1 - 1)) "$2"; exit; fi
+exec env $(cat "$2.env") /bin/sh -c 'sleep 120 & echo $$ $! > "$0.pids"; wait' "$2" $(cat "$2.args")
+END
+chmod +x nest
+
+for side in good bad; do
+  seq -f "V%g=$side" 30000 > $side.env
+  seq -f "PIN_%g=zq7$side" 1000 | awk '{ print $0 NR }' >> $side.env
+  echo "PATH=$(seq -f "/$side%g" -s : 10000):/usr/bin:/bin" >> $side.env
+  seq -f "$side%g" 30000 > $side.args
+done
+
+./nest 0 good &
+./nest 100 bad &
+tries=0
+until [ -s good.pids ] && [ -s bad.pids ]; do
+  tries=$((tries + 1))
+  [ "$tries" -lt 1200 ] || { echo 'the jobs never started'; exit 1; }
+  sleep 0.05
+done
+started="$(cat good.pids bad.pids)"
+
+code=0
+"$PROGRAM" "$(cut -d ' ' -f 1 good.pids)" "$(cut -d ' ' -f 1 bad.pids)" --all --secret 'PIN_*' > out \
+  || code=$?
+[ "$code" = 1 ]
+[ "$(grep -c '^[0-9]*\. V[0-9]* differs$' out)" = 30000 ]
+[ "$(grep -c '^   failing: hidden$' out)" -ge 1000 ]
+grep -q 'PATH differs, and selects the same programs' out
+if grep -q zq7 out; then exit 1; fi
