@@ -1,6 +1,6 @@
 // Decides which variables are secret, and takes their values out of other text.
 import system
-import ./launch { Launch }
+import ./launch { Environment, Launch }
 import ./name_patterns
 
 const mask_text = "***"
@@ -19,21 +19,31 @@ pub type Secrets { marks: List<Text>, pub readonly values: List<List<u8>> }
 
 // Takes the values from every ancestor too, since one may have turned a variable into an argument.
 pub fn Secrets.collect(marks: [Text], launches: [Launch]) -> Secrets {
-  var values = Set<List<u8>>()
-  for each in launches {
-    :known(environment) = each.environment else continue
-    for name, value in environment.values {
-      if must_mask(marks, name, value) { values.add(system.raw_name_bytes(value)) }
-    }
-
-    for repeat in environment.repeats {
-      if must_mask(marks, repeat.name, repeat.value) {
-        values.add(system.raw_name_bytes(repeat.value))
-      }
-    }
+  claim every each in launches {
+    if each.environment is :known(environment) { has_marked(result.values, marks, environment) }
   }
 
-  Secrets { marks: copy marks, values: values.keys() }
+  values = launches.flat_map(each => values_to_mask(marks, each))
+  Secrets { marks: copy marks, values: Set.of(values).keys() }
+}
+
+fn values_to_mask(marks: [Text], process: Launch) -> List<List<u8>> {
+  claim if process.environment is :known(environment) { has_marked(result, marks, environment) }
+
+  :known(environment) = process.environment else return []
+  var values = List<List<u8>>()
+  for name, value in environment.values {
+    if must_mask(marks, name, value) { values.push(system.raw_name_bytes(value)) }
+  }
+
+  repeats = environment.repeats.filter(repeat => must_mask(marks, repeat.name, repeat.value))
+  values + repeats.map(repeat => system.raw_name_bytes(repeat.value))
+}
+
+spec fn has_marked(values: [List<u8>], marks: [Text], environment: Environment) -> Bool {
+  every name, value in environment.values {
+    if is_marked(marks, name) { values.has(system.raw_name_bytes(value)) }
+  }
 }
 
 fn must_mask(marks: [Text], name: Str, value: Str) -> Bool {
