@@ -114,8 +114,12 @@ fn Report.subject(self, subject: Subject) -> Text {
 
 // Returns whether the subject's values, and all that's worked out from them, have to be left out.
 fn Report.is_withheld(self, subject: Subject) -> Bool {
+  @would_leak(subject, @account.working[0]) or @would_leak(subject, @account.failing[0])
+}
+
+fn Report.would_leak(self, subject: Subject, process: Launch) -> Bool {
   secrets = @display.secrets
-  [@account.working[0], @account.failing[0]].any(process => match subject {
+  match subject {
     :variable(name) => secrets.is_secret(name)
     :search_path(name) => secrets.is_secret(name)
       or (differences.value_of(process, :variable(name)) is :known(:text(whole))
@@ -124,7 +128,7 @@ fn Report.is_withheld(self, subject: Subject) -> Bool {
     :arguments => (secrets.has_marks() and process.environment is :unreadable(_))
       or (process.arguments is :known(words) and secrets.would_be_cut(words.join(" "), ' '))
     :limit(_) | :folder | :umask => false
-  })
+  }
 }
 
 fn Report.values(self, difference: Difference) -> List<Text> {
