@@ -9,6 +9,7 @@ import ./search_paths
 import ./secrets { Secrets }
 
 const trouble = 2
+const broken_pipe = 141  // what a shell reports for SIGPIPE
 
 type Pid = Int where it > 0, "has to be a process ID"
 
@@ -60,7 +61,8 @@ fn main() -> u8 {
       processes.CannotRead(process) => {
         io.report(trouble, "whymine: can't read pid {process.pid}: {process.obstacle.explanation}")
       }
-      io.Error(reason) => io.report(trouble, "whymine: the output is incomplete: {reason}")
+      io.Error(error) if error.reason is :closed => broken_pipe
+      io.Error(error) => io.report(trouble, "whymine: the output is incomplete: {error}")
     }
   }
 }

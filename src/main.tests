@@ -1,5 +1,5 @@
 // These tests run the real main on a simulated machine.
-import server/scenarios { CommandResult, main_host, run_command }
+import server/scenarios { CommandResult, main_host, run_command, start_command }
 import ./fake_proc { Process }
 
 const working = Process { pid: 20, parent: 2 }
@@ -230,5 +230,13 @@ test "session noise alone isn't a meaningful difference" with scenarios {
       "-a",
       exit_code: 0,
     )
+  })
+}
+
+test "a reader that goes away ends the tool with 141" with scenarios {
+  with_processes([working, failing], () => {
+    process = start_command("20 30")
+    process.close_output()
+    expect process.wait_for_exit(1m) == 141
   })
 }
