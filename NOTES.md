@@ -19,3 +19,26 @@
 5. No difference is lost: each is in the account, or is named as session noise.
 6. Looking changes nothing: no file is written, no program is run and no process is signaled.
 7. Nothing that a process holds can send control codes to my terminal.
+
+## Other rules
+- A name looks secret if a word such as KEY, TOKEN, SECRET or PASSWORD comes between its
+  underscores. Such a value is masked elsewhere only if it has 6 bytes or more. Marks ignore case.
+- Of a secret, the report says only whether it's set, is empty, or differs.
+- Arguments or a search path are hidden whole if splitting them would cut a secret. So are the
+  arguments if `--secret` is given and either process's environment is unreadable.
+- Secrets are collected from all readable ancestors. One held only by an unreadable ancestor can't
+  be known.
+- If a variable is given twice, its first value counts, as it does for getenv.
+- An environment that a process has overwritten with a title is unreadable, as are its arguments.
+- A difference first appears just below the nearest value that the two sides had in common. A
+  change above that isn't blamed.
+- An argument is traced through the ancestors whose own arguments have the same word.
+- A process that's in another session than its parent, and doesn't lead it, is taken to have been
+  adopted, and nothing is pinned on that step. Other adoptions can't be told from launches.
+- Programs are looked up with each process's own root, working folder and user, by mode bits alone.
+  Access control lists, noexec mounts, and a shell's aliases and cache aren't considered.
+- A search is made only if the paths differ, or if PATH has a relative entry and the working
+  folders differ. An unset PATH is taken for /bin:/usr/bin.
+- Search paths other than PATH are compared by the names directly in their folders, and are never
+  ranked as unlikely.
+- A thread's ID stands for its process. Comparing a process with itself is refused.
