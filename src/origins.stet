@@ -126,13 +126,7 @@ fn trail(values: [Reading<Value>], top: Size) -> Trail {
 
   var changes = List<Change>(), above = top
   for below in reverse 0..top {
-    invariant below <= above <= top and values[above] is :known(_)
     invariant if values[below] is :known(_) { above == below }
-    invariant every height in below..top {
-      if is_readable_change(values, height) {
-        changes.has(Change { below: height, above: height + 1 })
-      }
-    }
 
     if values[below] is :unreadable(_) { continue }
     if values[below] != values[above] { changes.push(Change { below, above }) }

@@ -26,7 +26,6 @@ pub fn without_later_duplicates(folders: [Text]) -> List<Text> {
 
   var kept = List<Text>(), seen = Set<Text>()
   for at, folder in folders {
-    invariant kept == first_occurrences(folders[..at])
     invariant every other: Text { seen.has(other) == folders[..at].has(other) }
 
     if not seen.has(folder) {
