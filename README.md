@@ -50,16 +50,16 @@ the process itself.
 
 ## What's proved
 
-- What is printed on standard output has just been masked, and masked text holds none of the
-  collected secrets. The value of each marked variable is collected from every environment that was
-  read. Matching names to marks, and masking a value before it's escaped, split or shortened, are
-  only tested. An encoded or partial copy of a secret isn't recognized.
+- The report is masked just before it's printed, and masked text holds none of the collected
+  secrets. Each marked variable's value is collected from every environment that was read. Matching
+  names to marks, collecting the later values of a repeated name, and masking a value before it's
+  escaped, split or shortened are only tested. An encoded or partial copy isn't recognized.
 - Each change in a trace has two ends that were both read, and that differ. Choosing where a trace
   starts, and calling a change pinned only when its ends are parent and child, are only tested.
 - A later duplicate doesn't change the list that a search path is compared by, and dropping
   duplicates never changes the folder in which a search ends. Splitting at colons is only tested.
-- Whatever was read on both sides and differs is a finding, and nothing else is. Putting findings
-  into words is only tested.
+- Whatever was read on both sides and differs is a finding, and nothing else is. Picking each value
+  out of a launch, and putting findings into words, are only tested.
 - The verdict is "alike" only if all five parts of both launches were read, and two paths are said
   to select the same only if no place was recorded as unread. Noticing that something is unreadable
   is only tested.
