@@ -1,6 +1,6 @@
 // All that a comparison found out, before it's put into words.
 import ./differences { Difference }
-import ./launch { Ancestry }
+import ./launch { Ancestry, Launch }
 import ./origins { Origin }
 import ./ranking { Concern }
 import ./selections { Selection }
@@ -9,13 +9,20 @@ pub data Finding { difference: Difference, origin: Origin, selection: Selection?
 
 pub fn Finding.is_meaningful(self) -> Bool { @concern.tier is not :noise }
 
-// If the processes `are_related`, each ancestry ends at the nearest ancestor that both have.
-pub data Account {
-  working: Ancestry,
-  failing: Ancestry,
-  are_related: Bool,
-  findings: List<Finding>,  // with the likeliest cause first
+pub spec fn Finding.is_founded(self, working: [Launch], failing: [Launch]) -> Bool {
+  origins.is_founded(@origin.working, @difference.subject, working)
+    and origins.is_founded(@origin.failing, @difference.subject, failing)
 }
+
+// If the processes `are_related`, each ancestry ends at the nearest ancestor that both have.
+pub type Account {
+  pub readonly working: Ancestry,
+  pub readonly failing: Ancestry,
+  pub readonly are_related: Bool,
+  pub readonly findings: List<Finding>,  // with the likeliest cause first
+}
+  // Each origin is borne out by these two ancestries.
+  claim every finding in @findings { finding.is_founded(@working, @failing) }
 
 pub table Verdict | exit_code: u8 {
   alike           | 0
@@ -25,6 +32,9 @@ pub table Verdict | exit_code: u8 {
 
 // `path_names` are the variables that hold search paths.
 pub fn investigate(working: Ancestry, failing: Ancestry, path_names: [Text]) -> Account {
+  // Each side keeps its own ancestors, with none skipped.
+  claim is_start_of(result.working, working) and is_start_of(result.failing, failing)
+
   // Ranking loses no difference, and adds none.
   claim result.findings.size == differences.between(working[0], failing[0], path_names).size
   claim every difference in differences.between(working[0], failing[0], path_names) {
@@ -50,6 +60,10 @@ pub fn investigate(working: Ancestry, failing: Ancestry, path_names: [Text]) -> 
 
   findings.sort_by(finding => Int(finding.concern))
   Account { working: copy good, failing: copy bad, are_related: common is not none, findings }
+}
+
+spec fn is_start_of(part: [Launch], whole: [Launch]) -> Bool {
+  part.size <= whole.size and identical(part, whole[..part.size])
 }
 
 pub fn Account.verdict(self) -> Verdict {

@@ -69,7 +69,8 @@ pub fn between(working: Launch, failing: Launch, path_names: [Text]) -> List<Dif
   found_so_far
 }
 
-spec fn differs(working: Launch, failing: Launch, subject: Subject) -> Bool {
+// The subject could be read in both launches, and isn't the same.
+pub spec fn differs(working: Launch, failing: Launch, subject: Subject) -> Bool {
   value_of(working, subject) is :known(good)
     and value_of(failing, subject) is :known(bad)
     and good != bad

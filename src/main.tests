@@ -155,6 +155,20 @@ test "nobody is blamed for a step with an unreadable side" with scenarios {
   })
 }
 
+test "nobody is blamed across several unreadable ancestors" with scenarios {
+  count = each(2, 3)
+  wrappers = List.filled_by(count, i => Process { pid: 4 + i, parent: 3 + i, name: "wrap" })
+  bad = Process { ..failing, parent: 3 + count, environment: ["TZ=CET"] }
+  with_processes(wrappers + [working, bad], () => {
+    for wrapper in wrappers { deny("/proc/{wrapper.pid}/environ") }
+    unread = wrappers.reversed().map(wrapper => "wrap (pid {wrapper.pid}): permission denied")
+    expect_lines(
+      "   failing: \"CET\"\n   not pinned: changes on the failing side between runner (pid 3) and "
+        + "job (pid 30); can't read {unread.join("; ")}"
+    )
+  })
+}
+
 test "the parent that adopted a process isn't blamed" with scenarios {
   with_processes([working, Process { ..failing, parent: 1, session: 9, umask: "0077" }], () => {
     expect_lines(

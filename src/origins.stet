@@ -6,7 +6,11 @@ import ./launch { Launch, Reading }
 // The value changed on the way down from `above` to `below`. Those between them are unreadable.
 pub data Change { below: Size, above: Size }
 
-pub fn Change.is_pinned(self) -> Bool { @above - @below == 1 }
+pub fn Change.is_pinned(self) -> Bool {
+  claim result == (@above == @below + 1)
+
+  @above - @below == 1
+}
 
 // One side's changes, with the earliest first, and the ancestor from which they start.
 pub data Trail { top: Size, changes: List<Change> }
@@ -29,8 +33,8 @@ pub fn common_ancestor(working: [Launch], failing: [Launch]) -> (Size, Size)? {
 
 // Each ancestry should end at the common ancestor, since nothing above it can tell the sides apart.
 pub fn trace_back(difference: Difference, working: [Launch], failing: [Launch]) -> Origin {
-  claim every change in result.working.changes { was_seen(change, difference.subject, working) }
-  claim every change in result.failing.changes { was_seen(change, difference.subject, failing) }
+  claim is_founded(result.working, difference.subject, working)
+  claim is_founded(result.failing, difference.subject, failing)
 
   if difference is Difference { subject: :arguments, working: :words(good), failing: :words(bad) } {
     distinct = Set.of(only_in(good, bad) + only_in(bad, good))
@@ -46,12 +50,16 @@ pub fn trace_back(difference: Difference, working: [Launch], failing: [Launch]) 
   )
 }
 
-// The processes at both ends of the change could be read, and they really differ.
-spec fn was_seen(change: Change, subject: Subject, ancestry: [Launch]) -> Bool {
-  change.below < change.above < ancestry.size
-    and differences.value_of(ancestry[change.below], subject) is :known(lower)
-    and differences.value_of(ancestry[change.above], subject) is :known(upper)
-    and lower != upper
+// The processes at both ends of each change could be read, and they really differ. Nobody who could
+// be read is skipped.
+pub spec fn is_founded(trail: Trail, subject: Subject, ancestry: [Launch]) -> Bool {
+  every change in trail.changes {
+    change.below < change.above < ancestry.size
+      and differences.differs(ancestry[change.below], ancestry[change.above], subject)
+      and every height in change.below + 1..change.above {
+        differences.value_of(ancestry[height], subject) is :unreadable(_)
+      }
+  }
 }
 
 // Arguments aren't inherited, but wrappers pass them on. So only the `distinct` words, which just
@@ -96,13 +104,14 @@ fn highest_known(values: [Reading<Value>]) -> Size {
   values.find_last_where(value => value is :known(_)) else panic("a difference has known values")
 }
 
-// Both ends of each change were read, and they differ.
+// Both ends of each change were read, and they differ. Nothing between them was read.
 spec fn is_sound(changes: [Change], values: [Reading<Value>]) -> Bool {
   every change in changes {
     change.below < change.above < values.size
       and values[change.below] is :known(_)
       and values[change.above] is :known(_)
       and values[change.below] != values[change.above]
+      and every height in change.below + 1..change.above { values[height] is :unreadable(_) }
   }
 }
 
@@ -127,6 +136,7 @@ fn trail(values: [Reading<Value>], top: Size) -> Trail {
   var changes = List<Change>(), above = top
   for below in reverse 0..top {
     invariant if values[below] is :known(_) { above == below }
+    invariant every height in below..above { values[height] is :unreadable(_) }
 
     if values[below] is :unreadable(_) { continue }
     if values[below] != values[above] { changes.push(Change { below, above }) }

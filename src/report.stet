@@ -3,7 +3,7 @@ import ./account { Account, Finding }
 import ./differences { Difference, Subject, Value, only_in }
 import ./display { Display }
 import ./launch { Folder, Identity, Launch }
-import ./origins { Change }
+import ./origins { Change, Trail }
 import ./selections { Choice }
 
 pub data Report { account: Account, display: Display }
@@ -77,6 +77,8 @@ fn Report.unread(self, side: Str, process: Launch) -> List<Text> {
 }
 
 fn Report.finding(self, number: Int, finding: Finding) -> List<Text> {
+  proved require finding.is_founded(@account.working, @account.failing)
+
   details = @values(finding.difference) + @selection(finding) + @origin(finding)
   var lines: List<Text> = ["{number}. {@headline(finding.difference)}{consequence(finding)}"]
   for detail in details { lines.push("   {detail}") }
@@ -236,6 +238,8 @@ fn Report.choice(self, choice: Choice) -> Text {
 }
 
 fn Report.origin(self, finding: Finding) -> List<Text> {
+  proved require finding.is_founded(@account.working, @account.failing)
+
   origin = finding.origin
   var lines = List<Text>()
   if not origin.is_complete {
@@ -244,25 +248,36 @@ fn Report.origin(self, finding: Finding) -> List<Text> {
     lines.push("not pinned: {good} and {bad} already differ, and nothing above could be compared")
   }
 
-  for (side, trail, ancestry) in [
-    ("working", origin.working, @account.working[..]),
-    ("failing", origin.failing, @account.failing[..]),
-  ] {
-    for at, change in trail.changes {
-      lines.push(
-        if change.is_pinned() {
-          verb = if at == 0 and origin.is_complete { "first appears" } else { "changes again" }
-          child = @process(ancestry[change.below].identity)
-          parent = @process(ancestry[change.above].identity)
-          "{verb} on the {side} side in {child}, a child of {parent}"
-        } else {
-          "not pinned: changes on the {side} side {@gap(change, finding.difference.subject, ancestry)}"
-        }
-      )
+  lines
+    + @trail("working", origin.working, finding, @account.working)
+    + @trail("failing", origin.failing, finding, @account.failing)
+}
+
+fn Report.trail(self, side: Str, trail: Trail, finding: Finding, ancestry: [Launch]) -> List<Text> {
+  proved require origins.is_founded(trail, finding.difference.subject, ancestry)
+
+  subject = finding.difference.subject
+  var lines = List<Text>()
+  for at, change in trail.changes {
+    if change.is_pinned() {
+      verb = if at == 0 and finding.origin.is_complete { "first appears" } else { "changes again" }
+      lines.push("{verb} on the {side} side in {@blame(change, subject, ancestry)}")
+    } else {
+      lines.push("not pinned: changes on the {side} side {@gap(change, subject, ancestry)}")
     }
   }
 
   lines
+}
+
+fn Report.blame(self, change: Change, subject: Subject, ancestry: [Launch]) -> Text {
+  // A process is blamed only beside its own parent, if both could be read and they really differ.
+  proved require change.above == change.below + 1 and change.above < ancestry.size
+  proved require differences.differs(ancestry[change.below], ancestry[change.above], subject)
+
+  child = @process(ancestry[change.below].identity)
+  parent = @process(ancestry[change.above].identity)
+  "{child}, a child of {parent}"
 }
 
 fn Report.gap(self, change: Change, subject: Subject, ancestry: [Launch]) -> Text {
