@@ -30,11 +30,21 @@ Options is cli.Cli {
   all as "-a --all"
 }
 
-fn run(options: Options) -> u8 {
-  // Nothing is printed but what has just had the secrets taken out.
-  claim before io.write_stdout(output) { last Secrets.mask(_, _) returned output }
-  claim never uses Console except [io.write_stdout]
+// What's printed holds no value that a variable marked on the command line has, in either process
+// or in any ancestor whose environment was read.
+claim before io.write_stdout(output) {
+  any cli.read<Options>(_, _, _, _, _) returned options {
+    every processes.read_ancestry(_) returned ancestry {
+      secrets.keeps_secrets(output, options.secret, ancestry)
+    }
+  }
+}
 
+// Apart from the help, nothing is printed but what has just had the secrets taken out.
+claim before io.write_stdout(output) { last Secrets.mask(_, _) returned output }
+claim never uses Console except [io.write_stdout, cli.read, cli.report]
+
+fn run(options: Options) -> u8 {
   working = processes.read_ancestry(options.working)
   failing = processes.read_ancestry(options.failing)
   if working[0].identity == failing[0].identity {

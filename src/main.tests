@@ -88,6 +88,50 @@ test "a secret is nowhere in the report, wherever it was copied" with scenarios 
   })
 }
 
+// Which of the two processes to give first.
+const either_order: List<Text> = ["20 30", "30 20"]
+
+test "the report is the same whatever a secret is, whoever holds it" with scenarios {
+  (one, another) = each(
+    ("zq7xk", "mw4"),
+    ("zq7:xk", "mw4:p:j"),
+    ("zq7 xk", "mw4 p j"),
+    ("zq7\"\u{1b}xk", "mw4"),
+    ("zq7{"y".repeat(200)}xk", "mw4"),
+  )
+
+  holder = each(1, 2, 3, 20, 30)
+  command = "{each(either_order)} --secret pin {each("", "--all")}"
+  first = report_with_secret(one, holder, command)
+  expect first.stdout.contains(`"db://***@host"`) and first.stderr == ""
+  expect first == report_with_secret(another, holder, command)
+}
+
+// Process 30 has a copy of the value in each place that the report shows.
+fn report_with_secret(value: Str, holder: Int, command: Str) -> CommandResult {
+  copier = Process {
+    ..failing,
+    name: "n{value}",
+    environment: ["URL=db://{value}@host", "PATH=/a/{value}/b", "N{value}=1"],
+    arguments: "job --pin={value}".split(' ').map(word => "{word}"),
+    folder: "/srv/{value}",
+  }
+
+  var all = launchers + [Process { ..working, environment: ["PATH=/a"] }, copier]
+  for edit process in all {
+    if process.pid == holder { process.environment.push("PIN={value}") }
+  }
+
+  var result = CommandResult {}
+  with_processes(all, () => {
+    fake_proc.install("/a/{value}/b/job")
+    fake_proc.install("/a/{value}/b/t{value}")
+    result = run_command(command)
+  })
+
+  result
+}
+
 test "a secret that only an ancestor holds is masked" with scenarios {
   runner = Process { ..launchers[2], environment: ["API_TOKEN=zq7xk9"] }
   with_processes([runner, working, Process { ..failing, arguments: ["job", "zq7xk9"] }], () => {
@@ -100,6 +144,7 @@ test "arguments are hidden if the secrets in them can't be known" with scenarios
   with_processes([working, bad], () => {
     deny("/proc/30/environ")
     expect_lines("The arguments differ\n   working: hidden\n   failing: hidden", "--secret PIN")
+    expect not run_command("{each(either_order)} --secret PIN").stdout.contains("zq7xk")
   })
 }
 

@@ -116,6 +116,15 @@ fn Report.subject(self, subject: Subject) -> Text {
 
 // Returns whether the subject's values, and all that's worked out from them, have to be left out.
 fn Report.is_withheld(self, subject: Subject) -> Bool {
+  claim if subject is :variable(name) | :search_path(name) and @display.secrets.is_secret(name) {
+    result
+  }
+
+  // What's unsafe to show of either side is left out for both.
+  claim every process in [@account.working[0], @account.failing[0]] {
+    if @would_leak(subject, process) { result }
+  }
+
   @would_leak(subject, @account.working[0]) or @would_leak(subject, @account.failing[0])
 }
 
@@ -134,6 +143,12 @@ fn Report.would_leak(self, subject: Subject, process: Launch) -> Bool {
 }
 
 fn Report.values(self, difference: Difference) -> List<Text> {
+  claim if @is_withheld(difference.subject) {
+    result.size == 2
+      and ["working: not set", "working: empty", "working: hidden"].has(result[0])
+      and ["failing: not set", "failing: empty", "failing: hidden"].has(result[1])
+  }
+
   if @is_withheld(difference.subject) {
     return ["working: {withheld(difference.working)}", "failing: {withheld(difference.failing)}"]
   }
@@ -202,6 +217,10 @@ fn Report.list_changes(self, working: [Text], failing: [Text]) -> List<Text> {
 }
 
 fn Report.selection(self, finding: Finding) -> List<Text> {
+  claim if finding.selection is some(found) and @is_withheld(:search_path(found.variable)) {
+    result.is_empty()
+  }
+
   selection = finding.selection else return []
   if @is_withheld(:search_path(selection.variable)) { return [] }
 

@@ -41,16 +41,42 @@ fn values_to_mask(marks: [Text], process: Launch) -> List<List<u8>> {
 }
 
 spec fn has_marked(values: [List<u8>], marks: [Text], environment: Environment) -> Bool {
-  every name, value in environment.values {
+  (every name, value in environment.values {
     if is_marked(marks, name) { values.has(system.raw_name_bytes(value)) }
+  })
+    and (every repeat in environment.repeats {
+      if is_marked(marks, repeat.name) { values.has(system.raw_name_bytes(repeat.value)) }
+    })
+}
+
+// The output holds no value that a marked variable has in any of these launches.
+pub spec fn keeps_secrets(output: [u8], marks: [Text], launches: [Launch]) -> Bool {
+  every each in launches {
+    if each.environment is :known(environment) {
+      (every name, value in environment.values {
+        if is_marked(marks, name) { is_absent(system.raw_name_bytes(value), output) }
+      })
+        and (every repeat in environment.repeats {
+          if is_marked(marks, repeat.name) {
+            is_absent(system.raw_name_bytes(repeat.value), output)
+          }
+        })
+    }
   }
 }
+
+spec fn is_absent(value: [u8], text: [u8]) -> Bool { value.size == 0 or not text.contains(value) }
 
 fn must_mask(marks: [Text], name: Str, value: Str) -> Bool {
   is_marked(marks, name) or (value.size >= shortest_guessed_secret and looks_secret(name))
 }
 
 fn is_marked(marks: [Text], name: Str) -> Bool {
+  // A plain name marks that variable, whatever the case of either.
+  claim every mark in marks {
+    if not mark.upper_ascii().has('*') and mark.upper_ascii() == name.upper_ascii() { result }
+  }
+
   marks.any(mark => name_patterns.matches(mark.upper_ascii(), name.upper_ascii()))
 }
 
@@ -70,7 +96,7 @@ pub fn Secrets.would_be_cut(self, text: Str, separator: u8) -> Bool {
 }
 
 pub spec fn is_free_of(text: [u8], values: [List<u8>]) -> Bool {
-  every value in values { value.size == 0 or not text.contains(value) }
+  every value in values { is_absent(value, text) }
 }
 
 pub fn Secrets.mask(self, text: [u8]) -> List<u8> {
