@@ -132,6 +132,21 @@ fn report_with_secret(value: Str, holder: Int, command: Str) -> CommandResult {
   result
 }
 
+test "a secret that a shell split into words is still hidden" with scenarios {
+  value = each("zq7xk\n", " zq7xk", "zq7\nxk", "zq7  \txk\n")
+  bad = Process {
+    ..failing,
+    environment: ["PIN={value}"],
+    arguments: "job {value} -v".words().map(word => "{word}"),
+  }
+
+  with_processes([working, bad], () => {
+    report = run_command("{each(either_order)} --secret PIN").stdout
+    expect report.contains("The arguments differ")
+    expect not report.contains("zq7") and not report.contains("xk")
+  })
+}
+
 test "a secret that only an ancestor holds is masked" with scenarios {
   runner = Process { ..launchers[2], environment: ["API_TOKEN=zq7xk9"] }
   with_processes([runner, working, Process { ..failing, arguments: ["job", "zq7xk9"] }], () => {

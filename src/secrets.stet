@@ -32,12 +32,21 @@ fn values_to_mask(marks: [Text], process: Launch) -> List<List<u8>> {
 
   :known(environment) = process.environment else return []
   var values = List<List<u8>>()
-  for name, value in environment.values {
-    if must_mask(marks, name, value) { values.push(system.raw_name_bytes(value)) }
-  }
+  for name, value in environment.values { values += spellings_to_mask(marks, name, value) }
 
-  repeats = environment.repeats.filter(repeat => must_mask(marks, repeat.name, repeat.value))
-  values + repeats.map(repeat => system.raw_name_bytes(repeat.value))
+  values
+    + environment.repeats.flat_map(repeat => spellings_to_mask(marks, repeat.name, repeat.value))
+}
+
+// A shell turns an unquoted $NAME into words, which drops a final newline and all other spacing.
+fn spellings_to_mask(marks: [Text], name: Str, value: Str) -> List<List<u8>> {
+  claim if is_marked(marks, name) { result.has(system.raw_name_bytes(value)) }
+
+  if not must_mask(marks, name, value) { return [] }
+  var spellings: List<List<u8>> = [system.raw_name_bytes(value)]
+  as_words = value.words().list().join(" ")
+  if must_mask(marks, name, as_words) { spellings.push(system.raw_name_bytes(as_words)) }
+  spellings
 }
 
 spec fn has_marked(values: [List<u8>], marks: [Text], environment: Environment) -> Bool {

@@ -34,6 +34,10 @@ test "a short value is masked elsewhere only if it's marked" {
   expect collected(["USE_TOKEN"], [environment]).mask("false abcdef") == "*** ***".bytes
 }
 
+test "spacing doesn't make a short value long enough to mask elsewhere" {
+  expect collected([], ["USE_TOKEN=no    \0"]).mask("no") == "no".bytes
+}
+
 expect masked(["abc", "abcdef"], "<abcdef>") == "<***>"
 expect masked(["abcd", "cdef"], "<abcdef>") == "<***>"
 expect masked(["aba"], "<ababa>") == "<***>"
@@ -52,6 +56,31 @@ test "masking ends, and leaves no secret" (values: List<List<Symbol>>, text: Lis
   words = values.map(value => spell(value)).filter(word => word != "")
   shown = masked(words, spell(text))
   expect not words.any(word => shown.contains(word))
+}
+
+type Letters = List<Bool> where it.size <= 12
+
+fn spell_letters(letters: [Bool]) -> Text {
+  letters.map(is_a => if is_a { "a" } else { "b" }).join("")
+}
+
+test "every byte of every copy is masked, and no other" (values: List<Letters>, letters: Letters) {
+  words = values.first_items(3).map(value => spell_letters(value.first_items(3)))
+  text = spell_letters(letters)
+  var expected = ""
+  for at in 0..text.size {
+    is_covered = words.any(word => {
+      any start in 0..=at { at < start + word.size and text[start..].starts_with(word) }
+    })
+
+    if not is_covered {
+      expected.add(text[at..at + 1])
+    } else if not expected.ends_with("*") {
+      expected.add("***")
+    }
+  }
+
+  expect masked(words, text) == expected
 }
 
 test "a secret is cut only by a separator that it holds" {
