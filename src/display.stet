@@ -46,6 +46,53 @@ pub fn Display.excerpt(self, shown: Str, other: Str) -> Text {
   "{before}{part}{after}"
 }
 
+// The last step before printing. Each value is masked already, but escapes or the report's own
+// words could spell a secret.
+pub fn Display.finish(self, text: Str) -> List<u8> {
+  claim secrets.is_free_of(result, @secrets.values)
+  claim has_no_control_codes(result)
+  claim if is_printable(text) and secrets.is_free_of(text, @secrets.values) { result == text }
+
+  // A secret that isn't UTF-8 can take half of a character with it, and the halves that are left
+  // could join into a control code. Dropping them could spell a secret again.
+  var shown = @secrets.mask(text)
+  while not is_printable(shown) { shown = @secrets.mask(printable_part(shown)) }
+  shown
+}
+
+// The bytes are UTF-8, and hold none of Unicode's control characters but the newline.
+pub spec fn has_no_control_codes(bytes: [u8]) -> Bool {
+  is_utf8(bytes)
+    and every code in utf8_chars(bytes) { code == 0x0a or 0x20 <= code < 0x7f or code >= 0xa0 }
+}
+
+fn is_printable(bytes: [u8]) -> Bool {
+  claim if result { has_no_control_codes(bytes) }
+
+  text = bytes.utf8() else return false
+  for char in text.chars {
+    if not may_print(char) { return false }
+  }
+
+  true
+}
+
+fn may_print(char: Char) -> Bool { char == '\n' or not char.is_unsafe_to_print() }
+
+fn printable_part(bytes: [u8]) -> Text {
+  var kept = "", at = 0
+  while at < bytes.size {
+    if bytes.decode_char(at) is some((char, size)) and may_print(char) {
+      kept.push_char(char)
+      at += size
+    } else {
+      at += 1
+    }
+  }
+
+  kept
+}
+
 fn escape(bytes: [u8]) -> Text {
   var escaped = "", at = 0
   while at < bytes.size {

@@ -16,6 +16,26 @@ test "no bytes can send a control code" (bytes: List<u8>) {
   expect not escape(bytes).char_list().any(char => char.is_unsafe_to_print())
 }
 
+// Pieces of the characters £ and Û, whose halves make the control code U+009B.
+table Piece   | byte: u8 {
+  pound_start | 0xc2
+  pound_end   | 0xa3
+  u_start     | 0xc3
+  u_end       | 0x9b
+  star        | '*'
+  letter      | 'z'
+}
+
+test "finishing ends, whatever it has to take out" (values: List<List<Piece>>, text: List<Piece>) {
+  spelled =
+    values.map(value => system.decode_file_name(value.first_items(3).map(each => each.byte)))
+  hidden = Secrets.collect(["S"], [sample(spelled.map(value => "S={value}"))])
+  shown =
+    Display { secrets: hidden, shows_all: false }.finish(text.map(piece => piece.byte).utf8_lossy())
+  expect shown.utf8() is some(whole) and not whole.contains("\u{9b}")
+  expect not hidden.values.any(value => not value.is_empty() and shown.contains(value))
+}
+
 test "a long value is cut down to where it differs" {
   (before, after) = ("a".repeat(200), "z".repeat(200))
   expect brief().excerpt("{before}1{after}", "{before}2{after}")

@@ -40,6 +40,9 @@ claim before io.write_stdout(output) {
   }
 }
 
+// Nothing that's printed can control the terminal.
+claim before io.write_stdout(output) { display.has_no_control_codes(output) }
+
 // Apart from the help, nothing is printed but what has just had the secrets taken out.
 claim before io.write_stdout(output) { last Secrets.mask(_, _) returned output }
 claim never uses Console except [io.write_stdout, cli.read, cli.report]
@@ -53,11 +56,8 @@ fn run(options: Options) -> u8 {
 
   hidden = Secrets.collect(options.secret, working + failing)
   found = account.investigate(working, failing, search_paths.well_known + options.search_path)
-  text =
-    Report { account: found, display: Display { secrets: hidden, shows_all: options.all } }.text()
-
-  // Each value is masked already, but escapes or the report's own words could spell a secret.
-  io.write_stdout(hidden.mask(text))
+  style = Display { secrets: hidden, shows_all: options.all }
+  io.write_stdout(style.finish(Report { account: found, display: style }.text()))
   found.verdict().exit_code
 }
 

@@ -169,6 +169,67 @@ test "a secret that is one of the report's own words is masked too" with scenari
   })
 }
 
+test "control codes are spelled out wherever a process holds them" with scenarios {
+  (code, spelled) = each(
+    ("\u{1b}[2J", `\x1b[2J`),
+    ("\n", `\n`),
+    ("\r", `\r`),
+    ("\u{9b}", `\xc2\x9b`),
+    ("\u{202e}", `\xe2\x80\xae`),
+  )
+
+  // Quotes aside, the report is the one for a plain word in the same places.
+  command = "{each(either_order)} {each("", "--all")}"
+  plain = report_with_mark("QQ", command)
+  for part in ["pQQ (pid 30)", "wQQ (pid 4): ", "NQQ is", "order: ", "tQQ: ", "in: /uQQ"] {
+    expect plain.contains(part)
+  }
+
+  expect report_with_mark(code, command) == plain.replace("QQ", spelled)
+}
+
+// Returns the report, without its quotes, on a process that has the mark in each of its texts.
+fn report_with_mark(mark: Str, command: Str) -> Text {
+  runner = Process { ..launchers[2], name: "r{mark}" }
+  wrapper = Process { pid: 4, parent: 3, name: "w{mark}" }
+  good = Process { ..working, environment: ["PATH=/a{mark}:/b{mark}"] }
+  bad = Process {
+    ..failing,
+    parent: 4,
+    name: "p{mark}",
+    environment: ["N{mark}=v{mark}", "PATH=/b{mark}:/a{mark}:/c{mark}:/u{mark}"],
+    arguments: ["job", "x{mark}"],
+    folder: "/srv/{mark}",
+  }
+
+  var report = ""
+  with_processes([runner, wrapper, good, bad], () => {
+    for path in ["/a{mark}/t{mark}", "/b{mark}/t{mark}", "/c{mark}/only", "/u{mark}/unseen"] {
+      fake_proc.install(path)
+    }
+
+    deny("/proc/4/environ")
+    deny("/u{mark}")
+    report = run_command(command).stdout.replace("\"", "")
+  })
+
+  report
+}
+
+test "masking can't join the halves of two characters into a control code" with scenarios {
+  // The escapes spell the first secret. Its mask spells the second, which is the middle of £z***Û.
+  with_processes([working, failing], () => {
+    fake_proc.write("/proc/30/environ", concat([
+      `A_TOKEN=\x01\x01`.bytes,
+      "\0B_TOKEN=".bytes,
+      [0xa3, 'z', '*', '*', '*', 0xc3],
+      "\0V=£z\u{1}\u{1}Û31m\0".bytes,
+    ]))
+
+    expect_lines(`   failing: "31m"`)
+  })
+}
+
 test "bad process IDs are refused" with scenarios {
   with_processes([working], () => {
     expect run_command("20 30") == CommandResult {
