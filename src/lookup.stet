@@ -25,6 +25,13 @@ data Place { path: Text, metadata: Metadata }
 data Viewpoint { root: Place, folder: Place, user: User }
 
 pub fn catalog(pid: Int, user: User, entries: [Text], wanted: Wanted) -> Catalog {
+  // No failure to look at the disk goes unrecorded.
+  claim if result.unread.is_empty() and not entries.is_empty() {
+    io.list_names never failed
+      and file_details.metadata never failed
+      and file_details.link_target never failed
+  }
+
   viewpoint = viewpoint_of(pid, user) else return Catalog { unread: copy entries }
   var all = Catalog {}
   for entry in entries {

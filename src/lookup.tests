@@ -62,3 +62,13 @@ test "places that can't be looked in are named" {
   expect catalog(5, ann, ["/a/lib.jar"], :files).unread == ["/a/lib.jar"]
   expect catalog(6, ann, ["/a"], :programs).unread == ["/a"]
 }
+
+test "a link that can't be followed is named, though its folder was listed" {
+  fake_proc.add(Process { pid: 5 })
+  install("/private/tool")
+  install("/a/other")
+  link("/private/tool", "/a/tool")
+  Fs.denied = ["/private/tool"]
+  found = catalog(5, ann, ["/a"], :programs)
+  expect found.unread == ["/a/tool"] and found.by_name.keys() == ["other"]
+}

@@ -70,6 +70,38 @@ test "launches aren't called alike if a part couldn't be read" with scenarios {
   })
 }
 
+test "each part that couldn't be read is named, on either side" with scenarios {
+  (side, pid) = each(("working", 20), ("failing", 30))
+  (file, part) = each(
+    ("environ", "environment"),
+    ("cmdline", "arguments"),
+    ("limits", "limits"),
+    ("cwd", "working folder"),
+    ("status", "file creation mask"),
+  )
+
+  with_processes([working, failing], () => {
+    deny("/proc/{pid}/{file}")
+    expect_lines(
+      "No meaningful differences in what could be read.\n\n"
+        + "Not compared: the {side} side's {part} (permission denied).",
+      exit_code: 3,
+    )
+  })
+}
+
+test "paths aren't said to select the same if either has a folder that's denied" with scenarios {
+  name = each("PATH", "PYTHONPATH")
+  good = Process { ..working, environment: ["{name}=/a"] }
+  with_processes([good, Process { ..failing, environment: ["{name}=/b:/a"] }], () => {
+    for path in ["/a/cc", "/b/cc"] { fake_proc.install(path) }
+    deny("/b")
+    report = run_command(each(either_order)).stdout
+    expect report.contains("{name} differs, and may select different ")
+    expect report.contains("   couldn't look in: /b")
+  })
+}
+
 test "a secret is nowhere in the report, wherever it was copied" with scenarios {
   value = each("zq7xk", "zq7:xk", "zq7 xk", "zq7\"\nxk", "zq7{"y".repeat(200)}xk")
   bad = Process {

@@ -1,6 +1,6 @@
 // Puts an account into words. All text from a process goes through a Display.
 import ./account { Account, Finding }
-import ./differences { Difference, Subject, Value, only_in }
+import ./differences { Difference, Subject, Unread, Value, only_in }
 import ./display { Display }
 import ./launch { Folder, Identity, Launch }
 import ./origins { Change, Trail }
@@ -62,6 +62,15 @@ fn Report.noise(self, findings: [Finding]) -> Text {
 }
 
 fn Report.caveats(self) -> List<Text> {
+  // Each part that couldn't be read is named, on either side.
+  claim every part in differences.unread_parts(@account.working[0]) {
+    result.has(not_compared("working", part))
+  }
+
+  claim every part in differences.unread_parts(@account.failing[0]) {
+    result.has(not_compared("failing", part))
+  }
+
   var lines = @unread("working", @account.working[0]) + @unread("failing", @account.failing[0])
   if @account.findings.any(each => each.difference.subject is :limit(_) | :folder | :umask) {
     lines.push("Folders, limits and masks are as they are now, and may have changed since launch.")
@@ -71,9 +80,11 @@ fn Report.caveats(self) -> List<Text> {
 }
 
 fn Report.unread(self, side: Str, process: Launch) -> List<Text> {
-  differences.unread_parts(process).map(unread => {
-    "Not compared: the {side} side's {unread.part} ({unread.obstacle.explanation})."
-  })
+  differences.unread_parts(process).map(unread => not_compared(side, unread))
+}
+
+fn not_compared(side: Str, unread: Unread) -> Text {
+  "Not compared: the {side} side's {unread.part} ({unread.obstacle.explanation})."
 }
 
 fn Report.finding(self, number: Int, finding: Finding) -> List<Text> {

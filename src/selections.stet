@@ -38,6 +38,17 @@ pub fn of_difference(difference: Difference, working: Launch, failing: Launch) -
 }
 
 fn search(variable: Str, good: Value, bad: Value, working: Launch, failing: Launch) -> Selection {
+  // Each side's own path is searched, and whatever either search couldn't read is kept.
+  claim any catalog_of(process, entries, _) returned first {
+    any catalog_of(other, other_entries, _) returned second {
+      identical(process, working)
+        and entries == searched(variable, good)
+        and identical(other, failing)
+        and other_entries == searched(variable, bad)
+        and sums_up(result, first, second)
+    }
+  }
+
   wanted: Wanted = if variable == "PATH" { :programs } else { :files }
   first = catalog_of(working, searched(variable, good), wanted)
   second = catalog_of(failing, searched(variable, bad), wanted)
@@ -49,11 +60,30 @@ fn search(variable: Str, good: Value, bad: Value, working: Launch, failing: Laun
   }
 }
 
+spec fn sums_up(selection: Selection, working: Catalog, failing: Catalog) -> Bool {
+  (every place in working.unread { selection.unread.has(place) })
+    and (every place in failing.unread { selection.unread.has(place) })
+    and (not selection.choices.is_empty() or select_the_same(working, failing))
+}
+
+// Each name is found by neither search, or as the same file in the same folder.
+spec fn select_the_same(working: Catalog, failing: Catalog) -> Bool {
+  every name: Text {
+    end_alike(working.by_name.get(name), failing.by_name.get(name))
+  }
+}
+
+spec fn end_alike(working: Found?, failing: Found?) -> Bool {
+  working?.file == failing?.file and working?.folder == failing?.folder
+}
+
 fn searched(variable: Str, value: Value) -> List<Text> {
   if value is :entries(entries) { entries } else if variable == "PATH" { default_path } else { [] }
 }
 
 fn catalog_of(process: Launch, entries: [Text], wanted: Wanted) -> Catalog {
+  claim if process.user is :unreadable(_) { result.unread == entries }
+
   if process.identity is :running(pid, _, _) and process.user is :known(user) {
     lookup.catalog(pid, user, entries, wanted)
   } else {
@@ -70,6 +100,8 @@ fn command_names(process: Launch) -> List<Text> {
 }
 
 fn choices(working: Catalog, failing: Catalog, named: Set<Text>) -> List<Choice> {
+  claim if result.is_empty() { select_the_same(working, failing) }
+
   differences.sorted_names(working.by_name, failing.by_name)
     .filter_map(name => {
       outcome = try outcome_of(working.by_name.get(name), failing.by_name.get(name))
@@ -80,6 +112,8 @@ fn choices(working: Catalog, failing: Catalog, named: Set<Text>) -> List<Choice>
 
 // Returns none if the searches end alike, however the folder is spelled.
 fn outcome_of(working: Found?, failing: Found?) -> Outcome? {
+  claim (result is none) == end_alike(working, failing)
+
   match (working, failing) {
     (some(good), some(bad)) if good.file != bad.file => :replaced(good.path, bad.path)
     (some(good), some(bad)) if good.folder != bad.folder => :relinked(good.path, bad.path)
@@ -100,6 +134,7 @@ pub type Effect = same | other_links | different | unsure
 
 pub fn Selection.effect(self) -> Effect {
   claim (result is :same) == (@choices.is_empty() and @unread.is_empty())
+  claim (result is :unsure) == not @unread.is_empty()
 
   if not @unread.is_empty() { return :unsure }
   if @choices.is_empty() { return :same }

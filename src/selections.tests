@@ -67,3 +67,12 @@ test "the working folder selects programs only through a relative entry" {
   found = selection(working, Process { ..working, pid: 2, folder: "/srv" })
   expect found?.effect() == if entry == "bin" { :different } else { none }
 }
+
+test "nothing is known to be the same for a process whose user is unknown" {
+  install("/a/cc")
+  fake_proc.add(Process { pid: 1 })
+  known = processes.read_ancestry(1)[0]
+  unknown = Launch { ..known, user: :unreadable(:denied) }
+  (working, failing) = each((known, unknown), (unknown, known))
+  expect search("PATH", :entries(["/a"]), :entries(["/a/"]), working, failing).effect() == :unsure
+}
