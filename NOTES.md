@@ -32,6 +32,8 @@
   be known.
 - If a variable is given twice, its first value counts, as it does for getenv.
 - An environment that a process has overwritten with a title is unreadable, as are its arguments.
+- A process that has no arguments at all is taken to be starting or exiting. Its arguments are
+  unreadable, and so is its environment if that's empty too.
 - A difference first appears just below the nearest value that the two sides had in common. A
   change above that isn't blamed.
 - An argument is traced through the ancestors whose own arguments have the same word.

@@ -7,6 +7,7 @@ pub table Obstacle | explanation: Literal {
   exited           | "the process has exited"
   hidden           | "the process has exited or is hidden"
   kernel_thread    | "it's a kernel thread"
+  no_memory        | "the process is starting or exiting"
   overwritten      | "the process has overwritten it"
   changing         | "the process kept changing"
   unrecognized     | "the system gave it in an unknown form"

@@ -322,6 +322,16 @@ test "nobody is blamed across several unreadable ancestors" with scenarios {
   })
 }
 
+test "an ancestor that is exiting isn't blamed" with scenarios {
+  runner = Process { ..launchers[2], environment: [], arguments: [] }
+  with_processes([runner, working, Process { ..failing, environment: ["TZ=CET"] }], () => {
+    expect_lines(
+      "   failing: \"CET\"\n   not pinned: changes on the failing side between init (pid 1) and "
+        + "job (pid 30); can't read runner (pid 3): the process is starting or exiting"
+    )
+  })
+}
+
 test "the parent that adopted a process isn't blamed" with scenarios {
   with_processes([working, Process { ..failing, parent: 1, session: 9, umask: "0077" }], () => {
     expect_lines(

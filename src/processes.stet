@@ -71,16 +71,23 @@ fn read_launch(pid: Int, stat: Stat) -> Launch {
   if stat.is_kernel_thread { return Launch.unreadable(identity, :kernel_thread) }
 
   status = read_file(pid, "status")
-  environment: Reading<Environment> = match read_file(pid, "environ") {
+  var environment: Reading<Environment> = match read_file(pid, "environ") {
     :known(contents) => proc_files.parse_environment(contents)
     :unreadable(obstacle) => :unreadable(obstacle)
   }
 
   // A title reaches the environment's memory only by filling that of the arguments first.
-  arguments: Reading<List<Text>> = if environment is :unreadable(:overwritten) {
+  var arguments: Reading<List<Text>> = if environment is :unreadable(:overwritten) {
     :unreadable(:overwritten)
   } else {
     parsed(read_file(pid, "cmdline"), contents => some(proc_files.parse_words(contents)))
+  }
+
+  // Every program is started with a word. Without one, the process has given up its memory or has
+  // yet to fill it, and then its environment reads as empty too.
+  if arguments == :known([]) {
+    arguments = :unreadable(:no_memory)
+    if environment == :known(Environment {}) { environment = :unreadable(:no_memory) }
   }
 
   Launch {

@@ -47,6 +47,30 @@ test "a title hides the arguments along with the environment" {
   expect read_ancestry(5)[0].arguments == :unreadable(:overwritten)
 }
 
+test "a process that has no memory isn't taken to have been started with nothing" {
+  fake_proc.add(Process { pid: 5, environment: [], arguments: [] })
+  found = read_ancestry(5)[0]
+  expect found.environment == :unreadable(:no_memory) and found.arguments == :unreadable(:no_memory)
+}
+
+test "an environment that was read just before the memory went is kept" {
+  fake_proc.add(Process { pid: 5, environment: ["A=1"], arguments: [] })
+  found = read_ancestry(5)[0]
+  expect found.environment is :known(_) and found.arguments == :unreadable(:no_memory)
+}
+
+test "a kernel thread has nothing to compare" {
+  fake_proc.add(Process { pid: 5 })
+  fake_proc.write("/proc/5/stat", Process { pid: 5 }.stat().replace(" -1 0 ", " -1 2097152 "))
+  expect read_ancestry(5) == [Launch.unreadable(job(5), :kernel_thread)]
+}
+
+test "a file in an unknown form is unreadable" {
+  fake_proc.add(Process { pid: 5, open_files: "many 5", umask: "rwx" })
+  found = read_ancestry(5)[0]
+  expect found.limits == :unreadable(:unrecognized) and found.umask == :unreadable(:unrecognized)
+}
+
 test "a parent that is gone, or whose ID was reused, ends the climb" {
   fake_proc.add(Process { pid: 3, parent: 2 })
   if each(false, true) { fake_proc.add(Process { pid: 2, parent: 1, started: 101 }) }
