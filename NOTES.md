@@ -43,6 +43,8 @@
   Access control lists, noexec mounts, and a shell's aliases and cache aren't considered.
 - A search is made only if the paths differ, or if PATH has a relative entry and the working
   folders differ. An unset PATH is taken for /bin:/usr/bin.
+- An empty entry is the working folder, and so is an empty PATH. Any other search path that's empty
+  has no entries, so it differs from `:`.
 - Search paths other than PATH are compared by the names directly in their folders, and are never
   ranked as unlikely.
 - A thread's ID stands for its process. Comparing a process with itself is refused.

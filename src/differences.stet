@@ -1,6 +1,6 @@
 // Finds the ways in which two launches differ.
 import ./launch { Folder, Launch, Limit, Obstacle, Reading }
-import ./search_paths
+import ./search_paths { first_occurrences, split }
 
 pub type Subject = variable(Text) | search_path(Text) | arguments | limit(Text) | folder | umask
 
@@ -17,6 +17,13 @@ pub type Value =
 pub data Difference { subject: Subject, working: Value, failing: Value }
 
 pub fn value_of(process: Launch, subject: Subject) -> Reading<Value> {
+  claim if subject is :search_path(name)
+      and process.environment is :known(environment)
+      and environment.values.get(name) is some(text)
+      and text != "" {
+    result is :known(:entries(entries)) and entries == first_occurrences(split(text))
+  }
+
   match subject {
     :variable(name) => process.environment.map(environment => {
       if environment.values.get(name) is some(value) { Value.text(value) } else { Value.unset }
@@ -42,6 +49,9 @@ pub fn between(working: Launch, failing: Launch, path_names: [Text]) -> List<Dif
       and value_of(failing, found.subject) == :known(found.failing)
       and found.working != found.failing
   }
+
+  // A search path isn't also reported as a plain variable.
+  claim every found in result { is_compared(found.subject, path_names) }
 
   // Nothing that was read on both sides, and differs, is missed.
   claim every subject: Subject {
@@ -76,6 +86,46 @@ pub spec fn differs(working: Launch, failing: Launch, subject: Subject) -> Bool 
     and good != bad
 }
 
+// A search path is reported unless it differs only by later duplicates.
+pub proof fn only_duplicates_are_ignored(
+  working: Launch,
+  failing: Launch,
+  path_names: [Text],
+  name: Text,
+) {
+  require path_names.has(name)
+  claim if working.environment is :known(first)
+      and first.values.get(name) is some(good)
+      and good != ""
+      and failing.environment is :known(second)
+      and second.values.get(name) is some(bad)
+      and bad != ""
+      and value_of(working, :search_path(name)) returns _
+      and value_of(failing, :search_path(name)) returns _ {
+    (any found in between(working, failing, path_names) {
+      found.subject == :search_path(name) or found.subject == :variable(name)
+    }) == (first_occurrences(split(good)) != first_occurrences(split(bad)))
+  }
+}
+
+// `differs` means what it should of the launches' own parts, so the claims that use it don't have
+// to trust `value_of`.
+pub proof fn differs_by_parts(first: Launch, second: Launch, name: Text) {
+  claim differs(first, second, :variable(name))
+    == (first.environment is :known(a)
+      and second.environment is :known(b)
+      and a.values.get(name) != b.values.get(name))
+  claim differs(first, second, :limit(name))
+    == (first.limits is :known(a) and second.limits is :known(b) and a.get(name) != b.get(name))
+  claim differs(first, second, :arguments)
+    == (first.arguments is :known(a) and second.arguments is :known(b) and a != b)
+  claim differs(first, second, :folder)
+    == (first.folder is :known(a) and second.folder is :known(b) and a != b)
+  claim differs(first, second, :umask)
+    == (first.umask is :known(a) and second.umask is :known(b) and a != b)
+  claim if differs(first, second, :search_path(name)) { differs(first, second, :variable(name)) }
+}
+
 // Each variable is compared in just one way.
 spec fn is_compared(subject: Subject, path_names: [Text]) -> Bool {
   match subject {
@@ -86,6 +136,7 @@ spec fn is_compared(subject: Subject, path_names: [Text]) -> Bool {
 }
 
 fn subjects(working: Launch, failing: Launch, path_names: [Text]) -> List<Subject> {
+  claim every subject in result { is_compared(subject, path_names) }
   claim every subject: Subject {
     if is_compared(subject, path_names) and differs(working, failing, subject) {
       result.has(subject)

@@ -68,3 +68,11 @@ test "what can't be read isn't taken for empty" {
   expect differing(sample(["A=1"]), hidden).is_empty()
   expect unread_parts(hidden) == [Unread { part: "environment", obstacle: :denied }]
 }
+
+test "a path that's unset, empty or just colons differs from the others, unless PATH is empty" {
+  name = each("PATH", "LD_LIBRARY_PATH")
+  (unset, empty, colon) = (sample(), sample(["{name}="]), sample(["{name}=:"]))
+  expect between(unset, each(empty, colon), [name]).size == 1
+  expect between(empty, colon, [name]).is_empty() == (name == "PATH")
+  expect between(colon, sample(["{name}=::"]), [name]).is_empty()
+}

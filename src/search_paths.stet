@@ -8,9 +8,21 @@ pub const well_known: List<Text> = [
 
 // Returns the entries that a search can reach, in order. An empty entry is the working folder.
 pub fn entries(variable: Str, value: Str) -> List<Text> {
+  claim if value != "" or variable == "PATH" {
+    result == first_occurrences(split(value))
+  } else {
+    result.is_empty()
+  }
+
   // An empty PATH searches the working folder, but the loader and Python take theirs for unset.
   if value == "" and variable != "PATH" { return [] }
-  without_later_duplicates(value.split(':').map(entry => "{entry}"))
+  without_later_duplicates(split(value))
+}
+
+pub fn split(value: Str) -> List<Text> {
+  claim result == value.bytes.parts(':')
+
+  value.split(':').map(entry => "{entry}")
 }
 
 pub spec fn first_occurrences(folders: [Text]) -> [Text] {
