@@ -23,6 +23,12 @@ pub type Account {
 }
   // Each origin is borne out by these two ancestries.
   claim every finding in @findings { finding.is_founded(@working, @failing) }
+  // Noise comes after all that's meaningful.
+  claim every later in 0..@findings.size {
+    every earlier in 0..later {
+      @findings[earlier].is_meaningful() or not @findings[later].is_meaningful()
+    }
+  }
 
 pub table Verdict | exit_code: u8 {
   alike           | 0

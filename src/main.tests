@@ -41,6 +41,29 @@ test "paths that differ only by later duplicates are alike" with scenarios {
   })
 }
 
+test "the usual search paths need no option" with scenarios {
+  name = each("LD_LIBRARY_PATH", "PYTHONPATH", "CLASSPATH", "NODE_PATH")
+  good = Process { ..working, environment: ["{name}=/a:/b"] }
+  with_processes([good, Process { ..failing, environment: ["{name}=/a:/b:/a"] }], () => {
+    expect_lines("No meaningful differences.", exit_code: 0)
+  })
+}
+
+test "each of many differences is numbered, or is named as noise" with scenarios {
+  causes = List.filled_by(30, i => "V{i.zero_pad(2)}")
+  noise = List.filled_by(12, i => "XDG_SESSION_{i.zero_pad(2)}")
+  bad = Process { ..failing, environment: (noise + causes).map(name => "{name}=1") }
+  with_processes([working, bad], () => {
+    (brief, full) = (run_command("20 30").stdout, run_command("20 30 --all").stdout)
+    for at, name in causes + noise {
+      headline = "\n{at + 1}. {name} is set only on the failing side\n"
+      expect full.contains(headline) and brief.contains(headline) == causes.has(name)
+    }
+
+    expect brief.ends_with("\nSession noise, which --all shows: {noise.join(", ")}\n")
+  })
+}
+
 test "each kind of difference is shown" with scenarios {
   good = Process { ..working, environment: ["A=1", "PATH=/a:/b:/c"] }
   bad = Process {
@@ -339,6 +362,109 @@ test "the parent that adopted a process isn't blamed" with scenarios {
         + "job (pid 30); can't read a lost launcher: the process has exited"
     )
   })
+}
+
+// A part of a launch, and the file that it's read from.
+table Part | file: Str | name: Str {
+  variable | "environ" | "TZ"
+  path     | "environ" | "PATH"
+  limit    | "limits"  | "The limit on open files"
+  folder   | "cwd"     | "The working folder"
+  umask    | "status"  | "The file creation mask"
+}
+
+table Held | digit: Int {
+  one      | 1
+  two      | 2
+  three    | 3
+  denied   | 4
+}
+
+// What a process holds, and then each of its ancestors below init.
+type Line = List<Held> where 1 <= it.size <= 5
+
+fn holding(pid: Int, parent: Int, part: Part, held: Held) -> Process {
+  usual = Process { pid, parent }
+  match part {
+    :variable => Process { ..usual, environment: ["TZ={held.digit}"] }
+    :path => Process {
+      ..usual,
+      environment: ["PATH=/{held.digit}{":/{held.digit}".repeat(pid % 2)}"],
+    }
+    :limit => Process { ..usual, open_files: "{held.digit} 9" }
+    :folder => Process { ..usual, folder: "/{held.digit}" }
+    :umask => Process { ..usual, umask: "000{held.digit}" }
+  }
+}
+
+// The lines that blame someone on one side, without their verbs. `line` ends with init.
+fn expected_blames(side: Str, first_pid: Int, line: [Held], top: Int) -> List<Text> {
+  var blames = List<Text>()
+  for height in reverse 0..top {
+    (child, parent) = (line[height], line[height + 1])
+    if child is :denied or parent is :denied or child == parent { continue }
+    parent_pid = if height + 2 == line.size { 1 } else { first_pid + height + 1 }
+    blames.push("{side} side in job (pid {first_pid + height}), a child of job (pid {parent_pid})")
+  }
+
+  blames
+}
+
+fn expect_plain_blames(part: Part, good: [Held], bad: [Held], init: Held) {
+  var all: List<(Int, Int, Held)> = [(1, 0, init)]  // each pid, its parent and what it holds
+  for (first_pid, line) in [(20, good), (30, bad)] {
+    for height, held in line {
+      all.push(
+        (first_pid + height, if height + 1 == line.size { 1 } else { first_pid + height + 1 }, held)
+      )
+    }
+  }
+
+  var result = CommandResult {}
+  with_processes(all.map(((pid, parent, held)) => holding(pid, parent, part, held)), () => {
+    for (pid, _, held) in all {
+      if held is :denied { deny("/proc/{pid}/{part.file}") }
+    }
+
+    result = run_command("20 30")
+  })
+
+  exit_code = if good[0] is :denied or bad[0] is :denied {
+    3
+  } else if good[0] == bad[0] {
+    0
+  } else {
+    1
+  }
+
+  expect result.exit_code == exit_code
+  expect result.stdout.contains("1. {part.name} differs") == (exit_code == 1)
+
+  var expected = List<Text>()
+  if exit_code == 1 {
+    (left, right) = (good + [init], bad + [init])
+    agreement = left.find_where(held => held is not :denied and right.has(held))
+    left_top = agreement else good.size
+    right_top = agreement.map(at => right.find(left[at]) else panic("both have it")) else bad.size
+    expected = expected_blames("working", 20, left, left_top)
+      + expected_blames("failing", 30, right, right_top)
+  }
+
+  blames = result.stdout.lines().filter(line => line.contains("a child of"))
+  expect blames.map(line => "{line.cut_text(" on the ").1 else line}") == expected
+}
+
+test "the verdict and the blame agree with a plain model" (
+  part: Part,
+  good: Line,
+  bad: Line,
+  init: Held,
+) with scenarios {
+  expect_plain_blames(part, good, bad, init)
+}
+
+test "every part is traced on both sides, past an unreadable ancestor" with scenarios {
+  expect_plain_blames(each(Part.all), [:two, :one], [:three, :two, :denied, :three], each(Held.all))
 }
 
 test "one process may be the other's parent, or no relation" with scenarios {

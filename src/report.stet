@@ -57,6 +57,9 @@ fn Report.process(self, identity: Identity) -> Text {
 }
 
 fn Report.noise(self, findings: [Finding]) -> Text {
+  // Nothing meaningful is passed off as noise.
+  proved require every finding in findings { finding.concern.tier is :noise }
+
   names = findings.map(finding => @subject(finding.difference.subject))
   "Session noise, which --all shows: {names.join(", ")}"
 }
