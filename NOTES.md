@@ -5,6 +5,8 @@
   that only looks secret, such as API_TOKEN, is hidden too, as a courtesy.
 - **Does "never appear" cover a very short secret?** It's taken literally. If a marked variable
   holds `1`, every 1 in the report is masked, even in a process ID, and a reader can guess why.
+- **May a secret search path's rank depend on what it selects?** Here it does, so a reader can tell
+  roughly whether it matters, though the report doesn't say what it selects.
 - **Is `/usr/bin/` a duplicate of `/usr/bin`?** Here only the same spelling is. The other is
   reported, as a difference that selects the same programs.
 

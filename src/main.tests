@@ -492,6 +492,7 @@ test "the programs that a path selects are named, unless it's secret" with scena
       """)
 
     expect not run_command("20 30 --secret PATH").stdout.contains("/")
+    expect_lines("1. PATH differs\n   working: hidden\n   failing: hidden", "--secret PATH")
   })
 }
 

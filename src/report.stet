@@ -94,7 +94,7 @@ fn Report.finding(self, number: Int, finding: Finding) -> List<Text> {
   proved require finding.is_founded(@account.working, @account.failing)
 
   details = @values(finding.difference) + @selection(finding) + @origin(finding)
-  var lines: List<Text> = ["{number}. {@headline(finding.difference)}{consequence(finding)}"]
+  var lines: List<Text> = ["{number}. {@headline(finding.difference)}{@consequence(finding)}"]
   for detail in details { lines.push("   {detail}") }
   lines
 }
@@ -106,8 +106,10 @@ fn Report.headline(self, difference: Difference) -> Text {
   if difference.subject is :arguments { "{name} differ" } else { "{name} differs" }
 }
 
-fn consequence(finding: Finding) -> Text {
+fn Report.consequence(self, finding: Finding) -> Text {
   selection = finding.selection else return ""
+  if @display.secrets.is_secret(selection.variable) { return "" }
+
   noun = selection.wanted.noun
   link = if finding.difference.subject is :folder { "and PATH" } else { "and" }
   match selection.effect() {
