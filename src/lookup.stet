@@ -32,6 +32,10 @@ pub fn catalog(pid: Int, user: User, entries: [Text], wanted: Wanted) -> Catalog
       and file_details.link_target never failed
   }
 
+  // The process was still there after each folder had been searched.
+  claim after Viewpoint.add_folder returned _ { viewpoint_of called }
+  claim if viewpoint_of returned none { result.unread == entries }
+
   viewpoint = viewpoint_of(pid, user) else return Catalog { unread: copy entries }
   var all = Catalog {}
   for entry in entries {

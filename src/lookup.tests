@@ -72,3 +72,10 @@ test "a link that can't be followed is named, though its folder was listed" {
   found = catalog(5, ann, ["/a"], :programs)
   expect found.unread == ["/a/tool"] and found.by_name.keys() == ["other"]
 }
+
+test "a folder that the user can't enter supplies nothing, and isn't in doubt" {
+  fake_proc.add(Process { pid: 5 })
+  install("/private/tool")
+  file_details.chmod("/private", 0o000)
+  expect catalog(5, ann, ["/private"], :programs) == Catalog {}
+}

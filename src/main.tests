@@ -1,4 +1,5 @@
 // These tests run the real main on a simulated machine.
+import io
 import server/scenarios { CommandResult, main_host, run_command, start_command }
 import ./fake_proc { Process }
 
@@ -218,6 +219,13 @@ test "arguments are hidden if the secrets in them can't be known" with scenarios
   })
 }
 
+test "arguments are hidden whatever kept the environment from being read" with scenarios {
+  with_processes([working, Process { ..failing, arguments: ["job", "zq7xk"] }], () => {
+    io.remove("/proc/30/environ")
+    expect_lines("The arguments differ\n   working: hidden\n   failing: hidden", "--secret PIN")
+  })
+}
+
 test "a secret that is one of the report's own words is masked too" with scenarios {
   with_processes([working, Process { ..failing, environment: ["PIN=hidden"] }], () => {
     expect_lines("   failing: ***", "--secret PIN")
@@ -236,7 +244,9 @@ test "control codes are spelled out wherever a process holds them" with scenario
   // Quotes aside, the report is the one for a plain word in the same places.
   command = "{each(either_order)} {each("", "--all")}"
   plain = report_with_mark("QQ", command)
-  for part in ["pQQ (pid 30)", "wQQ (pid 4): ", "NQQ is", "order: ", "tQQ: ", "in: /uQQ"] {
+  for part in [
+    "pQQ (pid 30)", "wQQ (pid 4): ", "NQQ is", "order: ", "lQQ: one", "tQQ: ", "in: /uQQ",
+  ] {
     expect plain.contains(part)
   }
 
@@ -263,6 +273,8 @@ fn report_with_mark(mark: Str, command: Str) -> Text {
       fake_proc.install(path)
     }
 
+    fake_proc.link("/a{mark}/l{mark}", "/b{mark}/l{mark}")
+    fake_proc.install("/a{mark}/l{mark}")
     deny("/proc/4/environ")
     deny("/u{mark}")
     report = run_command(command).stdout.replace("\"", "")
@@ -493,6 +505,25 @@ test "the programs that a path selects are named, unless it's secret" with scena
 
     expect not run_command("20 30 --secret PATH").stdout.contains("/")
     expect_lines("1. PATH differs\n   working: hidden\n   failing: hidden", "--secret PATH")
+  })
+}
+
+test "a program that's reached by another link isn't said to be the same" with scenarios {
+  good = Process { ..working, environment: ["PATH=/venv"] }
+  with_processes([good, Process { ..failing, environment: ["PATH=/usr"] }], () => {
+    fake_proc.install("/usr/python")
+    fake_proc.write("/venv/notes", "")
+    fake_proc.link("/usr/python", "/venv/python")
+    expect_lines("1. PATH differs, and reaches the same programs by other links")
+    expect_lines("     python: one file, as /venv/python and as /usr/python")
+  })
+}
+
+test "other search paths select files that needn't be programs" with scenarios {
+  with_processes([Process { ..working, environment: ["PYTHONPATH=/lib"] }, failing], () => {
+    fake_proc.install("/lib/util.py", mode: 0o644)
+    expect_lines("1. PYTHONPATH is set only on the working side, and selects different files")
+    expect_lines("   files affected:\n     util.py: working finds /lib/util.py, failing nothing")
   })
 }
 

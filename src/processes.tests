@@ -96,3 +96,18 @@ test "a process that changes while it's read is read again" {
   Fs.read.answer_next(:ok(copy Process { pid: 5, name: "sh" }.stat().bytes))
   expect take_snapshot(5).launch.identity == job(5)
 }
+
+test "a process that never stops changing is refused" {
+  fake_proc.add(Process { pid: 5 })
+  for started in 0..15 {
+    Fs.read.answer_next(:ok(copy Process { pid: 5, started }.stat().bytes))
+  }
+
+  expect take_snapshot(5) fails CannotRead { pid: 5, obstacle: :changing }
+}
+
+test "a folder whose name is denied isn't taken for one that was removed" {
+  fake_proc.add(Process { pid: 5 })
+  Disk.real_path.answer_next(:failed(:denied))
+  expect read_folder(5) == :unreadable(:denied)
+}

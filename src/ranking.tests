@@ -10,6 +10,12 @@ expect of_name("SHLVL") == :session_bookkeeping
 expect of_name("DB_PWD") == :other_variable
 expect of_variable("DB_PWD", :unset) == :missing_variable
 
+test "nothing that programs are known to act on is set aside as noise" {
+  for pattern in code_loading + behavior_settings {
+    expect of_name(pattern.replace("*", "X")).tier is :likely | :possible
+  }
+}
+
 fn of_limit(soft: u64, hard: u64) -> Concern {
   working = Value.limit(Limit { soft: 10, hard: 20, unit: "" })
   failing = Value.limit(Limit { soft, hard, unit: "" })
