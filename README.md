@@ -50,21 +50,34 @@ the process itself.
 
 ## What's proved
 
-- The report is masked just before it's printed, and masked text holds none of the collected
-  secrets. Each marked variable's value is collected from every environment that was read. Matching
-  names to marks, collecting the later values of a repeated name, and masking a value before it's
-  escaped, split or shortened are only tested. An encoded or partial copy isn't recognized.
-- Each change in a trace has two ends that were both read, and that differ. Choosing where a trace
-  starts, and calling a change pinned only when its ends are parent and child, are only tested.
-- A later duplicate doesn't change the list that a search path is compared by, and dropping
-  duplicates never changes the folder in which a search ends. Splitting at colons is only tested.
-- Whatever was read on both sides and differs is a finding, and nothing else is. Picking each value
-  out of a launch, and putting findings into words, are only tested.
-- The verdict is "alike" only if all five parts of both launches were read, and two paths are said
-  to select the same only if no place was recorded as unread. Noticing that something is unreadable
-  is only tested.
-- It writes no file, runs no program and sends no signal.
+The proofs start from the launches as they were read. Reading and parsing /proc is only tested, as
+is that each process in an ancestry is the child of the next, and noticing one that was adopted, is
+exiting or has overwritten its environment.
 
-Also only tested, on a simulated machine and on real processes: reading /proc, finding programs,
-the ranking, and escaping control codes. Another user's permissions and a container's root are
-tested only in simulation.
+- **Secrets.** The report holds no value that a marked variable has in either process, or in any
+  ancestor whose environment was read. A plain name marks its variable in either case. Only tested:
+  marks with `*`, names that only look secret, copies that a shell has split into words, masking a
+  value before it's escaped, split or shortened, and that standard error stays empty. An encoded or
+  partial copy isn't recognized, and nor is one that's cut between a variable's name and its value.
+- **Blame.** A process is named as the place where a difference appears only beside its own parent,
+  and only if both could be read and they really differ. Only tested: choosing where a trace starts,
+  that each such step below there is reported, and the wording.
+- **Search paths.** Two paths that aren't empty are reported exactly when they differ after being
+  split at colons and losing their later duplicates. Dropping those never changes the folder in
+  which a search ends. Which variables are search paths, and comparing an empty or unset one, are
+  only tested.
+- **Differences.** Whatever was read on both sides and differs is a finding, and nothing else is.
+  Only findings ranked as noise are listed as noise, and only a plain variable is ranked so. The
+  ranking itself, and that each finding is put into words, are only tested.
+- **What couldn't be read.** The verdict is "alike" only if all five parts of both launches were
+  read, and the caveats have a line for each part that wasn't, on either side. A search counts as
+  selecting the same only if no look at the disk failed on either side, and each name that was found
+  is the same file in the same folder. Finding the names, the exit code, and turning the verdict and
+  the caveats into the printed report are only tested.
+- **Control codes.** The report is UTF-8, with no control character but the newline. The last step
+  before printing checks that on every run, and drops any that's left. That a process's control
+  codes, newlines and direction marks are spelled out before then is only tested.
+- **Looking changes nothing.** It writes no file, runs no program and sends no signal.
+
+The proofs don't rule out a panic or an endless loop. Tests run on a simulated machine and on real
+processes. Another user's permissions and a container's root are tested only in simulation.
