@@ -135,7 +135,7 @@ fn trail(values: [Reading<Value>], top: Size) -> Trail {
 
   var changes = List<Change>(), above = top
   for below in reverse 0..top {
-    invariant if values[below] is :known(_) { above == below }
+    // `above` is the lowest ancestor so far that could be read.
     invariant every height in below..above { values[height] is :unreadable(_) }
 
     if values[below] is :unreadable(_) { continue }
