@@ -55,7 +55,7 @@ is that each process in an ancestry is the child of the next, and noticing one t
 exiting or has overwritten its environment.
 
 - **Secrets.** The report holds no value that a marked variable has in either process, or in any
-  ancestor whose environment was read. A plain name marks its variable in either case. Only tested:
+  ancestor whose environment was read. A plain name marks its variable, ignoring case. Only tested:
   marks with `*`, names that only look secret, copies that a shell has split into words, masking a
   value before it's escaped, split or shortened, and that standard error stays empty. An encoded or
   partial copy isn't recognized, and nor is one that's cut between a variable's name and its value.
@@ -72,8 +72,8 @@ exiting or has overwritten its environment.
 - **What couldn't be read.** The verdict is "alike" only if all five parts of both launches were
   read, and the caveats have a line for each part that wasn't, on either side. A search counts as
   selecting the same only if no look at the disk failed on either side, and each name that was found
-  is the same file in the same folder. Finding the names, the exit code, and turning the verdict and
-  the caveats into the printed report are only tested.
+  is the same file in the same folder. Only tested: finding the names, choosing which paths to
+  search for a finding, the exit code, and putting all of this into the printed report.
 - **Control codes.** The report is UTF-8, with no control character but the newline. The last step
   before printing checks that on every run, and drops any that's left. That a process's control
   codes, newlines and direction marks are spelled out before then is only tested.

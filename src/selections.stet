@@ -83,6 +83,10 @@ fn searched(variable: Str, value: Value) -> List<Text> {
 
 fn catalog_of(process: Launch, entries: [Text], wanted: Wanted) -> Catalog {
   claim if process.user is :unreadable(_) { result.unread == entries }
+  claim lookup.catalog called or result.unread == entries
+  claim every lookup.catalog(_, _, asked, _) returned found {
+    asked == entries and identical(found, result)
+  }
 
   if process.identity is :running(pid, _, _) and process.user is :known(user) {
     lookup.catalog(pid, user, entries, wanted)
