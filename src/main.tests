@@ -203,6 +203,11 @@ test "a secret that a shell split into words is still hidden" with scenarios {
   })
 }
 
+test "a secret of several lines is hidden in a copy that lost its last newline" with scenarios {
+  bad = Process { ..failing, environment: ["PIN=BEGIN\nzq7xk\nEND\n", "COPY=BEGIN\nzq7xk\nEND"] }
+  with_processes([working, bad], () => expect_lines(`   failing: "***"`, "--secret PIN"))
+}
+
 test "a secret that only an ancestor holds is masked" with scenarios {
   runner = Process { ..launchers[2], environment: ["API_TOKEN=zq7xk9"] }
   with_processes([runner, working, Process { ..failing, arguments: ["job", "zq7xk9"] }], () => {
