@@ -83,6 +83,33 @@ test "every byte of every copy is masked, and no other" (values: List<Letters>, 
   expect masked(words, text) == expected
 }
 
+table Spacing | text: Str {
+  nothing     | ""
+  space       | " "
+  tab         | "\t"
+  newline     | "\n"
+  dos_newline | "\r\n"
+  indent      | "\n    "
+}
+
+type Spacings = List<Spacing> where 1 <= it.size <= 5
+
+test "a secret is masked whatever spacing it loses at its ends" (
+  start: Spacing,
+  gaps: Spacings,
+  end: Spacing,
+) {
+  core = gaps.map(gap => "z{gap.text}").join("") + "q"
+  expect masked(["{start.text}{core}{end.text}"], "<{core}>") == "<***>"
+}
+
+test "a secret's lines are masked however they're joined" (ends: Spacings, joint: Spacing) {
+  lines = List.filled_by(ends.size, i => "zq7 x{i}")
+  value = List.filled_by(ends.size, i => "{lines[i]}{ends[i].text}").join("\n")
+  shown = masked([value], lines.join(each(joint.text, `\n`)))
+  expect shown.replace("*", "").is_blank()
+}
+
 test "a secret is cut only by a separator that it holds" {
   secrets = collected(["S"], ["S=user:pass\0"])
   expect secrets.would_be_cut("/a/user:pass/b", ':')
