@@ -26,8 +26,8 @@
 - A name looks secret if a word such as KEY, TOKEN, SECRET or PASSWORD comes between its
   underscores. Such a value is masked elsewhere only if it has 6 bytes or more. Marks ignore case.
 - Of a secret, the report says only whether it's set, is empty, or differs.
-- A secret is also recognized as a shell would pass it on unquoted: trimmed, with each run of
-  spacing as one space.
+- A secret is also recognized when it's trimmed, or has each run of spacing as one space. Each of
+  its lines that has 6 bytes or more is masked by itself too.
 - Arguments or a search path are hidden whole if splitting them would cut a secret. So are the
   arguments if `--secret` is given and either process's environment is unreadable.
 - Secrets are collected from all readable ancestors. One held only by an unreadable ancestor can't

@@ -11,8 +11,8 @@ const secret_words: List<Text> = [
   "PASSWORD", "PGPASSWORD", "SECRET", "SECRETS", "TOKEN",
 ]
 
-// A variable that only looks secret may be a switch such as USE_TOKEN=false, and masking so short
-// a value everywhere would garble the report.
+// A variable that only looks secret may be a switch such as USE_TOKEN=false, and a line of a secret
+// may be just a brace. Masking so short a text everywhere would garble the report.
 const shortest_guessed_secret = 6
 
 pub type Secrets { marks: List<Text>, pub readonly values: List<List<u8>> }
@@ -38,15 +38,20 @@ fn values_to_mask(marks: [Text], process: Launch) -> List<List<u8>> {
     + environment.repeats.flat_map(repeat => spellings_to_mask(marks, repeat.name, repeat.value))
 }
 
-// A shell turns an unquoted $NAME into words, which drops a final newline and all other spacing.
+// A copy often differs in its spacing. $(…) drops a final newline, an unquoted $NAME becomes words,
+// and a key's lines get indented or joined.
 fn spellings_to_mask(marks: [Text], name: Str, value: Str) -> List<List<u8>> {
   claim if is_marked(marks, name) { result.has(system.raw_name_bytes(value)) }
 
   if not must_mask(marks, name, value) { return [] }
   var spellings: List<List<u8>> = [system.raw_name_bytes(value)]
-  as_words = value.words().list().join(" ")
-  if must_mask(marks, name, as_words) { spellings.push(system.raw_name_bytes(as_words)) }
-  spellings
+  respaced: List<Text> = [value.trim(), value.words().list().join(" ")]
+  for text in respaced {
+    if must_mask(marks, name, text) { spellings.push(system.raw_name_bytes(text)) }
+  }
+
+  lines = value.lines().map(line => system.raw_name_bytes(line.trim()))
+  spellings + lines.filter(line => line.size >= shortest_guessed_secret)
 }
 
 spec fn has_marked(values: [List<u8>], marks: [Text], environment: Environment) -> Bool {

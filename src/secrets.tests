@@ -107,7 +107,7 @@ test "a secret's lines are masked however they're joined" (ends: Spacings, joint
   lines = List.filled_by(ends.size, i => "zq7 x{i}")
   value = List.filled_by(ends.size, i => "{lines[i]}{ends[i].text}").join("\n")
   shown = masked([value], lines.join(each(joint.text, `\n`)))
-  expect shown.replace("*", "").is_blank()
+  expect shown.replace("*", "").replace(`\n`, "").is_blank()
 }
 
 test "a secret is cut only by a separator that it holds" {
