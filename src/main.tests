@@ -208,6 +208,15 @@ test "a secret of several lines is hidden in a copy that lost its last newline" 
   with_processes([working, bad], () => expect_lines(`   failing: "***"`, "--secret PIN"))
 }
 
+test "a secret that was exported as variables is hidden" with scenarios {
+  bad = Process { ..failing, environment: ["DOTENV=DB=main PW=zq7xk", "DB=main", "PW=zq7xk"] }
+  with_processes([working, bad], () => {
+    report = run_command("20 30 --secret DOTENV").stdout
+    expect not report.contains("zq7xk")
+    expect report.count("is set only on the failing side") == 3
+  })
+}
+
 test "a secret that only an ancestor holds is masked" with scenarios {
   runner = Process { ..launchers[2], environment: ["API_TOKEN=zq7xk9"] }
   with_processes([runner, working, Process { ..failing, arguments: ["job", "zq7xk9"] }], () => {
