@@ -217,6 +217,33 @@ test "a secret that was exported as variables is hidden" with scenarios {
   })
 }
 
+test "the report is the same whatever secret a name and its value spell" with scenarios {
+  // The secret, and the variable that's made of it, with % and # for its two halves.
+  (secret, entry) = each(
+    ("%=#", "%=#"),
+    ("%#==", "%#=="),
+    ("%#=", "%#="),
+    ("=%#", "N=%#"),
+    ("%=#", "XDG_SESSION_%=#v"),
+    ("A=1 %=# B=2", "%=#"),
+    ("A=1\nexport %='# #'\n", "%=# #"),
+  )
+
+  command = "{each(either_order)} --secret PIN {each("", "--all", "-p zq7 -p mw4")}"
+  var reports = List<Text>()
+  for (head, tail) in [("zq7", "xk"), ("mw4", "pjj")] {
+    runner = Process {
+      ..launchers[2],
+      environment: ["PIN={secret.replace("%", head).replace("#", tail)}"],
+    }
+
+    bad = Process { ..failing, environment: ["C=3", entry.replace("%", head).replace("#", tail)] }
+    with_processes([runner, working, bad], () => reports.push(run_command(command).stdout))
+  }
+
+  expect reports[0] == reports[1] and reports[0].contains(`: "3"`)
+}
+
 test "a secret that only an ancestor holds is masked" with scenarios {
   runner = Process { ..launchers[2], environment: ["API_TOKEN=zq7xk9"] }
   with_processes([runner, working, Process { ..failing, arguments: ["job", "zq7xk9"] }], () => {
