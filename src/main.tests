@@ -226,6 +226,7 @@ test "the report is the same whatever secret a name and its value spell" with sc
     ("=%#", "N=%#"),
     ("%=#", "XDG_SESSION_%=#v"),
     ("A=1 %=# B=2", "%=#"),
+    ("%='#'", "%='#'"),
     ("A=1\nexport %='# #'\n", "%=# #"),
   )
 

@@ -4,6 +4,7 @@ import ./differences { Difference, Subject, Unread, Value, only_in }
 import ./display { Display }
 import ./launch { Folder, Identity, Launch }
 import ./origins { Change, Trail }
+import ./secrets
 import ./selections { Choice }
 
 pub data Report { account: Account, display: Display }
@@ -122,12 +123,24 @@ fn Report.consequence(self, finding: Finding) -> Text {
 
 fn Report.subject(self, subject: Subject) -> Text {
   match subject {
+    :variable(name) | :search_path(name) if @spells_secret(name) => secrets.mask_text
     :variable(name) | :search_path(name) => @display.word(name)
     :arguments => "The arguments"
     :limit(name) => "The limit on {name}"
     :folder => "The working folder"
     :umask => "The file creation mask"
   }
+}
+
+// Returns whether, on either side, the variable's name and value are the two halves of a secret.
+fn Report.spells_secret(self, name: Str) -> Bool {
+  @holds_halves(@account.working[0], name) or @holds_halves(@account.failing[0], name)
+}
+
+fn Report.holds_halves(self, process: Launch, name: Str) -> Bool {
+  process.environment is :known(environment)
+    and environment.values.get(name) is some(value)
+    and @display.secrets.spans(name, value)
 }
 
 // Returns whether the subject's values, and all that's worked out from them, have to be left out.
@@ -145,15 +158,16 @@ fn Report.is_withheld(self, subject: Subject) -> Bool {
 }
 
 fn Report.would_leak(self, subject: Subject, process: Launch) -> Bool {
-  secrets = @display.secrets
+  hidden = @display.secrets
   match subject {
-    :variable(name) => secrets.is_secret(name)
-    :search_path(name) => secrets.is_secret(name)
+    :variable(name) => hidden.is_secret(name) or @holds_halves(process, name)
+    :search_path(name) => hidden.is_secret(name)
+      or @holds_halves(process, name)
       or (differences.value_of(process, :variable(name)) is :known(:text(whole))
-        and secrets.would_be_cut(whole, ':'))
+        and hidden.would_be_cut(whole, ':'))
     // Anyone may read the arguments, but masking them takes the secrets in the environment.
-    :arguments => (secrets.has_marks() and process.environment is :unreadable(_))
-      or (process.arguments is :known(words) and secrets.would_be_cut(words.join(" "), ' '))
+    :arguments => (hidden.has_marks() and process.environment is :unreadable(_))
+      or (process.arguments is :known(words) and hidden.would_be_cut(words.join(" "), ' '))
     :limit(_) | :folder | :umask => false
   }
 }

@@ -3,7 +3,8 @@ import system
 import ./launch { Environment, Launch }
 import ./name_patterns
 
-const mask_text = "***"
+pub const mask_text = "***"
+const quotes = ascii_set("\"'")
 
 // A name is taken for secret if one of these comes between its underscores.
 const secret_words: List<Text> = [
@@ -15,7 +16,14 @@ const secret_words: List<Text> = [
 // may be just a brace. Masking so short a text everywhere would garble the report.
 const shortest_guessed_secret = 6
 
-pub type Secrets { marks: List<Text>, pub readonly values: List<List<u8>> }
+// A word of a secret, as `export $SECRET` would cut it at its first equals sign.
+data Assignment { name: List<u8>, value: List<u8> }
+
+pub type Secrets {
+  marks: List<Text>,
+  pub readonly values: List<List<u8>>,
+  assignments: List<Assignment>,
+}
 
 // Takes the values from every ancestor too, since one may have turned a variable into an argument.
 pub fn Secrets.collect(marks: [Text], launches: [Launch]) -> Secrets {
@@ -23,8 +31,20 @@ pub fn Secrets.collect(marks: [Text], launches: [Launch]) -> Secrets {
     if each.environment is :known(environment) { has_marked(result.values, marks, environment) }
   }
 
-  values = launches.flat_map(each => values_to_mask(marks, each))
-  Secrets { marks: copy marks, values: Set.of(values).keys() }
+  values = Set.of(launches.flat_map(each => values_to_mask(marks, each))).keys()
+  assignments = values.flat_map(value => assignments_in(value))
+  Secrets { marks: copy marks, values, assignments }
+}
+
+fn assignments_in(secret: [u8]) -> List<Assignment> {
+  var all = List<Assignment>()
+  for word in secret.words() {
+    (name, some(rest)) = word.cut('=') else continue
+    value = rest.trim_chars(quotes)
+    if name.size + value.size > 0 { all.push(Assignment { name: copy name, value: copy value }) }
+  }
+
+  all
 }
 
 fn values_to_mask(marks: [Text], process: Launch) -> List<List<u8>> {
@@ -107,6 +127,15 @@ pub fn Secrets.is_secret(self, name: Str) -> Bool { is_marked(@marks, name) or l
 pub fn Secrets.would_be_cut(self, text: Str, separator: u8) -> Bool {
   bytes = system.raw_name_bytes(text)
   @values.any(value => value.has(separator) and bytes.contains(value))
+}
+
+// Returns whether a secret runs from the variable's name into its value, so that `mask` would
+// recognize it in neither.
+pub fn Secrets.spans(self, name: Str, value: Str) -> Bool {
+  (head, tail) = (system.raw_name_bytes(name), system.raw_name_bytes(value))
+  @assignments.any(
+    each => head.ends_with(each.name) and tail.trim_chars(quotes).starts_with(each.value)
+  )
 }
 
 pub spec fn is_free_of(text: [u8], values: [List<u8>]) -> Bool {
