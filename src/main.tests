@@ -268,6 +268,15 @@ test "arguments are hidden whatever kept the environment from being read" with s
   })
 }
 
+test "a process that has put a secret in its title doesn't give it away" with scenarios {
+  bad = Process { ..failing, name: "job zq7xk", environment: ["         "], folder: "/srv/zq7xk" }
+  with_processes([working, bad], () => {
+    expect not run_command("20 30 --secret PIN").stdout.contains("zq7xk")
+    expect_lines("Failing: pid 30 < runner (pid 3) < init (pid 1)", "--secret PIN")
+    expect_lines("   working: /home\n   failing: /srv/zq7xk")
+  })
+}
+
 test "a secret that is one of the report's own words is masked too" with scenarios {
   with_processes([working, Process { ..failing, environment: ["PIN=hidden"] }], () => {
     expect_lines("   failing: ***", "--secret PIN")
