@@ -277,6 +277,31 @@ test "a process that has put a secret in its title doesn't give it away" with sc
   })
 }
 
+test "the report is the same whatever a process with unknown secrets says" with scenarios {
+  holder = each(1, 2, 3, 20, 30)
+  obstacle = each("denied", "gone", "overwritten")
+  command = "20 30 --secret PIN {each("", "--all")}"
+  var results = List<CommandResult>()
+  for value in ["zq7xk", "mw4"] {
+    var all = launchers + [working, Process { ..failing, environment: ["TZ=CET"], umask: "0077" }]
+    for edit process in all {
+      if process.pid != holder { continue }
+      process.name = value
+      process.arguments.push(value)
+      process.folder = "/srv/{value}"
+      process.environment = [if obstacle == "overwritten" { "   " } else { "PIN={value}" }]
+    }
+
+    with_processes(all, () => {
+      if obstacle == "denied" { deny("/proc/{holder}/environ") }
+      if obstacle == "gone" { io.remove("/proc/{holder}/environ") }
+      results.push(run_command(command))
+    })
+  }
+
+  expect results[0] == results[1] and results[0].exit_code == 1
+}
+
 test "a secret that is one of the report's own words is masked too" with scenarios {
   with_processes([working, Process { ..failing, environment: ["PIN=hidden"] }], () => {
     expect_lines("   failing: ***", "--secret PIN")
