@@ -30,8 +30,9 @@
   its lines that has 6 bytes or more is masked by itself too.
 - A variable whose `NAME=value` spells a word of a secret, as after `export $DOTENV`, has both its
   name and its value hidden.
-- Arguments or a search path are hidden whole if splitting them would cut a secret. So are the
-  arguments if `--secret` is given and either process's environment is unreadable.
+- Arguments or a search path are hidden whole if splitting them would cut a secret.
+- With `--secret`, a process whose environment is unreadable is named by its ID alone. If it's one
+  of the two that are compared, the arguments and working folders are hidden too.
 - Secrets are collected from all readable ancestors. One held only by an unreadable ancestor can't
   be known.
 - If a variable is given twice, its first value counts, as it does for getenv.

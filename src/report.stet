@@ -2,7 +2,7 @@
 import ./account { Account, Finding }
 import ./differences { Difference, Subject, Unread, Value, only_in }
 import ./display { Display }
-import ./launch { Folder, Identity, Launch }
+import ./launch { Folder, Launch }
 import ./origins { Change, Trail }
 import ./secrets
 import ./selections { Choice }
@@ -38,7 +38,7 @@ fn Report.heading(self) -> List<Text> {
     "Working: {@ancestry(@account.working)}",
     "Failing: {@ancestry(@account.failing)}",
     if @account.are_related {
-      "Their ancestries meet at {@process(@account.working[@account.working.size - 1].identity)}."
+      "Their ancestries meet at {@process(@account.working[@account.working.size - 1])}."
     } else {
       "They have no ancestor in common that can be seen."
     },
@@ -46,11 +46,12 @@ fn Report.heading(self) -> List<Text> {
 }
 
 fn Report.ancestry(self, launches: [Launch]) -> Text {
-  @display.first_few(launches, each => @process(each.identity)).join(" < ")
+  @display.first_few(launches, each => @process(each)).join(" < ")
 }
 
-fn Report.process(self, identity: Identity) -> Text {
-  match identity {
+fn Report.process(self, process: Launch) -> Text {
+  match process.identity {
+    :running(pid, _, _) if @display.secrets.are_unknown_in(process) => "pid {pid}"
     :running(pid, name, _) => "{@display.word(name)} (pid {pid})"
     :out_of_sight(pid) => "pid {pid}"
     :lost => "a lost launcher"
@@ -165,10 +166,10 @@ fn Report.would_leak(self, subject: Subject, process: Launch) -> Bool {
       or @holds_halves(process, name)
       or (differences.value_of(process, :variable(name)) is :known(:text(whole))
         and hidden.would_be_cut(whole, ':'))
-    // Anyone may read the arguments, but masking them takes the secrets in the environment.
-    :arguments => (hidden.has_marks() and process.environment is :unreadable(_))
+    :arguments => hidden.are_unknown_in(process)
       or (process.arguments is :known(words) and hidden.would_be_cut(words.join(" "), ' '))
-    :limit(_) | :folder | :umask => false
+    :folder => hidden.are_unknown_in(process)
+    :limit(_) | :umask => false
   }
 }
 
@@ -292,8 +293,8 @@ fn Report.origin(self, finding: Finding) -> List<Text> {
   origin = finding.origin
   var lines = List<Text>()
   if not origin.is_complete {
-    good = @process(@account.working[origin.working.top].identity)
-    bad = @process(@account.failing[origin.failing.top].identity)
+    good = @process(@account.working[origin.working.top])
+    bad = @process(@account.failing[origin.failing.top])
     lines.push("not pinned: {good} and {bad} already differ, and nothing above could be compared")
   }
 
@@ -324,8 +325,8 @@ fn Report.blame(self, change: Change, subject: Subject, ancestry: [Launch]) -> T
   proved require change.above == change.below + 1 and change.above < ancestry.size
   proved require differences.differs(ancestry[change.below], ancestry[change.above], subject)
 
-  child = @process(ancestry[change.below].identity)
-  parent = @process(ancestry[change.above].identity)
+  child = @process(ancestry[change.below])
+  parent = @process(ancestry[change.above])
   "{child}, a child of {parent}"
 }
 
@@ -335,10 +336,10 @@ fn Report.gap(self, change: Change, subject: Subject, ancestry: [Launch]) -> Tex
       panic("a change skips only unreadable ancestors")
     }
 
-    "{@process(process.identity)}: {obstacle.explanation}"
+    "{@process(process)}: {obstacle.explanation}"
   })
 
-  above = @process(ancestry[change.above].identity)
-  below = @process(ancestry[change.below].identity)
+  above = @process(ancestry[change.above])
+  below = @process(ancestry[change.below])
   "between {above} and {below}; can't read {unread.join("; ")}"
 }

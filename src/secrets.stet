@@ -118,7 +118,11 @@ fn looks_secret(name: Str) -> Bool {
   name.upper_ascii().split('_').any(word => secret_words.any(each => each == word))
 }
 
-pub fn Secrets.has_marks(self) -> Bool { not @marks.is_empty() }
+// Returns whether the process may hold a marked value that couldn't be collected. If so, masking
+// doesn't make its name, arguments or folder safe to show.
+pub fn Secrets.are_unknown_in(self, process: Launch) -> Bool {
+  not @marks.is_empty() and process.environment is :unreadable(_)
+}
 
 pub fn Secrets.is_secret(self, name: Str) -> Bool { is_marked(@marks, name) or looks_secret(name) }
 
