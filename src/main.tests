@@ -302,6 +302,13 @@ test "the report is the same whatever a process with unknown secrets says" with 
   expect results[0] == results[1] and results[0].exit_code == 1
 }
 
+test "a secret is masked in a name that the kernel cut short" with scenarios {
+  bad = Process { ..failing, name: "zq7xk0123456789", environment: ["PIN=zq7xk0123456789A"] }
+  with_processes([working, bad], () => {
+    expect_lines("Failing: *** (pid 30) < runner (pid 3) < init (pid 1)", "--secret PIN")
+  })
+}
+
 test "a secret that is one of the report's own words is masked too" with scenarios {
   with_processes([working, Process { ..failing, environment: ["PIN=hidden"] }], () => {
     expect_lines("   failing: ***", "--secret PIN")
