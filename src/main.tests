@@ -309,6 +309,15 @@ test "a secret is masked in a name that the kernel cut short" with scenarios {
   })
 }
 
+test "a name shows none of a secret, wherever the cut leaves four bytes of it" with scenarios {
+  (value, title) = (each("zq7x", "zq7xk0123456789A", "zq7ééééééé"), "t".repeat(each(0..=11)))
+  with_processes([working, Process { ..failing, environment: ["PIN={value}"] }], () => {
+    name = concat([title, value]).first_items(15)
+    fake_proc.write("/proc/3/stat", launchers[2].stat().bytes.replace("runner", name))
+    expect_lines("Failing: job (pid 30) < {title}*** (pid 3) < init (pid 1)", "--secret PIN")
+  })
+}
+
 test "a secret that is one of the report's own words is masked too" with scenarios {
   with_processes([working, Process { ..failing, environment: ["PIN=hidden"] }], () => {
     expect_lines("   failing: ***", "--secret PIN")
