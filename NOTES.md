@@ -28,6 +28,7 @@
 - Of a secret, the report says only whether it's set, is empty, or differs.
 - A secret is also recognized when it's trimmed, or has each run of spacing as one space. Each of
   its lines that has 6 bytes or more is masked by itself too.
+- Linux cuts a process's name at 15 bytes. If that leaves 4 bytes or more of a secret, they're masked.
 - A variable whose `NAME=value` spells a word of a secret, as after `export $DOTENV`, has both its
   name and its value hidden.
 - Arguments or a search path are hidden whole if splitting them would cut a secret.

@@ -6,13 +6,20 @@ import ./secrets { Secrets }
 const max_value_bytes = 100
 const context_bytes = 20
 const max_items = 8
+const max_name_bytes = 15  // where Linux cuts a process's name
 
 // Unless `shows_all` is set, long values and lists are shortened.
 pub data Display { secrets: Secrets, shows_all: Bool }
 
+pub fn Display.word(self, text: Str) -> Text { as_word(@safe(text)) }
+
+pub fn Display.process_name(self, name: Str) -> Text {
+  bytes = system.raw_name_bytes(name)
+  if bytes.size == max_name_bytes { as_word(escape(@secrets.mask_cut(bytes))) } else { @word(name) }
+}
+
 // Quotes the text only if it wouldn't be read as one word.
-pub fn Display.word(self, text: Str) -> Text {
-  safe = @safe(text)
+fn as_word(safe: Str) -> Text {
   if safe == "" or safe.has(' ') or safe.has('\\') { "\"{safe}\"" } else { safe }
 }
 

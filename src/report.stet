@@ -52,7 +52,7 @@ fn Report.ancestry(self, launches: [Launch]) -> Text {
 fn Report.process(self, process: Launch) -> Text {
   match process.identity {
     :running(pid, _, _) if @display.secrets.are_unknown_in(process) => "pid {pid}"
-    :running(pid, name, _) => "{@display.word(name)} (pid {pid})"
+    :running(pid, name, _) => "{@display.process_name(name)} (pid {pid})"
     :out_of_sight(pid) => "pid {pid}"
     :lost => "a lost launcher"
   }

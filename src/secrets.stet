@@ -16,6 +16,9 @@ const secret_words: List<Text> = [
 // may be just a brace. Masking so short a text everywhere would garble the report.
 const shortest_guessed_secret = 6
 
+// A shorter start of a secret would often match by chance, and its mask would tell a reader so.
+const shortest_start = 4
+
 // A word of a secret, as `export $SECRET` would cut it at its first equals sign.
 data Assignment { name: List<u8>, value: List<u8> }
 
@@ -156,6 +159,16 @@ pub fn Secrets.mask(self, text: [u8]) -> List<u8> {
   // A secret that has stars in it can be spelled again with a mask's. Each pass shortens the text.
   while @first_in(masked) is some(value) { masked = masked.replace(value, "") }
   masked
+}
+
+// Masks a text that was cut short, and so may end with just the start of a secret.
+pub fn Secrets.mask_cut(self, text: [u8]) -> List<u8> {
+  var covered = @covered_bytes(text)
+  for start in 0..=text.size - shortest_start {
+    if @values.any(value => value.starts_with(text[start..])) { covered[start..].fill(true) }
+  }
+
+  @mask(replace_covered(text, covered))
 }
 
 fn Secrets.first_in(self, text: [u8]) -> List<u8>? {
