@@ -94,6 +94,13 @@ test "launches aren't called alike if a part couldn't be read" with scenarios {
   })
 }
 
+test "paths that strtok has cut up aren't called alike" with scenarios {
+  good = Process { ..working, environment: ["PATH=/a", "/usr/bin"] }
+  with_processes([good, Process { ..failing, environment: ["PATH=/a", "/opt/bin"] }], () => {
+    expect_lines("No meaningful differences in what could be read.", exit_code: 3)
+  })
+}
+
 test "each part that couldn't be read is named, on either side" with scenarios {
   (side, pid) = each(("working", 20), ("failing", 30))
   (file, part) = each(
