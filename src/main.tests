@@ -325,6 +325,20 @@ test "a name shows none of a secret, wherever the cut leaves four bytes of it" w
   })
 }
 
+test "a secret is masked if it's still in an environment that was written over" with scenarios {
+  contents = each(
+    "PIN=zq7\0xk\0",
+    "PATH=/a\0/b\0PIN=zq7\0PIN=xk\0",
+    "title\0\0\0PIN=zq7\0xk\0  \0",
+    "PIN=zq7\0PIN=xk",
+  )
+
+  with_processes([working, Process { ..failing, environment: ["URL=db://zq7:xk@host/b"] }], () => {
+    fake_proc.write("/proc/3/environ", contents)
+    expect_lines(`   failing: "db://***:***@host/b"`, "--secret PIN")
+  })
+}
+
 test "a secret that is one of the report's own words is masked too" with scenarios {
   with_processes([working, Process { ..failing, environment: ["PIN=hidden"] }], () => {
     expect_lines("   failing: ***", "--secret PIN")

@@ -44,6 +44,14 @@ test "an environment that a title has replaced is unreadable" {
   expect parse_environment(contents) == :unreadable(:overwritten)
 }
 
+test "an environment is known only if every byte of it is accounted for" {
+  contents = List.filled_by(each(0..=6), _ => "{each("a", "=", "\0")}").join("")
+  :known(environment) = parse_environment(contents) else return
+  entries = environment.values.map((name, value) => "{name}={value}\0")
+    + environment.repeats.map(repeat => "{repeat.name}={repeat.value}\0")
+  expect entries.join("").size == contents.size
+}
+
 test "limits are read by name" {
   parsed = parse_limits(limits) else panic("the sample is valid")
   expect parsed.keys() == ["open files", "nice priority"]
