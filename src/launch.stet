@@ -9,6 +9,7 @@ pub table Obstacle | explanation: Literal {
   kernel_thread    | "it's a kernel thread"
   no_memory        | "the process is starting or exiting"
   overwritten      | "the process has overwritten it"
+  cut_up           | "it has an entry that isn't a variable"
   changing         | "the process kept changing"
   unrecognized     | "the system gave it in an unknown form"
   failed           | "the system reported an error"
@@ -54,6 +55,7 @@ pub type Identity =
 pub data Launch {
   identity: Identity,
   environment: Reading<Environment>,
+  remnants: List<Variable> = [],  // what's left of a damaged environment, which may be secret
   arguments: Reading<List<Text>>,
   limits: Reading<Map<Text, Limit>>,
   folder: Reading<Folder>,

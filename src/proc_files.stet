@@ -53,7 +53,8 @@ pub fn parse_environment(contents: [u8]) -> Reading<Environment> {
 
   var environment = Environment {}
   for entry in entries {
-    (name, some(value)) = entry.cut('=') else continue  // No program can look this entry up.
+    // strtok leaves such an entry, and the value before it is then only a part of what it was.
+    (name, some(value)) = entry.cut('=') else return :unreadable(:cut_up)
     if environment.values.has(name) {
       environment.repeats.push(Variable { name, value })
     } else {
@@ -62,6 +63,21 @@ pub fn parse_environment(contents: [u8]) -> Reading<Environment> {
   }
 
   :known(environment)
+}
+
+// Returns what can be made out in an environment that `parse_environment` refuses. An entry without
+// a name is taken for another piece of the variable before it.
+pub fn parse_remnants(contents: [u8]) -> List<Variable> {
+  var remnants = List<Variable>()
+  for entry in parse_words(contents) {
+    if entry.cut('=') is (name, some(value)) {
+      remnants.push(Variable { name, value })
+    } else if not entry.is_blank() and remnants.last() is some(previous) {
+      remnants.push(Variable { name: previous.name, value: entry })
+    }
+  }
+
+  remnants
 }
 
 // Returns the limits by the kernel's names for them, such as "open files".

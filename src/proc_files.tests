@@ -31,12 +31,13 @@ expect parse_words("a\0\0b c\0") == ["a", "", "b c"]
 expect parse_words("nginx: worker") == ["nginx: worker"]
 
 test "the first value of a name counts, and later ones are kept apart" {
-  expect parse_environment("A=1=2\0B=\0junk\0A=3\0") == :known(Environment {
+  expect parse_environment("A=1=2\0B=\0A=3\0") == :known(Environment {
     values: Map.of_pairs([("A", "1=2"), ("B", "")]),
     repeats: [Variable { name: "A", value: "3" }],
   })
 }
 
+expect parse_environment("A=1=2\0B=\0junk\0A=3\0") == :unreadable(:cut_up)
 expect parse_environment("") == :known(Environment {})
 
 test "an environment that a title has replaced is unreadable" {

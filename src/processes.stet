@@ -71,7 +71,8 @@ fn read_launch(pid: Int, stat: Stat) -> Launch {
   if stat.is_kernel_thread { return Launch.unreadable(identity, :kernel_thread) }
 
   status = read_file(pid, "status")
-  var environment: Reading<Environment> = match read_file(pid, "environ") {
+  environ = read_file(pid, "environ")
+  var environment: Reading<Environment> = match environ {
     :known(contents) => proc_files.parse_environment(contents)
     :unreadable(obstacle) => :unreadable(obstacle)
   }
@@ -93,6 +94,10 @@ fn read_launch(pid: Int, stat: Stat) -> Launch {
   Launch {
     identity,
     environment,
+    remnants: match (environ, environment) {
+      (:known(contents), :unreadable(_)) => proc_files.parse_remnants(contents)
+      else => []
+    },
     arguments,
     limits: parsed(read_file(pid, "limits"), contents => proc_files.parse_limits(contents)),
     folder: read_folder(pid),

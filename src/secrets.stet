@@ -53,7 +53,9 @@ fn assignments_in(secret: [u8]) -> List<Assignment> {
 fn values_to_mask(marks: [Text], process: Launch) -> List<List<u8>> {
   claim if process.environment is :known(environment) { has_marked(result, marks, environment) }
 
-  :known(environment) = process.environment else return []
+  :known(environment) = process.environment
+    else return process.remnants.flat_map(each => spellings_to_mask(marks, each.name, each.value))
+
   var values = List<List<u8>>()
   for name, value in environment.values { values += spellings_to_mask(marks, name, value) }
 
