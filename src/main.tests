@@ -101,6 +101,19 @@ test "paths that strtok has cut up aren't called alike" with scenarios {
   })
 }
 
+test "arguments that a short title has replaced aren't called alike" with scenarios {
+  with_processes([working, failing], () => {
+    for pid in [20, 30] {
+      fake_proc.write("/proc/{pid}/cmdline", "job{"\0".repeat(17)}")
+    }
+
+    expect_lines(
+      "Not compared: the failing side's arguments (the process has overwritten it).",
+      exit_code: 3,
+    )
+  })
+}
+
 test "each part that couldn't be read is named, on either side" with scenarios {
   (side, pid) = each(("working", 20), ("failing", 30))
   (file, part) = each(
