@@ -47,6 +47,16 @@ test "a title hides the arguments along with the environment" {
   expect read_ancestry(5)[0].arguments == :unreadable(:overwritten)
 }
 
+test "arguments are known unless they have a title's shape" {
+  fake_proc.add(Process { pid: 5, environment: ["A=1"] })
+  (text, padding) = (each("npm run x", "job\0-v"), each(0..=9))
+  fake_proc.write("/proc/5/cmdline", "{text}{"\0".repeat(padding)}")
+  is_title = padding == 0 or (text == "npm run x" and padding >= 5)
+  found = read_ancestry(5)[0]
+  expect (found.arguments is :known(_)) == not is_title
+  expect found.environment is :known(_)
+}
+
 test "a process that has no memory isn't taken to have been started with nothing" {
   fake_proc.add(Process { pid: 5, environment: [], arguments: [] })
   found = read_ancestry(5)[0]
