@@ -38,6 +38,8 @@
   be known.
 - If a variable is given twice, its first value counts, as it does for getenv.
 - An environment that a process has overwritten with a title is unreadable, as are its arguments.
+- One word followed by 4 or more empty ones is taken for a title, so those arguments are unreadable.
+  Other changes in place, which leave well-formed words or variables, can't be noticed.
 - An environment is also unreadable if an entry has no `=`, as after strtok on PATH. Secrets are
   still taken from whatever is left of a damaged environment.
 - A process that has no arguments at all is taken to be starting or exiting. Its arguments are

@@ -24,6 +24,13 @@ pub fn Reading.map<T, U: Owned>(self, f: fn(T) -> U) -> Reading<U> {
   }
 }
 
+pub fn Reading.and_then<T, U: Owned>(self, f: fn(T) -> Reading<U>) -> Reading<U> {
+  match self {
+    :known(value) => f(value)
+    :unreadable(obstacle) => :unreadable(obstacle)
+  }
+}
+
 pub data Variable { name: Text, value: Text }
 
 pub data Environment {

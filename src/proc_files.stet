@@ -5,6 +5,9 @@ import ./launch { Environment, Limit, Reading, User, Variable }
 const kernel_thread_flag = 0x0020_0000
 const limit_name_width = 26
 
+// Padding looks just like empty arguments, of which a real command may have a few.
+const shortest_padding = 4
+
 // The parts of /proc/PID/stat that stay the same until a process exits, is adopted, starts a
 // session or runs another program.
 pub data Stat {
@@ -35,10 +38,18 @@ pub fn parse_stat(contents: [u8]) -> Stat? {
   }
 }
 
-// Parses cmdline, in which a NUL ends each word.
-pub fn parse_words(contents: [u8]) -> List<Text> {
+// In cmdline and environ, a NUL ends each word.
+fn parse_words(contents: [u8]) -> List<Text> {
   if contents.is_empty() { return [] }
   (contents.strip_suffix("\0") else contents).split(0).map(word => system.decode_file_name(word))
+}
+
+// A title that fits in the arguments' memory is one word, padded with NULs.
+pub fn parse_arguments(contents: [u8]) -> Reading<List<Text>> {
+  words = parse_words(contents)
+  if words.is_empty() { return :known([]) }
+  is_padded = words.size > shortest_padding and words[1..].all(word => word == "")
+  if is_padded or not contents.ends_with("\0") { :unreadable(:overwritten) } else { :known(words) }
 }
 
 // A daemon that sets its title writes over this memory, and pads what's left with NULs or spaces.

@@ -72,16 +72,13 @@ fn read_launch(pid: Int, stat: Stat) -> Launch {
 
   status = read_file(pid, "status")
   environ = read_file(pid, "environ")
-  var environment: Reading<Environment> = match environ {
-    :known(contents) => proc_files.parse_environment(contents)
-    :unreadable(obstacle) => :unreadable(obstacle)
-  }
+  var environment = environ.and_then(contents => proc_files.parse_environment(contents))
 
   // A title reaches the environment's memory only by filling that of the arguments first.
   var arguments: Reading<List<Text>> = if environment is :unreadable(:overwritten) {
     :unreadable(:overwritten)
   } else {
-    parsed(read_file(pid, "cmdline"), contents => some(proc_files.parse_words(contents)))
+    read_file(pid, "cmdline").and_then(contents => proc_files.parse_arguments(contents))
   }
 
   // Every program is started with a word. Without one, the process has given up its memory or has
