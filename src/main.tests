@@ -653,6 +653,15 @@ test "other search paths select files that needn't be programs" with scenarios {
   })
 }
 
+test "class paths with wildcards aren't said to select the same" with scenarios {
+  good = Process { ..working, environment: ["CLASSPATH=/new/*"] }
+  with_processes([good, Process { ..failing, environment: ["CLASSPATH=/old/*"] }], () => {
+    for path in ["/new/app.jar", "/old/app.jar"] { fake_proc.install(path) }
+    expect_lines("1. CLASSPATH differs, and may select different files")
+    expect_lines("   couldn't look in: /new/*, /old/*")
+  })
+}
+
 test "the account is ranked" with scenarios {
   good = Process { ..working, environment: ["A=1", "B=1", "PATH=/a", "SHLVL=1"] }
   bad = Process {
