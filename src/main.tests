@@ -662,6 +662,38 @@ test "class paths with wildcards aren't said to select the same" with scenarios 
   })
 }
 
+test "a search is in doubt wherever a program would look further" with scenarios {
+  (name, plain, further) = each(
+    ("PATH", "/none", some("~/bin")),
+    ("CLASSPATH", "/none", some("*")),
+    ("LD_LIBRARY_PATH", "/none", some("$ORIGIN/../lib")),
+    ("LD_LIBRARY_PATH", "/none", some("/none;/lib")),
+    ("PYTHONPATH", "/none", some("/lib/all.zip/inner")),
+    ("PYTHONPATH", "/none", some("/lib/all.zip/")),
+    ("MANPATH", "/none", some("/none:")),
+    ("XDG_DATA_DIRS", "/none", some("")),
+    ("XDG_DATA_DIRS", "/none", none),
+    ("GOPATH", "/lib", none),
+  )
+
+  good = Process { ..working, environment: ["{name}={plain}"] }
+  var bad = failing
+  if further is some(value) { bad.environment.push("{name}={value}") }
+  with_processes([good, bad], () => {
+    fake_proc.install("/lib/all.zip")
+    expect run_command(each(either_order)).stdout.contains(", and may select different ")
+  })
+}
+
+test "a folder that's just missing leaves no doubt" with scenarios {
+  (name, missing) = each(("PATH", "$HOME/bin"), ("PATH", "/a~/*"), ("CLASSPATH", "/lib/no/such"))
+  good = Process { ..working, environment: ["{name}=/lib"] }
+  with_processes([good, Process { ..failing, environment: ["{name}={missing}:/lib"] }], () => {
+    fake_proc.install("/lib/tool")
+    expect run_command("20 30").stdout.contains(", and selects the same ")
+  })
+}
+
 test "the account is ranked" with scenarios {
   good = Process { ..working, environment: ["A=1", "B=1", "PATH=/a", "SHLVL=1"] }
   bad = Process {
