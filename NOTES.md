@@ -55,6 +55,9 @@
   folders differ. An unset PATH is taken for /bin:/usr/bin.
 - An empty entry is the working folder, and so is an empty PATH. Any other search path that's empty
   has no entries, so it differs from `:`.
+- A search is in doubt if an entry that isn't a folder starts with `~`. Outside PATH, so is one
+  where it holds `*`, `$` or `;`, or leads into a file, such as a zip. So is one where CLASSPATH,
+  GEM_PATH, GOPATH, INFOPATH, MANPATH or an XDG path is unset, is empty or has an empty entry.
 - Search paths other than PATH are compared by the names directly in their folders, and are never
   ranked as unlikely.
 - A thread's ID stands for its process. Comparing a process with itself is refused.

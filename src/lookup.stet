@@ -7,6 +7,7 @@ import unix { Metadata }
 import ./launch { FileId, User }
 
 const max_links = 40  // Linux's own limit for one path
+const expanded_in_files = ascii_set("*$;")
 
 pub table Wanted | noun: Str {
   programs       | "programs"
@@ -57,10 +58,12 @@ fn linked_place(path: Str) -> Place? {
 }
 
 fn Viewpoint.add_folder(self, edit all: Catalog, entry: Str, wanted: Wanted) {
-  folder = @resolve(@folder, entry) else return
-  if folder.metadata.kind is not :folder {
+  folder = @find_folder(entry) else {
     // An archive, such as a jar, may hold what's wanted, but never a program.
-    if wanted is :files { all.unread.push(entry) }
+    if may_be_expanded(entry, wanted) or (wanted is :files and @leads_into_file(entry)) {
+      all.unread.push(entry)
+    }
+
     return
   }
 
@@ -78,6 +81,27 @@ fn Viewpoint.add_folder(self, edit all: Catalog, entry: Str, wanted: Wanted) {
       all.by_name[name] = Found { path, file: id_of(file), folder: id_of(folder) }
     }
   }
+}
+
+fn Viewpoint.find_folder(self, entry: Str) -> Place? {
+  place = try @resolve(@folder, entry)
+  if place.metadata.kind is :folder { place } else { none }
+}
+
+// Bash expands ~ as it searches, Java expands *, and the loader expands $ORIGIN and splits at ;.
+fn may_be_expanded(entry: Str, wanted: Wanted) -> Bool {
+  entry.starts_with("~")
+    or (wanted is :files and entry.bytes.find_in(expanded_in_files) is not none)
+}
+
+fn Viewpoint.leads_into_file(self, entry: Str) -> Bool {
+  var place = if entry.starts_with("/") { @root } else { @folder }
+  for name in entry.split('/') {
+    place = @resolve(place, name) else return false
+    if place.metadata.kind is not :folder { return true }
+  }
+
+  false
 }
 
 // Returns none if the process would find nothing there. Links are followed here, since the system

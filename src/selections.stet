@@ -6,6 +6,11 @@ import ./lookup { Catalog, Found, Wanted }
 // What the C library searches when PATH isn't set. A shell may search more.
 pub const default_path: List<Text> = ["/bin", "/usr/bin"]
 
+// If one of these is unset or has an empty entry, programs may search folders of their own choice.
+const paths_with_defaults: List<Text> = [
+  "CLASSPATH", "GEM_PATH", "GOPATH", "INFOPATH", "MANPATH", "XDG_CONFIG_DIRS", "XDG_DATA_DIRS",
+]
+
 // How the two searches for one name end, with the most telling first.
 pub type Outcome =
   | replaced(working: Text, failing: Text)
@@ -52,11 +57,16 @@ fn search(variable: Str, good: Value, bad: Value, working: Launch, failing: Laun
   wanted: Wanted = if variable == "PATH" { :programs } else { :files }
   first = catalog_of(working, searched(variable, good), wanted)
   second = catalog_of(failing, searched(variable, bad), wanted)
+  var unread = Set.of(first.unread + second.unread).keys()
+  if uses_default(variable, good) or uses_default(variable, bad) {
+    unread.push("the default folders")
+  }
+
   Selection {
     variable,
     wanted,
     choices: choices(first, second, Set.of(command_names(working) + command_names(failing))),
-    unread: Set.of(first.unread + second.unread).keys(),
+    unread,
   }
 }
 
@@ -79,6 +89,11 @@ spec fn end_alike(working: Found?, failing: Found?) -> Bool {
 
 fn searched(variable: Str, value: Value) -> List<Text> {
   if value is :entries(entries) { entries } else if variable == "PATH" { default_path } else { [] }
+}
+
+fn uses_default(variable: Str, value: Value) -> Bool {
+  entries = searched(variable, value)
+  paths_with_defaults.has(variable) and (entries.is_empty() or entries.has(""))
 }
 
 fn catalog_of(process: Launch, entries: [Text], wanted: Wanted) -> Catalog {
