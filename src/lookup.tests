@@ -79,3 +79,11 @@ test "a folder that the user can't enter supplies nothing, and isn't in doubt" {
   file_details.chmod("/private", 0o000)
   expect catalog(5, ann, ["/private"], :programs) == Catalog {}
 }
+
+test "a link whose target is a file and a slash is broken" {
+  fake_proc.add(Process { pid: 5 })
+  install("/b/tool")
+  io.make_folders("/a")
+  link("/b/tool/", "/a/tool")
+  expect selected(["/a"]).is_empty()
+}
