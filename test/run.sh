@@ -77,6 +77,20 @@ rm tools/sleep
 expect_exit 1 "$good" "$pid"
 expect_text 'PATH differs, and selects the same programs'
 
+# A link supplies a program just when the kernel can follow it to one.
+ln -s .. tools/up
+for start in '' "$here/" ../ up/ up// up/. up/./ up/tools/../ ../job/../ none/../../; do
+  for end in '' / // /. /..; do
+    ln -sfn "${start}job$end" tools/linked
+    expect_exit 1 "$good" "$pid"
+    if [ -f tools/linked ]; then
+      expect_text 'linked: working finds nothing'
+    else
+      expect_text 'selects the same programs'
+    fi
+  done
+done
+
 # The launcher exits at once, so the job is adopted by a process in another session.
 env -i PATH=/usr/bin:/bin setsid sh -c 'umask 027; ./job orphan.pid &'
 await orphan.pid
