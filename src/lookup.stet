@@ -130,7 +130,9 @@ fn Viewpoint.resolve(self, start: Place, path: Str) -> Place? {
 }
 
 fn names_in_reverse(path: Str) -> List<Text> {
-  path.split('/').filter(name => name != "").map(name => "{name}").reversed()
+  var names = path.split('/').filter(name => name != "").map(name => "{name}")
+  if path.ends_with("/") { names.push(".") }  // Only a folder may be followed by a slash.
+  names.reversed()
 }
 
 fn id_of(place: Place) -> FileId {
