@@ -694,6 +694,13 @@ test "a folder that's just missing leaves no doubt" with scenarios {
   })
 }
 
+test "a path of just the working folder doesn't look empty" with scenarios {
+  good = Process { ..working, environment: ["LD_LIBRARY_PATH="] }
+  with_processes([good, Process { ..failing, environment: ["LD_LIBRARY_PATH=:"] }], () => {
+    expect_lines("   working: \"\"\n   failing: \":\"")
+  })
+}
+
 test "the account is ranked" with scenarios {
   good = Process { ..working, environment: ["A=1", "B=1", "PATH=/a", "SHLVL=1"] }
   bad = Process {
