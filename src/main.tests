@@ -701,6 +701,16 @@ test "a path of just the working folder doesn't look empty" with scenarios {
   })
 }
 
+test "a path is shown as one that searches the same entries" with scenarios {
+  name = each("PATH", "PYTHONPATH")
+  value = List.filled_by(each(0..=3), _ => "{each(":", "a")}").join("")
+  with_processes([working, Process { ..failing, environment: ["{name}={value}"] }], () => {
+    report = run_command("20 30").stdout
+    shown = (report.cut_text(`failing: "`).1 else panic("the path is shown")).cut('"').0
+    expect search_paths.entries(name, shown) == search_paths.entries(name, value)
+  })
+}
+
 test "the account is ranked" with scenarios {
   good = Process { ..working, environment: ["A=1", "B=1", "PATH=/a", "SHLVL=1"] }
   bad = Process {
