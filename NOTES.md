@@ -53,6 +53,7 @@
   Access control lists, noexec mounts, and a shell's aliases and cache aren't considered.
 - A search is made only if the paths differ, or if PATH has a relative entry and the working
   folders differ. An unset PATH is taken for /bin:/usr/bin.
+- A search path is shown without its later duplicates.
 - An empty entry is the working folder, and so is an empty PATH. Any other search path that's empty
   has no entries, so it differs from `:`.
 - A search is in doubt if an entry that isn't a folder starts with `~`. Outside PATH, so is one

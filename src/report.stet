@@ -184,8 +184,8 @@ fn Report.values(self, difference: Difference) -> List<Text> {
     return ["working: {withheld(difference.working)}", "failing: {withheld(difference.failing)}"]
   }
 
-  good = @value(difference.working)
-  bad = @value(difference.failing)
+  good = @value(difference.subject, difference.working)
+  bad = @value(difference.subject, difference.failing)
   both: List<Text> = [
     "working: {@display.excerpt(good, bad)}",
     "failing: {@display.excerpt(bad, good)}",
@@ -207,10 +207,12 @@ fn withheld(value: Value) -> Str {
   }
 }
 
-fn Report.value(self, value: Value) -> Text {
+fn Report.value(self, subject: Subject, value: Value) -> Text {
   match value {
     :unset => "not set"
     :text(text) => @display.quoted(text)
+    // Only an empty PATH is the working folder. Any other path takes a colon to say so.
+    :entries(entries) if entries == [""] and subject != :search_path("PATH") => @display.quoted(":")
     :entries(entries) => @display.quoted(entries.join(":"))
     :words(words) => @display.words(words)
     :limit(limit) => "{amount(limit.soft, limit.unit)}, hard limit {amount(limit.hard, limit.unit)}"
