@@ -98,4 +98,31 @@ expect_exit 1 "$good" "$pid"
 expect_text '< a lost launcher <'
 if grep 'on the failing side in' out; then exit 1; fi
 
+# The common parent keeps changing, but it's one process, so it can't differ from itself.
+cat > restless <<'END'
+#!/bin/sh
+top=$PWD
+eval "$1"; "$top/job" "$top/first.pid" &
+eval "$2"; "$top/job" "$top/second.pid" &
+while [ -d "/proc/$!" ]; do eval "$1"; eval "$2"; done
+END
+chmod +x restless
+
+expect_one_parent() {
+  rm -f first.pid second.pid
+  ./restless "$1" "$2" &
+  parent=$!
+  started="$started $parent"
+  await first.pid
+  first=$pid
+  await second.pid
+  for _ in $(seq 50); do
+    expect_exit 1 "$first" "$pid"
+    if grep 'already differ' out; then exit 1; fi
+  done
+  kill "$parent"
+}
+
+expect_one_parent 'umask 022' 'umask 077'
+
 expect_exit 2 "$good" 99999999
