@@ -124,5 +124,7 @@ expect_one_parent() {
 }
 
 expect_one_parent 'umask 022' 'umask 077'
+expect_one_parent 'cd /' 'cd /usr'
+expect_one_parent 'ulimit -S -n 64' 'ulimit -S -n 65'
 
 expect_exit 2 "$good" 99999999
