@@ -57,6 +57,13 @@ pub type Identity =
   | out_of_sight(pid: Int)  // a parent that couldn't be looked at
   | lost                    // the launcher of a process that has since been adopted
 
+// A process may have changed its name in between.
+pub fn Identity.is_same_process(self, other: Identity) -> Bool {
+  self is :running(pid, _, started)
+    and other is :running(other_pid, _, other_started)
+    and (pid, started) == (other_pid, other_started)
+}
+
 // Linux keeps the environment and the arguments as they were at the start. It has only the present
 // value of the rest.
 pub data Launch {

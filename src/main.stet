@@ -34,7 +34,7 @@ Options is cli.Cli {
 // or in any ancestor whose environment was read.
 claim before io.write_stdout(output) {
   any cli.read<Options>(_, _, _, _, _) returned options {
-    every processes.read_ancestry(_) returned ancestry {
+    every processes.read_ancestry(_, _) returned ancestry {
       secrets.keeps_secrets(output, options.secret, ancestry)
     }
   }
@@ -49,7 +49,7 @@ claim never uses Console except [io.write_stdout, cli.read, cli.report]
 
 fn run(options: Options) -> u8 {
   working = processes.read_ancestry(options.working)
-  failing = processes.read_ancestry(options.failing)
+  failing = processes.read_ancestry(options.failing, earlier: working)
   if working[0].identity == failing[0].identity {
     return io.report(trouble, "whymine: WORKING and FAILING are the same process")
   }

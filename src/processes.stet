@@ -13,7 +13,14 @@ pub data CannotRead { pid: Int, obstacle: Obstacle }
 data Snapshot { pid: Int, stat: Stat, launch: Launch }
 
 // Fails only if the process itself can't be looked at. Such an ancestor is kept as unreadable.
-pub fn read_ancestry(id: Int) -> Ancestry {
+// A process that's in `earlier` keeps that reading, so that it can't differ from itself.
+pub fn read_ancestry(id: Int, earlier: [Launch] = []) -> Ancestry {
+  climb(id).map(fresh => {
+    earlier.first_where(each => each.identity.is_same_process(fresh.identity)) else fresh
+  })
+}
+
+fn climb(id: Int) -> Ancestry {
   pid = parsed(read_file(id, "status"), status => proc_files.parse_pid(status))
   var child = take_snapshot(if pid is :known(found) { found } else { id })
   if child.stat.has_exited { fail CannotRead { pid: id, obstacle: :exited } }

@@ -22,6 +22,14 @@ test "climbs to the top" {
   expect identities(3) == [job(3), job(2), job(1)]
 }
 
+test "an earlier reading stands for a renamed process, but not for a newer one with its ID" {
+  fake_proc.add(Process { pid: 5 })
+  earlier = read_ancestry(5)
+  started = each(100, 101)
+  fake_proc.write("/proc/5/stat", Process { pid: 5, name: "other", started }.stat())
+  expect (read_ancestry(5, earlier) == earlier) == (started == 100)
+}
+
 test "a process that isn't running is refused" {
   fake_proc.add(Process { pid: 5, state: "Z" })
   expect read_ancestry(5) fails CannotRead { pid: 5, obstacle: :exited }
