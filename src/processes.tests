@@ -42,6 +42,14 @@ test "a thread stands for its process" {
   expect identities(6) == [job(5)]
 }
 
+test "a process whose first thread has exited is read through another" {
+  fake_proc.add(Process { pid: 5, state: "Z", arguments: [] })
+  fake_proc.add(Process { pid: 6 })
+  for thread in [5, 6] { io.make_folders("/proc/5/task/{thread}") }
+  found = read_ancestry(5)[0]
+  expect found.identity == job(5) and found.arguments == :known(["job"])
+}
+
 test "one unreadable file leaves the others known" {
   fake_proc.add(Process { pid: 5 })
   Fs.denied = ["/proc/5/environ"]
