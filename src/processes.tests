@@ -50,6 +50,19 @@ test "a process whose first thread has exited is read through another" {
   expect found.identity == job(5) and found.arguments == :known(["job"])
 }
 
+test "an ancestor has exited just when all of its threads have" {
+  states = List.filled_by(3, _ => "{each("S", "Z", "X")}")
+  for at, state in states {
+    fake_proc.add(Process { pid: 5 + at, state })
+    io.make_folders("/proc/5/task/{5 + at}")
+  }
+
+  io.make_folders("/proc/5/task/4")  // This one is gone by the time that it's read.
+  fake_proc.add(Process { pid: 9, parent: 5 })
+  expect read_ancestry(9)[1].umask
+    == if states.has("S") { :known(0o22) } else { :unreadable(:exited) }
+}
+
 test "one unreadable file leaves the others known" {
   fake_proc.add(Process { pid: 5 })
   Fs.denied = ["/proc/5/environ"]
