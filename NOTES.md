@@ -62,3 +62,4 @@
 - Search paths other than PATH are compared by the names directly in their folders, and are never
   ranked as unlikely.
 - A thread's ID stands for its process. Comparing a process with itself is refused.
+- A process whose first thread has exited is read through another, but its searches are in doubt.

@@ -23,7 +23,9 @@ pub fn read_ancestry(id: Int, earlier: [Launch] = []) -> Ancestry {
 fn climb(id: Int) -> Ancestry {
   pid = parsed(read_file(id, "status"), status => proc_files.parse_pid(status))
   var child = take_snapshot(if pid is :known(found) { found } else { id })
-  if child.stat.has_exited { fail CannotRead { pid: id, obstacle: :exited } }
+  if child.launch.environment is :unreadable(:exited) {
+    fail CannotRead { pid: id, obstacle: :exited }
+  }
 
   var ancestry: List<Launch> = [child.launch], seen = Set.of([child.pid])
   while child.stat.parent != 0 {
@@ -74,9 +76,25 @@ fn read_stat(pid: Int) -> Stat {
 
 fn read_launch(pid: Int, stat: Stat) -> Launch {
   identity = launch.Identity.running(pid, stat.name, stat.started)
-  if stat.has_exited { return Launch.unreadable(identity, :exited) }
   if stat.is_kernel_thread { return Launch.unreadable(identity, :kernel_thread) }
+  if not stat.has_exited { return read_parts(pid, identity) }
 
+  // The state is that of the first thread, and others may outlive it.
+  thread = running_thread(pid) else return Launch.unreadable(identity, :exited)
+  read_parts(thread, identity)
+}
+
+fn running_thread(pid: Int) -> Int? {
+  names = io.list_names("/proc/{pid}/task") catch _ { return none }
+  for thread in names.filter_map(name => name.to_int()) {
+    stat = read_stat(thread) catch _ { continue }
+    if not stat.has_exited { return thread }
+  }
+
+  none
+}
+
+fn read_parts(pid: Int, take identity: launch.Identity) -> Launch {
   status = read_file(pid, "status")
   environ = read_file(pid, "environ")
   var environment = environ.and_then(contents => proc_files.parse_environment(contents))
