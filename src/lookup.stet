@@ -58,6 +58,13 @@ fn linked_place(path: Str) -> Place? {
 }
 
 fn Viewpoint.add_folder(self, edit all: Catalog, entry: Str, wanted: Wanted) {
+  claim all.unread.size >= (old all.unread).size
+  claim if succeeds and all.unread.is_empty() {
+    io.list_names never failed
+      and file_details.metadata never failed
+      and file_details.link_target never failed
+  }
+
   folder = @find_folder(entry) else {
     // An archive, such as a jar, may hold what's wanted, but never a program.
     if may_be_expanded(entry, wanted) or (wanted is :files and @leads_into_file(entry)) {
@@ -95,6 +102,10 @@ fn may_be_expanded(entry: Str, wanted: Wanted) -> Bool {
 }
 
 fn Viewpoint.leads_into_file(self, entry: Str) -> Bool {
+  claim if succeeds {
+    file_details.metadata never failed and file_details.link_target never failed
+  }
+
   var place = if entry.starts_with("/") { @root } else { @folder }
   for name in entry.split('/') {
     place = @resolve(place, name) else return false
@@ -107,6 +118,10 @@ fn Viewpoint.leads_into_file(self, entry: Str) -> Bool {
 // Returns none if the process would find nothing there. Links are followed here, since the system
 // would take an absolute one from this program's root, and not from a container's.
 fn Viewpoint.resolve(self, start: Place, path: Str) -> Place? {
+  claim if succeeds {
+    file_details.metadata never failed and file_details.link_target never failed
+  }
+
   var place = if path.starts_with("/") { @root } else { start }
   var pending = names_in_reverse(path), links = 0
   while pending.pop() is some(name) {

@@ -63,20 +63,21 @@ fn values_to_mask(marks: [Text], process: Launch) -> List<List<u8>> {
     + environment.repeats.flat_map(repeat => spellings_to_mask(marks, repeat.name, repeat.value))
 }
 
-// A copy often differs in its spacing. $(…) drops a final newline, an unquoted $NAME becomes words,
-// and a key's lines get indented or joined.
 fn spellings_to_mask(marks: [Text], name: Str, value: Str) -> List<List<u8>> {
   claim if is_marked(marks, name) { result.has(system.raw_name_bytes(value)) }
 
   if not must_mask(marks, name, value) { return [] }
-  var spellings: List<List<u8>> = [system.raw_name_bytes(value)]
-  respaced: List<Text> = [value.trim(), value.words().list().join(" ")]
-  for text in respaced {
-    if must_mask(marks, name, text) { spellings.push(system.raw_name_bytes(text)) }
-  }
 
-  lines = value.lines().map(line => system.raw_name_bytes(line.trim()))
-  spellings + lines.filter(line => line.size >= shortest_guessed_secret)
+  // A copy often differs in its spacing. $(…) drops a final newline, an unquoted $NAME becomes
+  // words, and a key's lines get indented or joined.
+  respaced: List<Text> = [value.trim(), value.words().list().join(" ")]
+  lines = value.lines().map(line => "{line.trim()}")
+  copies = respaced.filter(text => must_mask(marks, name, text))
+    + lines.filter(line => line.size >= shortest_guessed_secret)
+
+  var spellings = copies.map(text => system.raw_name_bytes(text))
+  spellings.push(system.raw_name_bytes(value))
+  spellings
 }
 
 spec fn has_marked(values: [List<u8>], marks: [Text], environment: Environment) -> Bool {
