@@ -9,6 +9,20 @@
   roughly whether it matters, though the report doesn't say what it selects.
 - **Is `/usr/bin/` a duplicate of `/usr/bin`?** Here only the same spelling is. The other is
   reported, as a difference that selects the same programs.
+- **Should `--secret` hide everything below an unreadable ancestor?** If only that ancestor holds
+  the secret, and passes it on as an argument, it's printed. Hiding all that it could have reached
+  would empty most reports, since only root can read init.
+- **Should a mark that matches no variable be refused?** Here it's ignored, so one list of marks
+  serves for any job. But a typo, or `--secret A,B`, then hides nothing.
+- **Is an encoded or partial copy of a secret its value?** Here it isn't, apart from the cases
+  below, so a password that's percent-encoded in an unmarked URL is printed.
+- **May a step be pinned if it might be an adoption?** After `setsid job &`, once the shell exits,
+  the job looks just like a service that init started, and is reported as its child. Refusing
+  those steps would leave every real service's differences unpinned.
+- **Do the later values of a variable that's given twice count?** Here they don't, as for getenv,
+  so launches that differ only in those are alike. A shell would use the last one.
+- **Should the user and the root folder be compared?** SPEC.md doesn't list them, so one PATH in two
+  containers is alike, though it selects different programs.
 
 ## Rules that must always hold
 1. The value of a variable that I marked secret is nowhere in the output, even where it was copied
@@ -28,15 +42,13 @@
 - Of a secret, the report says only whether it's set, is empty, or differs.
 - A secret is also recognized when it's trimmed, or has each run of spacing as one space. Each of
   its lines that has 6 bytes or more is masked by itself too.
-- Linux cuts a process's name at 15 bytes. If that leaves 4 bytes or more of a secret, they're masked.
+- Linux cuts a process's name at 15 bytes. If that leaves 4 bytes or more of a secret, they're
+  masked.
 - A variable whose `NAME=value` spells a word of a secret, as after `export $DOTENV`, has both its
   name and its value hidden.
 - Arguments or a search path are hidden whole if splitting them would cut a secret.
 - With `--secret`, a process whose environment is unreadable is named by its ID alone. If it's one
   of the two that are compared, the arguments and working folders are hidden too.
-- Secrets are collected from all readable ancestors. One held only by an unreadable ancestor can't
-  be known.
-- If a variable is given twice, its first value counts, as it does for getenv.
 - An environment that a process has overwritten with a title is unreadable, as are its arguments.
 - One word followed by 4 or more empty ones is taken for a title, so those arguments are unreadable.
   Other changes in place, which leave well-formed words or variables, can't be noticed.

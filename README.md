@@ -52,13 +52,16 @@ the process itself.
 
 The proofs start from the launches as they were read. Reading and parsing /proc is only tested, as
 is that each process in an ancestry is the child of the next, and noticing one that was adopted, is
-exiting or has overwritten its environment.
+exiting or has overwritten its environment or arguments. Not every adoption or overwrite can be
+noticed (see NOTES.md).
 
-- **Secrets.** The report holds no value that a marked variable has in either process, or in any
-  ancestor whose environment was read. A plain name marks its variable, ignoring case. Only tested:
-  marks with `*`, names that only look secret, copies that a shell has split into words, masking a
-  value before it's escaped, split or shortened, and that standard error stays empty. An encoded or
-  partial copy isn't recognized, and nor is one that's cut between a variable's name and its value.
+- **Secrets.** The report holds no value that a marked variable has in an environment that was
+  read, whether of either process or of an ancestor. A plain name marks its variable, ignoring case.
+  Only tested: marks with `*`, names that only look secret, copies that were respaced, exported as
+  variables or cut short in a process's name, what's hidden when an environment is damaged or
+  unreadable, masking a value before it's escaped, split or shortened, and that standard error stays
+  empty. An encoded copy isn't recognized, nor any other partial one, nor a copy of a secret that
+  only an unreadable process holds.
 - **Blame.** A process is named as the place where a difference appears only beside its own parent,
   and only if both could be read and they really differ. Only tested: choosing where a trace starts,
   that each such step below there is reported, and the wording.
@@ -72,8 +75,9 @@ exiting or has overwritten its environment.
 - **What couldn't be read.** The verdict is "alike" only if all five parts of both launches were
   read, and the caveats have a line for each part that wasn't, on either side. A search counts as
   selecting the same only if no look at the disk failed on either side, and each name that was found
-  is the same file in the same folder. Only tested: finding the names, choosing which paths to
-  search for a finding, the exit code, and putting all of this into the printed report.
+  is the same file in the same folder. Only tested: finding the names, noticing entries that a
+  program would expand, choosing which paths to search for a finding, the exit code, and putting
+  all of this into the printed report.
 - **Control codes.** The report is UTF-8, with no control character but the newline. The last step
   before printing checks that on every run, and drops any that's left. That a process's control
   codes, newlines and direction marks are spelled out before then is only tested.
