@@ -1,14 +1,6 @@
 # Notes
 
 ## Open questions
-- **How is a variable marked secret?** SPEC.md doesn't say. Here it's by `--secret NAME`. A name
-  that only looks secret, such as API_TOKEN, is hidden too, as a courtesy.
-- **Does "never appear" cover a very short secret?** It's taken literally. If a marked variable
-  holds `1`, every 1 in the report is masked, even in a process ID, and a reader can guess why.
-- **May a secret search path's rank depend on what it selects?** Here it does, so a reader can tell
-  roughly whether it matters, though the report doesn't say what it selects.
-- **Is `/usr/bin/` a duplicate of `/usr/bin`?** Here only the same spelling is. The other is
-  reported, as a difference that selects the same programs.
 - **Should `--secret` hide everything below an unreadable ancestor?** If only that ancestor holds
   the secret, and passes it on as an argument, it's printed. Hiding all that it could have reached
   would empty most reports, since only root can read init.
@@ -16,13 +8,8 @@
   serves for any job. But a typo, or `--secret A,B`, then hides nothing.
 - **Is an encoded or partial copy of a secret its value?** Here it isn't, apart from the cases
   below, so a password that's percent-encoded in an unmarked URL is printed.
-- **May a step be pinned if it might be an adoption?** After `setsid job &`, once the shell exits,
-  the job looks just like a service that init started, and is reported as its child. Refusing
-  those steps would leave every real service's differences unpinned.
 - **Do the later values of a variable that's given twice count?** Here they don't, as for getenv,
   so launches that differ only in those are alike. A shell would use the last one.
-- **Should the user and the root folder be compared?** SPEC.md doesn't list them, so one PATH in two
-  containers is alike, though it selects different programs.
 
 ## Rules that must always hold
 1. The value of a variable that I marked secret is nowhere in the output, even where it was copied
@@ -37,9 +24,12 @@
 7. Nothing that a process holds can send control codes to my terminal.
 
 ## Other rules
+- A variable is marked secret by `--secret NAME`. One whose name only looks secret is hidden too.
 - A name looks secret if a word such as KEY, TOKEN, SECRET or PASSWORD comes between its
   underscores. Such a value is masked elsewhere only if it has 6 bytes or more. Marks ignore case.
-- Of a secret, the report says only whether it's set, is empty, or differs.
+- A marked value is masked however short it is. If it's `1`, so is every 1, even in a process ID.
+- Of a secret, the report says only whether it's set, is empty, or differs. A secret search path is
+  still ranked by what it selects.
 - A secret is also recognized when it's trimmed, or has each run of spacing as one space. Each of
   its lines that has 6 bytes or more is masked by itself too.
 - Linux cuts a process's name at 15 bytes. If that leaves 4 bytes or more of a secret, they're
@@ -60,11 +50,14 @@
   change above that isn't blamed.
 - An argument is traced through the ancestors whose own arguments have the same word.
 - A process that's in another session than its parent, and doesn't lead it, is taken to have been
-  adopted, and nothing is pinned on that step. Other adoptions can't be told from launches.
+  adopted, and nothing is pinned on that step. Other adoptions can't be told from launches, so
+  those steps are pinned.
 - Programs are looked up with each process's own root, working folder and user, by mode bits alone.
   Access control lists, noexec mounts, and a shell's aliases and cache aren't considered.
 - A search is made only if the paths differ, or if PATH has a relative entry and the working
   folders differ. An unset PATH is taken for /bin:/usr/bin.
+- Only the same spelling is a duplicate. `/usr/bin/` for `/usr/bin` is reported, as a difference
+  that selects the same programs.
 - A search path is shown without its later duplicates.
 - An empty entry is the working folder, and so is an empty PATH. Any other search path that's empty
   has no entries, so it differs from `:`.
@@ -73,5 +66,6 @@
   GEM_PATH, GOPATH, INFOPATH, MANPATH or an XDG path is unset, is empty or has an empty entry.
 - Search paths other than PATH are compared by the names directly in their folders, and are never
   ranked as unlikely.
+- The user and the root folder aren't compared.
 - A thread's ID stands for its process. Comparing a process with itself is refused.
 - A process whose first thread has exited is read through another, but its searches are in doubt.

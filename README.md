@@ -48,6 +48,13 @@ A variable first appears in the process that was *started* with it, so look at w
 or at a wrapper such as `env` that it replaced. A folder, limit or mask may also have been set by
 the process itself.
 
+## Limits
+
+- A step may be pinned though it was an adoption. After `setsid job &`, once the shell exits, the
+  job looks just like a service, and is reported as a child of init.
+- The user and the root folder aren't compared, so one PATH in two containers is alike, though it
+  may select different programs.
+
 ## What's proved
 
 The proofs start from the launches as they were read. Reading and parsing /proc is only tested, as
