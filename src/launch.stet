@@ -89,5 +89,23 @@ pub fn Launch.unreadable(take identity: Identity, obstacle: Obstacle) -> Launch 
   }
 }
 
+// The variable has this value in the environment, or in what's left of a damaged one.
+pub spec fn Launch.holds(self, variable: Variable) -> Bool {
+  @remnants.has(variable)
+    or (@environment is :known(environment)
+      and (environment.values.get(variable.name) == variable.value
+        or environment.repeats.has(variable)))
+}
+
+// Returns every value of every variable that could be made out.
+pub fn Launch.variables(self) -> List<Variable> {
+  claim every variable: Variable { result.has(variable) == @holds(variable) }
+
+  :known(environment) = @environment else return @remnants
+  var all = @remnants + environment.repeats
+  for name, value in environment.values { all.push(Variable { name, value }) }
+  all
+}
+
 // A process, and then each of its ancestors, with the nearest first.
 pub type Ancestry = List<Launch> where it.size > 0

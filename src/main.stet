@@ -31,7 +31,7 @@ Options is cli.Cli {
 }
 
 // What's printed holds no value that a variable marked on the command line has, in either process
-// or in any ancestor whose environment was read.
+// or in any ancestor, as far as its environment could be made out.
 claim before io.write_stdout(output) {
   any cli.read<Options>(_, _, _, _, _) returned options {
     every processes.read_ancestry(_, _) returned ancestry {

@@ -79,6 +79,13 @@ pub fn parse_environment(contents: [u8]) -> Reading<Environment> {
 // Returns what can be made out in an environment that `parse_environment` refuses. An entry without
 // a name is taken for another piece of the variable before it.
 pub fn parse_remnants(contents: [u8]) -> List<Variable> {
+  // No entry that has a name is left out.
+  claim every entry in parse_words(contents) {
+    if entry.cut('=') is (name, some(value)) {
+      any remnant in result { remnant.name == name and remnant.value == value }
+    }
+  }
+
   var remnants = List<Variable>()
   for entry in parse_words(contents) {
     if entry.cut('=') is (name, some(value)) {

@@ -1,6 +1,6 @@
 // Decides which variables are secret, and takes their values out of other text.
 import system
-import ./launch { Environment, Launch }
+import ./launch { Launch, Variable }
 import ./name_patterns
 
 pub const mask_text = "***"
@@ -30,9 +30,7 @@ pub type Secrets {
 
 // Takes the values from every ancestor too, since one may have turned a variable into an argument.
 pub fn Secrets.collect(marks: [Text], launches: [Launch]) -> Secrets {
-  claim every each in launches {
-    if each.environment is :known(environment) { has_marked(result.values, marks, environment) }
-  }
+  claim every each in launches { has_marked(result.values, marks, each) }
 
   values = Set.of(launches.flat_map(each => values_to_mask(marks, each))).keys()
   assignments = values.flat_map(value => assignments_in(value))
@@ -51,16 +49,9 @@ fn assignments_in(secret: [u8]) -> List<Assignment> {
 }
 
 fn values_to_mask(marks: [Text], process: Launch) -> List<List<u8>> {
-  claim if process.environment is :known(environment) { has_marked(result, marks, environment) }
+  claim has_marked(result, marks, process)
 
-  :known(environment) = process.environment
-    else return process.remnants.flat_map(each => spellings_to_mask(marks, each.name, each.value))
-
-  var values = List<List<u8>>()
-  for name, value in environment.values { values += spellings_to_mask(marks, name, value) }
-
-  values
-    + environment.repeats.flat_map(repeat => spellings_to_mask(marks, repeat.name, repeat.value))
+  process.variables().flat_map(each => spellings_to_mask(marks, each.name, each.value))
 }
 
 fn spellings_to_mask(marks: [Text], name: Str, value: Str) -> List<List<u8>> {
@@ -80,27 +71,21 @@ fn spellings_to_mask(marks: [Text], name: Str, value: Str) -> List<List<u8>> {
   spellings
 }
 
-spec fn has_marked(values: [List<u8>], marks: [Text], environment: Environment) -> Bool {
-  (every name, value in environment.values {
-    if is_marked(marks, name) { values.has(system.raw_name_bytes(value)) }
-  })
-    and (every repeat in environment.repeats {
-      if is_marked(marks, repeat.name) { values.has(system.raw_name_bytes(repeat.value)) }
-    })
+spec fn has_marked(values: [List<u8>], marks: [Text], process: Launch) -> Bool {
+  every variable: Variable {
+    if process.holds(variable) and is_marked(marks, variable.name) {
+      values.has(system.raw_name_bytes(variable.value))
+    }
+  }
 }
 
 // The output holds no value that a marked variable has in any of these launches.
 pub spec fn keeps_secrets(output: [u8], marks: [Text], launches: [Launch]) -> Bool {
   every each in launches {
-    if each.environment is :known(environment) {
-      (every name, value in environment.values {
-        if is_marked(marks, name) { is_absent(system.raw_name_bytes(value), output) }
-      })
-        and (every repeat in environment.repeats {
-          if is_marked(marks, repeat.name) {
-            is_absent(system.raw_name_bytes(repeat.value), output)
-          }
-        })
+    every variable: Variable {
+      if each.holds(variable) and is_marked(marks, variable.name) {
+        is_absent(system.raw_name_bytes(variable.value), output)
+      }
     }
   }
 }
