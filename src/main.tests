@@ -434,6 +434,15 @@ test "bad process IDs are refused" with scenarios {
   })
 }
 
+test "an error doesn't spell a secret" with scenarios {
+  with_processes([Process { ..working, environment: ["PIN=4321"] }], () => {
+    expect run_command("{each("20 4321", "4321 20")} --secret PIN") == CommandResult {
+      exit_code: 2,
+      stderr: "whymine: can't read pid ***: the process has exited or is hidden\n",
+    }
+  })
+}
+
 test "a difference is pinned where it first appears, and followed down" with scenarios {
   runner = Process { ..launchers[2], environment: ["TZ=UTC"] }
   wrapper = Process { pid: 4, parent: 3, name: "wrap", environment: ["TZ=UTC"] }
