@@ -1,6 +1,7 @@
 // whymine WORKING FAILING
 import cli
 import io
+import unix { Stderr }
 import ./account
 import ./display { Display }
 import ./processes
@@ -40,12 +41,22 @@ claim before io.write_stdout(output) {
   }
 }
 
+// Nor does an error.
+claim before Stderr.write(message) {
+  any cli.read<Options>(_, _, _, _, _) returned options {
+    every processes.read_ancestry(_, _) returned ancestry {
+      secrets.keeps_secrets(message, options.secret, ancestry)
+    }
+  }
+}
+
 // Nothing that's printed can control the terminal.
 claim before io.write_stdout(output) { display.has_no_control_codes(output) }
 
 // Apart from the help, nothing is printed but what has just had the secrets taken out.
 claim before io.write_stdout(output) { last Secrets.mask(_, _) returned output }
 claim never uses Console except [io.write_stdout, cli.read, cli.report]
+claim never uses Log except [Stderr.write, cli.read, cli.report]
 
 fn run(options: Options) -> u8 {
   working = processes.read_ancestry(options.working)
