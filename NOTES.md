@@ -12,8 +12,8 @@
   so launches that differ only in those are alike. A shell would use the last one.
 
 ## Rules that must always hold
-1. The value of a variable that I marked secret is nowhere in the output, even where it was copied
-   into an argument, a path or another variable.
+1. The value of a variable that I marked secret is nowhere in the report or in an error, even where
+   it was copied into an argument, a path or another variable.
 2. An ancestor is blamed only if it and its parent could both be read, and they really differ.
 3. Search paths that differ only by later duplicates aren't reported. Any other difference is, even
    one of order.

@@ -4,6 +4,7 @@ import io
 import unix { Stderr }
 import ./account
 import ./display { Display }
+import ./launch { Launch }
 import ./processes
 import ./report { Report }
 import ./search_paths
@@ -52,6 +53,7 @@ claim before Stderr.write(message) {
 
 // Nothing that's printed can control the terminal.
 claim before io.write_stdout(output) { display.has_no_control_codes(output) }
+claim before Stderr.write(message) { display.has_no_control_codes(message) }
 
 // Apart from the help, nothing is printed but what has just had the secrets taken out.
 claim before io.write_stdout(output) { last Secrets.mask(_, _) returned output }
@@ -59,17 +61,45 @@ claim never uses Console except [io.write_stdout, cli.read, cli.report]
 claim never uses Log except [Stderr.write, cli.read, cli.report]
 
 fn run(options: Options) -> u8 {
-  working = processes.read_ancestry(options.working)
-  failing = processes.read_ancestry(options.failing, earlier: working)
-  if working[0].identity == failing[0].identity {
-    return io.report(trouble, "whymine: WORKING and FAILING are the same process")
+  working = processes.read_ancestry(options.working) catch e {
+    // The other process may hold a secret that the error would spell.
+    other = processes.read_ancestry(options.failing) catch _ {
+      return complain(display_for(options, []), cannot_read(e))
+    }
+
+    return complain(display_for(options, other), cannot_read(e))
   }
 
-  hidden = Secrets.collect(options.secret, working + failing)
+  failing = processes.read_ancestry(options.failing, earlier: working) catch e {
+    return complain(display_for(options, working), cannot_read(e))
+  }
+
+  style = display_for(options, working + failing)
+  if working[0].identity == failing[0].identity {
+    return complain(style, "WORKING and FAILING are the same process")
+  }
+
   found = account.investigate(working, failing, search_paths.well_known + options.search_path)
-  style = Display { secrets: hidden, shows_all: options.all }
-  io.write_stdout(style.finish(Report { account: found, display: style }.text()))
+  io.write_stdout(style.finish(Report { account: found, display: style }.text())) catch e {
+    if e.reason is :closed { return broken_pipe }
+    return complain(style, "the output is incomplete: {e}")
+  }
+
   found.verdict().exit_code
+}
+
+fn display_for(options: Options, launches: [Launch]) -> Display {
+  Display { secrets: Secrets.collect(options.secret, launches), shows_all: options.all }
+}
+
+fn cannot_read(failure: processes.CannotRead) -> Text {
+  "can't read pid {failure.pid}: {failure.obstacle.explanation}"
+}
+
+// Prints an error, and returns the exit code for it.
+fn complain(style: Display, message: Str) -> u8 {
+  _ = Stderr.write(style.finish("whymine: {message}\n"))
+  trouble
 }
 
 fn main() -> u8 {
@@ -77,13 +107,5 @@ fn main() -> u8 {
   claim never uses programs
 
   options = cli.read<Options>("whymine") catch e { return cli.report(e) }
-  run(options) catch e {
-    match e {
-      processes.CannotRead(process) => {
-        io.report(trouble, "whymine: can't read pid {process.pid}: {process.obstacle.explanation}")
-      }
-      io.Error(error) if error.reason is :closed => broken_pipe
-      io.Error(error) => io.report(trouble, "whymine: the output is incomplete: {error}")
-    }
-  }
+  run(options)
 }
