@@ -434,6 +434,43 @@ test "bad process IDs are refused" with scenarios {
   })
 }
 
+const with_passwords: List<Process> = [
+  Process { ..working, environment: ["DB_PW=aaa111"] },
+  Process { ..failing, environment: ["DB_PW=bbb222"] },
+]
+
+fn refusal_of_mark(position: Int) -> CommandResult {
+  CommandResult {
+    exit_code: 2,
+    stderr: "whymine: --secret number {position} matches no variable in either process or their "
+      + "ancestors (give each name its own --secret)\n",
+  }
+}
+
+test "a mark that matches nothing is refused, by its position" with scenarios {
+  with_processes(with_passwords, () => {
+    mark = each("DBPW", "DB_PW,PIN", "DB_*,PIN", "")
+    expect run_command("20 30 --secret={mark}") == refusal_of_mark(1)
+    expect run_command("20 30 --secret DB_PW --secret bbb222") == refusal_of_mark(2)
+  })
+}
+
+test "a pattern may match nothing, and so may any mark if a side is unreadable" with scenarios {
+  with_processes(with_passwords, () => {
+    expect_lines("DB_PW differs\n   working: hidden\n   failing: hidden", "-s db_pw -s AWS_*")
+    deny("/proc/30/environ")
+    expect run_command("20 30 --secret DBPW").exit_code == 3
+  })
+}
+
+test "a mark may match what's left of a damaged environment" with scenarios {
+  runner = Process { ..launchers[2], environment: ["PIN=zq7xk", "junk"] }
+  with_processes(
+    [runner, working, Process { ..failing, environment: ["URL=db://zq7xk@h"] }],
+    () => { expect_lines(`   failing: "db://***@h"`, "--secret PIN") },
+  )
+}
+
 test "an error doesn't spell a secret" with scenarios {
   with_processes([Process { ..working, environment: ["PIN=4321"] }], () => {
     expect run_command("{each("20 4321", "4321 20")} --secret PIN") == CommandResult {
