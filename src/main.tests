@@ -471,6 +471,72 @@ test "a mark may match what's left of a damaged environment" with scenarios {
   )
 }
 
+// What a mark does if DB_PW is the only variable.
+table Mark     | text: Str   | fits: Bool | may_miss: Bool {
+  exact        | "DB_PW"     | true       | false
+  lower_case   | "db_pw"     | true       | false
+  pattern      | "D*W"       | true       | true
+  idle_pattern | "AWS_*"     | false      | true
+  part         | "DB_P"      | false      | false
+  list         | "DB_PW,PIN" | false      | false
+  pattern_list | "DB_*,*"    | false      | false
+  empty        | ""          | false      | false
+  value        | "zq7xk"     | false      | false
+}
+
+table Place | pid: Int {
+  nobody    | 0
+  top       | 9
+  common    | 1
+  bash      | 2
+  runner    | 3
+  good      | 20
+  bad       | 30
+}
+
+// Process 9 is above the ancestor at which the two sides meet.
+fn tall_family() -> List<Process> {
+  var all = launchers + [Process { pid: 9, name: "top" }, working, failing]
+  all[0].parent = 9
+  all
+}
+
+fn expect_plain_refusal(marks: [Mark], holder: Place, is_damaged: Bool, denied: Place) {
+  var all = tall_family(), result = CommandResult {}
+  for edit process in all {
+    if process.pid != holder.pid { continue }
+    process.environment.push("DB_PW=zq7xk")
+    if is_damaged { process.environment.push("junk") }
+  }
+
+  with_processes(all, () => {
+    deny("/proc/{denied.pid}/environ")
+    result = run_command("20 30{marks.map(mark => " --secret={mark.text}").join("")}")
+  })
+
+  is_seen = holder is not :nobody and holder != denied
+  is_excused = denied is :good | :bad or (is_damaged and holder is :good | :bad)
+  idle = marks.find_where(mark => not mark.may_miss and not (mark.fits and is_seen))
+  if idle is some(at) and not is_excused {
+    expect result == refusal_of_mark(at + 1)
+  } else {
+    expect result.exit_code != 2 and result.stderr == "" and result.stdout != ""
+  }
+}
+
+test "a report is printed just when each mark matches or is excused" (
+  marks: List<Mark>,
+  holder: Place,
+  is_damaged: Bool,
+  denied: Place,
+) with scenarios {
+  expect_plain_refusal(marks.first_items(3), holder, is_damaged, denied)
+}
+
+test "a mark is matched in each process, whichever is unreadable" with scenarios {
+  expect_plain_refusal([:exact, :part], each(Place.all), each(false, true), each(Place.all))
+}
+
 test "an error doesn't spell a secret" with scenarios {
   with_processes([Process { ..working, environment: ["PIN=4321"] }], () => {
     expect run_command("{each("20 4321", "4321 20")} --secret PIN") == CommandResult {
