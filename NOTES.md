@@ -4,8 +4,6 @@
 - **Should `--secret` hide everything below an unreadable ancestor?** If only that ancestor holds
   the secret, and passes it on as an argument, it's printed. Hiding all that it could have reached
   would empty most reports, since only root can read init.
-- **Should a mark that matches no variable be refused?** Here it's ignored, so one list of marks
-  serves for any job. But a typo, or `--secret A,B`, then hides nothing.
 - **Is an encoded or partial copy of a secret its value?** Here it isn't, apart from the cases
   below, so a password that's percent-encoded in an unmarked URL is printed.
 - **Do the later values of a variable that's given twice count?** Here they don't, as for getenv,
@@ -27,6 +25,8 @@
 - A variable is marked secret by `--secret NAME`. One whose name only looks secret is hidden too.
 - A name looks secret if a word such as KEY, TOKEN, SECRET or PASSWORD comes between its
   underscores. Such a value is masked elsewhere only if it has 6 bytes or more. Marks ignore case.
+- What's left of a damaged environment counts as a match for a mark. If several marks match nothing,
+  the error gives the position of the first, counting from 1, and never its text.
 - A marked value is masked however short it is. If it's `1`, so is every 1, even in a process ID.
 - Of a secret, the report says only whether it's set, is empty, or differs. A secret search path is
   still ranked by what it selects.

@@ -10,6 +10,8 @@ a ranked account of where in the two ancestries each difference came in. It's fo
     whymine [--secret NAME]... [--search-path NAME]... [--all] WORKING FAILING
 
 - `--secret` marks a variable whose value must never be shown. `*` matches any text, as in `'AWS_*'`.
+  Give it once for each name. A mark that matches no variable in either process or any ancestor is
+  refused, unless it has a `*` and no comma, or either process's own environment is unreadable.
 - `--search-path` treats another variable as a list of folders, like PATH or PYTHONPATH.
 - `--all` also explains session noise such as SHLVL, and shortens nothing.
 

@@ -79,6 +79,15 @@ fn run(options: Options) -> u8 {
     return complain(style, "WORKING and FAILING are the same process")
   }
 
+  // The mark's text is left out, since it may be the secret itself.
+  if secrets.first_idle_mark(options.secret, working, failing) is some(at) {
+    return complain(
+      style,
+      "--secret number {at + 1} matches no variable in either process or their ancestors "
+        + "(give each name its own --secret)",
+    )
+  }
+
   found = account.investigate(working, failing, search_paths.well_known + options.search_path)
   io.write_stdout(style.finish(Report { account: found, display: style }.text())) catch e {
     if e.reason is :closed { return broken_pipe }

@@ -300,7 +300,7 @@ test "a process that has put a secret in its title doesn't give it away" with sc
 test "the report is the same whatever a process with unknown secrets says" with scenarios {
   holder = each(1, 2, 3, 20, 30)
   obstacle = each("denied", "gone", "overwritten")
-  command = "20 30 --secret PIN {each("", "--all")}"
+  command = "20 30 --secret PIN* {each("", "--all")}"
   var results = List<CommandResult>()
   for value in ["zq7xk", "mw4"] {
     var all = launchers + [working, Process { ..failing, environment: ["TZ=CET"], umask: "0077" }]

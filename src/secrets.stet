@@ -1,6 +1,6 @@
 // Decides which variables are secret, and takes their values out of other text.
 import system
-import ./launch { Launch, Variable }
+import ./launch { Ancestry, Launch, Variable }
 import ./name_patterns
 
 pub const mask_text = "***"
@@ -104,6 +104,26 @@ fn is_marked(marks: [Text], name: Str) -> Bool {
 
   marks.any(mark => name_patterns.matches(mark.upper_ascii(), name.upper_ascii()))
 }
+
+// Returns the index of the first mark that has to be refused, since it hides nothing and is
+// probably a mistake.
+pub fn first_idle_mark(marks: [Text], working: Ancestry, failing: Ancestry) -> Size? {
+  // Any mark may be meant for an environment that can't be seen.
+  if working[0].environment is :unreadable(_) or failing[0].environment is :unreadable(_) {
+    return none
+  }
+
+  names = (working + failing).flat_map(process => {
+    process.variables().map(each => each.name.upper_ascii())
+  })
+
+  marks.map(mark => mark.upper_ascii()).find_where(mark => {
+    not may_match_nothing(mark) and not names.any(name => name_patterns.matches(mark, name))
+  })
+}
+
+// One list of patterns may serve any job. A comma is more likely an attempt to give two names.
+fn may_match_nothing(mark: Str) -> Bool { mark.has('*') and not mark.has(',') }
 
 fn looks_secret(name: Str) -> Bool {
   name.upper_ascii().split('_').any(word => secret_words.any(each => each == word))
