@@ -208,6 +208,22 @@ fn report_with_secret(value: Str, holder: Int, command: Str) -> CommandResult {
   result
 }
 
+test "a password that's percent-encoded in a URL is masked" with scenarios {
+  environment: List<Text> = [
+    "DB_PW=p@ss/w0rd!x", "A=db://app:[REDACTED]@h", "B=pw=p%40ss%2fw0rd!x",
+  ]
+  with_processes([working, Process { ..failing, environment }], () => {
+    expect_lines(each(`   failing: "db://app:***@h"`, `   failing: "pw=***"`), "--secret DB_PW")
+  })
+}
+
+test "a plus may stand for a space, and part of an encoded copy is shown" with scenarios {
+  bad = Process { ..failing, environment: ["PIN=50% off", "A=x50%25+offy", "B=50%25%20of"] }
+  with_processes([working, bad], () => {
+    expect_lines(each(`   failing: "x***y"`, `   failing: "50%25%20of"`), "--secret PIN")
+  })
+}
+
 test "a secret that a shell split into words is still hidden" with scenarios {
   value = each("zq7xk\n", " zq7xk", "zq7\nxk", "zq7  \txk\n")
   bad = Process {
