@@ -224,6 +224,71 @@ test "a plus may stand for a space, and part of an encoded copy is shown" with s
   })
 }
 
+type Spelling = plain | upper_hex | lower_hex | plus
+
+type Spellings = List<Spelling> where it.size > 0
+
+// Spells the text's bytes in each of these ways in turn.
+fn encode(text: Str, spellings: Spellings) -> Text {
+  var encoded = ""
+  for at, byte in text.bytes {
+    encoded.add(match spellings[at % spellings.size] {
+      :upper_hex => "%{Int(byte).hex(2).upper_ascii()}"
+      :lower_hex => "%{Int(byte).hex(2)}"
+      :plus if byte == ' ' => "+"
+      :plain | :plus => "{Char(byte)}"
+    })
+  }
+
+  encoded
+}
+
+// In each secret, 7 and 8 stand for letters that only it has.
+table Shape | secret: Str    | copied: Str {
+  word      | "7@8/7!8"      | "7@8/7!8"
+  colon     | "77:88"        | "77:88"
+  spaced    | "77 8+8"       | "77 8+8"
+  percent   | "7%8%257%418%" | "7%8%257%418%"
+  equals    | "77=88=7"      | "77=88=7"
+  respaced  | " 77\t88\n"    | "77 88"
+  line      | "A\n777888\nB" | "777888"
+}
+
+// The runner holds the secret, and process 30 has a copy in each place that the report shows.
+fn report_with_copy(shape: Shape, spellings: Spellings, letters: Str, options: Str) -> Text {
+  (first, second) = (letters[..1], letters[1..])
+  secret = shape.secret.replace("7", first).replace("8", second)
+  copied = encode(shape.copied.replace("7", first).replace("8", second), spellings)
+  copier = Process {
+    ..failing,
+    name: copied.first_bytes(15),
+    environment: ["URL=db://{copied}@host", "PATH=/a/{copied}/b", "N{copied}=1"],
+    arguments: "job --pin={copied}".split(' ').map(word => "{word}"),
+    folder: "/srv/{copied}",
+  }
+
+  var report = ""
+  with_processes(
+    [Process { ..launchers[2], environment: ["PIN={secret}"] }, working, copier],
+    () => { report = run_command("20 30 --secret PIN {options}").stdout },
+  )
+
+  report
+}
+
+fn expect_no_trace(shape: Shape, spellings: Spellings, options: Str) {
+  report = report_with_copy(shape, spellings, "zq", options)
+  expect report.contains(`"db://***@host"`)
+  expect report == report_with_copy(shape, spellings, "jx", options)
+}
+
+test "the report is the same whatever secret is encoded, however it's spelled" (
+  shape: Shape,
+  spellings: Spellings,
+) with scenarios {
+  expect_no_trace(shape, spellings, "--all")
+}
+
 test "a secret that a shell split into words is still hidden" with scenarios {
   value = each("zq7xk\n", " zq7xk", "zq7\nxk", "zq7  \txk\n")
   bad = Process {
@@ -279,6 +344,17 @@ test "the report is the same whatever secret a name and its value spell" with sc
   }
 
   expect reports[0] == reports[1] and reports[0].contains(`: "3"`)
+}
+
+test "a secret that was exported is hidden, whichever of its bytes are encoded" with scenarios {
+  runner = Process { ..launchers[2], environment: ["PIN=A=1 zq7='xk'"] }
+  entry = each("z%717=xk", "zq7=%78k", "zq7=%27xk%27", "zq7='x%6b%27", "A%3D1+zq7='%78k'")
+  with_processes([runner, working, Process { ..failing, environment: [entry] }], () => {
+    expect_lines(
+      "*** is set only on the failing side\n   working: not set\n   failing: hidden",
+      "--secret PIN",
+    )
+  })
 }
 
 test "a secret that only an ancestor holds is masked" with scenarios {

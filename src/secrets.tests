@@ -83,6 +83,66 @@ test "every byte of every copy is masked, and no other" (values: List<Letters>, 
   expect masked(words, text) == expected
 }
 
+// These make escapes of each other, so one text can often be read in several ways.
+table Piece | text: Str {
+  percent   | "%"
+  two       | "2"
+  five      | "5"
+  b         | "b"
+  space     | " "
+  plus      | "+"
+  escaped   | "%25"
+  two_hex   | "%32"
+  space_hex | "%20"
+  plus_hex  | "%2B"
+}
+
+fn join_pieces(pieces: [Piece]) -> Text { pieces.map(piece => "{piece.text}").join("") }
+
+// Lists every way to spell the value. None of these bytes has two letters in its escape.
+fn all_copies(value: Str) -> List<Text> {
+  if value == "" { return [""] }
+  escape = "%{Int(value[0]).hex(2)}"
+  var heads: List<Text> = [value[..1], escape, escape.upper_ascii()]
+  if value[0] == ' ' { heads.push("+") }
+  tails = all_copies(value[1..])
+  Set.of(heads).keys().flat_map(head => tails.map(tail => head + tail))
+}
+
+fn expect_copies_masked(value: Str, text: Str) {
+  copies = all_copies(value)
+  var is_covered = List.filled(text.size, false)
+  for start in 0..text.size {
+    for each in copies {
+      if text[start..].starts_with(each) { is_covered[start..start + each.size].fill(true) }
+    }
+  }
+
+  var expected = ""
+  for at in 0..text.size {
+    if not is_covered[at] {
+      expected.add(text[at..at + 1])
+    } else if not expected.ends_with("*") {
+      expected.add("***")
+    }
+  }
+
+  secrets = Secrets { marks: [], values: [copy value.bytes], assignments: [] }
+  expect secrets.mask(text).utf8_lossy() == expected
+}
+
+test "every byte of every encoded copy is masked, and no other" (
+  value: List<Piece>,
+  text: List<Piece>,
+) {
+  expect_copies_masked(join_pieces(value).first_bytes(4), join_pieces(text))
+}
+
+test "each spelling of each short secret is masked" {
+  value = join_pieces([each(Piece.all), each(Piece.all)]).first_bytes(4)
+  for spelled in all_copies(value) { expect_copies_masked(value, "%{spelled}25") }
+}
+
 table Spacing | text: Str {
   nothing     | ""
   space       | " "
