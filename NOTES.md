@@ -4,14 +4,12 @@
 - **Should `--secret` hide everything below an unreadable ancestor?** If only that ancestor holds
   the secret, and passes it on as an argument, it's printed. Hiding all that it could have reached
   would empty most reports, since only root can read init.
-- **Is an encoded or partial copy of a secret its value?** Here it isn't, apart from the cases
-  below, so a password that's percent-encoded in an unmarked URL is printed.
 - **Do the later values of a variable that's given twice count?** Here they don't, as for getenv,
   so launches that differ only in those are alike. A shell would use the last one.
 
 ## Rules that must always hold
-1. The value of a variable that I marked secret is nowhere in the report or in an error, even where
-   it was copied into an argument, a path or another variable.
+1. The value of a variable that I marked secret is nowhere in the report or in an error, plain or
+   percent-encoded, even where it was copied into an argument, a path or another variable.
 2. An ancestor is blamed only if it and its parent could both be read, and they really differ.
 3. Search paths that differ only by later duplicates aren't reported. Any other difference is, even
    one of order.
@@ -32,8 +30,10 @@
   still ranked by what it selects.
 - A secret is also recognized when it's trimmed, or has each run of spacing as one space. Each of
   its lines that has 6 bytes or more is masked by itself too.
-- Linux cuts a process's name at 15 bytes. If that leaves 4 bytes or more of a secret, they're
-  masked.
+- Wherever a plain copy is masked, so is one with any of its bytes as `%` and two hex digits, in
+  either case, or a space as `+`.
+- Linux cuts a process's name at 15 bytes. If its last 4 bytes or more begin a copy of a secret,
+  they're masked.
 - A variable whose `NAME=value` spells a word of a secret, as after `export $DOTENV`, has both its
   name and its value hidden.
 - Arguments or a search path are hidden whole if splitting them would cut a secret.

@@ -52,6 +52,8 @@ the process itself.
 
 ## Limits
 
+- A copy of a secret is masked if it's plain or percent-encoded. Other encodings, such as base64 or
+  percent-encoding done twice, aren't recognized, and nor are most partial copies (see NOTES.md).
 - A step may be pinned though it was an adoption. After `setsid job &`, once the shell exits, the
   job looks just like a service, and is reported as a child of init.
 - The user and the root folder aren't compared, so one PATH in two containers is alike, though it
@@ -69,8 +71,7 @@ noticed (see NOTES.md).
   Only tested: marks with `*`, names that only look secret, copies that were respaced, exported as
   variables or cut short in a process's name, what's hidden when an environment is damaged or
   unreadable, masking a value before it's escaped, split or shortened, and that standard error stays
-  empty. An encoded copy isn't recognized, nor any other partial one, nor a copy of a secret that
-  only an unreadable process holds.
+  empty. A copy of a secret that only an unreadable process holds isn't recognized.
 - **Blame.** A process is named as the place where a difference appears only beside its own parent,
   and only if both could be read and they really differ. Only tested: choosing where a trace starts,
   that each such step below there is reported, and the wording.

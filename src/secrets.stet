@@ -2,6 +2,7 @@
 import system
 import ./launch { Ancestry, Launch, Variable }
 import ./name_patterns
+import ./percent_encoding { Haystack }
 
 pub const mask_text = "***"
 const quotes = ascii_set("\"'")
@@ -19,13 +20,10 @@ const shortest_guessed_secret = 6
 // A shorter start of a secret would often match by chance, and its mask would tell a reader so.
 const shortest_start = 4
 
-// A word of a secret, as `export $SECRET` would cut it at its first equals sign.
-data Assignment { name: List<u8>, value: List<u8> }
-
 pub type Secrets {
   marks: List<Text>,
   pub readonly values: List<List<u8>>,
-  assignments: List<Assignment>,
+  assignments: List<List<u8>>,
 }
 
 // Takes the values from every ancestor too, since one may have turned a variable into an argument.
@@ -33,16 +31,17 @@ pub fn Secrets.collect(marks: [Text], launches: [Launch]) -> Secrets {
   claim every each in launches { has_marked(result.values, marks, each) }
 
   values = Set.of(launches.flat_map(each => values_to_mask(marks, each))).keys()
-  assignments = values.flat_map(value => assignments_in(value))
+  assignments = Set.of(values.flat_map(value => assignments_in(value))).keys()
   Secrets { marks: copy marks, values, assignments }
 }
 
-fn assignments_in(secret: [u8]) -> List<Assignment> {
-  var all = List<Assignment>()
+// Returns the words that `export $SECRET` would make variables of, with and without their quotes.
+fn assignments_in(secret: [u8]) -> List<List<u8>> {
+  var all = List<List<u8>>()
   for word in secret.words() {
     (name, some(rest)) = word.cut('=') else continue
     value = rest.trim_chars(quotes)
-    if name.size + value.size > 0 { all.push(Assignment { name: copy name, value: copy value }) }
+    if name.size + value.size > 0 { all += [copy word, concat([name, "=", value])] }
   }
 
   all
@@ -90,7 +89,12 @@ pub spec fn keeps_secrets(output: [u8], marks: [Text], launches: [Launch]) -> Bo
   }
 }
 
-spec fn is_absent(value: [u8], text: [u8]) -> Bool { value.size == 0 or not text.contains(value) }
+// The text has no copy of the value, plain or percent-encoded.
+spec fn is_absent(value: [u8], text: [u8]) -> Bool {
+  value.size == 0
+    or (not text.contains(value)
+      and every at in 0..text.size { not percent_encoding.is_copy_at(text, at, value, 0) })
+}
 
 fn must_mask(marks: [Text], name: Str, value: Str) -> Bool {
   is_marked(marks, name) or (value.size >= shortest_guessed_secret and looks_secret(name))
@@ -141,16 +145,20 @@ pub fn Secrets.is_secret(self, name: Str) -> Bool { is_marked(@marks, name) or l
 // wouldn't recognize.
 pub fn Secrets.would_be_cut(self, text: Str, separator: u8) -> Bool {
   bytes = system.raw_name_bytes(text)
-  @values.any(value => value.has(separator) and bytes.contains(value))
+  covered = covered_bytes(bytes, @values.filter(value => value.has(separator)))
+  any at in 0..bytes.size { covered[at] and bytes[at] == separator }
 }
 
 // Returns whether a secret runs from the variable's name into its value, so that `mask` would
 // recognize it in neither.
 pub fn Secrets.spans(self, name: Str, value: Str) -> Bool {
   (head, tail) = (system.raw_name_bytes(name), system.raw_name_bytes(value))
-  @assignments.any(
-    each => head.ends_with(each.name) and tail.trim_chars(quotes).starts_with(each.value)
-  )
+  unquoted = tail.trim_chars(quotes)
+  @joins(head, unquoted) or (unquoted != tail and @joins(head, tail))
+}
+
+fn Secrets.joins(self, name: [u8], value: [u8]) -> Bool {
+  covered_bytes(concat([name, "=", value]), @assignments)[name.size]
 }
 
 pub spec fn is_free_of(text: [u8], values: [List<u8>]) -> Bool {
@@ -162,38 +170,49 @@ pub fn Secrets.mask(self, text: [u8]) -> List<u8> {
   claim if is_free_of(text, @values) { result == text }
 
   if @first_in(text) is none { return copy text }
-  var masked = replace_covered(text, @covered_bytes(text))
+  var masked = replace_covered(text, covered_bytes(text, @values))
 
   // A secret that has stars in it can be spelled again with a mask's. Each pass shortens the text.
-  while @first_in(masked) is some(value) { masked = masked.replace(value, "") }
+  while @first_in(masked) is some(found) { masked = masked.replace(found, "") }
   masked
 }
 
 // Masks a text that was cut short, and so may end with just the start of a secret.
 pub fn Secrets.mask_cut(self, text: [u8]) -> List<u8> {
-  var covered = @covered_bytes(text)
+  var covered = covered_bytes(text, @values)
   for start in 0..=text.size - shortest_start {
-    if @values.any(value => value.starts_with(text[start..])) { covered[start..].fill(true) }
+    if @values.any(value => percent_encoding.begins_copy(text[start..], value)) {
+      covered[start..].fill(true)
+    }
   }
 
   @mask(replace_covered(text, covered))
 }
 
+// Returns a copy of some secret, as the text spells it.
 fn Secrets.first_in(self, text: [u8]) -> List<u8>? {
   claim (result is none) == is_free_of(text, @values)
 
+  haystack = Haystack.new(text)
   for value in @values {
-    if 0 < value.size <= text.size and text.contains(value) { return value }
+    if not 0 < value.size <= text.size { continue }
+    if text.contains(value) { return value }
+    if haystack.encoded_copies(value).first() is some(span) {
+      return copy text[span.start..span.end]
+    }
   }
 
   none
 }
 
 // Secrets may overlap, so replacing them one after another could leave a part of one showing.
-fn Secrets.covered_bytes(self, text: [u8]) -> List<Bool> {
+fn covered_bytes(text: [u8], values: [List<u8>]) -> List<Bool> {
+  haystack = Haystack.new(text)
   var covered = List.filled(text.size, false)
-  for value in @values {
-    if value.is_empty() { continue }
+  for value in values {
+    if not 0 < value.size <= text.size { continue }
+    for span in haystack.encoded_copies(value) { covered[span.start..span.end].fill(true) }
+
     var from = 0, covered_to = 0
     while text[from..].find_bytes(value) is some(offset) {
       start = from + offset

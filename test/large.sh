@@ -15,8 +15,9 @@ END
 chmod +x nest
 
 for side in good bad; do
-  seq -f "V%g=$side" 30000 > $side.env
+  seq -f "V%g=$side%%40" 30000 > $side.env
   seq -f "PIN_%g=zq7$side" 1000 | awk '{ print $0 NR }' >> $side.env
+  echo "URL=db://%7Aq7${side}1000@host" >> $side.env
   echo "PATH=$(seq -f "/$side%g" -s : 10000):/usr/bin:/bin" >> $side.env
   seq -f "$side%g" 30000 > $side.args
 done
@@ -38,4 +39,5 @@ code=0
 [ "$(grep -c '^[0-9]*\. V[0-9]* differs$' out)" = 30000 ]
 [ "$(grep -c '^   failing: hidden$' out)" -ge 1000 ]
 grep -q 'PATH differs, and selects the same programs' out
+grep -qF 'failing: "db://***@host"' out
 if grep -q zq7 out; then exit 1; fi
