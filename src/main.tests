@@ -629,6 +629,23 @@ test "a mark is matched in each process, whichever is unreadable" with scenarios
   expect_plain_refusal([:exact, :part], each(Place.all), each(false, true), each(Place.all))
 }
 
+fn warning_about(ancestors: Str) -> Text {
+  "Copies of a secret that only these ancestors hold may show, since their environments couldn't "
+    + "be read: {ancestors}.\n"
+}
+
+test "a closing line names a runner whose secrets can't be known" with scenarios {
+  runner = Process { ..launchers[2], environment: ["runner: idle", ""] }
+  with_processes([runner, Process { ..working, environment: ["DB_PW=dev111"] }, failing], () => {
+    marked = run_command("20 30 --secret DB_PW")
+    expect marked.exit_code == 1 and marked.stdout.ends_with("\n{warning_about("pid 3")}")
+    expect not run_command("20 30").stdout.contains("may show")
+
+    fake_proc.write("/proc/20/environ", "")
+    expect run_command("20 30 --secret DB_PW") == refusal_of_mark(1)
+  })
+}
+
 test "an error doesn't spell a secret" with scenarios {
   with_processes([Process { ..working, environment: ["PIN=4321"] }], () => {
     expect run_command("{each("20 4321", "4321 20")} --secret PIN") == CommandResult {
