@@ -646,6 +646,49 @@ test "a closing line names a runner whose secrets can't be known" with scenarios
   })
 }
 
+type Condition = readable | denied | overwritten | damaged
+
+// The conditions are those of the processes in `tall_family`.
+fn expect_plain_warning(conditions: [Condition], pair: Str, ancestors: [Int]) {
+  var all = tall_family(), unreadable = List<Int>()
+  for at, edit process in all {
+    if conditions[at] is not :readable { unreadable.push(process.pid) }
+    if conditions[at] is :overwritten { process.environment = ["title", ""] }
+    if conditions[at] is :damaged { process.environment = ["A=1", "junk"] }
+  }
+
+  named = ancestors.filter(pid => unreadable.has(pid)).map(pid => "pid {pid}").join(", ")
+  with_processes(all, () => {
+    for at, process in all {
+      if conditions[at] is :denied { deny("/proc/{process.pid}/environ") }
+    }
+
+    (plain, marked) = (run_command(pair), run_command("{pair} --secret PIN*"))
+    expect marked.exit_code == plain.exit_code and not plain.stdout.contains("may show")
+    expect marked.stdout.count("may show") == if named == "" { 0 } else { 1 }
+    expect named == "" or marked.stdout.ends_with(warning_about(named))
+  })
+}
+
+test "the warning names each unreadable ancestor once, and nobody else" (conditions: [Condition; 6])
+    with scenarios {
+  expect_plain_warning(conditions, "20 30", [2, 1, 9, 3])
+}
+
+test "a compared process is warned of only if it's the other's ancestor" with scenarios {
+  conditions = List.filled(6, each(Condition.all))
+  expect_plain_warning(conditions, "30 3", [3, 1, 9])
+  expect_plain_warning(conditions, "3 30", [1, 9, 3])
+}
+
+test "the warning isn't shortened, and covers ancestors that are gone" with scenarios {
+  wrappers = List.filled_by(12, i => Process { pid: 40 + i, parent: 41 + i, environment: [""] })
+  with_processes(wrappers + [working, Process { ..failing, parent: 40, session: 9 }], () => {
+    pids = List.filled_by(13, i => "pid {40 + i}").join(", ")
+    expect run_command("20 30 -s PIN*").stdout.ends_with(warning_about("a lost launcher, {pids}"))
+  })
+}
+
 test "an error doesn't spell a secret" with scenarios {
   with_processes([Process { ..working, environment: ["PIN=4321"] }], () => {
     expect run_command("{each("20 4321", "4321 20")} --secret PIN") == CommandResult {
