@@ -1,9 +1,6 @@
 # Notes
 
 ## Open questions
-- **Should `--secret` hide everything below an unreadable ancestor?** If only that ancestor holds
-  the secret, and passes it on as an argument, it's printed. Hiding all that it could have reached
-  would empty most reports, since only root can read init.
 - **Do the later values of a variable that's given twice count?** Here they don't, as for getenv,
   so launches that differ only in those are alike. A shell would use the last one.
 
@@ -39,6 +36,9 @@
 - Arguments or a search path are hidden whole if splitting them would cut a secret.
 - With `--secret`, a process whose environment is unreadable is named by its ID alone. If it's one
   of the two that are compared, the arguments and working folders are hidden too.
+- With `--secret`, the last line names each ancestor whose environment is unreadable or damaged,
+  once, even above where the two sides meet. It's never shortened, and leaves the exit code alone.
+  Launchers that were lost to an adoption can't be told apart, so they're one "a lost launcher".
 - An environment that a process has overwritten with a title is unreadable, as are its arguments.
 - One word followed by 4 or more empty ones is taken for a title, so those arguments are unreadable.
   Other changes in place, which leave well-formed words or variables, can't be noticed.

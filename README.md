@@ -54,6 +54,8 @@ the process itself.
 
 - A copy of a secret is masked if it's plain or percent-encoded. Other encodings, such as base64 or
   percent-encoding done twice, aren't recognized, and nor are most partial copies (see NOTES.md).
+- A secret that only an unreadable ancestor holds can't be known, so a copy of it may show, as in an
+  argument. With `--secret`, a closing line names those ancestors.
 - A step may be pinned though it was an adoption. After `setsid job &`, once the shell exits, the
   job looks just like a service, and is reported as a child of init.
 - The user and the root folder aren't compared, so one PATH in two containers is alike, though it

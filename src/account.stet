@@ -19,7 +19,8 @@ pub type Account {
   pub readonly working: Ancestry,
   pub readonly failing: Ancestry,
   pub readonly are_related: Bool,
-  pub readonly findings: List<Finding>,  // with the likeliest cause first
+  pub readonly findings: List<Finding>,         // with the likeliest cause first
+  pub readonly unread_ancestors: List<Launch>,  // whose environments are unreadable, however far up
 }
   // Each origin is borne out by these two ancestries.
   claim every finding in @findings { finding.is_founded(@working, @failing) }
@@ -65,7 +66,17 @@ pub fn investigate(working: Ancestry, failing: Ancestry, path_names: [Text]) -> 
   })
 
   findings.sort_by(finding => Int(finding.concern))
-  Account { working: copy good, failing: copy bad, are_related: common is not none, findings }
+  Account {
+    working: copy good,
+    failing: copy bad,
+    are_related: common is not none,
+    findings,
+    unread_ancestors: unread_ancestors_in(working) + unread_ancestors_in(failing),
+  }
+}
+
+fn unread_ancestors_in(ancestry: Ancestry) -> List<Launch> {
+  ancestry[1..].filter(ancestor => ancestor.environment is :unreadable(_))
 }
 
 spec fn is_start_of(part: [Launch], whole: [Launch]) -> Bool {

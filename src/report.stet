@@ -81,7 +81,17 @@ fn Report.caveats(self) -> List<Text> {
     lines.push("Folders, limits and masks are as they are now, and may have changed since launch.")
   }
 
+  if @unknown_secrets() is some(warning) { lines.push(warning) }
   lines
+}
+
+fn Report.unknown_secrets(self) -> Text? {
+  holders = @account.unread_ancestors.filter(each => @display.secrets.are_unknown_in(each))
+  if holders.is_empty() { return none }
+
+  names = Set.of(holders.map(each => @process(each))).keys()
+  "Copies of a secret that only these ancestors hold may show, since their environments couldn't "
+    + "be read: {names.join(", ")}."
 }
 
 fn Report.unread(self, side: Str, process: Launch) -> List<Text> {
