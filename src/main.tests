@@ -50,6 +50,39 @@ test "the usual search paths need no option" with scenarios {
   })
 }
 
+test "a variable that's given twice differs by its last value" with scenarios {
+  good = Process { ..working, environment: ["A=1", "A=2"] }
+  with_processes([good, Process { ..failing, environment: ["A=1", "A=3"] }], () => {
+    expect_lines("""
+      1. A differs
+         working: "1", then "2"
+         failing: "1", then "3"
+      """)
+  })
+}
+
+test "values in between don't count, and nor do a last path's later duplicates" with scenarios {
+  good = Process { ..working, environment: ["A=1", "PATH=/usr/bin"] }
+  environment: List<Text> = ["A=1", "A=9", "A=1", "PATH=/usr/bin", "PATH=/usr/bin:/usr/bin"]
+  with_processes([good, Process { ..failing, environment }], () => {
+    expect_lines("No meaningful differences.", exit_code: 0)
+  })
+}
+
+test "a second PATH is traced, and isn't said to select the same" with scenarios {
+  parent = Process { ..launchers[1], environment: ["PATH=/usr/bin"] }
+  bad = Process { ..failing, parent: 2, environment: ["PATH=/usr/bin", "PATH=/opt/x"] }
+  with_processes([parent, Process { ..working, environment: ["PATH=/usr/bin"] }, bad], () => {
+    expect_lines("""
+      1. PATH differs, and may select different programs
+         working: "/usr/bin"
+         failing: "/usr/bin", then "/opt/x"
+      """)
+
+    expect_lines("   first appears on the failing side in job (pid 30), a child of bash (pid 2)")
+  })
+}
+
 test "each of many differences is numbered, or is named as noise" with scenarios {
   causes = List.filled_by(30, i => "V{i.zero_pad(2)}")
   noise = List.filled_by(12, i => "XDG_SESSION_{i.zero_pad(2)}")
