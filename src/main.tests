@@ -83,6 +83,54 @@ test "a second PATH is traced, and isn't said to select the same" with scenarios
   })
 }
 
+// A value, and what it comes to as a search path.
+table Given | text: Str | path: Str {
+  a         | "/a"      | "/a"
+  a_again   | "/a:/a"   | "/a"
+  b         | "/b"      | "/b"
+  empty     | ""        | ""
+}
+
+// How the report shows a variable that's given these values. Two are alike just if this is.
+fn shown_as(name: Str, values: [Given]) -> Text {
+  if values.is_empty() { return "not set" }
+  quoted = values.map(value => "\"{if name == "PATH" { value.path } else { value.text }}\"")
+  (first, last) = (quoted[0], quoted[quoted.size - 1])
+  if first == last { first } else { "{first}, then {last}" }
+}
+
+fn given(process: Process, name: Str, values: [Given]) -> Process {
+  Process { ..process, environment: values.map(value => "{name}={value.text}") }
+}
+
+test "a variable is compared, shown and traced by just its first and last values" (
+  is_path: Bool,
+  good: List<Given>,
+  bad: List<Given>,
+  parent: List<Given>,
+) with scenarios {
+  name = if is_path { "PATH" } else { "A" }
+  all = [
+    given(launchers[1], name, parent),
+    given(working, name, good),
+    given(Process { ..failing, parent: 2 }, name, bad),
+  ]
+
+  var result = CommandResult {}
+  with_processes(all, () => { result = run_command("20 30") })
+  differs = shown_as(name, good) != shown_as(name, bad)
+  expect result.exit_code == if differs { 1 } else { 0 }
+  if not differs { return }
+
+  report = result.stdout
+  for (side, shown) in [("working", shown_as(name, good)), ("failing", shown_as(name, bad))] {
+    expect report.contains("   {side}: {shown}\n")
+    expect report.contains("first appears on the {side} side") == (shown != shown_as(name, parent))
+  }
+
+  expect report.contains("selects the same") == (is_path and not report.contains(", then "))
+}
+
 test "each of many differences is numbered, or is named as noise" with scenarios {
   causes = List.filled_by(30, i => "V{i.zero_pad(2)}")
   noise = List.filled_by(12, i => "XDG_SESSION_{i.zero_pad(2)}")
