@@ -1,8 +1,7 @@
 # Notes
 
 ## Open questions
-- **Do the later values of a variable that's given twice count?** Here they don't, as for getenv,
-  so launches that differ only in those are alike. A shell would use the last one.
+None.
 
 ## Rules that must always hold
 1. The value of a variable that I marked secret is nowhere in the report or in an error, plain or
@@ -15,6 +14,7 @@
 5. No difference is lost: each is in the account, or is named as session noise.
 6. Looking changes nothing: no file is written, no program is run and no process is signaled.
 7. Nothing that a process holds can send control codes to my terminal.
+8. Two launches aren't called alike if a variable's first or last value meaningfully differs.
 
 ## Other rules
 - A variable is marked secret by `--secret NAME`. One whose name only looks secret is hidden too.
@@ -46,6 +46,11 @@
   still taken from whatever is left of a damaged environment.
 - A process that has no arguments at all is taken to be starting or exiting. Its arguments are
   unreadable, and so is its environment if that's empty too.
+- A variable is compared and traced by both its first and its last value, and not by those between.
+  Where a side's two differ, both are shown, as `"1", then "3"`. A secret is still just `hidden`.
+- A search path's two values each lose their later duplicates. If they still differ on either side,
+  the path "may select different" programs. The first values are searched, and so are the last, and
+  it's ranked by all that they select.
 - A difference first appears just below the nearest value that the two sides had in common. A
   change above that isn't blamed.
 - An argument is traced through the ancestors whose own arguments have the same word.

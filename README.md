@@ -50,6 +50,9 @@ A variable first appears in the process that was *started* with it, so look at w
 or at a wrapper such as `env` that it replaced. A folder, limit or mask may also have been set by
 the process itself.
 
+If a variable is given more than once, getenv finds its first value and a shell uses its last. So both
+are compared, and where they differ they're shown as `"1", then "3"`.
+
 ## Limits
 
 - A copy of a secret is masked if it's plain or percent-encoded. Other encodings, such as base64 or

@@ -1,5 +1,5 @@
 // Finds the ways in which two launches differ.
-import ./launch { Folder, Launch, Limit, Obstacle, Reading }
+import ./launch { Ends, Folder, Launch, Limit, Obstacle, Reading }
 import ./search_paths { first_occurrences, split }
 
 pub type Subject = variable(Text) | search_path(Text) | arguments | limit(Text) | folder | umask
@@ -7,8 +7,8 @@ pub type Subject = variable(Text) | search_path(Text) | arguments | limit(Text) 
 // Two values are equal exactly when there's nothing to report.
 pub type Value =
   | unset
-  | text(Text)
-  | entries(List<Text>)
+  | text(Ends<Text>)
+  | entries(Ends<List<Text>>)
   | words(List<Text>)
   | limit(Limit)
   | folder(Folder)
@@ -19,18 +19,19 @@ pub data Difference { subject: Subject, working: Value, failing: Value }
 pub fn value_of(process: Launch, subject: Subject) -> Reading<Value> {
   claim if subject is :search_path(name)
       and process.environment is :known(environment)
-      and environment.values.get(name) is some(text)
-      and text != "" {
-    result is :known(:entries(entries)) and entries == first_occurrences(split(text))
+      and environment.values.get(name) is some(texts) {
+    result is :known(:entries(entries))
+      and (texts.first == "" or entries.first == first_occurrences(split(texts.first)))
+      and (texts.last == "" or entries.last == first_occurrences(split(texts.last)))
   }
 
   match subject {
     :variable(name) => process.environment.map(environment => {
-      if environment.values.get(name) is some(value) { Value.text(value) } else { Value.unset }
+      if environment.values.get(name) is some(texts) { Value.text(texts) } else { Value.unset }
     })
     :search_path(name) => process.environment.map(environment => {
-      value = environment.values.get(name) else return Value.unset
-      Value.entries(search_paths.entries(name, value))
+      texts = environment.values.get(name) else return Value.unset
+      Value.entries(texts.map(text => search_paths.entries(name, text)))
     })
     :limit(name) => process.limits.map(limits => {
       if limits.get(name) is some(limit) { Value.limit(limit) } else { Value.unset }
@@ -86,7 +87,7 @@ pub spec fn differs(working: Launch, failing: Launch, subject: Subject) -> Bool 
     and good != bad
 }
 
-// A search path is reported unless it differs only by later duplicates.
+// A search path is reported unless its first and its last values differ only by later duplicates.
 pub proof fn only_duplicates_are_ignored(
   working: Launch,
   failing: Launch,
@@ -96,15 +97,19 @@ pub proof fn only_duplicates_are_ignored(
   require path_names.has(name)
   claim if working.environment is :known(first)
       and first.values.get(name) is some(good)
-      and good != ""
+      and good.first != ""
+      and good.last != ""
       and failing.environment is :known(second)
       and second.values.get(name) is some(bad)
-      and bad != ""
+      and bad.first != ""
+      and bad.last != ""
       and value_of(working, :search_path(name)) returns _
       and value_of(failing, :search_path(name)) returns _ {
     (any found in between(working, failing, path_names) {
       found.subject == :search_path(name) or found.subject == :variable(name)
-    }) == (first_occurrences(split(good)) != first_occurrences(split(bad)))
+    })
+      == (first_occurrences(split(good.first)) != first_occurrences(split(bad.first))
+        or first_occurrences(split(good.last)) != first_occurrences(split(bad.last)))
   }
 }
 

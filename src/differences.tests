@@ -9,10 +9,18 @@ test "a variable differs if it's changed, added, removed or emptied" {
   working = sample(["SAME=1", "D=1", "C=1", "A="])
   failing = sample(["B=1", "C=2", "SAME=1", "D="])
   expect between(working, failing, []) == [
-    Difference { subject: :variable("A"), working: :text(""), failing: :unset },
-    Difference { subject: :variable("B"), working: :unset, failing: :text("1") },
-    Difference { subject: :variable("C"), working: :text("1"), failing: :text("2") },
-    Difference { subject: :variable("D"), working: :text("1"), failing: :text("") },
+    Difference { subject: :variable("A"), working: :text(launch.once("")), failing: :unset },
+    Difference { subject: :variable("B"), working: :unset, failing: :text(launch.once("1")) },
+    Difference {
+      subject: :variable("C"),
+      working: :text(launch.once("1")),
+      failing: :text(launch.once("2")),
+    },
+    Difference {
+      subject: :variable("D"),
+      working: :text(launch.once("1")),
+      failing: :text(launch.once("")),
+    },
   ]
 }
 

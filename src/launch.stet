@@ -33,9 +33,26 @@ pub fn Reading.and_then<T, U: Owned>(self, f: fn(T) -> Reading<U>) -> Reading<U>
 
 pub data Variable { name: Text, value: Text }
 
+// A variable may be given several times. getenv finds its first value, and a shell uses its last.
+pub data Ends<T> { first: T, last: T }
+
+pub fn once<T: Copy>(value: T) -> Ends<T> { Ends { first: value, last: value } }
+
+pub fn Ends.map<T, U: Owned>(self, f: fn(T) -> U) -> Ends<U> {
+  Ends { first: f(@first), last: f(@last) }
+}
+
+pub fn Ends.either<T>(self, f: fn(T) -> Bool) -> Bool { f(@first) or f(@last) }
+
+pub fn Ends.differ<T: Equal>(self) -> Bool { @first != @last }
+
+pub fn Ends.distinct<T: Equal + Copy>(self) -> List<T> {
+  if @differ() { [@first, @last] } else { [@first] }
+}
+
 pub data Environment {
-  values: Map<Text, Text> = Map(),  // the first value of each name, which is what getenv finds
-  repeats: List<Variable> = [],     // later values of the same names, which may be secret too
+  values: Map<Text, Ends<Text>> = Map(),
+  repeats: List<Variable> = [],  // every value after a name's first, since any may be secret
 }
 
 // The kernel's own number for no limit, so it's above every other.
@@ -93,8 +110,9 @@ pub fn Launch.unreadable(take identity: Identity, obstacle: Obstacle) -> Launch 
 pub spec fn Launch.holds(self, variable: Variable) -> Bool {
   @remnants.has(variable)
     or (@environment is :known(environment)
-      and (environment.values.get(variable.name) == variable.value
-        or environment.repeats.has(variable)))
+      and (environment.repeats.has(variable)
+        or (environment.values.get(variable.name) is some(ends)
+          and (ends.first == variable.value or ends.last == variable.value))))
 }
 
 // Returns every value of every variable that could be made out.
@@ -103,7 +121,11 @@ pub fn Launch.variables(self) -> List<Variable> {
 
   :known(environment) = @environment else return @remnants
   var all = @remnants + environment.repeats
-  for name, value in environment.values { all.push(Variable { name, value }) }
+  for name, ends in environment.values {
+    all.push(Variable { name, value: ends.first })
+    if ends.differ() { all.push(Variable { name, value: ends.last }) }
+  }
+
   all
 }
 

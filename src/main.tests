@@ -131,6 +131,56 @@ test "a variable is compared, shown and traced by just its first and last values
   expect report.contains("selects the same") == (is_path and not report.contains(", then "))
 }
 
+test "the programs that either of two paths selects are named" with scenarios {
+  good = Process { ..working, environment: ["PATH=/old"] }
+  with_processes(
+    [good, Process { ..failing, environment: ["PATH=/more:/old", "PATH=/new"] }],
+    () => {
+      for path in ["/new/job", "/old/job", "/more/cc"] { fake_proc.install(path) }
+      expect_lines("""
+        == Likely causes ==
+
+        1. PATH differs, and may select different programs
+           working: "/old"
+           failing: "/more:/old", then "/new"
+           first value, only failing: /more
+           last value, only working: /old
+           last value, only failing: /new
+           programs affected, by the first or the last value:
+             job (in the command): working finds /old/job, failing /new/job
+             cc: working finds nothing, failing /more/cc
+        """)
+    },
+  )
+}
+
+test "two paths that both sides have aren't said to select the same either" with scenarios {
+  environment: List<Text> = ["PATH=/a", "PATH=bin"]
+  bad = Process { ..failing, environment, folder: "/srv" }
+  with_processes([Process { ..working, environment }, bad], () => {
+    expect_lines("1. The working folder differs, and PATH may select different programs")
+  })
+}
+
+test "a secret in a variable's last value is hidden as one in its first is" with scenarios {
+  runner = Process { ..launchers[2], environment: ["PIN=zq7:xk", "PIN=mw4=pj"] }
+  (name, last) = each(("PIN", "zq7"), ("PATH", "/zq7:xk"), ("mw4", "pj"))
+  bad = Process { ..failing, environment: ["{name}=", "{name}={last}"] }
+  with_processes([runner, working, bad], () => {
+    expect_lines("   working: not set\n   failing: hidden", "--secret PIN")
+    report = run_command("20 30 --secret PIN").stdout
+    expect not ["zq7", "xk", "mw4", "pj"].any(piece => report.contains(piece))
+  })
+}
+
+test "two long values are each cut down to where they differ" with scenarios {
+  long = "z".repeat(200)
+  good = Process { ..working, environment: ["A={long}"] }
+  with_processes([good, Process { ..failing, environment: ["A=1{long}", "A={long}2"] }], () => {
+    expect_lines("   failing: \"1{long[..98]}..., then ...{long[..98]}2\"")
+  })
+}
+
 test "each of many differences is numbered, or is named as noise" with scenarios {
   causes = List.filled_by(30, i => "V{i.zero_pad(2)}")
   noise = List.filled_by(12, i => "XDG_SESSION_{i.zero_pad(2)}")

@@ -3,7 +3,11 @@ import ./samples { sample }
 // Each letter is one ancestor's value, starting with the process's own. A ? is unreadable.
 fn line(letters: Str) -> List<Reading<Value>> {
   letters.char_list().map(letter => {
-    if letter == '?' { Reading.unreadable(:denied) } else { Reading.known(Value.text("{letter}")) }
+    if letter == '?' {
+      Reading.unreadable(:denied)
+    } else {
+      Reading.known(Value.text(launch.once("{letter}")))
+    }
   })
 }
 

@@ -1,6 +1,6 @@
 // Parses the files of /proc/PID. The formats are in proc(5).
 import system
-import ./launch { Environment, Limit, Reading, User, Variable }
+import ./launch { Ends, Environment, Limit, Reading, User, Variable }
 
 const kernel_thread_flag = 0x0020_0000
 const limit_name_width = 26
@@ -66,10 +66,11 @@ pub fn parse_environment(contents: [u8]) -> Reading<Environment> {
   for entry in entries {
     // strtok leaves such an entry, and the value before it is then only a part of what it was.
     (name, some(value)) = entry.cut('=') else return :unreadable(:cut_up)
-    if environment.values.has(name) {
+    if edit environment.values.get(name) is some(ends) {
+      ends.last = value
       environment.repeats.push(Variable { name, value })
     } else {
-      environment.values[name] = value
+      environment.values[name] = Ends { first: value, last: value }
     }
   }
 

@@ -30,9 +30,9 @@ expect parse_words("").is_empty()
 expect parse_words("a\0\0b c\0") == ["a", "", "b c"]
 expect parse_words("nginx: worker") == ["nginx: worker"]
 
-test "the first value of a name counts, and later ones are kept apart" {
+test "the first and last values of a name count, and all the later ones are kept" {
   expect parse_environment("A=1=2\0B=\0A=3\0") == :known(Environment {
-    values: Map.of_pairs([("A", "1=2"), ("B", "")]),
+    values: Map.of_pairs([("A", Ends { first: "1=2", last: "3" }), ("B", launch.once(""))]),
     repeats: [Variable { name: "A", value: "3" }],
   })
 }
@@ -48,7 +48,7 @@ test "an environment that a title has replaced is unreadable" {
 test "an environment is known only if every byte of it is accounted for" {
   contents = List.filled_by(each(0..=6), _ => "{each("a", "=", "\0")}").join("")
   :known(environment) = parse_environment(contents) else return
-  entries = environment.values.map((name, value) => "{name}={value}\0")
+  entries = environment.values.map((name, ends) => "{name}={ends.first}\0")
     + environment.repeats.map(repeat => "{repeat.name}={repeat.value}\0")
   expect entries.join("").size == contents.size
 }

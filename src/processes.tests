@@ -10,7 +10,8 @@ fn job(pid: Int) -> launch.Identity { :running(pid, "job", 100) }
 test "reads every part of a launch" {
   fake_proc.add(Process { pid: 5, environment: ["A=1"], arguments: ["job", "-v"], umask: "0077" })
   found = read_ancestry(5)[0]
-  expect found.environment == :known(Environment { values: Map.of_pairs([("A", "1")]) })
+  expect found.environment
+    == :known(Environment { values: Map.of_pairs([("A", launch.once("1"))]) })
   expect found.arguments == :known(["job", "-v"])
   expect found.limits is :known(limits) and limits.get("open files")?.soft == 1024
   expect found.folder is :known(folder) and folder.path == "/home"

@@ -2,7 +2,7 @@ import ./launch { Limit }
 import ./lookup { Wanted }
 import ./selections { Choice, Outcome }
 
-fn of_name(name: Str) -> Concern { of_variable(name, :text("x")) }
+fn of_name(name: Str) -> Concern { of_variable(name, :text(launch.once("x"))) }
 
 expect of_name("LD_PRELOAD") == :code_loading
 expect of_name("https_proxy") == :behavior_setting

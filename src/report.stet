@@ -2,7 +2,7 @@
 import ./account { Account, Finding }
 import ./differences { Difference, Subject, Unread, Value, only_in }
 import ./display { Display }
-import ./launch { Folder, Launch }
+import ./launch { Ends, Folder, Launch }
 import ./origins { Change, Trail }
 import ./secrets
 import ./selections { Choice }
@@ -150,8 +150,8 @@ fn Report.spells_secret(self, name: Str) -> Bool {
 
 fn Report.holds_halves(self, process: Launch, name: Str) -> Bool {
   process.environment is :known(environment)
-    and environment.values.get(name) is some(value)
-    and @display.secrets.spans(name, value)
+    and environment.values.get(name) is some(values)
+    and values.either(value => @display.secrets.spans(name, value))
 }
 
 // Returns whether the subject's values, and all that's worked out from them, have to be left out.
@@ -174,8 +174,8 @@ fn Report.would_leak(self, subject: Subject, process: Launch) -> Bool {
     :variable(name) => hidden.is_secret(name) or @holds_halves(process, name)
     :search_path(name) => hidden.is_secret(name)
       or @holds_halves(process, name)
-      or (differences.value_of(process, :variable(name)) is :known(:text(whole))
-        and hidden.would_be_cut(whole, ':'))
+      or (differences.value_of(process, :variable(name)) is :known(:text(paths))
+        and paths.either(path => hidden.would_be_cut(path, ':')))
     :arguments => hidden.are_unknown_in(process)
       or (process.arguments is :known(words) and hidden.would_be_cut(words.join(" "), ' '))
     :folder => hidden.are_unknown_in(process)
@@ -196,39 +196,52 @@ fn Report.values(self, difference: Difference) -> List<Text> {
 
   good = @value(difference.subject, difference.working)
   bad = @value(difference.subject, difference.failing)
-  both: List<Text> = [
-    "working: {@display.excerpt(good, bad)}",
-    "failing: {@display.excerpt(bad, good)}",
-  ]
-
+  both: List<Text> = ["working: {@excerpts(good, bad)}", "failing: {@excerpts(bad, good)}"]
   both + match (difference.working, difference.failing) {
-    (:entries(first), :entries(second)) => @list_changes(first, second)
+    (:entries(first), :entries(second)) => @path_changes(first, second)
     (:words(first), :words(second)) => @list_changes(first, second)
     (:folder(first), :folder(second)) if first.path == second.path => ["they are separate folders"]
     else => []
   }
 }
 
+// Shortens each of a side's values to where it differs from the other side's, or else from its own.
+fn Report.excerpts(self, own: [Text], others: [Text]) -> Text {
+  List
+    .filled_by(own.size, at => {
+      rivals = (if at == 0 { copy others } else { others.reversed() }) + own
+      @display.excerpt(own[at], rivals.first_where(rival => rival != own[at]) else own[at])
+    })
+    .join(", then ")
+}
+
 fn withheld(value: Value) -> Str {
   match value {
     :unset => "not set"
-    :text(text) if text == "" => "empty"
+    :text(texts) if texts.first == "" and texts.last == "" => "empty"
     else => "hidden"
   }
 }
 
-fn Report.value(self, subject: Subject, value: Value) -> Text {
+// Returns two texts for a variable whose first and last values differ, and otherwise one.
+fn Report.value(self, subject: Subject, value: Value) -> List<Text> {
   match value {
-    :unset => "not set"
-    :text(text) => @display.quoted(text)
-    // Only an empty PATH is the working folder. Any other path takes a colon to say so.
-    :entries(entries) if entries == [""] and subject != :search_path("PATH") => @display.quoted(":")
-    :entries(entries) => @display.quoted(entries.join(":"))
-    :words(words) => @display.words(words)
-    :limit(limit) => "{amount(limit.soft, limit.unit)}, hard limit {amount(limit.hard, limit.unit)}"
-    :folder(folder) => @folder(folder)
-    :umask(mask) => mask.to_radix(8, 4)
+    :unset => ["not set"]
+    :text(texts) => texts.distinct().map(text => @display.quoted(text))
+    :entries(paths) => paths.distinct().map(entries => @path(subject, entries))
+    :words(words) => [@display.words(words)]
+    :limit(limit) => [
+      "{amount(limit.soft, limit.unit)}, hard limit {amount(limit.hard, limit.unit)}",
+    ]
+    :folder(folder) => [@folder(folder)]
+    :umask(mask) => [mask.to_radix(8, 4)]
   }
+}
+
+fn Report.path(self, subject: Subject, entries: [Text]) -> Text {
+  // Only an empty PATH is the working folder. Any other path takes a colon to say so.
+  needs_colon = entries == [""] and subject != :search_path("PATH")
+  @display.quoted(if needs_colon { ":" } else { entries.join(":") })
 }
 
 fn amount(number: u64, unit: Str) -> Text {
@@ -238,6 +251,14 @@ fn amount(number: u64, unit: Str) -> Text {
 fn Report.folder(self, folder: Folder) -> Text {
   path = folder.path else return "a folder that was removed, or is out of sight"
   @display.word(path)
+}
+
+fn Report.path_changes(self, working: Ends<List<Text>>, failing: Ends<List<Text>>) -> List<Text> {
+  first = @list_changes(working.first, failing.first)
+  if not working.differ() and not failing.differ() { return first }
+
+  last = @list_changes(working.last, failing.last)
+  first.map(line => "first value, {line}") + last.map(line => "last value, {line}")
 }
 
 fn Report.list_changes(self, working: [Text], failing: [Text]) -> List<Text> {
@@ -275,7 +296,8 @@ fn Report.selection(self, finding: Finding) -> List<Text> {
   }
 
   if not selection.choices.is_empty() {
-    lines.push("{selection.wanted.noun} affected:")
+    cause = if selection.is_ambiguous { ", by the first or the last value" } else { "" }
+    lines.push("{selection.wanted.noun} affected{cause}:")
     lines += @display
       .first_few(selection.choices, choice => @choice(choice))
       .map(line => "  {line}")

@@ -1,6 +1,6 @@
 // Works out whether two search paths select different programs.
 import ./differences { Difference, Value }
-import ./launch { Launch }
+import ./launch { Ends, Launch, once }
 import ./lookup { Catalog, Found, Wanted }
 
 // What the C library searches when PATH isn't set. A shell may search more.
@@ -24,39 +24,74 @@ pub type Outcome =
 pub data Choice { name: Text, outcome: Outcome, is_named: Bool }
 
 // Names that aren't in `choices` select the same on both sides, unless something is `unread`.
-pub data Selection { variable: Text, wanted: Wanted, choices: List<Choice>, unread: List<Text> }
+pub data Selection {
+  variable: Text,
+  wanted: Wanted,
+  choices: List<Choice>,
+  unread: List<Text>,
+  is_ambiguous: Bool = false,  // a side has two different paths, and a program may use either
+}
 
 // Returns none if the difference has no bearing on a search.
 pub fn of_difference(difference: Difference, working: Launch, failing: Launch) -> Selection? {
   match difference.subject {
-    :search_path(name) => search(name, difference.working, difference.failing, working, failing)
+    :search_path(name) => compare(name, difference.working, difference.failing, working, failing)
     :folder => {
       // One PATH can select different programs by its relative entries. If PATH differs too, its
       // own finding covers those.
       :known(path) = differences.value_of(working, :search_path("PATH")) else return none
       if differences.value_of(failing, :search_path("PATH")) != :known(path) { return none }
-      if searched("PATH", path).all(entry => entry.starts_with("/")) { return none }
-      search("PATH", path, path, working, failing)
+      if not searched("PATH", path).either(entries => has_relative(entries)) { return none }
+      compare("PATH", path, path, working, failing)
     }
     :variable(_) | :arguments | :limit(_) | :umask => none
   }
 }
 
-fn search(variable: Str, good: Value, bad: Value, working: Launch, failing: Launch) -> Selection {
+fn has_relative(entries: [Text]) -> Bool { entries.any(entry => not entry.starts_with("/")) }
+
+fn compare(variable: Str, good: Value, bad: Value, working: Launch, failing: Launch) -> Selection {
+  // A path whose two values differ is never said to select the same. Any other is just searched.
+  claim if searched(variable, good).differ() or searched(variable, bad).differ() {
+    result.effect() is :unsure
+  } else {
+    any search(_, entries, other_entries, process, other) returned found {
+      identical(process, working)
+        and entries == searched(variable, good).first
+        and identical(other, failing)
+        and other_entries == searched(variable, bad).first
+        and identical(result, found)
+    }
+  }
+
+  (good_paths, bad_paths) = (searched(variable, good), searched(variable, bad))
+  first = search(variable, good_paths.first, bad_paths.first, working, failing)
+  if not good_paths.differ() and not bad_paths.differ() { return first }
+
+  last = search(variable, good_paths.last, bad_paths.last, working, failing)
+  Selection {
+    ..first,
+    choices: in_order(Set.of(first.choices + last.choices).keys()),
+    unread: Set.of(first.unread + last.unread).keys(),
+    is_ambiguous: true,
+  }
+}
+
+fn search(variable: Str, good: [Text], bad: [Text], working: Launch, failing: Launch) -> Selection {
   // Each side's own path is searched, and whatever either search couldn't read is kept.
   claim any catalog_of(process, entries, _) returned first {
     any catalog_of(other, other_entries, _) returned second {
       identical(process, working)
-        and entries == searched(variable, good)
+        and entries == good
         and identical(other, failing)
-        and other_entries == searched(variable, bad)
+        and other_entries == bad
         and sums_up(result, first, second)
     }
   }
 
   wanted: Wanted = if variable == "PATH" { :programs } else { :files }
-  first = catalog_of(working, searched(variable, good), wanted)
-  second = catalog_of(failing, searched(variable, bad), wanted)
+  first = catalog_of(working, good, wanted)
+  second = catalog_of(failing, bad, wanted)
   var unread = Set.of(first.unread + second.unread).keys()
   if uses_default(variable, good) or uses_default(variable, bad) {
     unread.push("the default folders")
@@ -87,12 +122,12 @@ spec fn end_alike(working: Found?, failing: Found?) -> Bool {
   working?.file == failing?.file and working?.folder == failing?.folder
 }
 
-fn searched(variable: Str, value: Value) -> List<Text> {
-  if value is :entries(entries) { entries } else if variable == "PATH" { default_path } else { [] }
+fn searched(variable: Str, value: Value) -> Ends<List<Text>> {
+  if value is :entries(entries) { return entries }
+  once(if variable == "PATH" { default_path } else { List<Text>() })
 }
 
-fn uses_default(variable: Str, value: Value) -> Bool {
-  entries = searched(variable, value)
+fn uses_default(variable: Str, entries: [Text]) -> Bool {
   paths_with_defaults.has(variable) and (entries.is_empty() or entries.has(""))
 }
 
@@ -121,12 +156,14 @@ fn command_names(process: Launch) -> List<Text> {
 fn choices(working: Catalog, failing: Catalog, named: Set<Text>) -> List<Choice> {
   claim if result.is_empty() { select_the_same(working, failing) }
 
-  differences.sorted_names(working.by_name, failing.by_name)
-    .filter_map(name => {
-      outcome = try outcome_of(working.by_name.get(name), failing.by_name.get(name))
-      Choice { name, outcome, is_named: named.has(name) }
-    })
-    .sorted_by(choice => (not choice.is_named, position(choice.outcome)))
+  in_order(differences.sorted_names(working.by_name, failing.by_name).filter_map(name => {
+    outcome = try outcome_of(working.by_name.get(name), failing.by_name.get(name))
+    Choice { name, outcome, is_named: named.has(name) }
+  }))
+}
+
+fn in_order(all: [Choice]) -> List<Choice> {
+  all.sorted_by(choice => (not choice.is_named, position(choice.outcome)))
 }
 
 // Returns none if the searches end alike, however the folder is spelled.
@@ -152,10 +189,10 @@ table position(outcome: Outcome) -> Int {
 pub type Effect = same | other_links | different | unsure
 
 pub fn Selection.effect(self) -> Effect {
-  claim (result is :same) == (@choices.is_empty() and @unread.is_empty())
-  claim (result is :unsure) == not @unread.is_empty()
+  claim (result is :same) == (@choices.is_empty() and @unread.is_empty() and not @is_ambiguous)
+  claim (result is :unsure) == (@is_ambiguous or not @unread.is_empty())
 
-  if not @unread.is_empty() { return :unsure }
+  if @is_ambiguous or not @unread.is_empty() { return :unsure }
   if @choices.is_empty() { return :same }
   if @choices.all(choice => choice.outcome is :relinked(_, _)) { :other_links } else { :different }
 }

@@ -74,5 +74,5 @@ test "nothing is known to be the same for a process whose user is unknown" {
   known = processes.read_ancestry(1)[0]
   unknown = Launch { ..known, user: :unreadable(:denied) }
   (working, failing) = each((known, unknown), (unknown, known))
-  expect search("PATH", :entries(["/a"]), :entries(["/a/"]), working, failing).effect() == :unsure
+  expect search("PATH", ["/a"], ["/a/"], working, failing).effect() == :unsure
 }
