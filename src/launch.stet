@@ -110,9 +110,12 @@ pub fn Launch.unreadable(take identity: Identity, obstacle: Obstacle) -> Launch 
 pub spec fn Launch.holds(self, variable: Variable) -> Bool {
   @remnants.has(variable)
     or (@environment is :known(environment)
-      and (environment.repeats.has(variable)
-        or (environment.values.get(variable.name) is some(ends)
-          and (ends.first == variable.value or ends.last == variable.value))))
+      and (environment.repeats.has(variable) or environment.has_first_or_last(variable)))
+}
+
+spec fn Environment.has_first_or_last(self, variable: Variable) -> Bool {
+  @values.get(variable.name) is some(ends)
+    and (ends.first == variable.value or ends.last == variable.value)
 }
 
 // Returns every value of every variable that could be made out.
@@ -122,6 +125,13 @@ pub fn Launch.variables(self) -> List<Variable> {
   :known(environment) = @environment else return @remnants
   var all = @remnants + environment.repeats
   for name, ends in environment.values {
+    invariant every variable: Variable {
+      all.has(variable)
+        == (@remnants.has(variable)
+          or environment.repeats.has(variable)
+          or (not _rest.has(variable.name) and environment.has_first_or_last(variable)))
+    }
+
     all.push(Variable { name, value: ends.first })
     if ends.differ() { all.push(Variable { name, value: ends.last }) }
   }
