@@ -8,6 +8,9 @@ pub data Span { start: Size, end: Size }
 
 // From `at` on, the text spells all of the value but its first `done` bytes.
 pub spec fn is_copy_at(text: [u8], at: Int, value: [u8], done: Int) -> Bool {
+  // Encoding never makes a copy shorter.
+  claim if result and 0 <= done < value.size { at + value.size - done <= text.size }
+
   if done < 0 or done >= value.size { return true }
   (is_plain_at(text, at, value[done]) and is_copy_at(text, at + 1, value, done + 1))
     or (is_escape_at(text, at, value[done]) and is_copy_at(text, at + 3, value, done + 1))
@@ -27,10 +30,28 @@ spec fn is_escape_at(text: [u8], at: Int, byte: u8) -> Bool {
 // A text, and the place of each percent sign and plus in it. Most texts have few or none, and an
 // encoded copy is looked for only around those.
 pub type Haystack { pub readonly text: [u8], places: List<Size> }
+  claim lists_signs(@places, @text, @text.size)
+
+// The places are just those of the signs before `end`, in order.
+spec fn lists_signs(places: [Size], text: [u8], end: Int) -> Bool {
+  (every place in places { place < end and is_sign_at(text, place) })
+    and (every index in 1..places.size { places[index - 1] < places[index] })
+    and (every at in 0..end {
+      if is_sign_at(text, at) {
+        any place in places { place == at }
+      }
+    })
+}
+
+spec fn is_sign_at(text: [u8], at: Int) -> Bool { 0 <= at < text.size and text[at] is '%' | '+' }
 
 pub fn Haystack.new(text: [u8]) -> Haystack {
+  claim result.text == text
+
   var places = List<Size>()
   for at, byte in text {
+    invariant lists_signs(places, text, at)
+
     if signs.has(byte) { places.push(at) }
   }
 
@@ -39,28 +60,117 @@ pub fn Haystack.new(text: [u8]) -> Haystack {
 
 // Returns the longest copy from each start. One without a percent sign or a plus may be left out.
 pub fn Haystack.encoded_copies(self, value: [u8]) -> List<Span> {
+  claim every span in result {
+    span.start < @text.size and is_copy_at(@text, span.start, value, 0)
+  }
+
+  claim if result.is_empty() and not @text.contains(value) {
+    every at in 0..@text.size { not is_copy_at(@text, at, value, 0) }
+  }
+
   var found = List<Span>()
   for index, sign in @places {
+    invariant every span in found {
+      span.start < @text.size and is_copy_at(@text, span.start, value, 0)
+    }
+
+    invariant if found.is_empty() {
+      every place in @places[..index] {
+        every start: Int { not is_copy_around(@text, start, place, value) }
+      }
+    }
+
     meant = if @text[sign] == '+' { ' ' } else { escaped_byte(@text, sign) else '%' }
     if not value.has(meant) and not value.has(@text[sign]) { continue }
 
     // A copy has the value's own bytes as far as its first sign.
     from = if index == 0 { 0 } else { @places[index - 1] + 1 }
     for start in max(from, sign + 1 - value.size)..sign + 1 {
+      invariant every span in found {
+        span.start < @text.size and is_copy_at(@text, span.start, value, 0)
+      }
+
+      invariant if found.is_empty() {
+        (every place in @places[..index] {
+          every other: Int { not is_copy_around(@text, other, place, value) }
+        })
+          and every other: Int {
+            other >= start or not is_copy_around(@text, other, sign, value)
+          }
+      }
+
       done = sign - start
       if value[done] != meant and value[done] != @text[sign] { continue }
       if @text[start..sign] != value[..done] { continue }
+      proof plain_start_joins(@text, start, value, done)
       if copy_ends(@text, sign, value, done).max() is some(end) { found.push(Span { start, end }) }
     }
+  }
+
+  prove every at in 0..@text.size {
+    if is_copy_at(@text, at, value, 0) and found.is_empty() { appears_at(@text, value, at) }
+  } by {
+    plain_or_has_sign(@text, at, value, 0)
   }
 
   found
 }
 
+// A copy begins at `start`, and has its first sign at `sign`.
+spec fn is_copy_around(text: [u8], start: Int, sign: Int, value: [u8]) -> Bool {
+  is_plain_run(text, start, value, sign - start)
+    and sign - start < value.size
+    and is_sign_at(text, sign)
+    and is_copy_at(text, sign, value, sign - start)
+}
+
+// From `start` on, the text has the value's first `size` bytes, and none of those is a sign.
+spec fn is_plain_run(text: [u8], start: Int, value: [u8], size: Int) -> Bool {
+  0 <= start <= start + size <= text.size
+    and size <= value.size
+    and text[start..start + size] == value[..size]
+    and every at in start..start + size { not is_sign_at(text, at) }
+}
+
+// So a search for the value itself and a search around each sign find every copy between them.
+proof fn plain_or_has_sign(text: [u8], start: Int, value: [u8], done: Int) {
+  claim if is_plain_run(text, start, value, done) and is_copy_at(text, start + done, value, done) {
+    appears_at(text, value, start)
+      or any sign in 0..text.size { is_copy_around(text, start, sign, value) }
+  }
+
+  decreases value.size - done
+
+  if is_plain_run(text, start, value, done)
+      and is_copy_at(text, start + done, value, done)
+      and done < value.size {
+    if is_sign_at(text, start + done) {
+      prove is_copy_around(text, start, start + done, value)
+    } else {
+      prove is_plain_run(text, start, value, done + 1)
+      plain_or_has_sign(text, start, value, done + 1)
+    }
+  }
+}
+
+// The value's first bytes, and then a copy of the rest, are a copy of it all.
+proof fn plain_start_joins(text: [u8], start: Int, value: [u8], done: Int) {
+  require 0 <= start <= start + done <= text.size and done <= value.size
+  require every at in 0..done { text[start + at] == value[at] }
+  claim if is_copy_at(text, start + done, value, done) { is_copy_at(text, start, value, 0) }
+
+  if done > 0 { plain_start_joins(text, start, value, done - 1) }
+}
+
 // There can be several ends, since %25 is either a percent sign or those three bytes.
 fn copy_ends(text: [u8], start: Size, value: [u8], done: Size) -> List<Size> {
+  claim result.is_empty() == not is_copy_at(text, start, value, done)
+
   var ends: List<Size> = [start]
   for next in done..value.size {
+    invariant is_copy_at(text, start, value, done)
+      == any end in ends { is_copy_at(text, end, value, next) }
+
     ends = after_byte(text, ends, value[next])
     if ends.is_empty() { break }
   }
@@ -69,8 +179,18 @@ fn copy_ends(text: [u8], start: Size, value: [u8], done: Size) -> List<Size> {
 }
 
 fn after_byte(text: [u8], starts: [Size], byte: u8) -> List<Size> {
+  claim every at in starts { has_ends(result, text, at, byte) }
+  claim every end in result {
+    any at in starts { spells(text, at, end, byte) }
+  }
+
   var ends = List<Size>()
-  for at in starts {
+  for index, at in starts {
+    invariant every earlier in starts[..index] { has_ends(ends, text, earlier, byte) }
+    invariant every end in ends {
+      any earlier in starts { spells(text, earlier, end, byte) }
+    }
+
     if at < text.size and stands_for(text[at], byte) { ends.push_unique(at + 1) }
     if escaped_byte(text, at) == byte { ends.push_unique(at + escape_size) }
   }
@@ -78,9 +198,26 @@ fn after_byte(text: [u8], starts: [Size], byte: u8) -> List<Size> {
   ends
 }
 
+spec fn spells(text: [u8], at: Int, end: Int, byte: u8) -> Bool {
+  (is_plain_at(text, at, byte) and end == at + 1)
+    or (is_escape_at(text, at, byte) and end == at + 3)
+}
+
+// However the text spells the byte at `at`, the place after it is among the ends.
+spec fn has_ends(ends: [Size], text: [u8], at: Int, byte: u8) -> Bool {
+  (if is_plain_at(text, at, byte) {
+    any end in ends { end == at + 1 }
+  })
+    and (if is_escape_at(text, at, byte) {
+      any end in ends { end == at + 3 }
+    })
+}
+
 fn stands_for(written: u8, byte: u8) -> Bool { written == byte or (written == '+' and byte == ' ') }
 
 fn escaped_byte(text: [u8], at: Size) -> u8? {
+  claim every byte: u8 { (result == byte) == is_escape_at(text, at, byte) }
+
   if at > text.size - escape_size or text[at] != '%' { return none }
   u8((try text[at + 1].to_digit(16)) * 16 + (try text[at + 2].to_digit(16)))
 }
