@@ -1,5 +1,6 @@
 // Finds copies of a value in which any byte may be written as % and two hex digits, and a space as
 // a plus. Decoding the text first would miss some, since a copy may keep a percent sign as it is.
+part proofs/percent_encoding
 
 const signs = ascii_set("%+")
 const escape_size = 3
@@ -30,18 +31,11 @@ spec fn is_escape_at(text: [u8], at: Int, byte: u8) -> Bool {
 // A text, and the place of each percent sign and plus in it. Most texts have few or none, and an
 // encoded copy is looked for only around those.
 pub type Haystack { pub readonly text: [u8], places: List<Size> }
-  claim lists_signs(@places, @text, @text.size)
-
-// The places are just those of the signs before `end`, in order.
-spec fn lists_signs(places: [Size], text: [u8], end: Int) -> Bool {
-  (every place in places { place < end and is_sign_at(text, place) })
-    and (every index in 1..places.size { places[index - 1] < places[index] })
-    and (every at in 0..end {
-      if is_sign_at(text, at) {
-        any place in places { place == at }
-      }
-    })
-}
+  claim every place in @places { is_sign_at(@text, place) }
+  claim every at in 0..@text.size {
+    if is_sign_at(@text, at) { @places.has(at) }
+  }
+  claim every index in 1..@places.size { @places[index - 1] < @places[index] }
 
 spec fn is_sign_at(text: [u8], at: Int) -> Bool { 0 <= at < text.size and text[at] is '%' | '+' }
 
@@ -50,8 +44,6 @@ pub fn Haystack.new(text: [u8]) -> Haystack {
 
   var places = List<Size>()
   for at, byte in text {
-    invariant lists_signs(places, text, at)
-
     if signs.has(byte) { places.push(at) }
   }
 
@@ -75,9 +67,7 @@ pub fn Haystack.encoded_copies(self, value: [u8]) -> List<Span> {
     }
 
     invariant if found.is_empty() {
-      every place in @places[..index] {
-        every start: Int { not is_copy_around(@text, start, place, value) }
-      }
+      every place in @places[..index] { has_none_around(@text, place, value) }
     }
 
     meant = if @text[sign] == '+' { ' ' } else { escaped_byte(@text, sign) else '%' }
@@ -86,17 +76,9 @@ pub fn Haystack.encoded_copies(self, value: [u8]) -> List<Span> {
     // A copy has the value's own bytes as far as its first sign.
     from = if index == 0 { 0 } else { @places[index - 1] + 1 }
     for start in max(from, sign + 1 - value.size)..sign + 1 {
-      invariant every span in found {
-        span.start < @text.size and is_copy_at(@text, span.start, value, 0)
-      }
-
       invariant if found.is_empty() {
-        (every place in @places[..index] {
-          every other: Int { not is_copy_around(@text, other, place, value) }
-        })
-          and every other: Int {
-            other >= start or not is_copy_around(@text, other, sign, value)
-          }
+        (every place in @places[..index] { has_none_around(@text, place, value) })
+          and every other in 0..start { not is_copy_around(@text, other, sign, value) }
       }
 
       done = sign - start
@@ -114,52 +96,6 @@ pub fn Haystack.encoded_copies(self, value: [u8]) -> List<Span> {
   }
 
   found
-}
-
-// A copy begins at `start`, and has its first sign at `sign`.
-spec fn is_copy_around(text: [u8], start: Int, sign: Int, value: [u8]) -> Bool {
-  is_plain_run(text, start, value, sign - start)
-    and sign - start < value.size
-    and is_sign_at(text, sign)
-    and is_copy_at(text, sign, value, sign - start)
-}
-
-// From `start` on, the text has the value's first `size` bytes, and none of those is a sign.
-spec fn is_plain_run(text: [u8], start: Int, value: [u8], size: Int) -> Bool {
-  0 <= start <= start + size <= text.size
-    and size <= value.size
-    and text[start..start + size] == value[..size]
-    and every at in start..start + size { not is_sign_at(text, at) }
-}
-
-// So a search for the value itself and a search around each sign find every copy between them.
-proof fn plain_or_has_sign(text: [u8], start: Int, value: [u8], done: Int) {
-  claim if is_plain_run(text, start, value, done) and is_copy_at(text, start + done, value, done) {
-    appears_at(text, value, start)
-      or any sign in 0..text.size { is_copy_around(text, start, sign, value) }
-  }
-
-  decreases value.size - done
-
-  if is_plain_run(text, start, value, done)
-      and is_copy_at(text, start + done, value, done)
-      and done < value.size {
-    if is_sign_at(text, start + done) {
-      prove is_copy_around(text, start, start + done, value)
-    } else {
-      prove is_plain_run(text, start, value, done + 1)
-      plain_or_has_sign(text, start, value, done + 1)
-    }
-  }
-}
-
-// The value's first bytes, and then a copy of the rest, are a copy of it all.
-proof fn plain_start_joins(text: [u8], start: Int, value: [u8], done: Int) {
-  require 0 <= start <= start + done <= text.size and done <= value.size
-  require every at in 0..done { text[start + at] == value[at] }
-  claim if is_copy_at(text, start + done, value, done) { is_copy_at(text, start, value, 0) }
-
-  if done > 0 { plain_start_joins(text, start, value, done - 1) }
 }
 
 // There can be several ends, since %25 is either a percent sign or those three bytes.
@@ -185,12 +121,7 @@ fn after_byte(text: [u8], starts: [Size], byte: u8) -> List<Size> {
   }
 
   var ends = List<Size>()
-  for index, at in starts {
-    invariant every earlier in starts[..index] { has_ends(ends, text, earlier, byte) }
-    invariant every end in ends {
-      any earlier in starts { spells(text, earlier, end, byte) }
-    }
-
+  for at in starts {
     if at < text.size and stands_for(text[at], byte) { ends.push_unique(at + 1) }
     if escaped_byte(text, at) == byte { ends.push_unique(at + escape_size) }
   }
