@@ -50,13 +50,17 @@ A variable first appears in the process that was *started* with it, so look at w
 or at a wrapper such as `env` that it replaced. A folder, limit or mask may also have been set by
 the process itself.
 
-If a variable is given more than once, getenv finds its first value and a shell uses its last. So both
-are compared, and where they differ they're shown as `"1", then "3"`.
+If a variable is given more than once, getenv finds its first value and a shell uses its last. So
+both are compared, and where they differ they're shown as `"1", then "3"`.
 
 ## Limits
 
 - A copy of a secret is masked if it's plain or percent-encoded. Other encodings, such as base64 or
   percent-encoding done twice, aren't recognized, and nor are most partial copies (see NOTES.md).
+- Looking for encoded copies is slow at the extremes. A secret of 1,500 lines against 1.4 MB of
+  escapes takes some 13 seconds, and one of 100,000 percent signs can take minutes.
+- A mistake in the command line is reported before any secret is known. That error leaves out
+  values, but it names an unknown option.
 - A secret that only an unreadable ancestor holds can't be known, so a copy of it may show, as in an
   argument. With `--secret`, a closing line names those ancestors.
 - A step may be pinned though it was an adoption. After `setsid job &`, once the shell exits, the
@@ -72,19 +76,24 @@ exiting or has overwritten its environment or arguments. Not every adoption or o
 noticed (see NOTES.md).
 
 - **Secrets.** The report holds no value that a marked variable has in an environment that was
-  read, whether of either process or of an ancestor. A plain name marks its variable, ignoring case.
-  Only tested: marks with `*`, names that only look secret, copies that were respaced, exported as
-  variables or cut short in a process's name, what's hidden when an environment is damaged or
-  unreadable, masking a value before it's escaped, split or shortened, and that standard error stays
-  empty. A copy of a secret that only an unreadable process holds isn't recognized.
+  read, whether of either process or of an ancestor, and whether it's plain or percent-encoded. Nor
+  does any error that comes after the command line is accepted. That covers every value of a
+  repeated name, and each `NAME=value` that's left in a damaged environment. A plain name marks its
+  variable, ignoring case. Only tested: marks with `*`, refusing a mark that matches nothing, names
+  that only look secret, that every byte of a copy is masked, copies that were respaced, exported as
+  variables or cut short in a process's name, the pieces without a name in a damaged environment,
+  what else is hidden when one is damaged or unreadable, masking a value before it's escaped, split
+  or shortened, and the closing line that names unreadable ancestors.
 - **Blame.** A process is named as the place where a difference appears only beside its own parent,
   and only if both could be read and they really differ. Only tested: choosing where a trace starts,
   that each such step below there is reported, and the wording.
-- **Search paths.** Two paths that aren't empty are reported exactly when they differ after being
-  split at colons and losing their later duplicates. Dropping those never changes the folder in
-  which a search ends. Which variables are search paths, and comparing an empty or unset one, are
-  only tested.
+- **Search paths.** Two paths with no empty value are reported exactly when their first or their
+  last values differ, after being split at colons and losing their later duplicates. Dropping those
+  never changes the folder in which a search ends. If a side's two values still differ, the search
+  never counts as selecting the same. Which variables are search paths, and comparing an empty or
+  unset one, are only tested.
 - **Differences.** Whatever was read on both sides and differs is a finding, and nothing else is.
+  A variable differs if its first or its last value does. Picking out those two is only tested.
   Only findings ranked as noise are listed as noise, and only a plain variable is ranked so. The
   ranking itself, and that each finding is put into words, are only tested.
 - **What couldn't be read.** The verdict is "alike" only if all five parts of both launches were
