@@ -15,6 +15,12 @@ None.
 6. Looking changes nothing: no file is written, no program is run and no process is signaled.
 7. Nothing that a process holds can send control codes to my terminal.
 8. Two launches aren't called alike if a variable's first or last value meaningfully differs.
+9. A record never holds a marked value that could be read, plain or percent-encoded, or anything to
+   work it out from.
+10. With no secrets, the same options and nothing changed since, a record gives the same findings,
+    order, origins and exit code as its process.
+11. A record is never called alike, and no step is pinned, on the strength of something withheld,
+    unread or cut off.
 
 ## Other rules
 - A variable is marked secret by `--secret NAME`. One whose name only looks secret is hidden too.
@@ -72,5 +78,34 @@ None.
 - Search paths other than PATH are compared by the names directly in their folders, and are never
   ranked as unlikely.
 - The user and the root folder aren't compared.
-- A thread's ID stands for its process. Comparing a process with itself is refused.
+- A thread's ID stands for its process. Comparing a process with itself is refused, but it may be
+  compared with its own record.
 - A process whose first thread has exited is read through another, but its searches are in doubt.
+
+### Records
+- A record withholds, whole, each variable's value, argument list, folder or name that a report
+  would hide or mask, even in part. An empty value is kept. Withholding leaves saving's exit code 0.
+- A variable whose first or last value is withheld has all its values withheld.
+- If a variable's name is withheld, any variable that the process seems to lack may be that one, and
+  so isn't compared.
+- With `--secret`, all that's left of a damaged environment is withheld, since a title may be in it.
+- A search is withheld whole if its path is, if it has a relative entry and the working folder is
+  withheld, or if anything that it found would be masked. It's then in doubt, and lists nothing.
+- Saving is refused if the record would still spell a marked value, or if a mark spells any secret.
+  The record's own words may happen to spell a value whose name only looks secret.
+- A record holds its marks as they were typed. Each applies to both sides of a comparison, even one
+  that matched nothing, and is never refused there. Any mark is let off if the name of one of either
+  process's own variables is withheld.
+- A withheld variable differs from an unset or empty one. Such a difference is traced only by where
+  the variable is unset, empty or set, if any process on the way has it withheld.
+- If a record withholds a secret, a closing line says that the other side's copies may show. If the
+  comparison marks a withheld variable that saving didn't, it says that the record's own may too.
+- `--all` makes no difference to saving.
+- A record that lacks even its last newline is cut short.
+- A file that's found at two paths, once by a record, counts as one only if it hasn't changed in
+  between, since a new file may get the number of one that was removed.
+- If a shared ancestor's two readings differ, that's reported only where the two sides have no
+  value in common below it.
+- Across machines or boots, two working folders that both have no path aren't compared.
+- A record is taken to be from another boot if either side's boot ID couldn't be read. Two working
+  folders that have the same path but seem to be separate then aren't compared.
