@@ -4,4 +4,4 @@ stet 55 sha384:26ddffcae810c9e652173bd82c143449b901fbec22662ef3d37be99e9c436ea6b
 limits src/main.stet
   // A search path may name any folder.
   may read anything
-  only src/processes, src/lookup may use files, system.any_path
+  only src/processes, src/lookup, src/records may use files, system.any_path

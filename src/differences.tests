@@ -1,4 +1,3 @@
-import ./launch { FileId }
 import ./samples { sample }
 
 fn differing(working: Launch, failing: Launch) -> List<Subject> {
@@ -63,7 +62,7 @@ fn with_path(path: [Entry]) -> Launch {
 test "arguments, folders, masks and limits are compared" {
   failing = Launch {
     ..sample(arguments: ["-v"]),
-    folder: :known(Folder { path: "/home", id: FileId { device: 1, inode: 2 } }),
+    folder: :known(Folder { path: "/home", id: launch.file_id(1, 2) }),
     umask: :known(0o77),
     limits: :known(Map.of_pairs([("open files", Limit { soft: 1, hard: 3, unit: "files" })])),
   }

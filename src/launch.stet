@@ -64,7 +64,13 @@ pub data Limit { soft: u64, hard: u64, unit: Text }
 pub data User { id: Int, groups: List<Int> }
 
 // Two paths lead to the same file exactly when these are equal.
-pub data FileId { device: Int, inode: Int }
+pub type FileId = distinct Text
+
+// A record has thousands of these. In decimal, one would be likely to spell a short PIN by chance,
+// and saving would be refused.
+pub fn file_id(device: Int, inode: Int) -> FileId {
+  FileId("{device.to_radix(36)}.{inode.to_radix(36)}")
+}
 
 // A folder has no path if it was removed, or is out of this program's sight.
 pub data Folder { path: Text?, id: FileId }

@@ -150,9 +150,7 @@ fn names_in_reverse(path: Str) -> List<Text> {
   names.reversed()
 }
 
-fn id_of(place: Place) -> FileId {
-  FileId { device: place.metadata.device, inode: place.metadata.inode }
-}
+fn id_of(place: Place) -> FileId { launch.file_id(place.metadata.device, place.metadata.inode) }
 
 fn Viewpoint.is_program(self, file: Metadata) -> Bool {
   file.kind is :file and may_execute(@user, file)

@@ -49,8 +49,9 @@ test "links and .. stay inside a process's own root" {
   fake_proc.add(Process { pid: 5, root: "/box", folder: "/box" })
   for path in ["/opt/real", "/box/opt/real", "/box/bin/other"] { install(path) }
   link(each("/opt/real", "../../../opt/real"), "/box/bin/tool")
-  inside = file_details.metadata("/box/opt/real", follow: true)?.inode
-  expect catalog(5, ann, ["/bin"], :programs).by_name.get("tool")?.file.inode == inside
+  inside = file_details.metadata("/box/opt/real", follow: true) else panic("it's installed")
+  expect catalog(5, ann, ["/bin"], :programs).by_name.get("tool")?.file
+    == launch.file_id(inside.device, inside.inode)
 }
 
 test "places that can't be looked in are named" {

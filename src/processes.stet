@@ -2,7 +2,7 @@
 import file_details
 import io
 import system
-import ./launch { Ancestry, Environment, FileId, Folder, Launch, Obstacle, Reading }
+import ./launch { Ancestry, Environment, Folder, Launch, Obstacle, Reading }
 import ./proc_files { Stat }
 
 const max_attempts = 3
@@ -132,7 +132,7 @@ fn read_folder(pid: Int) -> Reading<Folder> {
   link = system.any_path("/proc/{pid}/cwd")
   found = file_details.metadata(link, follow: true) catch e { return :unreadable(obstacle_of(e)) }
   metadata = found else return :unreadable(:hidden)
-  id = FileId { device: metadata.device, inode: metadata.inode }
+  id = launch.file_id(metadata.device, metadata.inode)
   path = io.real_path(link) catch e {
     if e.reason is :missing { return :known(Folder { path: none, id }) }
     return :unreadable(obstacle_of(e))

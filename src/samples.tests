@@ -1,5 +1,5 @@
 // Builds launches for the tests of code that reads no files.
-import ./launch { FileId, Folder, Launch, Limit, User }
+import ./launch { Folder, Launch, Limit, User }
 import ./proc_files
 
 pub fn sample(environment: [Text] = [], pid: Int = 1, arguments: [Text] = []) -> Launch {
@@ -8,7 +8,7 @@ pub fn sample(environment: [Text] = [], pid: Int = 1, arguments: [Text] = []) ->
     environment: proc_files.parse_environment(environment.map(entry => "{entry}\0").join("")),
     arguments: :known(copy arguments),
     limits: :known(Map.of_pairs([("open files", Limit { soft: 1, hard: 2, unit: "files" })])),
-    folder: :known(Folder { path: "/home", id: FileId { device: 1, inode: 1 } }),
+    folder: :known(Folder { path: "/home", id: launch.file_id(1, 1) }),
     umask: :known(0o22),
     user: :known(User { id: 0, groups: [] }),
   }
