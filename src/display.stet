@@ -29,6 +29,17 @@ pub fn Display.quoted(self, text: Str) -> Text { "\"{@safe(text)}\"" }
 
 fn Display.safe(self, text: Str) -> Text { escape(@secrets.mask(system.raw_name_bytes(text))) }
 
+// Returns whether any part of the text would be masked, as it is or once it's escaped.
+pub fn Display.would_mask(self, text: Str) -> Bool {
+  bytes = system.raw_name_bytes(text)
+  escaped = escape(bytes)
+  @secrets.are_in(bytes) or (escaped.bytes != bytes and @secrets.are_in(escaped))
+}
+
+pub fn Display.would_mask_process_name(self, name: Str) -> Bool {
+  @would_mask(name) or @process_name(name) != as_word(escape(system.raw_name_bytes(name)))
+}
+
 // Shows the first few items, each by `show`, and then how many more there are.
 pub fn Display.first_few<T>(self, items: [T], show: fn(T) -> Text) -> List<Text> {
   if @shows_all or items.size <= max_items { return items.map(show) }

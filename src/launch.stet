@@ -13,6 +13,7 @@ pub table Obstacle | explanation: Literal {
   changing         | "the process kept changing"
   unrecognized     | "the system gave it in an unknown form"
   failed           | "the system reported an error"
+  withheld         | "withheld from its record"
 }
 
 pub type Reading<T> = known(T) | unreadable(Obstacle)
@@ -76,9 +77,9 @@ pub fn file_id(device: Int, inode: Int) -> FileId {
 pub data Folder { path: Text?, id: FileId }
 
 pub type Identity =
-  | running(pid: Int, name: Text, started: Int)
+  | running(pid: Int, name: Text?, started: Int)  // A record may withhold the name.
   | out_of_sight(pid: Int)  // a parent that couldn't be looked at
-  | lost                    // the launcher of a process that has since been adopted
+  | lost  // the launcher of a process that has since been adopted
 
 // A process may have changed its name in between.
 pub fn Identity.is_same_process(self, other: Identity) -> Bool {
@@ -87,12 +88,21 @@ pub fn Identity.is_same_process(self, other: Identity) -> Bool {
     and (pid, started) == (other_pid, other_started)
 }
 
+// The variables that a record leaves out of an environment, or out of what's left of a damaged one.
+pub data Withheld {
+  names: Set<Text> = Set(),   // each has a value that's left out, which isn't empty
+  has_unnamed: Bool = false,  // there are others, whose names are left out too
+}
+
+pub fn Withheld.is_empty(self) -> Bool { @names.is_empty() and not @has_unnamed }
+
 // Linux keeps the environment and the arguments as they were at the start. It has only the present
 // value of the rest.
 pub data Launch {
   identity: Identity,
   environment: Reading<Environment>,
   remnants: List<Variable> = [],  // what's left of a damaged environment, which may be secret
+  withheld: Withheld = Withheld {},
   arguments: Reading<List<Text>>,
   limits: Reading<Map<Text, Limit>>,
   folder: Reading<Folder>,

@@ -52,8 +52,8 @@ fn Report.ancestry(self, launches: [Launch]) -> Text {
 fn Report.process(self, process: Launch) -> Text {
   match process.identity {
     :running(pid, _, _) if @display.secrets.are_unknown_in(process) => "pid {pid}"
-    :running(pid, name, _) => "{@display.process_name(name)} (pid {pid})"
-    :out_of_sight(pid) => "pid {pid}"
+    :running(pid, some(name), _) => "{@display.process_name(name)} (pid {pid})"
+    :running(pid, none, _) | :out_of_sight(pid) => "pid {pid}"
     :lost => "a lost launcher"
   }
 }

@@ -177,6 +177,8 @@ pub fn Secrets.mask(self, text: [u8]) -> List<u8> {
   masked
 }
 
+pub fn Secrets.are_in(self, text: [u8]) -> Bool { @first_in(text) is not none }
+
 // Masks a text that was cut short, and so may end with just the start of a secret.
 pub fn Secrets.mask_cut(self, text: [u8]) -> List<u8> {
   var covered = covered_bytes(text, @values)

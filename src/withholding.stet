@@ -1,0 +1,80 @@
+// Takes out of a launch all that a report would hide or mask. Each thing goes whole, since what's
+// around a mask can give a secret away to someone who knows the rest.
+import ./display { Display }
+import ./launch { Environment, Identity, Launch, Reading, Variable, Withheld }
+
+pub fn withhold(process: Launch, display: Display) -> Launch {
+  if display.secrets.are_unknown_in(process) {
+    return Launch {
+      ..process,
+      identity: unnamed(process.identity),
+      remnants: [],
+      withheld: Withheld { has_unnamed: not process.remnants.is_empty() },
+      arguments: unless(process.arguments, _ => true),
+      folder: unless(process.folder, _ => true),
+    }
+  }
+
+  var withheld = Withheld {}, unnamed_variables = Set<Text>()
+  var unsafe = Set<Variable>()
+  for variable in process.variables() {
+    if hides_name(display, variable) {
+      unnamed_variables.add(variable.name)
+    } else if hides_value(display, variable) {
+      unsafe.add(variable)
+      withheld.names.add(variable.name)
+    }
+  }
+
+  withheld.names.retain(name => not unnamed_variables.has(name))
+  withheld.has_unnamed = not unnamed_variables.is_empty()
+  has_masked_name =
+    process.identity is :running(_, some(name), _) and display.would_mask_process_name(name)
+
+  Launch {
+    ..process,
+    identity: if has_masked_name { unnamed(process.identity) } else { process.identity },
+    environment: process.environment.map(each => without(each, unnamed_variables, unsafe)),
+    remnants: process.remnants.filter(each => {
+      not unnamed_variables.has(each.name) and not withheld.names.has(each.name)
+    }),
+    withheld,
+    arguments: unless(process.arguments, words => display.would_mask(words.join(" "))),
+    folder: unless(
+      process.folder,
+      folder => folder.path is some(path) and display.would_mask(path),
+    ),
+  }
+}
+
+fn hides_name(display: Display, variable: Variable) -> Bool {
+  display.would_mask(variable.name) or display.secrets.spans(variable.name, variable.value)
+}
+
+fn hides_value(display: Display, variable: Variable) -> Bool {
+  variable.value != ""
+    and (display.secrets.is_secret(variable.name) or display.would_mask(variable.value))
+}
+
+// A variable goes altogether if its name, its first value or its last one has to.
+fn without(environment: Environment, names: Set<Text>, unsafe: Set<Variable>) -> Environment {
+  var kept = Environment {}
+  for name, ends in environment.values {
+    if not names.has(name) and not ends.either(value => unsafe.has(Variable { name, value })) {
+      kept.values[name] = ends
+    }
+  }
+
+  kept.repeats =
+    environment.repeats.filter(each => kept.values.has(each.name) and not unsafe.has(each))
+  kept
+}
+
+fn unnamed(identity: Identity) -> Identity {
+  if identity is :running(pid, _, started) { :running(pid, none, started) } else { identity }
+}
+
+// What was unreadable keeps its own reason.
+fn unless<T: Copy + Owned>(reading: Reading<T>, is_hidden: fn(T) -> Bool) -> Reading<T> {
+  if reading is :known(value) and is_hidden(value) { :unreadable(:withheld) } else { reading }
+}
