@@ -19,7 +19,8 @@ pub type Account {
   pub readonly working: Ancestry,
   pub readonly failing: Ancestry,
   pub readonly are_related: Bool,
-  pub readonly findings: List<Finding>,         // with the likeliest cause first
+  pub readonly findings: List<Finding>,  // with the likeliest cause first
+  pub readonly uncompared: List<Text>,  // variables that may differ, for all that a record keeps
   pub readonly unread_ancestors: List<Launch>,  // whose environments are unreadable, however far up
 }
   // Each origin is borne out by these two ancestries.
@@ -55,7 +56,8 @@ pub fn investigate(working: Ancestry, failing: Ancestry, path_names: [Text]) -> 
     (working[..], failing[..])
   }
 
-  var findings = differences.between(working[0], failing[0], path_names).map(difference => {
+  found = differences.between(working[0], failing[0], path_names)
+  var findings = found.map(difference => {
     selection = selections.of_difference(difference, working[0], failing[0])
     Finding {
       difference,
@@ -71,6 +73,7 @@ pub fn investigate(working: Ancestry, failing: Ancestry, path_names: [Text]) -> 
     failing: copy bad,
     are_related: common is not none,
     findings,
+    uncompared: differences.uncompared(working[0], failing[0], found),
     unread_ancestors: unread_ancestors_in(working) + unread_ancestors_in(failing),
   }
 }
@@ -88,9 +91,10 @@ pub fn Account.verdict(self) -> Verdict {
   claim if result is :alike {
     differences.unread_parts(@working[0]).is_empty()
       and differences.unread_parts(@failing[0]).is_empty()
+      and @uncompared.is_empty()
   }
 
   if @findings.any(finding => finding.is_meaningful()) { return :different }
   unread = differences.unread_parts(@working[0]) + differences.unread_parts(@failing[0])
-  if unread.is_empty() { :alike } else { :unsure }
+  if unread.is_empty() and @uncompared.is_empty() { :alike } else { :unsure }
 }

@@ -1,5 +1,5 @@
 // Finds the ways in which two launches differ.
-import ./launch { Ends, Folder, Launch, Limit, Obstacle, Reading }
+import ./launch { Ends, Folder, Launch, Limit, Obstacle, Reading, once }
 import ./search_paths { first_occurrences, split }
 
 pub type Subject = variable(Text) | search_path(Text) | arguments | limit(Text) | folder | umask
@@ -7,6 +7,7 @@ pub type Subject = variable(Text) | search_path(Text) | arguments | limit(Text) 
 // Two values are equal exactly when there's nothing to report.
 pub type Value =
   | unset
+  | not_empty  // a variable's presence, where its value can't be used
   | text(Ends<Text>)
   | entries(Ends<List<Text>>)
   | words(List<Text>)
@@ -23,6 +24,10 @@ pub fn value_of(process: Launch, subject: Subject) -> Reading<Value> {
     result is :known(:entries(entries))
       and (texts.first == "" or entries.first == first_occurrences(split(texts.first)))
       and (texts.last == "" or entries.last == first_occurrences(split(texts.last)))
+  }
+
+  if subject is :variable(name) | :search_path(name) and process.may_withhold(name) {
+    return :unreadable(:withheld)
   }
 
   match subject {
@@ -42,12 +47,39 @@ pub fn value_of(process: Launch, subject: Subject) -> Reading<Value> {
   }
 }
 
+pub fn withholds(process: Launch, subject: Subject) -> Bool {
+  subject is :variable(name) | :search_path(name) and process.withholds(name)
+}
+
+// Returns only whether a variable is unset, is empty or isn't, which a record always keeps.
+pub fn presence_of(process: Launch, subject: Subject) -> Reading<Value> {
+  if withholds(process, subject) { return :known(:not_empty) }
+  value_of(process, subject).map(value => presence(subject, value))
+}
+
+pub fn presence(subject: Subject, value: Value) -> Value {
+  if value is :unset { return :unset }
+  is_empty = value == :text(once(""))
+    or (subject is :search_path(name) and value == :entries(once(search_paths.entries(name, ""))))
+
+  if is_empty { :text(once("")) } else { :not_empty }
+}
+
+// Returns as much of the process's value as can be set against the other's.
+fn comparable(process: Launch, other: Launch, subject: Subject) -> Reading<Value> {
+  if withholds(process, subject) or withholds(other, subject) {
+    presence_of(process, subject)
+  } else {
+    value_of(process, subject)
+  }
+}
+
 // `path_names` are the variables that hold search paths.
 pub fn between(working: Launch, failing: Launch, path_names: [Text]) -> List<Difference> {
   // Nothing is reported unless it was read on both sides, and differs.
   claim every found in result {
-    value_of(working, found.subject) == :known(found.working)
-      and value_of(failing, found.subject) == :known(found.failing)
+    comparable(working, failing, found.subject) == :known(found.working)
+      and comparable(failing, working, found.subject) == :known(found.failing)
       and found.working != found.failing
   }
 
@@ -70,8 +102,8 @@ pub fn between(working: Launch, failing: Launch, path_names: [Text]) -> List<Dif
       }
     }
 
-    :known(good) = value_of(working, subject) else continue
-    :known(bad) = value_of(failing, subject) else continue
+    :known(good) = comparable(working, failing, subject) else continue
+    :known(bad) = comparable(failing, working, subject) else continue
     if good != bad {
       found_so_far.push(Difference { subject, working: good, failing: bad })
     }
@@ -80,10 +112,22 @@ pub fn between(working: Launch, failing: Launch, path_names: [Text]) -> List<Dif
   found_so_far
 }
 
-// The subject could be read in both launches, and isn't the same.
+// Returns the variables that aren't among the `found` differences only because of what's withheld.
+pub fn uncompared(working: Launch, failing: Launch, found: [Difference]) -> List<Text> {
+  differing = Set.of(found.filter_map(difference => name_of(difference.subject)))
+  variable_names(working, failing).filter(name => {
+    (working.may_withhold(name) or failing.may_withhold(name)) and not differing.has(name)
+  })
+}
+
+fn name_of(subject: Subject) -> Text? {
+  if subject is :variable(name) | :search_path(name) { name } else { none }
+}
+
+// Enough of the subject is known in both launches to tell that it isn't the same.
 pub spec fn differs(working: Launch, failing: Launch, subject: Subject) -> Bool {
-  value_of(working, subject) is :known(good)
-    and value_of(failing, subject) is :known(bad)
+  comparable(working, failing, subject) is :known(good)
+    and comparable(failing, working, subject) is :known(bad)
     and good != bad
 }
 
@@ -119,7 +163,13 @@ pub proof fn differs_by_parts(first: Launch, second: Launch, name: Text) {
   claim differs(first, second, :variable(name))
     == (first.environment is :known(a)
       and second.environment is :known(b)
-      and a.values.get(name) != b.values.get(name))
+      and if first.may_withhold(name) or second.may_withhold(name) {
+        (first.withholds(name) and is_unset_or_empty(second, name))
+          or (second.withholds(name) and is_unset_or_empty(first, name))
+      } else {
+        a.values.get(name) != b.values.get(name)
+      })
+
   claim differs(first, second, :limit(name))
     == (first.limits is :known(a) and second.limits is :known(b) and a.get(name) != b.get(name))
   claim differs(first, second, :arguments)
@@ -128,7 +178,17 @@ pub proof fn differs_by_parts(first: Launch, second: Launch, name: Text) {
     == (first.folder is :known(a) and second.folder is :known(b) and a != b)
   claim differs(first, second, :umask)
     == (first.umask is :known(a) and second.umask is :known(b) and a != b)
-  claim if differs(first, second, :search_path(name)) { differs(first, second, :variable(name)) }
+  claim if differs(first, second, :search_path(name))
+      and not first.withholds(name)
+      and not second.withholds(name) {
+    differs(first, second, :variable(name))
+  }
+}
+
+spec fn is_unset_or_empty(process: Launch, name: Text) -> Bool {
+  process.environment is :known(environment)
+    and not process.may_withhold(name)
+    and (environment.values.get(name) is none or environment.values.get(name) == once(""))
 }
 
 // Each variable is compared in just one way.
@@ -153,13 +213,17 @@ fn subjects(working: Launch, failing: Launch, path_names: [Text]) -> List<Subjec
     all += sorted_names(good, bad).map(name => Subject.limit(name))
   }
 
-  if working.environment is :known(good) and failing.environment is :known(bad) {
-    all += sorted_names(good.values, bad.values).map(name => {
-      if path_names.has(name) { Subject.search_path(name) } else { Subject.variable(name) }
-    })
-  }
+  all + variable_names(working, failing).map(name => {
+    if path_names.has(name) { Subject.search_path(name) } else { Subject.variable(name) }
+  })
+}
 
-  all
+// Returns the names that either environment has, in order, if both could be read.
+fn variable_names(working: Launch, failing: Launch) -> List<Text> {
+  :known(good) = working.environment else return []
+  :known(bad) = failing.environment else return []
+  withheld = working.withheld.names.keys() + failing.withheld.names.keys()
+  Set.of(good.values.keys() + bad.values.keys() + withheld).keys().sorted()
 }
 
 pub fn sorted_names<V>(first: Map<Text, V>, second: Map<Text, V>) -> List<Text> {
@@ -174,6 +238,7 @@ pub data Unread { part: Text, obstacle: Obstacle }
 pub fn unread_parts(process: Launch) -> List<Unread> {
   claim result.is_empty()
     == (process.environment is :known(_)
+      and not process.withheld.has_unnamed
       and process.arguments is :known(_)
       and process.limits is :known(_)
       and process.folder is :known(_)
@@ -181,6 +246,10 @@ pub fn unread_parts(process: Launch) -> List<Unread> {
 
   var parts = List<Unread>()
   note_unread(edit parts, "environment", process.environment)
+  if process.environment is :known(_) and process.withheld.has_unnamed {
+    parts.push(Unread { part: "variables whose names hold a secret", obstacle: :withheld })
+  }
+
   note_unread(edit parts, "arguments", process.arguments)
   note_unread(edit parts, "limits", process.limits)
   note_unread(edit parts, "working folder", process.folder)

@@ -1,4 +1,4 @@
-import ./samples { sample }
+import ./samples { lacking, sample }
 
 fn differing(working: Launch, failing: Launch) -> List<Subject> {
   between(working, failing, ["PATH"]).map(difference => difference.subject)
@@ -82,4 +82,29 @@ test "a path that's unset, empty or just colons differs from the others, unless 
   expect between(unset, each(empty, colon), [name]).size == 1
   expect between(empty, colon, [name]).is_empty() == (name == "PATH")
   expect between(colon, sample(["{name}=::"]), [name]).is_empty()
+}
+
+test "a withheld variable differs from an unset or empty one, and isn't compared with any other" {
+  name = each("A", "PATH")
+  (other, is_different) = each(
+    (sample(), true),
+    (sample(["{name}="]), true),
+    (sample(["{name}=/a"]), false),
+    (sample(["{name}=", "{name}=/a"]), false),
+    (lacking([], [name]), false),
+    (lacking([], [], has_unnamed: true), false),
+  )
+
+  (working, failing) = each((lacking([], [name]), other), (other, lacking([], [name])))
+  found = between(working, failing, ["PATH"])
+  expect found.size == if is_different { 1 } else { 0 }
+  expect uncompared(working, failing, found).has(name) == not is_different
+}
+
+test "a variable isn't taken for unset where a name is withheld" {
+  (working, failing) = (sample(["A=1", "B=1"]), lacking(["B=2"], [], has_unnamed: true))
+  found = between(working, failing, [])
+  expect found.map(difference => difference.subject) == [:variable("B")]
+  expect uncompared(working, failing, found) == ["A"]
+  expect unread_parts(failing).size == 1
 }

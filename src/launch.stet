@@ -122,6 +122,18 @@ pub fn Launch.unreadable(take identity: Identity, obstacle: Obstacle) -> Launch 
   }
 }
 
+// The variable is set and isn't empty, and a record keeps no more of it.
+pub fn Launch.withholds(self, name: Str) -> Bool { @lacks(name) and @withheld.names.has(name) }
+
+// Any variable that's missing may be one of those whose names are withheld.
+pub fn Launch.may_withhold(self, name: Str) -> Bool {
+  @withholds(name) or (@lacks(name) and @withheld.has_unnamed)
+}
+
+fn Launch.lacks(self, name: Str) -> Bool {
+  @environment is :known(environment) and not environment.values.has(name)
+}
+
 // The variable has this value in the environment, or in what's left of a damaged one.
 pub spec fn Launch.holds(self, variable: Variable) -> Bool {
   @remnants.has(variable)

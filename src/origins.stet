@@ -44,10 +44,26 @@ pub fn trace_back(difference: Difference, working: [Launch], failing: [Launch]) 
     )
   }
 
+  if is_traced_by_presence(difference, working, failing) {
+    return locate(
+      working.map(process => differences.presence_of(process, difference.subject)),
+      failing.map(process => differences.presence_of(process, difference.subject)),
+    )
+  }
+
   locate(
     working.map(process => differences.value_of(process, difference.subject)),
     failing.map(process => differences.value_of(process, difference.subject)),
   )
+}
+
+// A withheld value can't be told from another, but it still shows where a variable came or went.
+fn is_traced_by_presence(difference: Difference, working: [Launch], failing: [Launch]) -> Bool {
+  subject = difference.subject
+  (working.any(process => differences.withholds(process, subject))
+      or failing.any(process => differences.withholds(process, subject)))
+    and differences.presence(subject, difference.working)
+      != differences.presence(subject, difference.failing)
 }
 
 // The processes at both ends of each change could be read, and they really differ. Nobody who could

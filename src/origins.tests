@@ -1,4 +1,4 @@
-import ./samples { sample }
+import ./samples { lacking, sample }
 
 // Each letter is one ancestor's value, starting with the process's own. A ? is unreadable.
 fn line(letters: Str) -> List<Reading<Value>> {
@@ -75,6 +75,31 @@ test "an argument is followed up through the wrappers that passed it on" {
 
 test "rearranged arguments come in where each list first appears" {
   expect traced_arguments(["job a b", "sh"], ["job b a", "job b a", "sh"]) == "[1>0] [2>1]"
+}
+
+// Each letter is one ancestor's value of A. A - is unset, and a * is withheld.
+fn traced_variable(working: Str, failing: Str) -> Text {
+  (good, bad) = (working.char_list().map(holding), failing.char_list().map(holding))
+  outline(trace_back(differences.between(good[0], bad[0], [])[0], good, bad))
+}
+
+fn holding(letter: Char) -> Launch {
+  match letter {
+    '-' => sample()
+    '*' => lacking([], ["A"])
+    else => sample(["A={letter}"])
+  }
+}
+
+test "a withheld variable is traced to where it was set or unset" {
+  expect traced_variable("--", "**-") == "[] [2>1]"
+  expect traced_variable("--", "*a-") == "[] [2>1]"
+  expect traced_variable("aa", "-*") == "[] [1>0]"
+}
+
+test "no change of value is pinned on a withheld variable" {
+  expect traced_variable("aa", "b*a") == "[] [2>0]"
+  expect traced_variable("aa", "b*") == "from 1,0 [] []"
 }
 
 test "two lost launchers aren't a common ancestor" {

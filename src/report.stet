@@ -77,6 +77,11 @@ fn Report.caveats(self) -> List<Text> {
   }
 
   var lines = @unread("working", @account.working[0]) + @unread("failing", @account.failing[0])
+  if not @account.uncompared.is_empty() {
+    names = @account.uncompared.map(name => @subject(:variable(name)))
+    lines.push("Not compared: {names.join(", ")} (withheld from a record).")
+  }
+
   if @account.findings.any(each => each.difference.subject is :limit(_) | :folder | :umask) {
     lines.push("Folders, limits and masks are as they are now, and may have changed since launch.")
   }
@@ -169,6 +174,8 @@ fn Report.is_withheld(self, subject: Subject) -> Bool {
 }
 
 fn Report.would_leak(self, subject: Subject, process: Launch) -> Bool {
+  if differences.withholds(process, subject) { return true }
+
   hidden = @display.secrets
   match subject {
     :variable(name) => hidden.is_secret(name) or @holds_halves(process, name)
@@ -227,6 +234,7 @@ fn withheld(value: Value) -> Str {
 fn Report.value(self, subject: Subject, value: Value) -> List<Text> {
   match value {
     :unset => ["not set"]
+    :not_empty => ["hidden"]
     :text(texts) => texts.distinct().map(text => @display.quoted(text))
     :entries(paths) => paths.distinct().map(entries => @path(subject, entries))
     :words(words) => [@display.words(words)]

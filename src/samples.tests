@@ -1,5 +1,5 @@
 // Builds launches for the tests of code that reads no files.
-import ./launch { Folder, Launch, Limit, User }
+import ./launch { Folder, Launch, Limit, User, Withheld }
 import ./proc_files
 
 pub fn sample(environment: [Text] = [], pid: Int = 1, arguments: [Text] = []) -> Launch {
@@ -12,4 +12,9 @@ pub fn sample(environment: [Text] = [], pid: Int = 1, arguments: [Text] = []) ->
     umask: :known(0o22),
     user: :known(User { id: 0, groups: [] }),
   }
+}
+
+// A launch as a record has it, without the values of the variables that are named.
+pub fn lacking(environment: [Text], names: [Text], has_unnamed: Bool = false) -> Launch {
+  Launch { ..sample(environment), withheld: Withheld { names: Set.of(names), has_unnamed } }
 }

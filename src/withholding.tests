@@ -1,16 +1,12 @@
 import ./launch { Folder }
 import ./proc_files
-import ./samples { sample }
+import ./samples { lacking, sample }
 import ./secrets { Secrets }
 
 // Withholds the process's own secrets, and those of an ancestor that has these variables.
 fn saved(process: Launch, marks: [Text], inherited: [Text] = []) -> Launch {
   secrets = Secrets.collect(marks, [process, sample(inherited)])
   withhold(process, Display { secrets, shows_all: false })
-}
-
-fn lacking(environment: [Text], names: [Text], has_unnamed: Bool = false) -> Launch {
-  Launch { ..sample(environment), withheld: Withheld { names: Set.of(names), has_unnamed } }
 }
 
 fn damaged(contents: Str) -> Launch {
