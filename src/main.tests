@@ -12,9 +12,12 @@ const launchers: List<Process> = [
   Process { pid: 3, parent: 1, name: "runner" },
 ]
 
+const boot_id = "/proc/sys/kernel/random/boot_id"
+
 // Runs the scene with these processes, and with the usual launchers that they don't replace.
 fn with_processes(all: [Process], scene: fn()) {
   scenarios.run(main, autostart: false, () => {
+    fake_proc.write(boot_id, "this-boot\n")
     for process in all { fake_proc.add(process) }
     for usual in launchers {
       if not all.any(process => process.pid == usual.pid) { fake_proc.add(usual) }
@@ -1153,4 +1156,141 @@ test "a reader that goes away ends the tool with 141" with scenarios {
     process.close_output()
     expect process.wait_for_exit(1m) == 141
   })
+}
+
+// Saving
+
+// Saves the process as a file, and returns the record.
+fn save_as(file: Str, arguments: Str, exit_code: Int = 0) -> Text {
+  result = run_command("--save {arguments}")
+  expect result.stderr == "" and result.exit_code == exit_code
+  scenarios.write_file(file, result.stdout)
+  result.stdout
+}
+
+fn refusal(message: Str) -> CommandResult {
+  CommandResult { exit_code: 2, stderr: "whymine: {message}\n" }
+}
+
+test "a record has the process, all its ancestors and what its paths select" with scenarios {
+  var all = tall_family()
+  all[3].environment = ["FAR=up"]
+  all[5].environment = ["PYTHONPATH=/lib", "MINE=/mine", "OTHER=/other"]
+  with_processes(all, () => {
+    for path in ["/usr/bin/cc", "/lib/a.py", "/mine/b", "/other/c"] { fake_proc.install(path) }
+    record = save_as("bad", "30 --search-path MINE")
+    expect ["runner", "FAR", "/usr/bin/cc", "/lib/a.py", "/mine/b"].all(
+      part => record.contains(part)
+    )
+    expect not record.contains("bash") and not record.contains("/other/c")
+  })
+}
+
+test "saving exits with 3 if part of the process was unreadable, but not of an ancestor"
+    with scenarios {
+  (pid, file) = (each(3, 30), each(Part.all).file)
+  with_processes([failing], () => {
+    deny("/proc/{pid}/{file}")
+    _ = save_as("bad", "30", exit_code: if pid == 30 { 3 } else { 0 })
+  })
+}
+
+test "saving is refused for a missing process, this program or an idle mark" with scenarios {
+  with_processes([working, Process { ..failing, environment: ["PIN=zq7xk"] }], () => {
+    fake_proc.write("/proc/self/status", "Tgid:\t20\n")
+    expect run_command("--save 40")
+      == refusal("can't read pid 40: the process has exited or is hidden")
+    expect run_command("--save 20") == refusal("PID is this program itself, as after exec")
+    expect run_command("--save 30 --secret PIN --secret PIM") == refusal(
+      "--secret number 2 matches no variable in the process or its ancestors "
+        + "(give each name its own --secret)"
+    )
+
+    result = run_command(each("--save", "--save 0", "--save x", "--save 30 20", "20 30 --save 30"))
+    expect result.exit_code == 2 and result.stdout == ""
+  })
+}
+
+test "saving is refused if the record would spell a marked value" with scenarios {
+  (variable, options) = each(
+    ("PIN=1", "-s PIN"),
+    ("PIN=1024\n", "-s PIN"),
+    ("PIN=umask", "-s PIN"),
+    ("PIN=zq7xk", "-s PIN -s zq7xk*"),
+    ("MY_KEY=zq7xk9", "-s zq7xk9*"),
+  )
+
+  with_processes([Process { ..launchers[2], environment: [variable] }, failing], () => {
+    expect run_command("--save 30 {options}")
+      == refusal("the record would spell a secret value, so it can't be saved")
+  })
+}
+
+test "a value that only looks secret may be one of the record's own words" with scenarios {
+  with_processes([Process { ..failing, environment: ["DB_PASSWORD=running"] }], () => {
+    _ = save_as("bad", "30")
+  })
+}
+
+// The runner holds the secret, and it and process 30 have a copy in each place that's recorded.
+fn record_with_copy(shape: Shape, spellings: Spellings, letters: Str) -> Text {
+  (first, second) = (letters[..2], letters[2..])
+  secret = shape.secret.replace("7", first).replace("8", second)
+  copied = encode(shape.copied.replace("7", first).replace("8", second), spellings)
+    .replace("/", "%2F")  // It has to be one name on the disk.
+  copier = Process {
+    ..failing,
+    name: copied.first_bytes(15),
+    environment: [
+      "URL=db://{copied}@{first}",
+      "PATH=/a/{copied}",
+      "N{copied}=1",
+      "CPATH=.",
+      "CDPATH=/lib",
+    ],
+    arguments: "job {first} --pin={copied}".split(' ').map(word => "{word}"),
+    folder: "/srv/{copied}",
+  }
+
+  runner = Process { ..copier, pid: 3, parent: 1, environment: ["PIN={secret}", "B={copied}"] }
+  var record = ""
+  with_processes([runner, copier], () => {
+    for folder in ["/a/{copied}", "/srv/{copied}", "/lib/{copied}"] {
+      fake_proc.install("{folder}/{first}")
+    }
+
+    record = save_as("bad", "30 --secret PIN")
+  })
+
+  record
+}
+
+test "a record is the same whatever a secret is, however it's spelled" (
+  shape: Shape,
+  spellings: Spellings,
+) with scenarios {
+  expect record_with_copy(shape, spellings, "zzqq") == record_with_copy(shape, spellings, "jjxxx")
+}
+
+test "a record is the same whatever a process with unknown secrets says" with scenarios {
+  holder = each(3, 30)
+  records = ["zq7xk", "mw4"].map(value => {
+    process = Process {
+      pid: holder,
+      parent: if holder == 30 { 3 } else { 1 },
+      name: value,
+      environment: ["job {value}={value}", "PIN={value}", "junk"],
+      arguments: ["job", value],
+      folder: "/srv/{value}",
+    }
+
+    var record = ""
+    with_processes(if holder == 30 { [process] } else { [process, failing] }, () => {
+      record = run_command("--save 30 --secret PIN").stdout
+    })
+
+    record
+  })
+
+  expect records[0] == records[1] and records[0] != ""
 }

@@ -20,6 +20,17 @@ pub fn read_ancestry(id: Int, earlier: [Launch] = []) -> Ancestry {
   })
 }
 
+pub fn is_this_program(process: Launch) -> Bool {
+  status = io.read("/proc/self/status") catch _ { return false }
+  process.identity is :running(pid, _, _) and proc_files.parse_pid(status) == pid
+}
+
+// Process IDs, start times and the identities of files mean nothing outside one boot.
+pub fn read_boot_id() -> Text? {
+  id = io.read_text("/proc/sys/kernel/random/boot_id") catch _ { return none }
+  if id.is_blank() { none } else { id.trim() }
+}
+
 fn climb(id: Int) -> Ancestry {
   pid = parsed(read_file(id, "status"), status => proc_files.parse_pid(status))
   var child = take_snapshot(if pid is :known(found) { found } else { id })

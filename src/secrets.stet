@@ -35,6 +35,21 @@ pub fn Secrets.collect(marks: [Text], launches: [Launch]) -> Secrets {
   Secrets { marks: copy marks, values, assignments }
 }
 
+// Leaves out the values whose names only look secret.
+pub fn Secrets.collect_marked(marks: [Text], launches: [Launch]) -> Secrets {
+  claim every each in launches { has_marked(result.values, marks, each) }
+
+  values = Set.of(launches.flat_map(each => marked_values(marks, each))).keys()
+  Secrets { marks: copy marks, values, assignments: [] }
+}
+
+fn marked_values(marks: [Text], process: Launch) -> List<List<u8>> {
+  claim has_marked(result, marks, process)
+
+  marked = process.variables().filter(each => is_marked(marks, each.name))
+  marked.flat_map(each => spellings_to_mask(marks, each.name, each.value))
+}
+
 // Returns the words that `export $SECRET` would make variables of, with and without their quotes.
 fn assignments_in(secret: [u8]) -> List<List<u8>> {
   var all = List<List<u8>>()
@@ -111,15 +126,12 @@ fn is_marked(marks: [Text], name: Str) -> Bool {
 
 // Returns the index of the first mark that has to be refused, since it hides nothing and is
 // probably a mistake.
-pub fn first_idle_mark(marks: [Text], working: Ancestry, failing: Ancestry) -> Size? {
+pub fn first_idle_mark(marks: [Text], ancestries: [Ancestry]) -> Size? {
   // Any mark may be meant for an environment that can't be seen.
-  if working[0].environment is :unreadable(_) or failing[0].environment is :unreadable(_) {
-    return none
-  }
+  if ancestries.any(ancestry => ancestry[0].environment is :unreadable(_)) { return none }
 
-  names = (working + failing).flat_map(process => {
-    process.variables().map(each => each.name.upper_ascii())
-  })
+  launches = ancestries.flat_map(ancestry => copy ancestry[..])
+  names = launches.flat_map(process => process.variables().map(each => each.name.upper_ascii()))
 
   marks.map(mark => mark.upper_ascii()).find_where(mark => {
     not may_match_nothing(mark) and not names.any(name => name_patterns.matches(mark, name))

@@ -2,6 +2,7 @@
 import ./differences { Difference, Value }
 import ./launch { Ends, Launch, once }
 import ./lookup { Catalog, Found, Wanted }
+import ./records { Search }
 
 // What the C library searches when PATH isn't set. A shell may search more.
 pub const default_path: List<Text> = ["/bin", "/usr/bin"]
@@ -48,7 +49,19 @@ pub fn of_difference(difference: Difference, working: Launch, failing: Launch) -
   }
 }
 
-fn has_relative(entries: [Text]) -> Bool { entries.any(entry => not entry.starts_with("/")) }
+// Returns what each of the variable's values selects now, for a record to keep.
+pub fn searches_of(process: Launch, variable: Str) -> List<Search> {
+  :known(value) = differences.value_of(process, :search_path(variable)) else return []
+  searched(variable, value).distinct().map(entries => {
+    Search { variable, entries, catalog: catalog_of(process, entries, wanted_in(variable)) }
+  })
+}
+
+fn wanted_in(variable: Str) -> Wanted {
+  if variable == "PATH" { :programs } else { :files }
+}
+
+pub fn has_relative(entries: [Text]) -> Bool { entries.any(entry => not entry.starts_with("/")) }
 
 fn compare(variable: Str, good: Value, bad: Value, working: Launch, failing: Launch) -> Selection {
   // A path whose two values differ is never said to select the same. Any other is just searched.
@@ -89,7 +102,7 @@ fn search(variable: Str, good: [Text], bad: [Text], working: Launch, failing: La
     }
   }
 
-  wanted: Wanted = if variable == "PATH" { :programs } else { :files }
+  wanted = wanted_in(variable)
   first = catalog_of(working, good, wanted)
   second = catalog_of(failing, bad, wanted)
   var unread = Set.of(first.unread + second.unread).keys()

@@ -2,6 +2,8 @@
 // around a mask can give a secret away to someone who knows the rest.
 import ./display { Display }
 import ./launch { Environment, Identity, Launch, Reading, Variable, Withheld }
+import ./records { Search }
+import ./selections
 
 pub fn withhold(process: Launch, display: Display) -> Launch {
   if display.secrets.are_unknown_in(process) {
@@ -45,6 +47,15 @@ pub fn withhold(process: Launch, display: Display) -> Launch {
       folder => folder.path is some(path) and display.would_mask(path),
     ),
   }
+}
+
+// Returns whether a search would reveal something that's withheld from the `saved` launch. Leaving
+// out just one name wouldn't do, since anyone with the same folder could see which is missing.
+pub fn would_reveal(search: Search, saved: Launch, display: Display) -> Bool {
+  found = search.catalog.by_name.values().map(each => each.path)
+  texts = [search.variable] + search.entries + search.catalog.unread + found
+  (saved.folder is :unreadable(:withheld) and selections.has_relative(search.entries))
+    or texts.any(text => display.would_mask(text))
 }
 
 fn hides_name(display: Display, variable: Variable) -> Bool {
