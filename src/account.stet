@@ -4,6 +4,7 @@ import ./launch { Ancestry, Launch }
 import ./origins { Origin }
 import ./ranking { Concern }
 import ./selections { Selection }
+import ./sides { Side }
 
 pub data Finding { difference: Difference, origin: Origin, selection: Selection?, concern: Concern }
 
@@ -39,26 +40,32 @@ pub table Verdict | exit_code: u8 {
 }
 
 // `path_names` are the variables that hold search paths.
-pub fn investigate(working: Ancestry, failing: Ancestry, path_names: [Text]) -> Account {
+pub fn investigate(working: Side, failing: Side, path_names: [Text]) -> Account {
   // Each side keeps its own ancestors, with none skipped.
-  claim is_start_of(result.working, working) and is_start_of(result.failing, failing)
+  claim is_start_of(result.working, working.ancestry)
+    and is_start_of(result.failing, failing.ancestry)
 
   // Ranking loses no difference, and adds none.
-  claim result.findings.size == differences.between(working[0], failing[0], path_names).size
-  claim every difference in differences.between(working[0], failing[0], path_names) {
+  claim result.findings.size
+    == differences.between(working.ancestry[0], failing.ancestry[0], path_names).size
+  claim every difference in differences.between(
+    working.ancestry[0],
+    failing.ancestry[0],
+    path_names,
+  ) {
     any finding in result.findings { finding.difference == difference }
   }
 
-  common = origins.common_ancestor(working, failing)
+  common = origins.common_ancestor(working.ancestry, failing.ancestry)
   (good, bad) = if common is some((working_height, failing_height)) {
-    (working[..working_height + 1], failing[..failing_height + 1])
+    (working.ancestry[..working_height + 1], failing.ancestry[..failing_height + 1])
   } else {
-    (working[..], failing[..])
+    (working.ancestry[..], failing.ancestry[..])
   }
 
-  found = differences.between(working[0], failing[0], path_names)
+  found = differences.between(working.ancestry[0], failing.ancestry[0], path_names)
   var findings = found.map(difference => {
-    selection = selections.of_difference(difference, working[0], failing[0])
+    selection = selections.of_difference(difference, working, failing)
     Finding {
       difference,
       origin: origins.trace_back(difference, good, bad),
@@ -73,8 +80,8 @@ pub fn investigate(working: Ancestry, failing: Ancestry, path_names: [Text]) -> 
     failing: copy bad,
     are_related: common is not none,
     findings,
-    uncompared: differences.uncompared(working[0], failing[0], found),
-    unread_ancestors: unread_ancestors_in(working) + unread_ancestors_in(failing),
+    uncompared: differences.uncompared(working.ancestry[0], failing.ancestry[0], found),
+    unread_ancestors: unread_ancestors_in(working.ancestry) + unread_ancestors_in(failing.ancestry),
   }
 }
 

@@ -27,7 +27,7 @@ pub fn Display.words(self, words: [Text]) -> Text { words.map(word => @word(word
 
 pub fn Display.quoted(self, text: Str) -> Text { "\"{@safe(text)}\"" }
 
-fn Display.safe(self, text: Str) -> Text { escape(@secrets.mask(system.raw_name_bytes(text))) }
+pub fn Display.safe(self, text: Str) -> Text { escape(@secrets.mask(system.raw_name_bytes(text))) }
 
 // Returns whether any part of the text would be masked, as it is or once it's escaped.
 pub fn Display.would_mask(self, text: Str) -> Bool {

@@ -6,12 +6,12 @@ import unix { Stderr }
 import ./account
 import ./differences
 import ./display { Display }
-import ./launch { Launch }
 import ./processes
 import ./report { Report }
 import ./saving
 import ./search_paths
 import ./secrets { Secrets }
+import ./sides { Side, Unavailable }
 
 const trouble = 2
 const partly_read = 3
@@ -19,17 +19,24 @@ const broken_pipe = 141  // what a shell reports for SIGPIPE
 
 type Pid = Int where it > 0, "has to be a process ID"
 
-// Compares how two running processes were launched, and finds where each difference came in.
+// Compares how two processes were launched, and finds where each difference came in.
 data Options {
-  working: Pid?,            // the process that works
-  failing: Pid?,            // the process that fails
+  working: cli.File?,       // the ID of the process that works, or the file that has its record
+  failing: cli.File?,       // the same for the process that fails
   save: Pid?,               // print a record of this process, to compare later
   secret: List<Text>,       // never show this variable's value; * matches any text
   search_path: List<Text>,  // treat this variable as a search path too
   all: Bool,                // leave nothing out, and shorten nothing
 }
   where if save is none { failing is not none } else { working is none },
-    "give WORKING and FAILING, or else --save PID"
+    "give WORKING and FAILING, or else --save PID",
+    is_operand(working), "WORKING has to be a process ID or a file",
+    is_operand(failing), "FAILING has to be a process ID or a file"
+
+fn is_operand(operand: cli.File?) -> Bool {
+  word = operand?.text() else return true
+  not sides.is_pid(word) or (word.to_int() is some(number) and number > 0)
+}
 
 Options is cli.Cli {
   working as "WORKING",
@@ -70,15 +77,16 @@ claim never uses Log except [Stderr.write, cli.read, cli.report]
 
 fn save(pid: Pid, options: Options) -> u8 {
   ancestry = processes.read_ancestry(pid) catch e {
-    return complain(display_for(options, []), cannot_read(e))
+    return cannot_read(display_for(options, []), :process(e))
   }
 
-  style = display_for(options, ancestry)
+  side = Side { ancestry }
+  style = display_for(options, [side])
   if processes.is_this_program(ancestry[0]) {
     return complain(style, "PID is this program itself, as after exec")
   }
 
-  if secrets.first_idle_mark(options.secret, [ancestry]) is some(at) {
+  if secrets.first_idle_mark(options.secret, [side]) is some(at) {
     return complain(style, idle_mark(at, "the process or its ancestors"))
   }
 
@@ -97,32 +105,36 @@ fn save(pid: Pid, options: Options) -> u8 {
   )
 }
 
-fn compare(working_pid: Pid, failing_pid: Pid, options: Options) -> u8 {
-  working = processes.read_ancestry(working_pid) catch e {
-    // The other process may hold a secret that the error would spell.
-    other = processes.read_ancestry(failing_pid) catch _ {
-      return complain(display_for(options, []), cannot_read(e))
-    }
-
-    return complain(display_for(options, other), cannot_read(e))
+fn compare(working_operand: cli.File, failing_operand: cli.File, options: Options) -> u8 {
+  working = sides.read(working_operand) catch e {
+    // The other side may hold a secret that the error would spell.
+    other = sides.read(failing_operand) catch _ { return cannot_read(display_for(options, []), e) }
+    return cannot_read(display_for(options, [other]), e)
   }
 
-  failing = processes.read_ancestry(failing_pid, earlier: working) catch e {
-    return complain(display_for(options, working), cannot_read(e))
+  // A record's reading of a process is from another time, so it can't stand for the present one.
+  earlier = if working.is_running() { working.ancestry[..] } else { [] }
+  failing = sides.read(failing_operand, earlier) catch e {
+    return cannot_read(display_for(options, [working]), e)
   }
 
-  style = display_for(options, working + failing)
-  if working[0].identity == failing[0].identity {
+  both: List<Side> = [working, failing]
+  style = display_for(options, both)
+  if both.all(side => side.is_running())
+      and working.ancestry[0].identity == failing.ancestry[0].identity {
     return complain(style, "WORKING and FAILING are the same process")
   }
 
-  if secrets.first_idle_mark(options.secret, [working, failing]) is some(at) {
+  if secrets.first_idle_mark(options.secret, both) is some(at) {
     return complain(style, idle_mark(at, "either process or their ancestors"))
   }
 
-  found = account.investigate(working, failing, search_paths.well_known + options.search_path)
+  path_names =
+    search_paths.well_known + options.search_path + both.flat_map(side => side.path_names())
+  found = account.investigate(working, failing, path_names)
   exit_code = found.verdict().exit_code
-  print(style, style.finish(Report { account: found, display: style }.text()), exit_code)
+  report = Report { account: found, display: style, working, failing }
+  print(style, style.finish(report.text()), exit_code)
 }
 
 // Returns `exit_code`, unless the output is lost.
@@ -140,12 +152,19 @@ fn idle_mark(at: Size, places: Str) -> Text {
   "--secret number {at + 1} matches no variable in {places} (give each name its own --secret)"
 }
 
-fn display_for(options: Options, launches: [Launch]) -> Display {
-  Display { secrets: Secrets.collect(options.secret, launches), shows_all: options.all }
+// The marks that a record was saved with apply to both sides.
+fn display_for(options: Options, all: [Side]) -> Display {
+  marks = options.secret + all.flat_map(side => side.marks())
+  launches = all.flat_map(side => copy side.ancestry[..])
+  Display { secrets: Secrets.collect(marks, launches), shows_all: options.all }
 }
 
-fn cannot_read(failure: processes.CannotRead) -> Text {
-  "can't read pid {failure.pid}: {failure.obstacle.explanation}"
+fn cannot_read(style: Display, failure: Unavailable) -> u8 {
+  complain(style, match failure {
+    :process(process) => "can't read pid {process.pid}: {process.obstacle.explanation}"
+    :file(name, reason) => "can't read {style.word(name)}: {reason}"
+    :not_a_record(name) => "{style.word(name)} isn't a record, or is cut short"
+  })
 }
 
 // Prints an error, and returns the exit code for it.

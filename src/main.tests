@@ -1,5 +1,7 @@
 // These tests run the real main on a simulated machine.
 import io
+import tasks
+import time
 import server/scenarios { CommandResult, main_host, run_command, start_command }
 import ./fake_proc { Process }
 
@@ -1161,7 +1163,7 @@ test "a reader that goes away ends the tool with 141" with scenarios {
 // Saving
 
 // Saves the process as a file, and returns the record.
-fn save_as(file: Str, arguments: Str, exit_code: Int = 0) -> Text {
+fn save_as(file: Str, arguments: Str, exit_code: Int = 0) -> ignorable Text {
   result = run_command("--save {arguments}")
   expect result.stderr == "" and result.exit_code == exit_code
   scenarios.write_file(file, result.stdout)
@@ -1191,7 +1193,7 @@ test "saving exits with 3 if part of the process was unreadable, but not of an a
   (pid, file) = (each(3, 30), each(Part.all).file)
   with_processes([failing], () => {
     deny("/proc/{pid}/{file}")
-    _ = save_as("bad", "30", exit_code: if pid == 30 { 3 } else { 0 })
+    save_as("bad", "30", exit_code: if pid == 30 { 3 } else { 0 })
   })
 }
 
@@ -1228,7 +1230,7 @@ test "saving is refused if the record would spell a marked value" with scenarios
 
 test "a value that only looks secret may be one of the record's own words" with scenarios {
   with_processes([Process { ..failing, environment: ["DB_PASSWORD=running"] }], () => {
-    _ = save_as("bad", "30")
+    save_as("bad", "30")
   })
 }
 
@@ -1293,4 +1295,174 @@ test "a record is the same whatever a process with unknown secrets says" with sc
   })
 
   expect records[0] == records[1] and records[0] != ""
+}
+
+// Comparing with a record
+
+// After this the process can't be read, and nothing can be looked up for it.
+fn end(pid: Int) {
+  for file in ["stat", "root"] { io.remove("/proc/{pid}/{file}") }
+}
+
+// Compares these two, and expects the report to have these lines together. Returns the report.
+fn expect_report(command: Str, lines: Str, exit_code: Int = 1) -> ignorable Text {
+  result = run_command(command)
+  if not result.stdout.contains("{lines}\n") { expect result.stdout + result.stderr == lines }
+  expect result.exit_code == exit_code
+  result.stdout
+}
+
+fn without_times(result: CommandResult) -> CommandResult {
+  lines = result.stdout.split('\n').filter(line => not line.contains(" was saved at "))
+  CommandResult { ..result, stdout: lines.join("\n") }
+}
+
+// Expects the report on 20 and 30 to stay the same when either or both have exited and are records.
+fn expect_same_as_running(options: Str = "") {
+  running = run_command("20 30 {options}")
+  expect running.exit_code != 2
+  for pid in [20, 30] {
+    scenarios.write_file("{pid}.launch", run_command("--save {pid} {options}").stdout)
+  }
+
+  expect without_times(run_command("20.launch 30 {options}")) == running
+  end(30)
+  expect without_times(run_command("20 30.launch {options}")) == running
+  end(20)
+  expect without_times(run_command("20.launch 30.launch {options}")) == running
+}
+
+const sibling = Process { ..failing, parent: 2 }
+
+test "a record gives its process's report, and says when it was saved" with scenarios {
+  parent = Process { ..launchers[1], environment: ["A=1"] }
+  good = Process { ..working, environment: ["A=1"] }
+  with_processes([parent, good, Process { ..sibling, umask: "0077" }], () => {
+    fake_proc.write("/proc/30/environ", concat(["A=2\0A=3\0B=\n\u{1b}".bytes, [0xff, 0]]))
+    night = time.parse("2031-01-07T03:15:07Z") else panic("it's a time")
+    _ = tasks.sleep(night - Clock.now())
+    save_as("bad", "30")
+    _ = tasks.sleep(1h)
+    expect_report("20 bad", "meet at bash (pid 2).\nFailing was saved at 2031-01-07 03:15:07 UTC.")
+    expect_report("bad 20", "Working was saved at 2031-01-07 03:15:07 UTC.")
+    expect_report("20 bad", `   failing: "\n\x1b\xff"`)
+    expect_report(each("bad bad", "bad 30", "30 bad"), "No meaningful differences.", 0)
+    expect_same_as_running()
+  })
+}
+
+// One of the things that a process may have to set it apart, or one that can't be read.
+type Trait =
+  | variable(Given)
+  | path(Given)
+  | own_path(Given)
+  | relative_path
+  | argument(Given)
+  | folder
+  | umask
+  | limit
+  | adopted
+  | title
+  | damaged
+  | denied(Part)
+
+fn having(process: Process, traits: [Trait]) -> Process {
+  var changed = copy process
+  for each in traits {
+    match each {
+      :variable(value) => changed.environment.push("A={value.text}")
+      :path(value) => changed.environment.push("PATH={value.text}")
+      :own_path(value) => changed.environment.push("MINE={value.text}")
+      :relative_path => changed.environment.push("PATH=.")
+      :argument(value) => changed.arguments.push(value.text)
+      :folder => changed.folder = "/a"
+      :umask => changed.umask = "0077"
+      :limit => changed.open_files = "64 unlimited"
+      :adopted => changed.session = 7
+      :title => changed.environment.push("")
+      :damaged => changed.environment.push("junk")
+      :denied(_) => {}
+    }
+  }
+
+  changed
+}
+
+test "without secrets, a record gives the same report as any process" (traits: [List<Trait>; 6])
+    with scenarios {
+  var all = tall_family()
+  for at, edit process in all { process = having(process, traits[at].first_items(3)) }
+  with_processes(all, () => {
+    for path in ["/a/job", "/b/job", "/b/cc", "/usr/bin/cc"] { fake_proc.install(path) }
+    for at, process in all {
+      for each in traits[at].first_items(3) {
+        if each is :denied(part) { deny("/proc/{process.pid}/{part.file}") }
+      }
+    }
+
+    expect_same_as_running("-p MINE")
+  })
+}
+
+test "what a process had overwritten stays unreadable in its record" with scenarios {
+  with_processes([working, Process { ..sibling, environment: ["title", ""] }], () => {
+    save_as("bad", "30", exit_code: 3)
+    expect_report("20 bad", "side's environment (the process has overwritten it).", 3)
+    expect_same_as_running()
+  })
+}
+
+test "a record has what its paths selected, and nothing is looked up for it" with scenarios {
+  good = Process { ..working, environment: ["PATH=/t/a", "PLUGINS=/t/a"] }
+  with_processes([good, Process { ..sibling, environment: ["PATH=/t/b", "PLUGINS=/t/b"] }], () => {
+    for path in ["/t/a/cc", "/t/b/cc"] { fake_proc.install(path) }
+    save_as("plain", "30")
+    save_as("bad", "30 --search-path PLUGINS")
+    io.remove_tree("/t/b")
+    expect_report("20 plain", "PATH differs, and selects different programs")
+    expect_report("20 plain", "     cc: working finds /t/a/cc, failing /t/b/cc")
+    expect_report(each("20 bad", "bad 20"), "PLUGINS differs, and selects different files")
+    expect_report(
+      "20 plain --search-path PLUGINS",
+      """
+        2. PLUGINS differs, and may select different files
+           working: "/t/a"
+           failing: "/t/b"
+           only working: /t/a
+           only failing: /t/b
+           a record doesn't say what its path selected
+        """,
+    )
+  })
+}
+
+test "a file that's missing, cut short or not a record is refused, and isn't quoted"
+    with scenarios {
+  with_processes([working, sibling], () => {
+    record = save_as("bad", "30")
+    all_but_last_line = record.trim_end().cut_last('\n').0 + "\n"
+    for contents in [
+      "",
+      record[..record.size / 2],
+      all_but_last_line,
+      "PIN=zq7xk",
+      "\{\"zq7xk\":1}\n",
+    ] {
+      scenarios.write_file("bad", contents)
+      for command in ["20 bad", "bad 20"] {
+        expect run_command(command) == refusal("bad isn't a record, or is cut short")
+      }
+    }
+
+    expect run_command("20 20x") == refusal("can't read 20x: no such file or folder")
+  })
+}
+
+test "a record that was written by hand can't add lines to the report" with scenarios {
+  with_processes([working, sibling], () => {
+    record = save_as("bad", "30").replace("files", `files\nforged`)
+    scenarios.write_file("bad", record)
+    expect not expect_report("20 bad", `1024 files\nforged, hard limit 4096 files\nforged`)
+      .contains("\nforged")
+  })
 }

@@ -1,4 +1,5 @@
 // Puts an account into words. All text from a process goes through a Display.
+import time
 import ./account { Account, Finding }
 import ./differences { Difference, Subject, Unread, Value, only_in }
 import ./display { Display }
@@ -6,8 +7,9 @@ import ./launch { Ends, Folder, Launch }
 import ./origins { Change, Trail }
 import ./secrets
 import ./selections { Choice }
+import ./sides { Side }
 
-pub data Report { account: Account, display: Display }
+pub data Report { account: Account, display: Display, working: Side, failing: Side }
 
 pub fn Report.text(self) -> Text {
   var paragraphs: List<List<Text>> = [@heading()]
@@ -34,7 +36,7 @@ pub fn Report.text(self) -> Text {
 }
 
 fn Report.heading(self) -> List<Text> {
-  [
+  lines: List<Text> = [
     "Working: {@ancestry(@account.working)}",
     "Failing: {@ancestry(@account.failing)}",
     if @account.are_related {
@@ -43,6 +45,15 @@ fn Report.heading(self) -> List<Text> {
       "They have no ancestor in common that can be seen."
     },
   ]
+
+  lines + when_saved("Working", @working) + when_saved("Failing", @failing)
+}
+
+fn when_saved(title: Str, side: Side) -> List<Text> {
+  saving = side.saving else return []
+  clock = time.time_of_day(saving.time)
+  digits = [clock.hour, clock.minute, clock.second].map(number => number.zero_pad(2))
+  ["{title} was saved at {time.date(saving.time)} {digits.join(":")} UTC."]
 }
 
 fn Report.ancestry(self, launches: [Launch]) -> Text {
@@ -142,7 +153,7 @@ fn Report.subject(self, subject: Subject) -> Text {
     :variable(name) | :search_path(name) if @spells_secret(name) => secrets.mask_text
     :variable(name) | :search_path(name) => @display.word(name)
     :arguments => "The arguments"
-    :limit(name) => "The limit on {name}"
+    :limit(name) => "The limit on {@display.safe(name)}"
     :folder => "The working folder"
     :umask => "The file creation mask"
   }
@@ -239,7 +250,7 @@ fn Report.value(self, subject: Subject, value: Value) -> List<Text> {
     :entries(paths) => paths.distinct().map(entries => @path(subject, entries))
     :words(words) => [@display.words(words)]
     :limit(limit) => [
-      "{amount(limit.soft, limit.unit)}, hard limit {amount(limit.hard, limit.unit)}",
+      "{@amount(limit.soft, limit.unit)}, hard limit {@amount(limit.hard, limit.unit)}",
     ]
     :folder(folder) => [@folder(folder)]
     :umask(mask) => [mask.to_radix(8, 4)]
@@ -252,8 +263,8 @@ fn Report.path(self, subject: Subject, entries: [Text]) -> Text {
   @display.quoted(if needs_colon { ":" } else { entries.join(":") })
 }
 
-fn amount(number: u64, unit: Str) -> Text {
-  if number == launch.unlimited { "unlimited" } else { "{number} {unit}".trim() }
+fn Report.amount(self, number: u64, unit: Str) -> Text {
+  if number == launch.unlimited { "unlimited" } else { "{number} {@display.safe(unit)}".trim() }
 }
 
 fn Report.folder(self, folder: Folder) -> Text {
@@ -311,6 +322,7 @@ fn Report.selection(self, finding: Finding) -> List<Text> {
       .map(line => "  {line}")
   }
 
+  if selection.is_unrecorded { lines.push("a record doesn't say what its path selected") }
   if not selection.unread.is_empty() {
     lines.push("couldn't look in: {@display.list(selection.unread)}")
   }

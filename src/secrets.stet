@@ -1,8 +1,9 @@
 // Decides which variables are secret, and takes their values out of other text.
 import system
-import ./launch { Ancestry, Launch, Variable }
+import ./launch { Launch, Variable }
 import ./name_patterns
 import ./percent_encoding { Haystack }
+import ./sides { Side }
 
 pub const mask_text = "***"
 const quotes = ascii_set("\"'")
@@ -126,16 +127,26 @@ fn is_marked(marks: [Text], name: Str) -> Bool {
 
 // Returns the index of the first mark that has to be refused, since it hides nothing and is
 // probably a mistake.
-pub fn first_idle_mark(marks: [Text], ancestries: [Ancestry]) -> Size? {
-  // Any mark may be meant for an environment that can't be seen.
-  if ancestries.any(ancestry => ancestry[0].environment is :unreadable(_)) { return none }
+pub fn first_idle_mark(marks: [Text], all: [Side]) -> Size? {
+  // Any mark may be meant for an environment, or a name, that can't be seen.
+  if all.any(side => {
+    side.ancestry[0].environment is :unreadable(_) or side.ancestry[0].withheld.has_unnamed
+  }) {
+    return none
+  }
 
-  launches = ancestries.flat_map(ancestry => copy ancestry[..])
-  names = launches.flat_map(process => process.variables().map(each => each.name.upper_ascii()))
-
+  names = all.flat_map(side => side.ancestry.flat_map(process => upper_case_names(process)))
+  accepted = all.flat_map(side => side.marks()).map(mark => mark.upper_ascii())
   marks.map(mark => mark.upper_ascii()).find_where(mark => {
-    not may_match_nothing(mark) and not names.any(name => name_patterns.matches(mark, name))
+    not may_match_nothing(mark)
+      and not accepted.has(mark)
+      and not names.any(name => name_patterns.matches(mark, name))
   })
+}
+
+fn upper_case_names(process: Launch) -> List<Text> {
+  names = process.variables().map(each => each.name) + process.withheld.names.keys()
+  names.map(name => name.upper_ascii())
 }
 
 // One list of patterns may serve any job. A comma is more likely an attempt to give two names.

@@ -3,6 +3,7 @@ import ./differences { Difference, Value }
 import ./launch { Ends, Launch, once }
 import ./lookup { Catalog, Found, Wanted }
 import ./records { Search }
+import ./sides { Side }
 
 // What the C library searches when PATH isn't set. A shell may search more.
 pub const default_path: List<Text> = ["/bin", "/usr/bin"]
@@ -30,18 +31,25 @@ pub data Selection {
   wanted: Wanted,
   choices: List<Choice>,
   unread: List<Text>,
-  is_ambiguous: Bool = false,  // a side has two different paths, and a program may use either
+  is_ambiguous: Bool = false,   // a side has two different paths, and a program may use either
+  is_unrecorded: Bool = false,  // a side is a record that doesn't say what its path selected
 }
 
 // Returns none if the difference has no bearing on a search.
-pub fn of_difference(difference: Difference, working: Launch, failing: Launch) -> Selection? {
+pub fn of_difference(difference: Difference, working: Side, failing: Side) -> Selection? {
   match difference.subject {
+    :search_path(name) if difference.working is :not_empty or difference.failing is :not_empty =>
+      unrecorded(name)
     :search_path(name) => compare(name, difference.working, difference.failing, working, failing)
     :folder => {
       // One PATH can select different programs by its relative entries. If PATH differs too, its
       // own finding covers those.
-      :known(path) = differences.value_of(working, :search_path("PATH")) else return none
-      if differences.value_of(failing, :search_path("PATH")) != :known(path) { return none }
+      :known(path) =
+        differences.value_of(working.ancestry[0], :search_path("PATH")) else return none
+      if differences.value_of(failing.ancestry[0], :search_path("PATH")) != :known(path) {
+        return none
+      }
+
       if not searched("PATH", path).either(entries => has_relative(entries)) { return none }
       compare("PATH", path, path, working, failing)
     }
@@ -63,7 +71,7 @@ fn wanted_in(variable: Str) -> Wanted {
 
 pub fn has_relative(entries: [Text]) -> Bool { entries.any(entry => not entry.starts_with("/")) }
 
-fn compare(variable: Str, good: Value, bad: Value, working: Launch, failing: Launch) -> Selection {
+fn compare(variable: Str, good: Value, bad: Value, working: Side, failing: Side) -> Selection {
   // A path whose two values differ is never said to select the same. Any other is just searched.
   claim if searched(variable, good).differ() or searched(variable, bad).differ() {
     result.effect() is :unsure
@@ -87,14 +95,15 @@ fn compare(variable: Str, good: Value, bad: Value, working: Launch, failing: Lau
     choices: in_order(Set.of(first.choices + last.choices).keys()),
     unread: Set.of(first.unread + last.unread).keys(),
     is_ambiguous: true,
+    is_unrecorded: first.is_unrecorded or last.is_unrecorded,
   }
 }
 
-fn search(variable: Str, good: [Text], bad: [Text], working: Launch, failing: Launch) -> Selection {
+fn search(variable: Str, good: [Text], bad: [Text], working: Side, failing: Side) -> Selection {
   // Each side's own path is searched, and whatever either search couldn't read is kept.
-  claim any catalog_of(process, entries, _) returned first {
-    any catalog_of(other, other_entries, _) returned second {
-      identical(process, working)
+  claim result.is_unrecorded or any catalog_for(side, _, entries) returned some(first) {
+    any catalog_for(other, _, other_entries) returned some(second) {
+      identical(side, working)
         and entries == good
         and identical(other, failing)
         and other_entries == bad
@@ -102,20 +111,24 @@ fn search(variable: Str, good: [Text], bad: [Text], working: Launch, failing: La
     }
   }
 
-  wanted = wanted_in(variable)
-  first = catalog_of(working, good, wanted)
-  second = catalog_of(failing, bad, wanted)
+  first = catalog_for(working, variable, good) else return unrecorded(variable)
+  second = catalog_for(failing, variable, bad) else return unrecorded(variable)
   var unread = Set.of(first.unread + second.unread).keys()
   if uses_default(variable, good) or uses_default(variable, bad) {
     unread.push("the default folders")
   }
 
+  named = Set.of(command_names(working.ancestry[0]) + command_names(failing.ancestry[0]))
   Selection {
     variable,
-    wanted,
-    choices: choices(first, second, Set.of(command_names(working) + command_names(failing))),
+    wanted: wanted_in(variable),
+    choices: choices(first, second, named),
     unread,
   }
+}
+
+fn unrecorded(variable: Str) -> Selection {
+  Selection { variable, wanted: wanted_in(variable), choices: [], unread: [], is_unrecorded: true }
 }
 
 spec fn sums_up(selection: Selection, working: Catalog, failing: Catalog) -> Bool {
@@ -142,6 +155,14 @@ fn searched(variable: Str, value: Value) -> Ends<List<Text>> {
 
 fn uses_default(variable: Str, entries: [Text]) -> Bool {
   paths_with_defaults.has(variable) and (entries.is_empty() or entries.has(""))
+}
+
+// Returns none if the side is a record that doesn't have this search.
+fn catalog_for(side: Side, variable: Str, entries: [Text]) -> Catalog? {
+  saving = side.saving else return catalog_of(side.ancestry[0], entries, wanted_in(variable))
+  saving.searches.first_where(
+    each => each.variable == variable and each.entries == entries
+  )?.catalog
 }
 
 fn catalog_of(process: Launch, entries: [Text], wanted: Wanted) -> Catalog {
@@ -202,10 +223,10 @@ table position(outcome: Outcome) -> Int {
 pub type Effect = same | other_links | different | unsure
 
 pub fn Selection.effect(self) -> Effect {
-  claim (result is :same) == (@choices.is_empty() and @unread.is_empty() and not @is_ambiguous)
-  claim (result is :unsure) == (@is_ambiguous or not @unread.is_empty())
+  claim (result is :same) == (@choices.is_empty() and result is not :unsure)
+  claim (result is :unsure) == (@is_ambiguous or @is_unrecorded or not @unread.is_empty())
 
-  if @is_ambiguous or not @unread.is_empty() { return :unsure }
+  if @is_ambiguous or @is_unrecorded or not @unread.is_empty() { return :unsure }
   if @choices.is_empty() { return :same }
   if @choices.all(choice => choice.outcome is :relinked(_, _)) { :other_links } else { :different }
 }

@@ -7,8 +7,9 @@ with Fs, Disk, FileInfo, FileControl = FakeDisk.new()
 fn selection(working: Process, failing: Process) -> Selection? {
   fake_proc.add(working)
   fake_proc.add(failing)
-  (good, bad) = (processes.read_ancestry(working.pid)[0], processes.read_ancestry(failing.pid)[0])
-  of_difference(differences.between(good, bad, ["PATH"])[0], good, bad)
+  (good, bad) = (processes.read_ancestry(working.pid), processes.read_ancestry(failing.pid))
+  difference = differences.between(good[0], bad[0], ["PATH"])[0]
+  of_difference(difference, Side { ancestry: good }, Side { ancestry: bad })
 }
 
 fn of_paths(working: Str, failing: Str) -> Selection {
@@ -71,8 +72,8 @@ test "the working folder selects programs only through a relative entry" {
 test "nothing is known to be the same for a process whose user is unknown" {
   install("/a/cc")
   fake_proc.add(Process { pid: 1 })
-  known = processes.read_ancestry(1)[0]
-  unknown = Launch { ..known, user: :unreadable(:denied) }
+  known = Side { ancestry: processes.read_ancestry(1) }
+  unknown = Side { ancestry: [Launch { ..known.ancestry[0], user: :unreadable(:denied) }] }
   (working, failing) = each((known, unknown), (unknown, known))
   expect search("PATH", ["/a"], ["/a/"], working, failing).effect() == :unsure
 }
