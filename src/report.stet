@@ -97,8 +97,25 @@ fn Report.caveats(self) -> List<Text> {
     lines.push("Folders, limits and masks are as they are now, and may have changed since launch.")
   }
 
+  lines += @withheld_secrets("working", @working) + @withheld_secrets("failing", @failing)
   if @unknown_secrets() is some(warning) { lines.push(warning) }
   lines
+}
+
+fn Report.withheld_secrets(self, name: Str, side: Side) -> List<Text> {
+  if side.ancestry.all(process => process.withheld.is_empty()) { return [] }
+
+  // Saving didn't look for copies of a short value whose name only looks secret.
+  saved_marks = side.marks()
+  is_newly_marked = side.ancestry.any(process => {
+    process.withheld.names.any(variable => {
+      secrets.is_marked(@display.secrets.marks, variable)
+        and not secrets.is_marked(saved_marks, variable)
+    })
+  })
+
+  copies = if is_newly_marked { "either side's" } else { "the other side's" }
+  ["The {name} side's record withholds a secret, so {copies} copies of it may show."]
 }
 
 fn Report.unknown_secrets(self) -> Text? {

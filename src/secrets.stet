@@ -22,7 +22,7 @@ const shortest_guessed_secret = 6
 const shortest_start = 4
 
 pub type Secrets {
-  marks: List<Text>,
+  pub readonly marks: List<Text>,
   pub readonly values: List<List<u8>>,
   assignments: List<List<u8>>,
 }
@@ -116,7 +116,7 @@ fn must_mask(marks: [Text], name: Str, value: Str) -> Bool {
   is_marked(marks, name) or (value.size >= shortest_guessed_secret and looks_secret(name))
 }
 
-fn is_marked(marks: [Text], name: Str) -> Bool {
+pub fn is_marked(marks: [Text], name: Str) -> Bool {
   // A plain name marks that variable, whatever the case of either.
   claim every mark in marks {
     if not mark.upper_ascii().has('*') and mark.upper_ascii() == name.upper_ascii() { result }
