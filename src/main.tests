@@ -1643,3 +1643,50 @@ test "a record never gives a verdict or a pin that its process belies" (values: 
     }
   })
 }
+
+// What has changed since saving
+
+// Puts the process in place of the one that has its ID.
+fn replace_process(process: Process) {
+  for link in ["cwd", "root"] { io.remove("/proc/{process.pid}/{link}") }
+  fake_proc.add(process)
+}
+
+test "a change in a shared ancestor is reported as that, and isn't pinned" with scenarios {
+  part = each(Part.all)
+  with_processes([holding(2, 1, part, :one), holding(30, 2, part, :one)], () => {
+    save_as("bad", "30")
+    end(30)
+    replace_process(holding(2, 1, part, :two))
+    fake_proc.add(holding(20, 2, part, :two))
+    report = expect_report(
+      each("20 bad", "bad 20"),
+      "   not pinned: job (pid 2) changed between the two readings",
+    )
+    expect report.contains("1. {part.name} differs") and not report.contains("a child of")
+  })
+}
+
+test "a step below an ancestor that changed is still pinned" with scenarios {
+  with_processes([working, Process { ..sibling, umask: "0077" }], () => {
+    save_as("bad", "30")
+    for process in [launchers[1], working] { replace_process(Process { ..process, umask: "0002" }) }
+    expect_report(
+      "20 bad",
+      """
+           not pinned: bash (pid 2) changed between the two readings
+           changes again on the failing side in job (pid 30), a child of bash (pid 2)
+        """,
+    )
+  })
+}
+
+test "a process is still itself after exec, but a newer one with its ID isn't" with scenarios {
+  with_processes([sibling], () => {
+    save_as("bad", "30")
+    replace_process(Process { ..sibling, name: "other", arguments: ["other"] })
+    expect_report("30 bad", "   not pinned: other (pid 30) changed between the two readings")
+    replace_process(Process { ..sibling, started: 101, umask: "0077" })
+    expect_report("30 bad", "Their ancestries meet at bash (pid 2).")
+  })
+}

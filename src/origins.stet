@@ -23,9 +23,11 @@ pub data Origin { working: Trail, failing: Trail, is_complete: Bool }
 pub fn common_ancestor(working: [Launch], failing: [Launch]) -> (Size, Size)? {
   for height, ancestor in working {
     if ancestor.identity is :lost { continue }
-    if failing.find_where(other => other.identity == ancestor.identity) is some(other_height) {
-      return (height, other_height)
-    }
+    found = failing.find_where(other => {
+      other.identity == ancestor.identity or other.identity.is_same_process(ancestor.identity)
+    })
+
+    if found is some(other_height) { return (height, other_height) }
   }
 
   none

@@ -4,7 +4,7 @@ import ./account { Account, Finding }
 import ./differences { Difference, Subject, Unread, Value, only_in }
 import ./display { Display }
 import ./launch { Ends, Folder, Launch }
-import ./origins { Change, Trail }
+import ./origins { Change, Origin, Trail }
 import ./secrets
 import ./selections { Choice }
 import ./sides { Side }
@@ -362,16 +362,24 @@ fn Report.origin(self, finding: Finding) -> List<Text> {
   proved require finding.is_founded(@account.working, @account.failing)
 
   origin = finding.origin
-  var lines = List<Text>()
-  if not origin.is_complete {
-    good = @process(@account.working[origin.working.top])
-    bad = @process(@account.failing[origin.failing.top])
-    lines.push("not pinned: {good} and {bad} already differ, and nothing above could be compared")
-  }
-
+  lines: List<Text> = if origin.is_complete { [] } else { ["not pinned: {@split_at_top(origin)}"] }
   lines
     + @trail("working", origin.working, finding, @account.working)
     + @trail("failing", origin.failing, finding, @account.failing)
+}
+
+// Says where two trails start, if they never had a value in common.
+fn Report.split_at_top(self, origin: Origin) -> Text {
+  good = @process(@account.working[origin.working.top])
+  bad = @process(@account.failing[origin.failing.top])
+
+  // Each side has its own reading of the ancestor at which they meet, if either is a record.
+  is_one_process = @account.are_related
+    and origin.working.top == @account.working.size - 1
+    and origin.failing.top == @account.failing.size - 1
+
+  if is_one_process { return "{good} changed between the two readings" }
+  "{good} and {bad} already differ, and nothing above could be compared"
 }
 
 fn Report.trail(self, side: Str, trail: Trail, finding: Finding, ancestry: [Launch]) -> List<Text> {
