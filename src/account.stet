@@ -56,7 +56,13 @@ pub fn investigate(working: Side, failing: Side, path_names: [Text]) -> Account 
     any finding in result.findings { finding.difference == difference }
   }
 
-  common = origins.common_ancestor(working.ancestry, failing.ancestry)
+  // Process IDs and start times come round again in each boot.
+  common = if sides.separation(working, failing) is :boot {
+    none
+  } else {
+    origins.common_ancestor(working.ancestry, failing.ancestry)
+  }
+
   (good, bad) = if common is some((working_height, failing_height)) {
     (working.ancestry[..working_height + 1], failing.ancestry[..failing_height + 1])
   } else {

@@ -14,6 +14,8 @@ pub table Obstacle | explanation: Literal {
   unrecognized     | "the system gave it in an unknown form"
   failed           | "the system reported an error"
   withheld         | "withheld from its record"
+  no_path          | "it has no path to compare with another boot's"
+  unknown_boot     | "it may be from another boot"
 }
 
 pub type Reading<T> = known(T) | unreadable(Obstacle)
@@ -73,8 +75,9 @@ pub fn file_id(device: Int, inode: Int) -> FileId {
   FileId("{device.to_radix(36)}.{inode.to_radix(36)}")
 }
 
-// A folder has no path if it was removed, or is out of this program's sight.
-pub data Folder { path: Text?, id: FileId }
+// A folder has no path if it was removed, or is out of this program's sight. It has no ID if it's
+// being compared with a folder from another boot.
+pub data Folder { path: Text?, id: FileId? }
 
 pub type Identity =
   | running(pid: Int, name: Text?, started: Int)  // A record may withhold the name.

@@ -131,7 +131,7 @@ fn compare(working_operand: cli.File, failing_operand: cli.File, options: Option
 
   path_names =
     search_paths.well_known + options.search_path + both.flat_map(side => side.path_names())
-  found = account.investigate(working, failing, path_names)
+  found = account.investigate(working.against(failing), failing.against(working), path_names)
   exit_code = found.verdict().exit_code
   report = Report { account: found, display: style, working, failing }
   print(style, style.finish(report.text()), exit_code)

@@ -36,7 +36,7 @@ pub fn Report.text(self) -> Text {
 }
 
 fn Report.heading(self) -> List<Text> {
-  lines: List<Text> = [
+  var lines: List<Text> = [
     "Working: {@ancestry(@account.working)}",
     "Failing: {@ancestry(@account.failing)}",
     if @account.are_related {
@@ -46,7 +46,12 @@ fn Report.heading(self) -> List<Text> {
     },
   ]
 
-  lines + when_saved("Working", @working) + when_saved("Failing", @failing)
+  lines += when_saved("Working", @working) + when_saved("Failing", @failing)
+  if sides.separation(@working, @failing) is :boot {
+    lines.push("They aren't known to share a machine and a boot, so files are compared by path.")
+  }
+
+  lines
 }
 
 fn when_saved(title: Str, side: Side) -> List<Text> {

@@ -3,7 +3,7 @@ import ./differences { Difference, Value }
 import ./launch { Ends, Launch, once }
 import ./lookup { Catalog, Found, Wanted }
 import ./records { Search }
-import ./sides { Side }
+import ./sides { Separation, Side }
 
 // What the C library searches when PATH isn't set. A shell may search more.
 pub const default_path: List<Text> = ["/bin", "/usr/bin"]
@@ -33,6 +33,7 @@ pub data Selection {
   unread: List<Text>,
   is_ambiguous: Bool = false,   // a side has two different paths, and a program may use either
   is_unrecorded: Bool = false,  // a side is a record that doesn't say what its path selected
+  is_by_path: Bool = false,     // the sides are from different boots, so one path may be two files
 }
 
 // Returns none if the difference has no bearing on a search.
@@ -119,11 +120,13 @@ fn search(variable: Str, good: [Text], bad: [Text], working: Side, failing: Side
   }
 
   named = Set.of(command_names(working.ancestry[0]) + command_names(failing.ancestry[0]))
+  separation = sides.separation(working, failing)
   Selection {
     variable,
     wanted: wanted_in(variable),
-    choices: choices(first, second, named),
+    choices: choices(first, second, named, separation),
     unread,
+    is_by_path: separation is :boot,
   }
 }
 
@@ -134,7 +137,9 @@ fn unrecorded(variable: Str) -> Selection {
 spec fn sums_up(selection: Selection, working: Catalog, failing: Catalog) -> Bool {
   (every place in working.unread { selection.unread.has(place) })
     and (every place in failing.unread { selection.unread.has(place) })
-    and (not selection.choices.is_empty() or select_the_same(working, failing))
+    and (not selection.choices.is_empty()
+      or selection.is_by_path
+      or select_the_same(working, failing))
 }
 
 // Each name is found by neither search, or as the same file in the same folder.
@@ -187,11 +192,16 @@ fn command_names(process: Launch) -> List<Text> {
   })
 }
 
-fn choices(working: Catalog, failing: Catalog, named: Set<Text>) -> List<Choice> {
-  claim if result.is_empty() { select_the_same(working, failing) }
+fn choices(
+  working: Catalog,
+  failing: Catalog,
+  named: Set<Text>,
+  separation: Separation,
+) -> List<Choice> {
+  claim if result.is_empty() and separation is not :boot { select_the_same(working, failing) }
 
   in_order(differences.sorted_names(working.by_name, failing.by_name).filter_map(name => {
-    outcome = try outcome_of(working.by_name.get(name), failing.by_name.get(name))
+    outcome = try outcome_of(working.by_name.get(name), failing.by_name.get(name), separation)
     Choice { name, outcome, is_named: named.has(name) }
   }))
 }
@@ -201,10 +211,19 @@ fn in_order(all: [Choice]) -> List<Choice> {
 }
 
 // Returns none if the searches end alike, however the folder is spelled.
-fn outcome_of(working: Found?, failing: Found?) -> Outcome? {
-  claim (result is none) == end_alike(working, failing)
+fn outcome_of(working: Found?, failing: Found?, separation: Separation) -> Outcome? {
+  claim if separation is :boot {
+    (result is none) == (working?.path == failing?.path)
+  } else {
+    (result is none) == end_alike(working, failing)
+  }
 
   match (working, failing) {
+    (some(good), some(bad)) if separation is :boot => if good.path == bad.path {
+      none
+    } else {
+      :replaced(good.path, bad.path)
+    }
     (some(good), some(bad)) if good.file != bad.file => :replaced(good.path, bad.path)
     (some(good), some(bad)) if good.folder != bad.folder => :relinked(good.path, bad.path)
     (some(good), none) => :only_working(good.path)
@@ -224,9 +243,10 @@ pub type Effect = same | other_links | different | unsure
 
 pub fn Selection.effect(self) -> Effect {
   claim (result is :same) == (@choices.is_empty() and result is not :unsure)
-  claim (result is :unsure) == (@is_ambiguous or @is_unrecorded or not @unread.is_empty())
+  claim (result is :unsure)
+    == (@is_ambiguous or @is_unrecorded or @is_by_path or not @unread.is_empty())
 
-  if @is_ambiguous or @is_unrecorded or not @unread.is_empty() { return :unsure }
+  if @is_ambiguous or @is_unrecorded or @is_by_path or not @unread.is_empty() { return :unsure }
   if @choices.is_empty() { return :same }
   if @choices.all(choice => choice.outcome is :relinked(_, _)) { :other_links } else { :different }
 }

@@ -2,12 +2,12 @@
 import cli
 import io
 import system
-import ./launch { Ancestry, Launch }
+import ./launch { Ancestry, Folder, Launch, Reading }
 import ./processes { CannotRead }
 import ./records { NotARecord, Saving }
 
 // `saving` is none for a running process.
-pub data Side { ancestry: Ancestry, saving: Saving? = none }
+pub data Side { ancestry: Ancestry, boot: Text? = none, saving: Saving? = none }
 
 pub type Unavailable =
   | process(CannotRead)
@@ -23,7 +23,7 @@ pub fn read(operand: cli.File, earlier: [Launch] = []) -> Side {
   if is_pid(word) {
     pid = word.to_int() else panic("the command line has been checked")
     ancestry = processes.read_ancestry(pid, earlier) catch e { fail Unavailable.process(e) }
-    return Side { ancestry }
+    return Side { ancestry, boot: processes.read_boot_id() }
   }
 
   record = records.load(operand.path()) catch e {
@@ -33,7 +33,7 @@ pub fn read(operand: cli.File, earlier: [Launch] = []) -> Side {
     }
   }
 
-  Side { ancestry: record.ancestry, saving: record.saving }
+  Side { ancestry: record.ancestry, boot: record.boot, saving: record.saving }
 }
 
 pub fn Side.is_running(self) -> Bool { @saving is none }
@@ -41,3 +41,33 @@ pub fn Side.is_running(self) -> Bool { @saving is none }
 pub fn Side.marks(self) -> List<Text> { @saving?.marks else [] }
 
 pub fn Side.path_names(self) -> List<Text> { @saving?.path_names else [] }
+
+// What lies between the two sides' readings. Sides whose boots aren't known count as from different
+// ones.
+pub type Separation = nothing | time | boot
+
+pub fn separation(working: Side, failing: Side) -> Separation {
+  if working.is_running() and failing.is_running() { return :nothing }
+  if working.boot is not none and working.boot == failing.boot { :time } else { :boot }
+}
+
+// Returns the side as it can be compared with the other. Across boots, a folder is just its path.
+pub fn Side.against(self, other: Side) -> Side {
+  if separation(self, other) is not :boot { return self }
+
+  var ancestry =
+    @ancestry.map(process => Launch { ..process, folder: process.folder.and_then(by_path) })
+  if @ancestry[0].folder is :known(own) and other.ancestry[0].folder is :known(others) {
+    if own.path != others.path {
+      ancestry[0].folder = :known(Folder { ..own, id: none })
+    } else if own.id != others.id and (@boot is none or other.boot is none) {
+      ancestry[0].folder = :unreadable(:unknown_boot)
+    }
+  }
+
+  Side { ..self, ancestry }
+}
+
+fn by_path(folder: Folder) -> Reading<Folder> {
+  if folder.path is none { :unreadable(:no_path) } else { :known(Folder { ..folder, id: none }) }
+}
