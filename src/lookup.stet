@@ -15,7 +15,8 @@ pub table Wanted | noun: Str {
 }
 
 // `path` is as the process would spell it, and `folder` is the entry in which the search ended.
-pub data Found { path: Text, file: FileId, folder: FileId }
+// `changed` stands for the time of the file's last change.
+pub data Found { path: Text, file: FileId, folder: FileId, changed: Text }
 
 // What each name selects. That may be wrong if there are `unread` places.
 pub data Catalog { by_name: Map<Text, Found> = Map(), unread: List<Text> = [] }
@@ -85,7 +86,12 @@ fn Viewpoint.add_folder(self, edit all: Catalog, entry: Str, wanted: Wanted) {
     }
 
     if target is some(file) and (wanted is :files or @is_program(file.metadata)) {
-      all.by_name[name] = Found { path, file: id_of(file), folder: id_of(folder) }
+      all.by_name[name] = Found {
+        path,
+        file: id_of(file),
+        folder: id_of(folder),
+        changed: last_change(file),
+      }
     }
   }
 }
@@ -151,6 +157,12 @@ fn names_in_reverse(path: Str) -> List<Text> {
 }
 
 fn id_of(place: Place) -> FileId { launch.file_id(place.metadata.device, place.metadata.inode) }
+
+// This isn't in decimal, for the same reason that a file's ID isn't.
+fn last_change(place: Place) -> Text {
+  time = place.metadata.changed
+  "{time.seconds.to_radix(36)}.{time.subsecond_nanos.to_radix(36)}"
+}
 
 fn Viewpoint.is_program(self, file: Metadata) -> Bool {
   file.kind is :file and may_execute(@user, file)

@@ -1691,6 +1691,21 @@ test "a process is still itself after exec, but a newer one with its ID isn't" w
   })
 }
 
+test "a file at another path counts as the same only if it hasn't changed" with scenarios {
+  good = Process { ..working, environment: ["PATH=/t/a"] }
+  with_processes([good, Process { ..sibling, environment: ["PATH=/t/b"] }], () => {
+    fake_proc.install("/t/b/cc")
+    save_as("bad", "30")
+    io.rename("/t/b", "/t/a")
+    expect_report("20 bad", "PATH differs, and selects the same programs")
+
+    // It keeps its ID, just as if a new file had been given that.
+    _ = tasks.sleep(1s)
+    io.append_lines("/t/a/cc", "new\n")
+    expect_report("20 bad", "     cc: working finds /t/a/cc, failing /t/b/cc")
+  })
+}
+
 // Another machine or boot
 
 // Saves process 30 as the file "bad". Then the boot has this ID, and /t has new files.

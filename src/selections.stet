@@ -215,7 +215,12 @@ fn outcome_of(working: Found?, failing: Found?, separation: Separation) -> Outco
   claim if separation is :boot {
     (result is none) == (working?.path == failing?.path)
   } else {
-    (result is none) == end_alike(working, failing)
+    (result is none)
+      == (end_alike(working, failing)
+        and not (separation is :time
+          and working is some(good)
+          and failing is some(bad)
+          and may_be_reused(good, bad)))
   }
 
   match (working, failing) {
@@ -225,11 +230,18 @@ fn outcome_of(working: Found?, failing: Found?, separation: Separation) -> Outco
       :replaced(good.path, bad.path)
     }
     (some(good), some(bad)) if good.file != bad.file => :replaced(good.path, bad.path)
+    (some(good), some(bad)) if separation is :time and may_be_reused(good, bad) =>
+      :replaced(good.path, bad.path)
     (some(good), some(bad)) if good.folder != bad.folder => :relinked(good.path, bad.path)
     (some(good), none) => :only_working(good.path)
     (none, some(bad)) => :only_failing(bad.path)
     else => none
   }
+}
+
+// A new file may get the ID of one that was removed after the record was saved.
+fn may_be_reused(working: Found, failing: Found) -> Bool {
+  working.path != failing.path and working.changed != failing.changed
 }
 
 table position(outcome: Outcome) -> Int {
