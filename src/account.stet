@@ -56,6 +56,19 @@ pub fn investigate(working: Side, failing: Side, path_names: [Text]) -> Account 
     any finding in result.findings { finding.difference == difference }
   }
 
+  // A variable that's withheld on either side is a finding, or is named as not compared.
+  claim if working.ancestry[0].environment is :known(_)
+      and failing.ancestry[0].environment is :known(_) {
+    every name: Text {
+      if working.ancestry[0].withholds(name) or failing.ancestry[0].withholds(name) {
+        result.uncompared.has(name) or any finding in result.findings {
+          finding.difference.subject == :variable(name)
+            or finding.difference.subject == :search_path(name)
+        }
+      }
+    }
+  }
+
   // Process IDs and start times come round again in each boot.
   common = if sides.separation(working, failing) is :boot {
     none

@@ -59,10 +59,16 @@ pub fn presence_of(process: Launch, subject: Subject) -> Reading<Value> {
 
 pub fn presence(subject: Subject, value: Value) -> Value {
   if value is :unset { return :unset }
-  is_empty = value == :text(once(""))
-    or (subject is :search_path(name) and value == :entries(once(search_paths.entries(name, ""))))
+  if is_empty(subject, value) { :text(once("")) } else { :not_empty }
+}
 
-  if is_empty { :text(once("")) } else { :not_empty }
+fn is_empty(subject: Subject, value: Value) -> Bool {
+  match (subject, value) {
+    (_, :text(texts)) => texts.first == "" and texts.last == ""
+    (:search_path(name), :entries(paths)) =>
+      search_paths.is_empty(name, paths.first) and search_paths.is_empty(name, paths.last)
+    else => false
+  }
 }
 
 // Returns as much of the process's value as can be set against the other's.
@@ -114,6 +120,14 @@ pub fn between(working: Launch, failing: Launch, path_names: [Text]) -> List<Dif
 
 // Returns the variables that aren't among the `found` differences only because of what's withheld.
 pub fn uncompared(working: Launch, failing: Launch, found: [Difference]) -> List<Text> {
+  claim if working.environment is :known(_) and failing.environment is :known(_) {
+    every name: Text {
+      if working.withholds(name) or failing.withholds(name) {
+        result.has(name) or any each in found { name_of(each.subject) == name }
+      }
+    }
+  }
+
   differing = Set.of(found.filter_map(difference => name_of(difference.subject)))
   variable_names(working, failing).filter(name => {
     (working.may_withhold(name) or failing.may_withhold(name)) and not differing.has(name)
@@ -126,9 +140,15 @@ fn name_of(subject: Subject) -> Text? {
 
 // Enough of the subject is known in both launches to tell that it isn't the same.
 pub spec fn differs(working: Launch, failing: Launch, subject: Subject) -> Bool {
-  comparable(working, failing, subject) is :known(good)
-    and comparable(failing, working, subject) is :known(bad)
+  if withholds(working, subject) { return is_blank_in(failing, subject) }
+  if withholds(failing, subject) { return is_blank_in(working, subject) }
+  value_of(working, subject) is :known(good)
+    and value_of(failing, subject) is :known(bad)
     and good != bad
+}
+
+spec fn is_blank_in(process: Launch, subject: Subject) -> Bool {
+  value_of(process, subject) is :known(value) and (value is :unset or is_empty(subject, value))
 }
 
 // A search path is reported unless its first and its last values differ only by later duplicates.
@@ -220,6 +240,16 @@ fn subjects(working: Launch, failing: Launch, path_names: [Text]) -> List<Subjec
 
 // Returns the names that either environment has, in order, if both could be read.
 fn variable_names(working: Launch, failing: Launch) -> List<Text> {
+  claim if working.environment is :known(first) and failing.environment is :known(second) {
+    every name: Text {
+      result.has(name)
+        == (first.values.has(name)
+          or second.values.has(name)
+          or working.withheld.names.has(name)
+          or failing.withheld.names.has(name))
+    }
+  }
+
   :known(good) = working.environment else return []
   :known(bad) = failing.environment else return []
   withheld = working.withheld.names.keys() + failing.withheld.names.keys()

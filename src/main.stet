@@ -66,6 +66,29 @@ claim before Stderr.write(message) {
   }
 }
 
+// The same goes for the values that a record holds, and for the marks that it was saved with.
+claim before io.write_stdout(output) {
+  any cli.read<Options>(_, _, _, _, _) returned options {
+    every sides.read(_, _) returned side {
+      secrets.keeps_secrets(output, options.secret, side.ancestry)
+        and every sides.read(_, _) returned other {
+          secrets.keeps_secrets(output, other.marks(), side.ancestry)
+        }
+    }
+  }
+}
+
+claim before Stderr.write(message) {
+  any cli.read<Options>(_, _, _, _, _) returned options {
+    every sides.read(_, _) returned side {
+      secrets.keeps_secrets(message, options.secret, side.ancestry)
+        and every sides.read(_, _) returned other {
+          secrets.keeps_secrets(message, other.marks(), side.ancestry)
+        }
+    }
+  }
+}
+
 // Nothing that's printed can control the terminal.
 claim before io.write_stdout(output) { display.has_no_control_codes(output) }
 claim before Stderr.write(message) { display.has_no_control_codes(message) }
@@ -120,6 +143,12 @@ fn compare(working_operand: cli.File, failing_operand: cli.File, options: Option
 
   both: List<Side> = [working, failing]
   style = display_for(options, both)
+  proof secrets.masking_keeps_secrets(style.secrets, options.secret, working.ancestry)
+  proof secrets.masking_keeps_secrets(style.secrets, options.secret, failing.ancestry)
+  proof secrets.masking_keeps_secrets(style.secrets, working.marks(), working.ancestry)
+  proof secrets.masking_keeps_secrets(style.secrets, working.marks(), failing.ancestry)
+  proof secrets.masking_keeps_secrets(style.secrets, failing.marks(), working.ancestry)
+  proof secrets.masking_keeps_secrets(style.secrets, failing.marks(), failing.ancestry)
   if both.all(side => side.is_running())
       and working.ancestry[0].identity == failing.ancestry[0].identity {
     return complain(style, "WORKING and FAILING are the same process")
@@ -154,9 +183,30 @@ fn idle_mark(at: Size, places: Str) -> Text {
 
 // The marks that a record was saved with apply to both sides.
 fn display_for(options: Options, all: [Side]) -> Display {
+  claim every side in all { result.secrets.cover(options.secret, side.ancestry) }
+  claim every side in all {
+    every other in all { result.secrets.cover(other.marks(), side.ancestry) }
+  }
+
   marks = options.secret + all.flat_map(side => side.marks())
   launches = all.flat_map(side => copy side.ancestry[..])
-  Display { secrets: Secrets.collect(marks, launches), shows_all: options.all }
+  hidden = Secrets.collect(marks, launches)
+  prove every side in all {
+    every each in side.ancestry { launches.has(each) }
+  }
+
+  prove every side in all { hidden.cover(marks, side.ancestry) }
+  prove every side in all { hidden.cover(options.secret, side.ancestry) } by {
+    secrets.fewer_marks(hidden, marks, options.secret, side.ancestry)
+  }
+
+  prove every side in all {
+    every other in all { hidden.cover(other.marks(), side.ancestry) }
+  } by {
+    secrets.fewer_marks(hidden, marks, other.marks(), side.ancestry)
+  }
+
+  Display { secrets: hidden, shows_all: options.all }
 }
 
 fn cannot_read(style: Display, failure: Unavailable) -> u8 {

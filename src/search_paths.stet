@@ -19,6 +19,11 @@ pub fn entries(variable: Str, value: Str) -> List<Text> {
   without_later_duplicates(split(value))
 }
 
+// Returns whether these are the entries of an empty value.
+pub fn is_empty(variable: Str, folders: [Text]) -> Bool {
+  if variable == "PATH" { folders.size == 1 and folders[0] == "" } else { folders.is_empty() }
+}
+
 pub fn split(value: Str) -> List<Text> {
   claim result == value.bytes.parts(':')
 

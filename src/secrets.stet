@@ -70,7 +70,9 @@ fn values_to_mask(marks: [Text], process: Launch) -> List<List<u8>> {
 }
 
 fn spellings_to_mask(marks: [Text], name: Str, value: Str) -> List<List<u8>> {
-  claim if is_marked(marks, name) { result.has(system.raw_name_bytes(value)) }
+  claim every mark in marks {
+    if fits(mark, name) { result.has(system.raw_name_bytes(value)) }
+  }
 
   if not must_mask(marks, name, value) { return [] }
 
@@ -86,22 +88,44 @@ fn spellings_to_mask(marks: [Text], name: Str, value: Str) -> List<List<u8>> {
   spellings
 }
 
+// Each value that a marked variable has in these launches is among the secrets.
+pub spec fn Secrets.cover(self, marks: [Text], launches: [Launch]) -> Bool {
+  every each in launches { has_marked(@values, marks, each) }
+}
+
+pub proof fn fewer_marks(hidden: Secrets, marks: [Text], fewer: [Text], launches: [Launch]) {
+  require hidden.cover(marks, launches), every mark in fewer { marks.has(mark) }
+  claim hidden.cover(fewer, launches)
+}
+
 spec fn has_marked(values: [List<u8>], marks: [Text], process: Launch) -> Bool {
-  every variable: Variable {
-    if process.holds(variable) and is_marked(marks, variable.name) {
-      values.has(system.raw_name_bytes(variable.value))
+  every mark in marks {
+    every variable: Variable {
+      if process.holds(variable) and fits(mark, variable.name) {
+        values.has(system.raw_name_bytes(variable.value))
+      }
     }
   }
 }
 
 // The output holds no value that a marked variable has in any of these launches.
 pub spec fn keeps_secrets(output: [u8], marks: [Text], launches: [Launch]) -> Bool {
+  opaque
   every each in launches {
-    every variable: Variable {
-      if each.holds(variable) and is_marked(marks, variable.name) {
-        is_absent(system.raw_name_bytes(variable.value), output)
+    every mark in marks {
+      every variable: Variable {
+        if each.holds(variable) and fits(mark, variable.name) {
+          is_absent(system.raw_name_bytes(variable.value), output)
+        }
       }
     }
+  }
+}
+
+pub proof fn masking_keeps_secrets(hidden: Secrets, marks: [Text], launches: [Launch]) {
+  require hidden.cover(marks, launches)
+  claim every output: List<u8> {
+    if is_free_of(output, hidden.values) { keeps_secrets(output, marks, launches) }
   }
 }
 
@@ -116,18 +140,20 @@ fn must_mask(marks: [Text], name: Str, value: Str) -> Bool {
   is_marked(marks, name) or (value.size >= shortest_guessed_secret and looks_secret(name))
 }
 
-pub fn is_marked(marks: [Text], name: Str) -> Bool {
-  // A plain name marks that variable, whatever the case of either.
-  claim every mark in marks {
-    if not mark.upper_ascii().has('*') and mark.upper_ascii() == name.upper_ascii() { result }
-  }
+pub fn is_marked(marks: [Text], name: Str) -> Bool { marks.any(mark => fits(mark, name)) }
 
-  marks.any(mark => name_patterns.matches(mark.upper_ascii(), name.upper_ascii()))
+fn fits(mark: Str, name: Str) -> Bool {
+  // A plain name marks that variable, whatever the case of either.
+  claim if not mark.upper_ascii().has('*') and mark.upper_ascii() == name.upper_ascii() { result }
+
+  name_patterns.matches(mark.upper_ascii(), name.upper_ascii())
 }
 
 // Returns the index of the first mark that has to be refused, since it hides nothing and is
 // probably a mistake.
 pub fn first_idle_mark(marks: [Text], all: [Side]) -> Size? {
+  claim if result is some(at) { at < marks.size }
+
   // Any mark may be meant for an environment, or a name, that can't be seen.
   if all.any(side => {
     side.ancestry[0].environment is :unreadable(_) or side.ancestry[0].withheld.has_unnamed

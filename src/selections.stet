@@ -164,6 +164,20 @@ fn uses_default(variable: Str, entries: [Text]) -> Bool {
 
 // Returns none if the side is a record that doesn't have this search.
 fn catalog_for(side: Side, variable: Str, entries: [Text]) -> Catalog? {
+  // Nothing is looked up for a record.
+  claim if side.saving is some(saving) {
+    lookup.catalog never called
+      and if result is some(found) {
+        any each in saving.searches {
+          each.variable == variable and each.entries == entries and identical(each.catalog, found)
+        }
+      }
+  } else {
+    any catalog_of(process, asked, _) returned found {
+      identical(process, side.ancestry[0]) and asked == entries and identical(result, some(found))
+    }
+  }
+
   saving = side.saving else return catalog_of(side.ancestry[0], entries, wanted_in(variable))
   saving.searches.first_where(
     each => each.variable == variable and each.entries == entries
