@@ -8,7 +8,10 @@ a ranked account of where in the two ancestries each difference came in. It's fo
     stet build && cp tmp/main whymine
 
     whymine [--secret NAME]... [--search-path NAME]... [--all] WORKING FAILING
+    whymine [--secret NAME]... [--search-path NAME]... --save PID
 
+- WORKING and FAILING are each a process ID, or the file of a record that `--save` printed. A word
+  of digits alone is a process ID, so write `./123` for a file of that name.
 - `--secret` marks a variable whose value must never be shown. `*` matches any text, as in `'AWS_*'`.
   Give it once for each name. A mark that matches no variable in either process or any ancestor is
   refused, unless it has a `*` and no comma, or either process's own environment is unreadable.
@@ -53,6 +56,48 @@ the process itself.
 If a variable is given more than once, getenv finds its first value and a shell uses its last. So
 both are compared, and where they differ they're shown as `"1", then "3"`.
 
+## Save a launch, and compare it later
+
+If the failing job exits at once, have it leave a record. This wrapper saves its own launch, and
+then becomes the command:
+
+    cat > saved <<'END'
+    #!/bin/sh
+    ./whymine --save $$ > last.launch
+    exec "$@"
+    END
+    chmod +x saved
+
+    ./saved date && mv last.launch good.launch
+    (umask 077; TZ=UTC0 ./saved date) && mv last.launch bad.launch
+    ./whymine good.launch bad.launch
+
+In a real job, give the wrapper full paths and any `--secret`, and put it before the command. The
+record has the wrapper's arguments, which end with the command's, so start both sides through it.
+It has to be a new process, since Linux shows only the environment that a shell *started* with. And
+`whymine` can't be its last command, or the shell may become `whymine`, which won't save itself.
+
+`--save` exits with 0, with 3 if part of the process was unreadable, or with 2 and no record. A
+comparison refuses a file that's missing, cut short or not a record. Otherwise its report is the one
+that the processes would have given, with a line on when each record was saved, except that:
+
+- **Programs.** A record has what each search path, and an unset PATH, selected when it was saved.
+  Nothing is looked up for it later, so a path that's only named afterwards "may select different"
+  files. Equal paths aren't searched, even if the disk has changed.
+- **Options.** `--secret` and `--search-path` carry over from saving, and apply to both sides.
+- **Ancestors.** If a shared ancestor has changed since, as by `cd`, the report says so, and pins no
+  step for that change. A process may be compared with its own record.
+- **Another machine or boot.** The sides have no common ancestor, and folders and programs are
+  compared by path alone, so differing search paths only "may select different" programs.
+- **Secrets.** A record withholds, whole, each value, argument list, folder or name that a report
+  would hide or mask, and each search that would reveal one. It keeps only whether a variable is set
+  or empty. What's withheld isn't compared, except with an unset or empty variable, and a closing
+  line names it. If the record would still spell a marked value, as with `PIN=1`, saving is refused.
+
+**Read a record before you share it.** It's JSON, and it holds every ancestor's other variables and
+arguments, as well as their folders and user IDs, the names of the files on your search paths, and
+your marks as you typed them.
+
 ## Limits
 
 - A copy of a secret is masked if it's plain or percent-encoded. Other encodings, such as base64 or
@@ -63,6 +108,9 @@ both are compared, and where they differ they're shown as `"1", then "3"`.
   values, but it names an unknown option.
 - A secret that only an unreadable ancestor holds can't be known, so a copy of it may show, as in an
   argument. With `--secret`, a closing line names those ancestors.
+- A record doesn't hold the secrets that it withholds, so the other side's copies of one may show. A
+  closing line says so. Mark a secret when you save, since a later mark can't take it out of the file.
+- A record has no checksum, so one that was edited is believed if it's still well formed.
 - A step may be pinned though it was an adoption. After `setsid job &`, once the shell exits, the
   job looks just like a service, and is reported as a child of init.
 - The user and the root folder aren't compared, so one PATH in two containers is alike, though it

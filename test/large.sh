@@ -41,3 +41,16 @@ code=0
 grep -q 'PATH differs, and selects the same programs' out
 grep -qF 'failing: "db://***@host"' out
 if grep -q zq7 out; then exit 1; fi
+
+# Records of both give the same report, apart from what they withhold.
+for side in good bad; do
+  "$PROGRAM" --save "$(cut -d ' ' -f 1 $side.pids)" --secret 'PIN_*' > $side.launch
+  if grep -q q7$side $side.launch; then exit 1; fi
+done
+
+code=0
+"$PROGRAM" good.launch bad.launch --all > out || code=$?
+[ "$code" = 1 ]
+[ "$(grep -c '^[0-9]*\. V[0-9]* differs$' out)" = 30000 ]
+grep -q 'PATH differs, and selects the same programs' out
+grep -q '^Not compared: PIN_1, PIN_10, .*, PIN_999, URL ' out

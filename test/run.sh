@@ -128,3 +128,41 @@ expect_one_parent 'cd /' 'cd /usr'
 expect_one_parent 'ulimit -S -n 64' 'ulimit -S -n 65'
 
 expect_exit 2 "$good" 99999999
+
+# A record gives the report that its process gave, though the process and its programs are gone.
+mkdir gone
+cp job gone/sleep
+(umask 077; exec env -i PATH="$here/gone" B="$(printf 'a\n\033\377')" ./job saved.pid) &
+await saved.pid
+expect_exit 1 "$good" "$pid"
+mv out running
+expect_exit 0 --save "$pid"
+mv out bad.launch
+if tr -d '\n' < bad.launch | LC_ALL=C grep -q '[^ -~]'; then exit 1; fi
+kill "$pid"
+rm -r gone
+expect_exit 1 "$good" bad.launch
+expect_text 'Failing was saved at 2'
+grep -v ' was saved at ' out | diff running -
+cat bad.launch | expect_exit 0 bad.launch /dev/stdin
+
+sed "s/$(cat /proc/sys/kernel/random/boot_id)/another/" bad.launch > old.launch
+expect_exit 1 "$good" old.launch
+expect_text 'They have no ancestor in common'
+expect_text 'PATH differs, and may select different programs'
+
+sed '$d' bad.launch > cut.launch
+for file in cut.launch none.launch tools /dev/zero; do expect_exit 2 "$good" "$file"; done
+
+env -i PATH=/usr/bin:/bin PIN=zq7xk URL=db://zq7xk@h ./job secret.pid &
+await secret.pid
+expect_exit 0 --save "$pid" --secret PIN
+mv out secret.launch
+if grep -e zq7xk -e db:// secret.launch; then exit 1; fi
+expect_exit 3 "$pid" secret.launch
+expect_text 'Not compared: PIN, URL'
+
+code=0
+sh -c 'exec "$PROGRAM" --save $$' > out || code=$?
+[ "$code" = 2 ]
+[ ! -s out ]
