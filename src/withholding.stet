@@ -28,7 +28,8 @@ pub fn withhold(process: Launch, display: Display) -> Launch {
     }
   }
 
-  withheld.names.retain(name => not unnamed_variables.has(name))
+  // The order in which they were found would show which variables were given more than once.
+  withheld.names = Set.of(withheld.names.difference(unnamed_variables).keys().sorted())
   withheld.has_unnamed = not unnamed_variables.is_empty()
   has_masked_name =
     process.identity is :running(_, some(name), _) and display.would_mask_process_name(name)

@@ -38,6 +38,13 @@ test "a variable goes with its first or last value, and a value in between goes 
     == if at == 1 { lacking(["A=0", "A=2"], ["A"]) } else { lacking([], ["A"]) }
 }
 
+test "a record doesn't show how often a withheld variable was given" {
+  single: List<Text> = ["A_KEY=1", "B_KEY=1"]
+  double = single + ["B_KEY=2"]
+  expect saved(sample(single), []).withheld.names.keys()
+    == saved(sample(double), []).withheld.names.keys()
+}
+
 test "a name that holds a secret, or a half of one, is withheld" {
   process = sample(each<List<Text>>(["Nzq7=1"], ["PW=xk"], ["PW=zq7", "PW=xk"]) + ["B=1"])
   expect saved(process, ["PIN"], ["PIN=zq7", "PIN=A=1 PW=xk"]) == lacking(["B=1"], [], true)
