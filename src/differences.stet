@@ -128,6 +128,8 @@ pub fn uncompared(working: Launch, failing: Launch, found: [Difference]) -> List
     }
   }
 
+  if working.withheld.is_empty() and failing.withheld.is_empty() { return [] }
+
   differing = Set.of(found.filter_map(difference => name_of(difference.subject)))
   variable_names(working, failing).filter(name => {
     (working.may_withhold(name) or failing.may_withhold(name)) and not differing.has(name)

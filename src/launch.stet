@@ -126,11 +126,11 @@ pub fn Launch.unreadable(take identity: Identity, obstacle: Obstacle) -> Launch 
 }
 
 // The variable is set and isn't empty, and a record keeps no more of it.
-pub fn Launch.withholds(self, name: Str) -> Bool { @lacks(name) and @withheld.names.has(name) }
+pub fn Launch.withholds(self, name: Str) -> Bool { @withheld.names.has(name) and @lacks(name) }
 
 // Any variable that's missing may be one of those whose names are withheld.
 pub fn Launch.may_withhold(self, name: Str) -> Bool {
-  @withholds(name) or (@lacks(name) and @withheld.has_unnamed)
+  @withholds(name) or (@withheld.has_unnamed and @lacks(name))
 }
 
 fn Launch.lacks(self, name: Str) -> Bool {

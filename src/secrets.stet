@@ -154,6 +154,8 @@ fn fits(mark: Str, name: Str) -> Bool {
 pub fn first_idle_mark(marks: [Text], all: [Side]) -> Size? {
   claim if result is some(at) { at < marks.size }
 
+  if marks.is_empty() { return none }
+
   // Any mark may be meant for an environment, or a name, that can't be seen.
   if all.any(side => {
     side.ancestry[0].environment is :unreadable(_) or side.ancestry[0].withheld.has_unnamed
