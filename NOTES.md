@@ -83,8 +83,7 @@ None.
 - A process whose first thread has exited is read through another, but its searches are in doubt.
 
 ### Records
-- A record withholds, whole, each variable's value, argument list, folder or name that a report
-  would hide or mask, even in part. An empty value is kept. Withholding leaves saving's exit code 0.
+- What's withheld doesn't count as unreadable for the exit code of saving.
 - A variable whose first or last value is withheld has all its values withheld.
 - If a variable's name is withheld, any variable that the process seems to lack may be that one, and
   so isn't compared.
@@ -93,19 +92,19 @@ None.
   withheld, or if anything that it found would be masked. It's then in doubt, and lists nothing.
 - Saving is refused if the record would still spell a marked value, or if a mark spells any secret.
   The record's own words may happen to spell a value whose name only looks secret.
-- A record holds its marks as they were typed. Each applies to both sides of a comparison, even one
-  that matched nothing, and is never refused there. Any mark is let off if the name of one of either
+- Each of a record's marks carries over, even one that matched nothing, and may be given again. A
+  withheld variable counts as a match for a mark. Any mark is let off if the name of one of either
   process's own variables is withheld.
 - A withheld variable differs from an unset or empty one. Such a difference is traced only by where
   the variable is unset, empty or set, if any process on the way has it withheld.
-- If a record withholds a secret, a closing line says that the other side's copies may show. If the
-  comparison marks a withheld variable that saving didn't, it says that the record's own may too.
+- If a comparison marks a withheld variable that saving didn't, the closing line says that either
+  side's copies may show, since saving may have kept some.
 - `--all` makes no difference to saving.
 - A record that lacks even its last newline is cut short.
 - A file that's found at two paths, once by a record, counts as one only if it hasn't changed in
   between, since a new file may get the number of one that was removed.
-- If a shared ancestor's two readings differ, that's reported only where the two sides have no
-  value in common below it.
+- If a shared ancestor's two readings differ, that's reported only if the two ancestries have no
+  value in common. Otherwise the difference is traced from that value as usual.
 - Across machines or boots, two working folders that both have no path aren't compared.
 - A record is taken to be from another boot if either side's boot ID couldn't be read. Two working
   folders that have the same path but seem to be separate then aren't compared.

@@ -107,9 +107,11 @@ your marks as you typed them.
 - A mistake in the command line is reported before any secret is known. That error leaves out
   values, but it names an unknown option.
 - A secret that only an unreadable ancestor holds can't be known, so a copy of it may show, as in an
-  argument. With `--secret`, a closing line names those ancestors.
+  argument. With `--secret`, a closing line names those ancestors. A record may hold such a copy
+  too, and saving doesn't warn of it.
 - A record doesn't hold the secrets that it withholds, so the other side's copies of one may show. A
-  closing line says so. Mark a secret when you save, since a later mark can't take it out of the file.
+  closing line says so. Mark a secret when you save, since a later mark can't take it out of the
+  file.
 - A record has no checksum, so one that was edited is believed if it's still well formed.
 - A step may be pinned though it was an adoption. After `setsid job &`, once the shell exits, the
   job looks just like a service, and is reported as a child of init.
@@ -132,9 +134,19 @@ noticed (see NOTES.md).
   variables or cut short in a process's name, the pieces without a name in a damaged environment,
   what else is hidden when one is damaged or unreadable, masking a value before it's escaped, split
   or shortened, and the closing line that names unreadable ancestors.
+- **Records.** A record holds no value that a marked variable has in an environment that was read,
+  plain or percent-encoded. That's checked on every save, which is refused otherwise. A report or an
+  error holds no marked value that a record has, whether the mark was given now or when either side
+  was saved. A variable that either process's record withholds by name is a finding, or else is set
+  aside as not compared, and then the verdict isn't "alike". A record's search is the one that it
+  holds for that variable and path, and nothing is looked up for it. Only tested: what a record
+  withholds, that it's the same whatever the secrets are, that it reads back and gives its process's
+  report, refusing one that's cut short, changed ancestors, comparing folders across boots, and the
+  closing lines.
 - **Blame.** A process is named as the place where a difference appears only beside its own parent,
-  and only if both could be read and they really differ. Only tested: choosing where a trace starts,
-  that each such step below there is reported, and the wording.
+  and only if both could be read and they really differ. A withheld variable differs only from an
+  unset or empty one. Only tested: choosing where a trace starts, that each such step below there is
+  reported, and the wording.
 - **Search paths.** Two paths with no empty value are reported exactly when their first or their
   last values differ, after being split at colons and losing their later duplicates. Dropping those
   never changes the folder in which a search ends. If a side's two values still differ, the search
@@ -148,11 +160,11 @@ noticed (see NOTES.md).
   read, and the caveats have a line for each part that wasn't, on either side. A search counts as
   selecting the same only if no look at the disk failed on either side, and each name that was found
   is the same file in the same folder. Only tested: finding the names, noticing entries that a
-  program would expand, choosing which paths to search for a finding, the exit code, and putting
-  all of this into the printed report.
-- **Control codes.** The report is UTF-8, with no control character but the newline. The last step
-  before printing checks that on every run, and drops any that's left. That a process's control
-  codes, newlines and direction marks are spelled out before then is only tested.
+  program would expand, choosing which paths to search for a finding, that a search across boots is
+  in doubt, the exit code, and putting all of this into the printed report.
+- **Control codes.** A report or a record is UTF-8, with no control character but the newline. The
+  last step before printing checks that on every run, and drops any that's left in a report. That a
+  process's control codes, newlines and direction marks are spelled out before then is only tested.
 - **Looking changes nothing.** It writes no file, runs no program and sends no signal.
 
 The proofs don't rule out a panic or an endless loop. Tests run on a simulated machine and on real
