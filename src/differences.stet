@@ -89,6 +89,8 @@ pub fn between(working: Launch, failing: Launch, path_names: [Text]) -> List<Dif
       and found.working != found.failing
   }
 
+  claim every found in result { differs(working, failing, found.subject) }
+
   // A search path isn't also reported as a plain variable.
   claim every found in result { is_compared(found.subject, path_names) }
 

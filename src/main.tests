@@ -4,6 +4,7 @@ import tasks
 import time
 import server/scenarios { CommandResult, main_host, run_command, start_command }
 import ./fake_proc { Process }
+import ./records { Record }
 
 const working = Process { pid: 20, parent: 2 }
 const failing = Process { pid: 30, parent: 3 }
@@ -1455,6 +1456,15 @@ test "a file that's missing, cut short or not a record is refused, and isn't quo
     }
 
     expect run_command("20 20x") == refusal("can't read 20x: no such file or folder")
+  })
+}
+
+test "any two well-formed records can be compared" (good: Record, bad: Record) with scenarios {
+  with_processes([], () => {
+    scenarios.write_file("good", good.text())
+    scenarios.write_file("bad", bad.text())
+    result = run_command("good bad --all")
+    expect result.exit_code is 0 | 1 | 3 and result.stderr == ""
   })
 }
 

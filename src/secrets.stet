@@ -140,7 +140,13 @@ fn must_mask(marks: [Text], name: Str, value: Str) -> Bool {
   is_marked(marks, name) or (value.size >= shortest_guessed_secret and looks_secret(name))
 }
 
-pub fn is_marked(marks: [Text], name: Str) -> Bool { marks.any(mark => fits(mark, name)) }
+pub fn is_marked(marks: [Text], name: Str) -> Bool {
+  claim every mark in marks {
+    if not mark.upper_ascii().has('*') and mark.upper_ascii() == name.upper_ascii() { result }
+  }
+
+  marks.any(mark => fits(mark, name))
+}
 
 fn fits(mark: Str, name: Str) -> Bool {
   // A plain name marks that variable, whatever the case of either.
