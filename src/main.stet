@@ -143,6 +143,9 @@ fn compare(working_operand: cli.File, failing_operand: cli.File, options: Option
 
   both: List<Side> = [working, failing]
   style = display_for(options, both)
+
+  // Each side's values are masked under the command line's marks, and under either record's.
+  prove identical(both[0], working) and identical(both[1], failing)
   proof secrets.masking_keeps_secrets(style.secrets, options.secret, working.ancestry)
   proof secrets.masking_keeps_secrets(style.secrets, options.secret, failing.ancestry)
   proof secrets.masking_keeps_secrets(style.secrets, working.marks(), working.ancestry)

@@ -90,6 +90,7 @@ fn spellings_to_mask(marks: [Text], name: Str, value: Str) -> List<List<u8>> {
 
 // Each value that a marked variable has in these launches is among the secrets.
 pub spec fn Secrets.cover(self, marks: [Text], launches: [Launch]) -> Bool {
+  opaque
   every each in launches { has_marked(@values, marks, each) }
 }
 
