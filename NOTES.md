@@ -21,6 +21,9 @@ None.
     order, origins and exit code as its process.
 11. A record is never called alike, and no step is pinned, on the strength of something withheld,
     unread or cut off.
+12. Run in bash, a `try:` command sets exactly what the failing side has, and no part of a value is
+    run as a command.
+13. `--try` only adds `try:` lines. The rest of the report and the exit code stay as they are.
 
 ## Other rules
 - A variable is marked secret by `--secret NAME`. One whose name only looks secret is hidden too.
@@ -108,3 +111,13 @@ None.
 - Across machines or boots, two working folders that both have no path aren't compared.
 - A record is taken to be from another boot if either side's boot ID couldn't be read. Two working
   folders that have the same path but seem to be separate then aren't compared.
+
+### Commands to try
+- Rules 1 and 7 outrank `--try`, and a command is never masked or escaped. So there's no line if any
+  of it would be masked, or if it has a control code, a direction mark or bytes that aren't UTF-8.
+- A secret that the failing side lacks or has empty still gets its line, as the report says as much.
+- A search path's first and last values have to be spelled alike, duplicates and all.
+- A variable that bash keeps for itself is neither exported nor unset, whatever its value.
+- A `cd` is given only if its path leads to the failing side's folder now, even for a record. From
+  another boot, any folder at that path will do.
+- If a secret of several lines would be masked differently once the lines are in, none is added.
