@@ -36,6 +36,11 @@ pub fn Display.would_mask(self, text: Str) -> Bool {
   @secrets.are_in(bytes) or (escaped.bytes != bytes and @secrets.are_in(escaped))
 }
 
+// Returns whether the text is one line that needs neither masks nor escapes.
+pub fn Display.can_show_as_is(self, text: Str) -> Bool {
+  not text.has('\n') and is_printable(text) and not @secrets.are_in(text)
+}
+
 pub fn Display.would_mask_process_name(self, name: Str) -> Bool {
   @would_mask(name) or @process_name(name) != as_word(escape(system.raw_name_bytes(name)))
 }

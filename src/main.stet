@@ -12,6 +12,7 @@ import ./saving
 import ./search_paths
 import ./secrets { Secrets }
 import ./sides { Side, Unavailable }
+import ./trials
 
 const trouble = 2
 const partly_read = 3
@@ -27,6 +28,7 @@ data Options {
   secret: List<Text>,       // never show this variable's value; * matches any text
   search_path: List<Text>,  // treat this variable as a search path too
   all: Bool,                // leave nothing out, and shorten nothing
+  with_commands: Bool,      // end each finding with a bash command that tries it
 }
   where if save is none { failing is not none } else { working is none },
     "give WORKING and FAILING, or else --save PID",
@@ -44,7 +46,8 @@ Options is cli.Cli {
   save as "--save PID",
   secret as "-s --secret NAME",
   search_path as "-p --search-path NAME",
-  all as "-a --all"
+  all as "-a --all",
+  with_commands as "--try"
 }
 
 // What's printed holds no value that a variable marked on the command line has, in either process
@@ -165,7 +168,8 @@ fn compare(working_operand: cli.File, failing_operand: cli.File, options: Option
     search_paths.well_known + options.search_path + both.flat_map(side => side.path_names())
   found = account.investigate(working.against(failing), failing.against(working), path_names)
   exit_code = found.verdict().exit_code
-  report = Report { account: found, display: style, working, failing }
+  commands = if options.with_commands { trials.commands(found) } else { Map() }
+  report = Report { account: found, display: style, working, failing, commands }
   print(style, style.finish(report.text()), exit_code)
 }
 

@@ -1,6 +1,7 @@
 // Puts an account into words. All text from a process goes through a Display.
 import time
 import ./account { Account, Finding }
+import ./bash { Command }
 import ./differences { Difference, Subject, Unread, Value, only_in }
 import ./display { Display }
 import ./launch { Ends, Folder, Launch }
@@ -9,7 +10,15 @@ import ./secrets
 import ./selections { Choice }
 import ./sides { Side }
 
-pub data Report { account: Account, display: Display, working: Side, failing: Side }
+const try_label = "   try: "
+
+pub data Report {
+  account: Account,
+  display: Display,
+  working: Side,
+  failing: Side,
+  commands: Map<Subject, Command>,  // to end the findings with, where they can be shown
+}
 
 pub fn Report.text(self) -> Text {
   var paragraphs: List<List<Text>> = [@heading()]
@@ -146,7 +155,22 @@ fn Report.finding(self, number: Int, finding: Finding) -> List<Text> {
   details = @values(finding.difference) + @selection(finding) + @origin(finding)
   var lines: List<Text> = ["{number}. {@headline(finding.difference)}{@consequence(finding)}"]
   for detail in details { lines.push("   {detail}") }
+  if @try_line(finding.difference.subject) is some(line) { lines.push(line) }
   lines
+}
+
+// A command that was masked or escaped would set something else, so it's shown whole or not at all.
+fn Report.try_line(self, subject: Subject) -> Text? {
+  command = try @commands.get(subject)
+  if subject is :variable(name) | :search_path(name) and @spells_secret(name) { return none }
+
+  // Quoting can disguise a secret that has an apostrophe, and can also spell one.
+  if command is :export(_, value) | :cd(value) and value != "" {
+    if @is_withheld(subject) or @display.would_mask(value) { return none }
+  }
+
+  line = "{try_label}{command.text()}"
+  if @display.can_show_as_is(line) { line } else { none }
 }
 
 fn Report.headline(self, difference: Difference) -> Text {
