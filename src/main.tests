@@ -1463,7 +1463,7 @@ test "any two well-formed records can be compared" (good: Record, bad: Record) w
   with_processes([], () => {
     scenarios.write_file("good", good.text())
     scenarios.write_file("bad", bad.text())
-    result = run_command("good bad --all")
+    result = run_command("good bad --all {each("", "--try")}")
     expect result.exit_code is 0 | 1 | 3 and result.stderr == ""
   })
 }
@@ -1846,9 +1846,20 @@ test "a command keeps a path's duplicates, and is never shortened" with scenario
   })
 }
 
-test "the mask has a command, but arguments and limits don't" with scenarios {
-  bad = Process { ..sibling, arguments: ["job", "61"], umask: "0077", open_files: "64 4096" }
-  with_processes([working, bad], () => { expect commands_of("20 30") == ["umask 0077"] })
+test "the folder and the mask have commands, but arguments and limits don't" with scenarios {
+  bad = Process {
+    ..sibling,
+    arguments: ["job", "61"],
+    folder: "/t/my dir",
+    umask: "0077",
+    open_files: "64 4096",
+  }
+
+  with_processes([Process { ..working, folder: "/t/a" }, bad], () => {
+    expect commands_of("20 30") == ["cd '/t/my dir'", "umask 0077"]
+    expect_lines("4. The file creation mask differs", "--try")
+    expect_same_as_running("--try")
+  })
 }
 
 test "a variable has a command just if the failing side's first and last values are one" (
@@ -1954,5 +1965,46 @@ test "what a record withholds is never exported, but may be unset" with scenario
     save_as("bad", "30 -s PIN")
     expect commands_of("20 bad").is_empty()
     expect commands_of("bad 20") == ["unset PIN", "unset URL"]
+  })
+}
+
+test "there's no cd to a folder that's masked, escaped or hidden" with scenarios {
+  (folder, denied) = each(("/zq7'xk", "/none"), ("/a\nb", "/none"), ("/srv", "/proc/20/environ"))
+  runner = Process { ..launchers[2], environment: ["PIN=zq7'xk"] }
+  with_processes([runner, working, Process { ..failing, folder }], () => {
+    deny(denied)
+    expect_lines("1. The working folder differs", "-s PIN")
+    expect commands_of("20 30 -s PIN").is_empty()
+  })
+}
+
+test "there's no cd to a path that has ceased to lead to the folder" with scenarios {
+  with_processes([working, in_t(sibling, "")], () => {
+    save_as("bad", "30")
+    expect commands_of("20 bad").has("cd '/t/a'")
+    io.rename("/t", "/old")
+    if each(true, false) { io.make_folders("/t/a") }
+    expect commands_of("20 bad") == ["export PATH=''"]
+  })
+}
+
+test "a folder from another boot is entered by its path, if there's one there" with scenarios {
+  with_processes([working, Process { ..sibling, folder: "/t/a" }], () => {
+    save_and_reboot()
+    expect commands_of("20 bad") == ["cd '/t/a'"]
+    io.remove_tree("/t/a")
+    if each(true, false) { fake_proc.install("/t/a") }
+    expect commands_of("20 bad").is_empty()
+  })
+}
+
+test "there's no command for a record's folder without a full path, or its impossible mask"
+    with scenarios {
+  with_processes([working, Process { ..sibling, folder: "/t/a", umask: "1000" }], () => {
+    path = each("", `"path": ".",`, `"path": "/t/a\u0000",`)
+    record = save_as("bad", "30").replace(`"path": "/t/a",`, path)
+    scenarios.write_file("bad", record.replace("this-boot", "next-boot"))
+    expect_report("20 bad", "2. The file creation mask differs")
+    expect commands_of("20 bad").is_empty()
   })
 }

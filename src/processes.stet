@@ -31,6 +31,16 @@ pub fn read_boot_id() -> Text? {
   if id.is_blank() { none } else { id.trim() }
 }
 
+// Returns the folder's path if that leads to it now. It may not if the folder is in a container, or
+// has been removed or replaced since it was saved. A folder without an ID is just its path.
+pub fn path_to(folder: Folder) -> Text? {
+  path = try folder.path
+  if not path.starts_with("/") { return none }
+  found = try (file_details.metadata(system.any_path(path), follow: true) catch _ { return none })
+  is_same = folder.id is none or folder.id == launch.file_id(found.device, found.inode)
+  if found.kind is :folder and is_same { path } else { none }
+}
+
 fn climb(id: Int) -> Ancestry {
   pid = parsed(read_file(id, "status"), status => proc_files.parse_pid(status))
   var child = take_snapshot(if pid is :known(found) { found } else { id })

@@ -3,6 +3,7 @@ import ./account { Account }
 import ./bash { Command, Mask }
 import ./differences { Subject }
 import ./launch { Launch }
+import ./processes
 
 pub fn commands(found: Account) -> Map<Subject, Command> {
   var all = Map<Subject, Command>()
@@ -19,8 +20,13 @@ pub fn commands(found: Account) -> Map<Subject, Command> {
 fn command_for(subject: Subject, failing: Launch) -> Command? {
   match subject {
     :variable(name) | :search_path(name) => for_variable(name, failing)
+    :folder => if failing.folder is :known(folder) {
+      :cd(try processes.path_to(folder))
+    } else {
+      none
+    }
     :umask => if failing.umask is :known(mask) { :umask(try Mask.of(mask)) } else { none }
-    :folder | :arguments | :limit(_) => none
+    :arguments | :limit(_) => none
   }
 }
 
