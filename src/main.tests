@@ -2008,3 +2008,18 @@ test "there's no command for a record's folder without a full path, or its impos
     expect commands_of("20 bad").is_empty()
   })
 }
+
+test "a secret of several lines can't change a command, or the report around one" with scenarios {
+  // These run out of a command, into one, and across the place where one would go.
+  secret = each("1'\n\n2.", "2)\n   try", "2)\n\n2.")
+  with_environments(["PIN={secret}"], ["PIN={secret}", "A=1", "B=2"], () => {
+    expect commands_of("20 30 -s PIN").is_empty()
+  })
+}
+
+test "other secrets of several lines leave the commands in" with scenarios {
+  pin = "PIN=BEGIN\nzq7xk9\nEND\n"
+  with_environments([pin], [pin, "A=1", "B=zq7xk9"], () => {
+    expect commands_of("20 30 -s PIN") == ["export A='1'"]
+  })
+}

@@ -21,6 +21,28 @@ pub data Report {
 }
 
 pub fn Report.text(self) -> Text {
+  text = @draft()
+  if @commands.is_empty() or not @display.secrets.values.any(value => value.has('\n')) {
+    return text
+  }
+
+  // A secret of several lines may be spelled across the edge of a try line, or across the place
+  // where one goes. The last masking would then change a command, or what's around it.
+  (tries, rest) = take_out_tries(text)
+  if take_out_tries(@finished(text)) == (tries, @finished(rest)) { text } else { rest }
+}
+
+fn Report.finished(self, text: Str) -> Text {
+  @display.finish(text).into_text() else panic("a finished report is UTF-8")
+}
+
+fn take_out_tries(text: Str) -> (List<Text>, Text) {
+  lines = text.split('\n').map(line => "{line}")
+  rest = lines.filter(line => not line.starts_with(try_label))
+  (lines.filter(line => line.starts_with(try_label)), rest.join("\n"))
+}
+
+fn Report.draft(self) -> Text {
   var paragraphs: List<List<Text>> = [@heading()]
   match @account.verdict() {
     :alike => paragraphs.push(["No meaningful differences."])
