@@ -7,7 +7,7 @@ a ranked account of where in the two ancestries each difference came in. It's fo
 
     stet build && cp tmp/main whymine
 
-    whymine [--secret NAME]... [--search-path NAME]... [--all] WORKING FAILING
+    whymine [--secret NAME]... [--search-path NAME]... [--all] [--try] WORKING FAILING
     whymine [--secret NAME]... [--search-path NAME]... --save PID
 
 - WORKING and FAILING are each a process ID, or the file of a record that `--save` printed. A word
@@ -17,6 +17,7 @@ a ranked account of where in the two ancestries each difference came in. It's fo
   refused, unless it has a `*` and no comma, or either process's own environment is unreadable.
 - `--search-path` treats another variable as a list of folders, like PATH or PYTHONPATH.
 - `--all` also explains session noise such as SHLVL, and shortens nothing.
+- `--try` ends each finding with a bash command that gives your shell what the failing side has.
 
 It exits with 0 if there's no meaningful difference, 1 if there is, 2 if it couldn't run, and 3 if
 it found none but couldn't read everything. Reading another user's process takes root.
@@ -55,6 +56,36 @@ the process itself.
 
 If a variable is given more than once, getenv finds its first value and a shell uses its last. So
 both are compared, and where they differ they're shown as `"1", then "3"`.
+
+## Try each difference
+
+To find the guilty one, paste each `try:` command into bash in turn, and run your command again.
+With `--try`, the first finding above is:
+
+    1. The file creation mask differs
+       working: 0022
+       failing: 0077
+       first appears on the failing side in sh (pid 502), a child of bash (pid 500)
+       try: umask 0077
+
+The others are `export NAME='value'`, `unset NAME` and `cd '/the/path'`. A command is never
+shortened, and a search path keeps its duplicates. Either side may be a record, and `--try` makes no
+difference to saving. A finding has no line if it's about:
+
+- the arguments, a limit or session noise
+- a variable whose first and last values differ on the failing side
+- a name that bash can't set, such as `a.b`, or that it keeps for itself, such as UID or RANDOM
+- a value that bash would run part of: BASH_ENV, ENV, MAILPATH or a prompt such as PS4, if it has a
+  `$`, a backquote or a backslash
+- a folder that was removed, or that its path doesn't lead to now, as may happen with a container or
+  an old record
+- a value or a folder that's hidden or withheld, or a command of which any part would be masked. A
+  secret that the failing side lacks still gets its `unset`, and an empty one its `export`
+- a value or a path that has a control code such as a newline or a tab, a direction mark, or bytes
+  that aren't UTF-8
+
+Once it's set, a variable such as LD_PRELOAD acts on whatever you run, as it does on the failing
+side. So read a command before you paste it.
 
 ## Save a launch, and compare it later
 

@@ -42,6 +42,15 @@ grep -q 'PATH differs, and selects the same programs' out
 grep -qF 'failing: "db://***@host"' out
 if grep -q zq7 out; then exit 1; fi
 
+# Each variable but the secrets and their copy has a command, and nothing else changes.
+code=0
+"$PROGRAM" "$(cut -d ' ' -f 1 good.pids)" "$(cut -d ' ' -f 1 bad.pids)" --all --secret 'PIN_*' --try \
+  > tried || code=$?
+[ "$code" = 1 ]
+grep -v '^   try: ' tried | cmp - out
+grep -E '^(V|PATH=)' bad.env | sort > wanted
+sed -n 's/^   try: export //p' tried | tr -d "'" | sort | cmp - wanted
+
 # Records of both give the same report, apart from what they withhold.
 for side in good bad; do
   "$PROGRAM" --save "$(cut -d ' ' -f 1 $side.pids)" --secret 'PIN_*' > $side.launch
