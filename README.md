@@ -193,6 +193,14 @@ noticed (see NOTES.md).
   is the same file in the same folder. Only tested: finding the names, noticing entries that a
   program would expand, choosing which paths to search for a finding, that a search across boots is
   in doubt, the exit code, and putting all of this into the printed report.
+- **Commands to try.** The command that's chosen for a finding has the failing side's own path or
+  mask, or the value that's both its variable's first and last. It unsets only a variable that the
+  side is known to lack. A name has only letters, digits and underscores. By a model of bash's
+  quoting, a quoted value or path is one word, with nothing to expand, that comes to just that text.
+  No line gives a value that its finding hides, or one that holds a secret before it's quoted. Only
+  tested: that a finding gets a line when it should, putting the line together, which variables bash
+  keeps for itself or expands, that a path still leads to its folder, that a real bash does as the
+  model says, and that `--try` changes nothing else.
 - **Control codes.** A report or a record is UTF-8, with no control character but the newline. The
   last step before printing checks that on every run, and drops any that's left in a report. That a
   process's control codes, newlines and direction marks are spelled out before then is only tested.

@@ -38,6 +38,10 @@ pub fn Display.would_mask(self, text: Str) -> Bool {
 
 // Returns whether the text is one line that needs neither masks nor escapes.
 pub fn Display.can_show_as_is(self, text: Str) -> Bool {
+  claim if result {
+    has_no_control_codes(text) and secrets.is_free_of(text, @secrets.values)
+  }
+
   not text.has('\n') and is_printable(text) and not @secrets.are_in(text)
 }
 

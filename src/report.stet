@@ -1,4 +1,5 @@
 // Puts an account into words. All text from a process goes through a Display.
+import system
 import time
 import ./account { Account, Finding }
 import ./bash { Command }
@@ -183,6 +184,17 @@ fn Report.finding(self, number: Int, finding: Finding) -> List<Text> {
 
 // A command that was masked or escaped would set something else, so it's shown whole or not at all.
 fn Report.try_line(self, subject: Subject) -> Text? {
+  // A value that the finding hides isn't given away by its command.
+  claim if @commands.get(subject) is some(:export(_, value) | :cd(value))
+      and @is_withheld(subject) {
+    result is none or value == ""
+  }
+
+  // Nor is a secret, even one that the quoting would disguise.
+  claim if result is not none and @commands.get(subject) is some(:export(_, value) | :cd(value)) {
+    value == "" or secrets.is_free_of(system.raw_name_bytes(value), @display.secrets.values)
+  }
+
   command = try @commands.get(subject)
   if subject is :variable(name) | :search_path(name) and @spells_secret(name) { return none }
 
