@@ -113,11 +113,8 @@ None.
   folders that have the same path but seem to be separate then aren't compared.
 
 ### Commands to try
-- Rules 1 and 7 outrank `--try`, and a command is never masked or escaped. So there's no line if any
-  of it would be masked, or if it has a control code, a direction mark or bytes that aren't UTF-8.
-- A secret that the failing side lacks or has empty still gets its line, as the report says as much.
+- Rules 1 and 7 outrank `--try`. A masked or escaped command would break rule 12, so it's left out.
 - A search path's first and last values have to be spelled alike, duplicates and all.
 - A variable that bash keeps for itself is neither exported nor unset, whatever its value.
-- A `cd` is given only if its path leads to the failing side's folder now, even for a record. From
-  another boot, any folder at that path will do.
-- If a secret of several lines would be masked differently once the lines are in, none is added.
+- A folder's path is checked when comparing, even for a record. If the record is from another boot,
+  any folder at that path will do.

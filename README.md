@@ -84,6 +84,8 @@ difference to saving. A finding has no line if it's about:
 - a value or a path that has a control code such as a newline or a tab, a direction mark, or bytes
   that aren't UTF-8
 
+No finding has a line if adding them would change where a secret of several lines is masked.
+
 Once it's set, a variable such as LD_PRELOAD acts on whatever you run, as it does on the failing
 side. So read a command before you paste it.
 
