@@ -153,56 +153,61 @@ your marks as you typed them.
 
 ## What's proved
 
-The proofs start from the launches as they were read. Reading and parsing /proc is only tested, as
-is that each process in an ancestry is the child of the next, and noticing one that was adopted, is
-exiting or has overwritten its environment or arguments. Not every adoption or overwrite can be
-noticed (see NOTES.md).
+The proofs start from the launches as they were read. These steps are only tested, for every rule:
 
-- **Secrets.** The report holds no value that a marked variable has in an environment that was
-  read, whether of either process or of an ancestor, and whether it's plain or percent-encoded. Nor
-  does any error that comes after the command line is accepted. That covers every value of a
-  repeated name, and each `NAME=value` that's left in a damaged environment. A plain name marks its
-  variable, ignoring case. Only tested: marks with `*`, refusing a mark that matches nothing, names
-  that only look secret, that every byte of a copy is masked, copies that were respaced, exported as
-  variables or cut short in a process's name, the pieces without a name in a damaged environment,
-  what else is hidden when one is damaged or unreadable, masking a value before it's escaped, split
-  or shortened, and the closing line that names unreadable ancestors.
-- **Records.** A record holds no value that a marked variable has in an environment that was read,
-  plain or percent-encoded. That's checked on every save, which is refused otherwise. A report or an
-  error holds no marked value that a record has, whether the mark was given now or when either side
-  was saved. A variable that either process's record withholds by name is a finding, or else is set
-  aside as not compared, and then the verdict isn't "alike". A record's search is the one that it
-  holds for that variable and path, and nothing is looked up for it. Only tested: what a record
-  withholds, that it's the same whatever the secrets are, that it reads back and gives its process's
-  report, refusing one that's cut short, changed ancestors, comparing folders across boots, and the
-  closing lines.
+- Reading /proc or a record, and that each process in an ancestry is the child of the next.
+- Noticing a process that was adopted, is exiting, or has overwritten its environment or arguments.
+  That can't always be noticed (see NOTES.md).
+- Handing the two launches to the comparison, whole and the right way round.
+- Turning the results into the report's words and the exit code. The rules on secrets and control
+  codes do hold of the very bytes that are printed.
+
+The rules are:
+
+- **Secrets.** No report or record holds the value of a variable that you marked by its name,
+  ignoring case. Nor does any error after the command line is accepted. That covers plain and
+  percent-encoded copies of each value that was read, from either process or any ancestor, even
+  from a repeated name or a `NAME=value` in a damaged environment. For a record it's checked on
+  every save, which is refused otherwise. A record's own marks protect both sides in the same way.
+  The proof is only about whole, exact copies. So these are only tested:
+  - that no part of a copy is left, and that none shows with backslashes added, as a report or a
+    record would spell a quote or a newline
+  - copies that were respaced, split, shortened, exported as variables or cut off in a name
+  - marks with `*`, names that only look secret, and refusing a mark that matches nothing
+  - what else is hidden when an environment is damaged or unreadable, and the closing warnings
+- **Records.** If both environments were read, a variable that either record withholds by name is a
+  finding, or else is set aside as not compared, and then the launches aren't called alike. A
+  record's search is the one that it holds for that variable and path, and nothing is looked up for
+  it. Only tested: what a record keeps and withholds, including its marks, that it's the same
+  whatever the secrets are, that it gives its process's report, refusing one that's cut short,
+  changed ancestors, and folders from different boots.
 - **Blame.** A process is named as the place where a difference appears only beside its own parent,
   and only if both could be read and they really differ. A withheld variable differs only from an
-  unset or empty one. Only tested: choosing where a trace starts, that each such step below there is
-  reported, and the wording.
-- **Search paths.** Two paths with no empty value are reported exactly when their first or their
-  last values differ, after being split at colons and losing their later duplicates. Dropping those
-  never changes the folder in which a search ends. If a side's two values still differ, the search
-  never counts as selecting the same. Which variables are search paths, and comparing an empty or
-  unset one, are only tested.
-- **Differences.** Whatever was read on both sides and differs is a finding, and nothing else is.
-  A variable differs if its first or its last value does. Picking out those two is only tested.
-  Only findings ranked as noise are listed as noise, and only a plain variable is ranked so. The
-  ranking itself, and that each finding is put into words, are only tested.
-- **What couldn't be read.** The verdict is "alike" only if all five parts of both launches were
-  read, and the caveats have a line for each part that wasn't, on either side. A search counts as
-  selecting the same only if no look at the disk failed on either side, and each name that was found
-  is the same file in the same folder. Only tested: finding the names, noticing entries that a
-  program would expand, choosing which paths to search for a finding, that a search across boots is
-  in doubt, the exit code, and putting all of this into the printed report.
-- **Commands to try.** The command that's chosen for a finding has the failing side's own path or
-  mask, or the value that's both its variable's first and last. It unsets only a variable that the
-  side is known to lack. A name has only letters, digits and underscores. By a model of bash's
-  quoting, a quoted value or path is one word, with nothing to expand, that comes to just that text.
-  No line gives a value that its finding hides, or one that holds a secret before it's quoted. Only
-  tested: that a finding gets a line when it should, putting the line together, which variables bash
-  keeps for itself or expands, that a path still leads to its folder, that a real bash does as the
-  model says, and that `--try` changes nothing else.
+  unset or empty one. Only tested: where a trace starts, and that each later change is reported.
+- **Search paths.** Two paths are a finding exactly when they differ by more than later duplicates,
+  in their first values or in their last. Dropping later duplicates never changes the folder in
+  which a search ends. Only tested: which variables are search paths, and comparing one that's
+  empty or unset.
+- **Selecting the same.** Two searches count as selecting the same only if no look at the disk
+  failed, neither side has two different values, and each name that was found has the same device
+  and inode numbers on both sides, as does its folder. Equal numbers don't prove that a record's
+  file is the same, since a new file may get those of a removed one. That can give a wrong answer
+  today (see REVIEWS.md). Only tested: choosing the paths to search, finding the names, noticing
+  entries that a program would expand, and that a search across boots is in doubt.
+- **Differences.** Whatever was read on both sides and differs is a finding, and nothing else is. A
+  variable differs if its first or its last value does. Only findings ranked as noise are listed as
+  noise, and only a variable that isn't a search path is ranked so. Only tested: picking out the
+  first and last values, and the rest of the ranking.
+- **What couldn't be read.** Two launches are called alike only if the environment, arguments,
+  limits, folder and mask of both were read. A side with an unread part gets a "Not compared" line.
+  That every such part gets its own line is only tested.
+- **Commands to try.** A command has the failing side's own folder or mask, or the value that's both
+  its variable's first and last. It unsets only a variable that the side is known to lack. A name
+  has only letters, digits and underscores. By a model of bash, a quoted value or path is read as
+  just that text, with nothing expanded. No line is given for a value that its finding hides, or
+  that holds a secret. Only tested: that a finding gets a line when it should, putting the line
+  together, which variables bash keeps for itself or expands, that a path still leads to its folder,
+  that a real bash does as the model says, and that `--try` changes nothing else.
 - **Control codes.** A report or a record is UTF-8, with no control character but the newline. The
   last step before printing checks that on every run, and drops any that's left in a report. That a
   process's control codes, newlines and direction marks are spelled out before then is only tested.
