@@ -68,3 +68,90 @@ All on real processes.
   compare with `--all --try`, and 2 to save.
 
 Not tried: another user, a container, a real reboot, and blame on init, which is unreadable here.
+
+## 2027-01-07, a second look, at 7177ed0
+
+The code hasn't changed since the review above, so its bug is still open.
+
+### Bug 1: shortening a value prints a marked secret that `--all` masks
+
+A private key is kept on one line with `\n`, as in a dotenv file, and a job expands it. In bash:
+
+    k='[REDACTED]'
+    SIGNER=$k sleep 60 & good=$!
+    SIGNER=$k PEM=$(printf %b "$k") sleep 60 & sleep 1
+    ./whymine --secret SIGNER $good $!
+
+- **Right answer:** `failing: "***"`, which is what it prints with `--all`. SPEC.md says that a
+  marked value never appears. README.md excuses copies that aren't recognized, but this one is:
+  `--all` masks it, and `--save` withholds it. A shorter report mustn't show more.
+- **What it did:** printed the marked value's first 99 bytes exactly, every time. They hold the whole
+  of this (made-up) key, and nothing warns of it:
+
+      failing: "[REDACTED]\n----...
+
+- **As an argument too.** The `failing:` line has the start of the key, while `only failing:`, two
+  lines down, has `"***"` for the same argument.
+
+### Bug 2: a process that's in the middle of an exec is said to have no variables
+
+It takes a large environment, such as Kubernetes gives a pod in a namespace with many services. This
+script execs over and over, to make the moment easy to hit. In bash:
+
+    for i in $(seq 2000); do export SVC_${i}_PORT=tcp://10.0.0.1:80; done
+    echo 'exec sh again "$@"' > again
+    PIN=other sleep 600 & good=$!
+    PIN=zq7xk sh again zq7xk & bad=$!; sleep 1
+    for i in $(seq 200); do ./whymine --secret PIN $good $bad; done > out 2>&1; kill $good $bad
+    grep -c 'SVC_1_PORT is set only' out; grep zq7xk out
+
+- **Right answer:** no finding about any SVC variable, since both sides have them all throughout, and
+  no `zq7xk`. Or else "the process is starting or exiting", or "kept changing", as some runs do say.
+  NOTES.md's rules 1, 2 and 9 apply.
+- **What it did:** in 24 and 27 of 200 runs, it reported every variable as "set only on the working
+  side", blamed a process for each, and printed `failing: sh again zq7xk`. Nothing said that the
+  failing side was unread. With `--try`, it gave `try: unset SVC_1_PORT`.
+- **A record keeps the mistake.** `--secret 'PIN*' --save $bad` exited with 0 and wrote `zq7xk` in
+  plain text, in 24 of 200 runs.
+- **An ordinary launch does it too.** I saved `env nice nohup sleep 60` within 2 ms of starting it,
+  1,000 times for each size. The record had an empty environment, with exit code 0, 214 times with
+  3,000 variables, 17 times with 1,000, and never with 500, 200 or 50.
+
+### For the owner to decide
+
+README.md or NOTES.md allows each of these. I saw each, and each could hurt a user.
+
+7. **Different scripts are called alike if they set one title.** `node a.js` and `node b.js`, which
+   both set `process.title = "billing-worker"`, get "No meaningful differences" and exit code 0. The
+   title fills the arguments' memory, so there's no padding to notice.
+8. **An unset PATH "selects the same programs" where bash finds others.** Bash without PATH finds a
+   program in /usr/local/bin, and with `PATH=/usr/bin:/bin` it doesn't. That's under "Unlikely
+   causes", though both processes are bash and their command names the program. A line does give the
+   search that was assumed. Should the report say "may select different" here?
+9. **A mask can give a weak secret away.** With `--secret PGPASSWORD` and `PGPASSWORD=postgres`, a
+   URL is shown as `"***://h/a"`. And README.md's own `'AWS_*'`, with `AWS_MAX_ATTEMPTS=3`, gives
+   `python***` and `pid 2***5`, and makes saving fail without saying which variable is the cause.
+10. **The wrong process is blamed, with no hint of doubt, in two more cases.** A parent starts the
+    working job, execs itself with `MODE=x` and starts the failing one: MODE "first appears on the
+    working side", in the job that never had it. And a job that a subreaper adopts within its own
+    session is blamed, as that subreaper's child, for what its lost launcher set.
+11. **A process in a chroot is alike with one outside it,** with exit code 0, though its PATH finds
+    none of the same programs. Should differing root folders at least get a closing line?
+12. **Invisible characters aren't spelled out.** `prod` against `prod` with a byte order mark or a
+    zero-width space shows two values that look the same.
+
+### What else I tried, and found right
+
+All on real processes.
+
+- 600 pairs from 150 random process trees that change variables, folders, masks and limits, including
+  a process against its own ancestor. Each difference was found, and each blamed step really differed
+  from its parent. The report was the same with either side a record, and with both.
+- PATHs through `/proc/thread-self`, `/proc/PID/cwd` and `/dev/fd`, which are put in doubt, and a
+  search inside a chroot, with an absolute link and `..` at its root.
+- A record against its own process after an exec, one with its boot ID changed by hand, one with CRLF
+  line ends, two in one file, and JSON nested a million deep. Control codes on the command line.
+- Two ancestries 800 deep that differ in 200 variables (under a second), 5,000 names that look secret
+  among 10,000 (2 seconds), and a 93 KB secret with plain and percent-encoded copies.
+
+Not tried: another user, a container, a real reboot, and blame on init, as before.
