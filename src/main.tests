@@ -587,6 +587,23 @@ test "a secret that is one of the report's own words is masked too" with scenari
   })
 }
 
+test "a long key that escapes spell again is masked, with or without --all" with scenarios {
+  key =
+    `[REDACTED]`
+  expanded = key.replace(`\n`, "\n")
+  good = Process { ..working, environment: ["SIGNER={key}"] }
+  (bad, line) = each(
+    (Process { ..failing, environment: ["SIGNER={key}", "PEM={expanded}"] }, `   failing: "***"`),
+    (Process { ..good, pid: 30, arguments: ["job", expanded] }, `   failing: job "***"`),
+  )
+
+  with_processes([good, bad], () => {
+    command = "20 30 --secret SIGNER {each("", "--all")}"
+    expect not expect_report(command, line).contains("MC4CAQAw")
+  })
+}
+
 test "control codes are spelled out wherever a process holds them" with scenarios {
   (code, spelled) = each(
     ("\u{1b}[2J", `\x1b[2J`),
