@@ -604,6 +604,67 @@ test "a long key that escapes spell again is masked, with or without --all" with
   })
 }
 
+// What comes between two words. The report escapes, quotes or splits at most of these.
+table Joint | text: Str {
+  dash      | "-"
+  newline   | "\n"
+  quote     | "\""
+  backslash | "\\"
+  escape    | "\u{1b}"
+  space     | " "
+  colon     | ":"
+}
+
+type Joints = List<Joint> where it.size > 0
+
+type Spot = variable | both_values | argument | arguments | path | folder
+
+fn having_text(process: Process, spot: Spot, text: Str) -> Process {
+  match spot {
+    :variable => Process { ..process, environment: ["A={text}"] }
+    :both_values => Process { ..process, environment: ["A={text}", "A={text.replace("k", "q")}"] }
+    :argument => Process { ..process, arguments: ["job", text] }
+    :arguments => Process { ..process, arguments: text.split(' ').map(word => "{word}") }
+    :path => Process { ..process, environment: ["PATH=/{text}"] }
+    :folder => Process { ..process, folder: "/{text}" }
+  }
+}
+
+// The failing side has 40 words, and the working side has the first few of them. The secret is a
+// stretch of some line of the full report, so it may take in escapes and the report's own words.
+fn expect_no_more_shown(spot: Spot, joints: Joints, shared: Size, start: Size, size: Size) {
+  words = List.filled_by(40, at => "k{at.zero_pad(2)}")
+  joined = List.filled_by(40, at => "{words[at]}{joints[at % joints.size].text}")
+  good = having_text(working, spot, joined.first_items(shared).join("") + "end")
+  with_processes([good, having_text(failing, spot, joined.join(""))], () => {
+    for line in run_command("20 30 --all").stdout.lines().filter(line => line.contains("k39")) {
+      secret = line[start % line.size..].first_bytes(size)
+      fake_proc.write("/proc/3/environ", "PIN={secret}\0")
+      brief = run_command("20 30 -s PIN").stdout.lines().map(each => "{each}")
+      full = run_command("20 30 -s PIN --all").stdout.lines().map(each => "{each}")
+      expect brief.size == full.size
+      for at, shown in brief {
+        expect words.filter(word => shown.contains(word) and not full[at].contains(word)) == []
+      }
+    }
+  })
+}
+
+test "a short report shows no word that the full one masks" (
+  spot: Spot,
+  joints: Joints,
+  shared: u8,
+  start: u8,
+  size: u8,
+) with scenarios {
+  expect_no_more_shown(spot, joints, Int(shared) % 40, Int(start), Int(size))
+}
+
+test "nor does it for a secret that begins in a label, or runs along a list" with scenarios {
+  joint = each(Joint.newline, :space, :colon)
+  expect_no_more_shown(each(Spot.all), [joint], each(0, 30), each(5, 40), 150)
+}
+
 test "control codes are spelled out wherever a process holds them" with scenarios {
   (code, spelled) = each(
     ("\u{1b}[2J", `\x1b[2J`),
