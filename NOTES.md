@@ -24,6 +24,7 @@ None.
 12. Run in bash, a `try:` command sets exactly what the failing side has, and no part of a value is
     run as a command.
 13. `--try` only adds `try:` lines. The rest of the report and the exit code stay as they are.
+14. A shorter report never shows more of a secret than the full one.
 
 ## Other rules
 - A variable is marked secret by `--secret NAME`. One whose name only looks secret is hidden too.
@@ -38,6 +39,8 @@ None.
   its lines that has 6 bytes or more is masked by itself too.
 - Wherever a plain copy is masked, so is one with any of its bytes as `%` and two hex digits, in
   either case, or a space as `+`.
+- A value is masked as `--all` would mask it, and only then shortened. A line isn't shortened at all
+  if a secret runs past the edge of its value, or past the place where its list would stop.
 - Linux cuts a process's name at 15 bytes. If its last 4 bytes or more begin a copy of a secret,
   they're masked.
 - A variable whose `NAME=value` spells a word of a secret, as after `export $DOTENV`, has both its

@@ -1,5 +1,5 @@
-// Makes text that came from a process fit to show. Secrets are masked first, since one that had
-// been escaped or shortened would no longer be recognized.
+// Makes text that came from a process fit to show. Secrets are masked before it's escaped, and
+// again before it's shortened, since either step could leave one that's no longer recognized.
 import system
 import ./secrets { Secrets }
 
@@ -7,6 +7,7 @@ const max_value_bytes = 100
 const context_bytes = 20
 const max_items = 8
 const max_name_bytes = 15  // where Linux cuts a process's name
+const between_values = ", then "
 
 // Unless `shows_all` is set, long values and lists are shortened.
 pub data Display { secrets: Secrets, shows_all: Bool }
@@ -57,14 +58,49 @@ pub fn Display.first_few<T>(self, items: [T], show: fn(T) -> Text) -> List<Text>
   shown
 }
 
-pub fn Display.list(self, items: [Text]) -> Text {
-  @first_few(items, item => @word(item)).join(", ")
+pub fn Display.list(self, label: Str, items: [Text]) -> Text {
+  @series(label, items, ", ", item => @word(item))
 }
 
-// Shortens `shown`, which is already fit to show, to the part where it begins to differ from
-// `other`.
-pub fn Display.excerpt(self, shown: Str, other: Str) -> Text {
-  if @shows_all or shown.size <= max_value_bytes { return shown }
+// Puts the first few items on one line, or all of them if stopping there would cut a secret.
+pub fn Display.series<T>(
+  self,
+  label: Str,
+  items: [T],
+  separator: Str,
+  show: fn(T) -> Text,
+) -> Text {
+  brief = label + @first_few(items, show).join(separator)
+  if @shows_all or items.size <= max_items { return brief }
+  if not @secrets.values.any(value => value.contains(separator)) { return brief }
+
+  kept = label + items[..max_items].map(show).join(separator)
+  rest = separator + items[max_items..].map(show).join(separator)
+  if @finished(kept + rest) == @finished(kept) + @finished(rest) { brief } else { kept + rest }
+}
+
+// Puts a side's values, which are already fit to show, on one line. Each is shortened to where it
+// differs from the other side's, or else from its own.
+pub fn Display.excerpts(self, label: Str, own: [Text], others: [Text]) -> Text {
+  whole = label + own.join(between_values)
+  if @shows_all or own.all(value => value.size <= max_value_bytes) { return whole }
+
+  // A secret that runs past the edge of a value is recognized only in the whole line.
+  masked = own.map(value => @finished(value))
+  if @finished(whole) != @finished(label) + masked.join(@finished(between_values)) { return whole }
+
+  masked_others = others.map(value => @finished(value))
+  parts = List.filled_by(masked.size, at => {
+    rivals = (if at == 0 { copy masked_others } else { masked_others.reversed() }) + masked[..]
+    excerpt(masked[at], rivals.first_where(rival => rival != masked[at]) else masked[at])
+  })
+
+  label + parts.join(between_values)
+}
+
+// Shortens `shown` to the part where it begins to differ from `other`.
+fn excerpt(shown: Str, other: Str) -> Text {
+  if shown.size <= max_value_bytes { return shown }
   shared_size = shown.bytes.common_prefix(other.bytes).size
   rest = shown.last_bytes(max(shown.size - shared_size + context_bytes, max_value_bytes))
   part = rest.first_bytes(max_value_bytes)
@@ -85,6 +121,10 @@ pub fn Display.finish(self, text: Str) -> List<u8> {
   var shown = @secrets.mask(text)
   while not is_printable(shown) { shown = @secrets.mask(printable_part(shown)) }
   shown
+}
+
+pub fn Display.finished(self, text: Str) -> Text {
+  @finish(text).into_text() else panic("a finished text is UTF-8")
 }
 
 // The bytes are UTF-8, and hold none of Unicode's control characters but the newline.

@@ -38,15 +38,28 @@ test "finishing ends, whatever it has to take out" (values: List<List<Piece>>, t
 
 test "a long value is cut down to where it differs" {
   (before, after) = ("a".repeat(200), "z".repeat(200))
-  expect brief().excerpt("{before}1{after}", "{before}2{after}")
+  expect excerpt("{before}1{after}", "{before}2{after}")
     == "...{"a".repeat(20)}1{"z".repeat(79)}..."
-  expect brief().excerpt("{before}1", "{before}2") == "...{"a".repeat(99)}1"
-  expect brief().excerpt(before, "b") == "{"a".repeat(100)}..."
-  expect Display { ..brief(), shows_all: true }.excerpt(before, "b") == before
+  expect excerpt("{before}1", "{before}2") == "...{"a".repeat(99)}1"
+  expect excerpt(before, "b") == "{"a".repeat(100)}..."
+  expect Display { ..brief(), shows_all: true }.excerpts("", [before], ["b"]) == before
+}
+
+test "a long value is still cut down once a secret that its escapes spell is masked" {
+  long = "z".repeat(200)
+  display = brief(`a\n` + long)
+  expect display.excerpts("a: ", [display.quoted("a\n{long}{long}")], ["b"])
+    == "a: \"***{long[..96]}..."
 }
 
 test "a long list says how much is left out" {
   items = List.filled_by(10, i => "{i}")
-  expect brief().list(items) == "0, 1, 2, 3, 4, 5, 6, 7, and 2 more"
-  expect Display { ..brief(), shows_all: true }.list(items) == items.join(", ")
+  expect brief().list("", items) == "0, 1, 2, 3, 4, 5, 6, 7, and 2 more"
+  expect Display { ..brief(), shows_all: true }.list("", items) == items.join(", ")
+}
+
+test "a long list is left whole just if its cut would fall inside a secret" {
+  items = List.filled_by(10, i => "{i}")
+  expect brief("6, 7, 8").list("", items) == items.join(", ")
+  expect brief(each("6, 7", "8, 9")).list("", items).ends_with("7, and 2 more")
 }

@@ -30,11 +30,8 @@ pub fn Report.text(self) -> Text {
   // A secret of several lines may be spelled across the edge of a try line, or across the place
   // where one goes. The last masking would then change a command, or what's around it.
   (tries, rest) = take_out_tries(text)
-  if take_out_tries(@finished(text)) == (tries, @finished(rest)) { text } else { rest }
-}
-
-fn Report.finished(self, text: Str) -> Text {
-  @display.finish(text).into_text() else panic("a finished report is UTF-8")
+  is_unchanged = take_out_tries(@display.finished(text)) == (tries, @display.finished(rest))
+  if is_unchanged { text } else { rest }
 }
 
 fn take_out_tries(text: Str) -> (List<Text>, Text) {
@@ -69,8 +66,8 @@ fn Report.draft(self) -> Text {
 
 fn Report.heading(self) -> List<Text> {
   var lines: List<Text> = [
-    "Working: {@ancestry(@account.working)}",
-    "Failing: {@ancestry(@account.failing)}",
+    @ancestry("Working: ", @account.working),
+    @ancestry("Failing: ", @account.failing),
     if @account.are_related {
       "Their ancestries meet at {@process(@account.working[@account.working.size - 1])}."
     } else {
@@ -93,8 +90,8 @@ fn when_saved(title: Str, side: Side) -> List<Text> {
   ["{title} was saved at {time.date(saving.time)} {digits.join(":")} UTC."]
 }
 
-fn Report.ancestry(self, launches: [Launch]) -> Text {
-  @display.first_few(launches, each => @process(each)).join(" < ")
+fn Report.ancestry(self, label: Str, launches: [Launch]) -> Text {
+  @display.series(label, launches, " < ", each => @process(each))
 }
 
 fn Report.process(self, process: Launch) -> Text {
@@ -294,23 +291,17 @@ fn Report.values(self, difference: Difference) -> List<Text> {
 
   good = @value(difference.subject, difference.working)
   bad = @value(difference.subject, difference.failing)
-  both: List<Text> = ["working: {@excerpts(good, bad)}", "failing: {@excerpts(bad, good)}"]
+  both: List<Text> = [
+    @display.excerpts("working: ", good, bad),
+    @display.excerpts("failing: ", bad, good),
+  ]
+
   both + match (difference.working, difference.failing) {
     (:entries(first), :entries(second)) => @path_changes(first, second)
     (:words(first), :words(second)) => @list_changes(first, second)
     (:folder(first), :folder(second)) if first.path == second.path => ["they are separate folders"]
     else => []
   }
-}
-
-// Shortens each of a side's values to where it differs from the other side's, or else from its own.
-fn Report.excerpts(self, own: [Text], others: [Text]) -> Text {
-  List
-    .filled_by(own.size, at => {
-      rivals = (if at == 0 { copy others } else { others.reversed() }) + own
-      @display.excerpt(own[at], rivals.first_where(rival => rival != own[at]) else own[at])
-    })
-    .join(", then ")
 }
 
 fn withheld(value: Value) -> Str {
@@ -353,26 +344,27 @@ fn Report.folder(self, folder: Folder) -> Text {
 }
 
 fn Report.path_changes(self, working: Ends<List<Text>>, failing: Ends<List<Text>>) -> List<Text> {
-  first = @list_changes(working.first, failing.first)
-  if not working.differ() and not failing.differ() { return first }
+  if not working.differ() and not failing.differ() {
+    return @list_changes(working.first, failing.first)
+  }
 
-  last = @list_changes(working.last, failing.last)
-  first.map(line => "first value, {line}") + last.map(line => "last value, {line}")
+  @list_changes(working.first, failing.first, "first value, ")
+    + @list_changes(working.last, failing.last, "last value, ")
 }
 
-fn Report.list_changes(self, working: [Text], failing: [Text]) -> List<Text> {
+fn Report.list_changes(self, working: [Text], failing: [Text], prefix: Str = "") -> List<Text> {
   removed = only_in(working, failing)
   added = only_in(failing, working)
   var lines = List<Text>()
-  if not removed.is_empty() { lines.push("only working: {@display.list(removed)}") }
-  if not added.is_empty() { lines.push("only failing: {@display.list(added)}") }
+  if not removed.is_empty() { lines.push(@display.list("{prefix}only working: ", removed)) }
+  if not added.is_empty() { lines.push(@display.list("{prefix}only failing: ", added)) }
 
   shared_working = only_in(working, removed)
   shared_failing = only_in(failing, added)
   at = shared_working.common_prefix(shared_failing).size
   if shared_working.get(at) is some(first) and shared_failing.get(at) is some(second) {
     lines.push(
-      "order: working has {@display.word(first)} where failing has {@display.word(second)}"
+      "{prefix}order: working has {@display.word(first)} where failing has {@display.word(second)}"
     )
   }
 
@@ -404,7 +396,7 @@ fn Report.selection(self, finding: Finding) -> List<Text> {
 
   if selection.is_unrecorded { lines.push("a record doesn't say what its path selected") }
   if not selection.unread.is_empty() {
-    lines.push("couldn't look in: {@display.list(selection.unread)}")
+    lines.push(@display.list("couldn't look in: ", selection.unread))
   }
 
   lines
@@ -455,7 +447,7 @@ fn Report.trail(self, side: Str, trail: Trail, finding: Finding, ancestry: [Laun
       verb = if at == 0 and finding.origin.is_complete { "first appears" } else { "changes again" }
       lines.push("{verb} on the {side} side in {@blame(change, subject, ancestry)}")
     } else {
-      lines.push("not pinned: changes on the {side} side {@gap(change, subject, ancestry)}")
+      lines.push(@gap(side, change, subject, ancestry))
     }
   }
 
@@ -472,16 +464,15 @@ fn Report.blame(self, change: Change, subject: Subject, ancestry: [Launch]) -> T
   "{child}, a child of {parent}"
 }
 
-fn Report.gap(self, change: Change, subject: Subject, ancestry: [Launch]) -> Text {
-  unread = @display.first_few(ancestry[change.below + 1..change.above], process => {
+fn Report.gap(self, side: Str, change: Change, subject: Subject, ancestry: [Launch]) -> Text {
+  above = @process(ancestry[change.above])
+  below = @process(ancestry[change.below])
+  label = "not pinned: changes on the {side} side between {above} and {below}; can't read "
+  @display.series(label, ancestry[change.below + 1..change.above], "; ", process => {
     :unreadable(obstacle) = differences.value_of(process, subject) else {
       panic("a change skips only unreadable ancestors")
     }
 
     "{@process(process)}: {obstacle.explanation}"
   })
-
-  above = @process(ancestry[change.above])
-  below = @process(ancestry[change.below])
-  "between {above} and {below}; can't read {unread.join("; ")}"
 }
