@@ -17,19 +17,25 @@ pub data Process {
   root: Text = "/",
   umask: Text = "0022",
   user: Int = 1000,
+  is_loaded: Bool = true,  // false until an exec is complete
 }
 
+fn with_nuls(words: [Text]) -> Text { words.map(word => "{word}\0").join("") }
+
 pub fn Process.stat(self) -> Text {
+  code = if @is_loaded { "1000 2000" } else { "0 0" }
+  middle = 5000 + with_nuls(@arguments).size
+  end = middle + with_nuls(@environment).size
   "{@pid} ({@name}) {@state} {@parent} 1 {@session} 0 -1 0 {"0 ".repeat(12)}{@started} "
-    + "0 0 0 0 0 7 0\n"
+    + "0 0 0 {code} 7 {"0 ".repeat(19)}5000 {middle} {middle} {end} 0\n"
 }
 
 pub fn add(process: Process) {
   at = "/proc/{process.pid}"
   ids = " {process.user}".repeat(4)
   write("{at}/stat", process.stat())
-  write("{at}/environ", process.environment.map(entry => "{entry}\0").join(""))
-  write("{at}/cmdline", process.arguments.map(word => "{word}\0").join(""))
+  write("{at}/environ", with_nuls(process.environment))
+  write("{at}/cmdline", with_nuls(process.arguments))
   write("{at}/limits", "Max open files            {process.open_files} files\n")
   write(
     "{at}/status",

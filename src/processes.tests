@@ -99,6 +99,38 @@ test "an environment that was read just before the memory went is kept" {
   expect found.environment is :known(_) and found.arguments == :unreadable(:no_memory)
 }
 
+// Until an exec is complete, stat has no code, and may have no room for variables or arguments.
+// A file that's being read when the next exec begins just ends there.
+test "whenever an exec comes, what's read is whole or else is taken for starting or exiting" {
+  whole = Process { pid: 5, environment: ["A=1", "B=2"], arguments: ["a", "b"] }
+  loading = Process { ..whole, is_loaded: false, environment: [] }
+  stage = each(whole, loading, Process { ..loading, arguments: [] })
+  (environ, cmdline) = ("A=1\0B=2\0"[..each(0..=8)], "a\0b\0"[..each(0..=4)])
+  for process in [whole, Process { pid: 6, parent: 5 }] { fake_proc.add(process) }
+  expected = read_ancestry(5)[0]
+  for (file, contents) in [
+    ("stat", stage.stat()),
+    ("environ", "{environ}"),
+    ("cmdline", "{cmdline}"),
+  ] {
+    fake_proc.write("/proc/5/{file}", contents)
+  }
+
+  for found in [read_ancestry(5)[0], read_ancestry(6)[1]] {
+    expect found.environment == expected.environment or found.environment == :unreadable(:no_memory)
+    expect found.arguments == expected.arguments or found.arguments == :unreadable(:no_memory)
+
+    // The arguments may hold a secret that only the environment would have made known.
+    expect found.environment is :known(_) or found.arguments is :unreadable(_)
+    if stage == whole and environ.size == 8 and cmdline.size == 4 { expect found == expected }
+  }
+}
+
+test "a process that was started with no variables has none" {
+  fake_proc.add(Process { pid: 5, environment: [] })
+  expect read_ancestry(5)[0].environment == :known(Environment {})
+}
+
 test "a kernel thread has nothing to compare" {
   fake_proc.add(Process { pid: 5 })
   fake_proc.write("/proc/5/stat", Process { pid: 5 }.stat().replace(" -1 0 ", " -1 2097152 "))
