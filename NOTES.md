@@ -25,6 +25,7 @@ None.
     run as a command.
 13. `--try` only adds `try:` lines. The rest of the report and the exit code stay as they are.
 14. A shorter report never shows more of a secret than the full one.
+15. No variable is reported missing, or saved as missing, from a process that had it throughout.
 
 ## Other rules
 - A variable is marked secret by `--secret NAME`. One whose name only looks secret is hidden too.
@@ -56,6 +57,9 @@ None.
   Other changes in place, which leave well-formed words or variables, can't be noticed.
 - An environment is also unreadable if an entry has no `=`, as after strtok on PATH. Secrets are
   still taken from whatever is left of a damaged environment.
+- A process is taken to be starting or exiting if it's in the middle of an exec, or if less of its
+  environment can be read than Linux says it has. Both that and its arguments are then unreadable.
+  It isn't waited for.
 - A process that has no arguments at all is taken to be starting or exiting. Its arguments are
   unreadable, and so is its environment if that's empty too.
 - A variable is compared and traced by both its first and its last value, and not by those between.

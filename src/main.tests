@@ -856,7 +856,7 @@ test "a closing line names a runner whose secrets can't be known" with scenarios
     expect marked.exit_code == 1 and marked.stdout.ends_with("\n{warning_about("pid 3")}")
     expect not run_command("20 30").stdout.contains("may show")
 
-    fake_proc.write("/proc/20/environ", "")
+    replace_process(working)
     expect run_command("20 30 --secret DB_PW") == refusal_of_mark(1)
   })
 }

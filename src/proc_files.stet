@@ -18,6 +18,9 @@ pub data Stat {
   stack_start: u64,  // moves when the process runs another program
   has_exited: Bool,
   is_kernel_thread: Bool,
+  is_loaded: Bool,      // false during an exec, and once an exiting process has given up its memory
+  arguments_size: Int,  // in bytes, or 0 if the system won't say
+  environment_size: Int,
 }
 
 pub fn parse_stat(contents: [u8]) -> Stat? {
@@ -35,7 +38,17 @@ pub fn parse_stat(contents: [u8]) -> Stat? {
     stack_start: try fields[25].to_u64(),
     has_exited: fields[0] == "Z".bytes or fields[0] == "X".bytes,
     is_kernel_thread: ((try fields[6].to_u64()) & kernel_thread_flag) != 0,
+    // An exec says where the code starts only after it has filled in the environment.
+    is_loaded: (try fields[23].to_u64()) != 0,
+    arguments_size: try size_at(fields, 45),
+    environment_size: try size_at(fields, 47),
   }
+}
+
+// Two fields give where some memory starts and ends. Linux has had them since version 3.5.
+fn size_at(fields: [[u8]], at: Size) -> Int? {
+  if at + 1 >= fields.size { return 0 }
+  (try fields[at + 1].to_int()).checked_sub(try fields[at].to_int())
 }
 
 // In cmdline and environ, a NUL ends each word.

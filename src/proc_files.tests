@@ -1,5 +1,7 @@
 const stat_tail = "2424 2424 1524 0 -1 4194304 144 0 0 0 0 0 0 0 20 0 1 0 11463 2990080 442 "
-  + "18446744073709551615 93992455262208 93992455280137 140725703070624 0 0 0 0 0 0 1 0 0 17 2\n"
+  + "18446744073709551615 93992455262208 93992455280137 140725703070624 0 0 0 0 0 0 1 0 0 17 2 "
+  + "0 0 0 0 0 93992455294000 93992455295000 93992455296000 140725703075000 140725703075009 "
+  + "140725703075009 140725703076000 0\n"
 
 const status = "Name:\tsleep\nUmask:\t0027\nUid:\t1\t2\t3\t4\nGid:\t5\t6\t7\t8\nGroups:\t20 30 \n"
 
@@ -19,11 +21,16 @@ test "a process's name can't disguise the fields after it" {
     stack_start: 140725703070624,
     has_exited: false,
     is_kernel_thread: false,
+    is_loaded: true,
+    arguments_size: 9,
+    environment_size: 991,
   }
 }
 
 expect parse_stat("1 (a) Z {stat_tail}")?.has_exited == true
 expect parse_stat("2 (a) S {stat_tail.replace("4194304", "2129984")}")?.is_kernel_thread == true
+expect parse_stat("1 (a) R {stat_tail.replace("93992455262208", "0")}")?.is_loaded == false
+expect parse_stat("1 (a) S {stat_tail.cut_text(" 17 2 ").0}")?.environment_size == 0
 expect parse_stat("1 (a) S 0 1") is none
 
 expect parse_words("").is_empty()

@@ -98,33 +98,35 @@ fn read_stat(pid: Int) -> Stat {
 fn read_launch(pid: Int, stat: Stat) -> Launch {
   identity = launch.Identity.running(pid, stat.name, stat.started)
   if stat.is_kernel_thread { return Launch.unreadable(identity, :kernel_thread) }
-  if not stat.has_exited { return read_parts(pid, identity) }
+  if not stat.has_exited { return read_parts(pid, stat, identity) }
 
   // The state is that of the first thread, and others may outlive it.
-  thread = running_thread(pid) else return Launch.unreadable(identity, :exited)
-  read_parts(thread, identity)
+  (thread, thread_stat) = running_thread(pid) else return Launch.unreadable(identity, :exited)
+  read_parts(thread, thread_stat, identity)
 }
 
-fn running_thread(pid: Int) -> Int? {
+fn running_thread(pid: Int) -> (Int, Stat)? {
   names = io.list_names("/proc/{pid}/task") catch _ { return none }
   for thread in names.filter_map(name => name.to_int()) {
     stat = read_stat(thread) catch _ { continue }
-    if not stat.has_exited { return thread }
+    if not stat.has_exited { return (thread, stat) }
   }
 
   none
 }
 
-fn read_parts(pid: Int, take identity: launch.Identity) -> Launch {
+fn read_parts(pid: Int, stat: Stat, take identity: launch.Identity) -> Launch {
   status = read_file(pid, "status")
   environ = read_file(pid, "environ")
-  var environment = environ.and_then(contents => proc_files.parse_environment(contents))
+  var environment = whole(environ, stat, stat.environment_size)
+    .and_then(contents => proc_files.parse_environment(contents))
 
-  // A title reaches the environment's memory only by filling that of the arguments first.
-  var arguments: Reading<List<Text>> = if environment is :unreadable(:overwritten) {
-    :unreadable(:overwritten)
-  } else {
-    read_file(pid, "cmdline").and_then(contents => proc_files.parse_arguments(contents))
+  // A title reaches the environment's memory only by filling that of the arguments first. And an
+  // exec fills in the arguments first, which may hold a secret that isn't yet known to be one.
+  var arguments: Reading<List<Text>> = match environment {
+    :unreadable(obstacle) if obstacle is :overwritten | :no_memory => :unreadable(obstacle)
+    else => whole(read_file(pid, "cmdline"), stat, stat.arguments_size)
+      .and_then(contents => proc_files.parse_arguments(contents))
   }
 
   // Every program is started with a word. Without one, the process has given up its memory or has
@@ -147,6 +149,13 @@ fn read_parts(pid: Int, take identity: launch.Identity) -> Launch {
     umask: parsed(status, contents => proc_files.parse_umask(contents)),
     user: parsed(status, contents => proc_files.parse_user(contents)),
   }
+}
+
+// During an exec or an exit, a file that shows the process's memory is empty or ends early, with no
+// error. The second look at stat may miss that, since one exec can leave it just as the last did.
+fn whole(file: Reading<List<u8>>, stat: Stat, size: Int) -> Reading<List<u8>> {
+  is_cut_short = file is :known(contents) and (not stat.is_loaded or contents.size < size)
+  if is_cut_short { :unreadable(:no_memory) } else { file }
 }
 
 fn read_folder(pid: Int) -> Reading<Folder> {
