@@ -1376,6 +1376,21 @@ test "a record is the same whatever a process with unknown secrets says" with sc
   expect records[0] == records[1] and records[0] != ""
 }
 
+const copies_may_remain = "whymine: the process's environment couldn't be read, so other copies "
+  + "of a secret may remain in the record\n"
+
+test "a job with a title is saved without its parent's arguments, given a mark" with scenarios {
+  runner = Process { ..launchers[2], arguments: ["sh", "-c", "PIN=zq7xk perl job & wait"] }
+  with_processes([runner, working, Process { ..failing, environment: ["      "] }], () => {
+    result = run_command("--save 30 --secret PIN")
+    expect not result.stdout.contains("zq7xk")
+    expect result.exit_code == 3 and result.stderr == copies_may_remain
+    scenarios.write_file("bad", result.stdout)
+    expect_report("20 bad", "No meaningful differences in what could be read.", 3)
+    expect save_as("plain", "30", exit_code: 3).contains("PIN=zq7xk perl job")
+  })
+}
+
 // Comparing with a record
 
 // After this the process can't be read, and nothing can be looked up for it.

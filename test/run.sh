@@ -162,6 +162,20 @@ if grep -e zq7xk -e db:// secret.launch; then exit 1; fi
 expect_exit 3 "$pid" secret.launch
 expect_text 'Not compared: PIN, URL'
 
+# The job's title takes the place of its PIN, which is still in its parent's arguments.
+sh -c 'PIN=zq7xk perl -e "\$0=q(sleep); sleep 60" & echo $! > titled.pid; wait' &
+await titled.pid
+expect_exit 3 --save "$pid" --secret PIN 2> warning
+grep -q 'other copies of a secret may remain in the record' warning
+if grep zq7xk out warning; then exit 1; fi
+mv out titled.launch
+expect_exit 3 "$pid" titled.launch
+expect_text "failing side's environment (the process has overwritten it)"
+expect_text "failing side's arguments (the process has overwritten it)"
+expect_exit 3 --save "$pid" 2> warning
+expect_text 'PIN=zq7xk perl'
+[ ! -s warning ]
+
 code=0
 sh -c 'exec "$PROGRAM" --save $$' > out || code=$?
 [ "$code" = 2 ]
