@@ -1391,6 +1391,36 @@ test "a job with a title is saved without its parent's arguments, given a mark" 
   })
 }
 
+// The conditions are those of the processes in `tall_family`, where process 30 is the last.
+test "a secret that the saved process was given isn't in anyone's arguments or folder" (
+  conditions: [Condition; 6],
+) with scenarios {
+  results = ["zq7xk", "mw4"].map(value => {
+    var all = tall_family(), result = CommandResult {}
+    all[5].environment = ["PIN={value}"]
+    for at, edit process in all {
+      process.arguments.push(value)
+      process.folder = "/srv/{value}"
+      if conditions[at] is :overwritten { process.environment = ["title", ""] }
+      if conditions[at] is :damaged { process.environment.push("junk") }
+    }
+
+    with_processes(all, () => {
+      for at, process in all {
+        if conditions[at] is :denied { deny("/proc/{process.pid}/environ") }
+      }
+
+      result = run_command("--save 30 --secret PIN")
+    })
+
+    result
+  })
+
+  expect results[0] == results[1] and results[0].stdout != ""
+  expect (results[0].exit_code, results[0].stderr)
+    == if conditions[5] is :readable { (0, "") } else { (3, copies_may_remain) }
+}
+
 // Comparing with a record
 
 // After this the process can't be read, and nothing can be looked up for it.

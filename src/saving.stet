@@ -9,6 +9,13 @@ import ./withholding
 
 // `display` has the secrets of the whole ancestry, and `path_names` are the extra search paths.
 pub fn record(ancestry: Ancestry, marks: [Text], path_names: [Text], display: Display) -> Record {
+  // If the process's own marked values can't be known, any arguments or folder may hold one.
+  claim if not display.secrets.marks.is_empty() and ancestry[0].environment is :unreadable(_) {
+    every process in result.ancestry {
+      process.arguments is :unreadable(_) and process.folder is :unreadable(_)
+    }
+  }
+
   time = Moment.from_seconds(Clock.now().seconds())
   saved = ancestry.map(process => withholding.withhold(process, display))
   variables = Set.of(search_paths.well_known + path_names).keys()
