@@ -98,6 +98,8 @@ None.
 - If a variable's name is withheld, any variable that the process seems to lack may be that one, and
   so isn't compared.
 - With `--secret`, all that's left of a damaged environment is withheld, since a title may be in it.
+- If the saved process's own secrets can't be known, its ancestors still keep their names and their
+  variables. The warning of that comes only once the whole record is printed.
 - A search is withheld whole if its path is, if it has a relative entry and the working folder is
   withheld, or if anything that it found would be masked. It's then in doubt, and lists nothing.
 - Saving is refused if the record would still spell a marked value, or if a mark spells any secret.

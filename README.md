@@ -126,6 +126,9 @@ that the processes would have given, with a line on when each record was saved, 
   would hide or mask, and each search that would reveal one. It keeps only whether a variable is set
   or empty. What's withheld isn't compared, except with an unset or empty variable, and a closing
   line names it. If the record would still spell a marked value, as with `PIN=1`, saving is refused.
+  With a mark, if the process's own environment is unreadable or damaged, its arguments and working
+  folder are withheld, and so are every ancestor's. Saving then warns that other copies of a secret
+  may remain in the record, and exits with 3.
 
 **Read a record before you share it.** It's JSON, and it holds every ancestor's other variables and
 arguments, as well as their folders and user IDs, the names of the files on your search paths, and
@@ -178,9 +181,10 @@ The rules are:
 - **Records.** If both environments were read, a variable that either record withholds by name is a
   finding, or else is set aside as not compared, and then the launches aren't called alike. A
   record's search is the one that it holds for that variable and path, and nothing is looked up for
-  it. Only tested: what a record keeps and withholds, including its marks, that it's the same
-  whatever the secrets are, that it gives its process's report, refusing one that's cut short,
-  changed ancestors, and folders from different boots.
+  it. With a mark, the record of a process whose environment was unreadable has nobody's arguments
+  or working folder. Only tested: the warning of that, what else a record keeps and withholds,
+  including its marks, that it's the same whatever the secrets are, that it gives its process's
+  report, refusing one that's cut short, changed ancestors, and folders from different boots.
 - **Blame.** A process is named as the place where a difference appears only beside its own parent,
   and only if both could be read and they really differ. A withheld variable differs only from an
   unset or empty one. Only tested: where a trace starts, and that each later change is reported.

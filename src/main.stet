@@ -18,6 +18,9 @@ const trouble = 2
 const partly_read = 3
 const broken_pipe = 141  // what a shell reports for SIGPIPE
 
+const copies_may_remain =
+  "the process's environment couldn't be read, so other copies of a secret may remain in the record"
+
 type Pid = Int where it > 0, "has to be a process ID"
 
 // Compares how two processes were launched, and finds where each difference came in.
@@ -124,11 +127,13 @@ fn save(pid: Pid, options: Options) -> u8 {
     return complain(style, "the record would spell a secret value, so it can't be saved")
   }
 
-  print(
-    style,
-    output,
-    if differences.unread_parts(ancestry[0]).is_empty() { 0 } else { partly_read },
-  )
+  is_whole = differences.unread_parts(ancestry[0]).is_empty()
+  exit_code = print(style, output, if is_whole { 0 } else { partly_read })
+  if exit_code == partly_read and style.secrets.are_unknown_in(ancestry[0]) {
+    warn(style, copies_may_remain)
+  }
+
+  exit_code
 }
 
 fn compare(working_operand: cli.File, failing_operand: cli.File, options: Options) -> u8 {
@@ -226,9 +231,11 @@ fn cannot_read(style: Display, failure: Unavailable) -> u8 {
 
 // Prints an error, and returns the exit code for it.
 fn complain(style: Display, message: Str) -> u8 {
-  _ = Stderr.write(style.finish("whymine: {message}\n"))
+  warn(style, message)
   trouble
 }
+
+fn warn(style: Display, message: Str) { _ = Stderr.write(style.finish("whymine: {message}\n")) }
 
 fn main() -> u8 {
   claim never uses files except [files.read]

@@ -1376,7 +1376,7 @@ test "a record is the same whatever a process with unknown secrets says" with sc
   expect records[0] == records[1] and records[0] != ""
 }
 
-const copies_may_remain = "whymine: the process's environment couldn't be read, so other copies "
+const warning_of_copies = "whymine: the process's environment couldn't be read, so other copies "
   + "of a secret may remain in the record\n"
 
 test "a job with a title is saved without its parent's arguments, given a mark" with scenarios {
@@ -1384,7 +1384,7 @@ test "a job with a title is saved without its parent's arguments, given a mark" 
   with_processes([runner, working, Process { ..failing, environment: ["      "] }], () => {
     result = run_command("--save 30 --secret PIN")
     expect not result.stdout.contains("zq7xk")
-    expect result.exit_code == 3 and result.stderr == copies_may_remain
+    expect result.exit_code == 3 and result.stderr == warning_of_copies
     scenarios.write_file("bad", result.stdout)
     expect_report("20 bad", "No meaningful differences in what could be read.", 3)
     expect save_as("plain", "30", exit_code: 3).contains("PIN=zq7xk perl job")
@@ -1418,7 +1418,7 @@ test "a secret that the saved process was given isn't in anyone's arguments or f
 
   expect results[0] == results[1] and results[0].stdout != ""
   expect (results[0].exit_code, results[0].stderr)
-    == if conditions[5] is :readable { (0, "") } else { (3, copies_may_remain) }
+    == if conditions[5] is :readable { (0, "") } else { (3, warning_of_copies) }
 }
 
 // Comparing with a record

@@ -17,7 +17,7 @@ pub fn record(ancestry: Ancestry, marks: [Text], path_names: [Text], display: Di
   }
 
   time = Moment.from_seconds(Clock.now().seconds())
-  saved = ancestry.map(process => withholding.withhold(process, display))
+  saved = withholding.withhold_all(ancestry, display)
   variables = Set.of(search_paths.well_known + path_names).keys()
   searches = variables.flat_map(variable => selections.searches_of(saved[0], variable))
   Record {

@@ -1,19 +1,24 @@
 // Takes out of a launch all that a report would hide or mask. Each thing goes whole, since what's
 // around a mask can give a secret away to someone who knows the rest.
 import ./display { Display }
-import ./launch { Environment, Identity, Launch, Reading, Variable, Withheld }
+import ./launch { Ancestry, Environment, Identity, Launch, Reading, Variable, Withheld }
 import ./records { Search }
 import ./selections
 
-pub fn withhold(process: Launch, display: Display) -> Launch {
+// A secret that only the first process was given may be in the command that started it.
+pub fn withhold_all(ancestry: Ancestry, display: Display) -> Ancestry {
+  saved = ancestry.map(process => withhold(process, display))
+  if not display.secrets.are_unknown_in(ancestry[0]) { return saved }
+  saved.map(process => without_arguments_or_folder(process))
+}
+
+fn withhold(process: Launch, display: Display) -> Launch {
   if display.secrets.are_unknown_in(process) {
     return Launch {
-      ..process,
+      ..without_arguments_or_folder(process),
       identity: unnamed(process.identity),
       remnants: [],
       withheld: Withheld { has_unnamed: not process.remnants.is_empty() },
-      arguments: unless(process.arguments, _ => true),
-      folder: unless(process.folder, _ => true),
     }
   }
 
@@ -47,6 +52,14 @@ pub fn withhold(process: Launch, display: Display) -> Launch {
       process.folder,
       folder => folder.path is some(path) and display.would_mask(path),
     ),
+  }
+}
+
+fn without_arguments_or_folder(process: Launch) -> Launch {
+  Launch {
+    ..process,
+    arguments: unless(process.arguments, _ => true),
+    folder: unless(process.folder, _ => true),
   }
 }
 
