@@ -1839,6 +1839,23 @@ test "a file at another path counts as the same only if it hasn't changed" with 
   })
 }
 
+test "a program that was changed in place differs, and those beside it don't" with scenarios {
+  same = Process { ..working, pid: 21, environment: ["PATH=/d/bin"] }
+  longer = Process { ..working, environment: ["PATH=/d/bin:/none"] }
+  with_processes([same, longer, Process { ..same, pid: 30 }], () => {
+    for path in ["/d/bin/tool", "/d/bin/other"] { fake_proc.install(path) }
+    save_as("good", "30")
+    _ = tasks.sleep(1s)
+    fake_proc.install("/d/bin/notes", mode: 0o644)
+    expect_report("good 20", "1. PATH differs, and selects the same programs")
+
+    io.append_lines("/d/bin/tool", "exit 1\n")
+    report = expect_report("good 20", "1. PATH differs, and selects different programs")
+    expect report.contains("     tool: ") and not report.contains("other")
+    expect_report("good 21", "No meaningful differences.", 0)
+  })
+}
+
 // Another machine or boot
 
 // Saves process 30 as the file "bad". Then the boot has this ID, and /t has new files.

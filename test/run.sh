@@ -180,3 +180,42 @@ code=0
 sh -c 'exec "$PROGRAM" --save $$' > out || code=$?
 [ "$code" = 2 ]
 [ ! -s out ]
+
+install_tool() {
+  mkdir -p "$1/bin"
+  printf '#!/bin/sh\n%s\n' "$2" > "$1/bin/tool"
+  chmod +x "$1/bin/tool"
+}
+
+# On a disk such as ext4, the new workspace gets the inode numbers of the one that was removed.
+# So no other file is made or removed in between.
+install_tool job1 'echo ok'
+env -i -C job1 PATH=bin ../job ../job1.pid &
+await job1.pid
+expect_exit 0 --save "$pid"
+cp out job1.launch
+kill "$pid"
+wait "$pid" || :
+rm -r job1
+install_tool job2 'exit 1'
+env -i -C job2 PATH=bin ../job ../job2.pid &
+await job2.pid
+expect_exit 1 job1.launch "$pid"
+expect_text 'The working folder differs, and PATH selects different programs'
+expect_text ' tool: '
+
+install_tool rel/1 'echo ok'
+ln -s rel/1 current
+env -i PATH="$here/current/bin" ./job rel1.pid &
+await rel1.pid
+expect_exit 0 --save "$pid"
+cp out rel1.launch
+rm -r rel/1
+install_tool rel/2 'exit 1'
+ln -sfn rel/2 current
+env -i PATH="$here/current/bin:/none" ./job rel2.pid &
+await rel2.pid
+expect_exit 1 rel1.launch "$pid"
+expect_text '== Likely causes =='
+expect_text '1. PATH differs, and selects different programs'
+expect_text ' tool: '
