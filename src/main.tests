@@ -1856,6 +1856,42 @@ test "a program that was changed in place differs, and those beside it don't" wi
   })
 }
 
+type Fate = untouched | read | appended | overwritten | replaced | removed
+
+fn meet(fate: Fate, name: Str) {
+  path: Path = "/d/{name}"
+  match fate {
+    :untouched => {}
+    :read => _ = io.read(path)
+    :appended => io.append_lines(path, "new\n")
+    :overwritten => io.open_to_write(path).write_at(0, "new")
+    :replaced => io.save(path, "old")
+    :removed => io.remove(path)
+  }
+}
+
+test "just the files that changed between two readings are named" (fates: [Fate; 2], is_path: Bool)
+    with scenarios {
+  (variable, names) = (if is_path { "PATH" } else { "CPATH" }, ["one", "two"])
+  with_environments(["{variable}=/d"], ["{variable}=/d:/none"], () => {
+    for name in names {
+      fake_proc.install("/d/{name}")
+      io.open_to_write("/d/{name}").write_at(0, "old")
+    }
+
+    save_as("good", "20")
+    _ = tasks.sleep(1ms)
+    for at, name in names { meet(fates[at], name) }
+    save_as("bad", "30")
+    is_changed = fates.map(fate => fate is not :untouched | :read)
+    for pair in ["good 30", "30 good", "good bad"] {
+      report = run_command(pair).stdout
+      expect report.contains("selects the same") == not is_changed.has(true)
+      for at, name in names { expect report.contains("     {name}: ") == is_changed[at] }
+    }
+  })
+}
+
 // Another machine or boot
 
 // Saves process 30 as the file "bad". Then the boot has this ID, and /t has new files.

@@ -142,7 +142,7 @@ spec fn sums_up(selection: Selection, working: Catalog, failing: Catalog) -> Boo
       or select_the_same(working, failing))
 }
 
-// Each name is found by neither search, or as the same file in the same folder.
+// Each name is found by neither search, or as the same file in the same folder, unchanged.
 spec fn select_the_same(working: Catalog, failing: Catalog) -> Bool {
   every name: Text {
     end_alike(working.by_name.get(name), failing.by_name.get(name))
@@ -150,7 +150,9 @@ spec fn select_the_same(working: Catalog, failing: Catalog) -> Bool {
 }
 
 spec fn end_alike(working: Found?, failing: Found?) -> Bool {
-  working?.file == failing?.file and working?.folder == failing?.folder
+  working?.file == failing?.file
+    and working?.folder == failing?.folder
+    and working?.changed == failing?.changed
 }
 
 fn searched(variable: Str, value: Value) -> Ends<List<Text>> {
@@ -229,12 +231,7 @@ fn outcome_of(working: Found?, failing: Found?, separation: Separation) -> Outco
   claim if separation is :boot {
     (result is none) == (working?.path == failing?.path)
   } else {
-    (result is none)
-      == (end_alike(working, failing)
-        and not (separation is :time
-          and working is some(good)
-          and failing is some(bad)
-          and may_be_reused(good, bad)))
+    (result is none) == end_alike(working, failing)
   }
 
   match (working, failing) {
