@@ -26,6 +26,8 @@ None.
 13. `--try` only adds `try:` lines. The rest of the report and the exit code stay as they are.
 14. A shorter report never shows more of a secret than the full one.
 15. No variable is reported missing, or saved as missing, from a process that had it throughout.
+16. I'm never told that two paths select the same, if a file that they select changed between the two
+    readings.
 
 ## Other rules
 - A variable is marked secret by `--secret NAME`. One whose name only looks secret is hidden too.
@@ -87,6 +89,8 @@ None.
   GEM_PATH, GOPATH, INFOPATH, MANPATH or an XDG path is unset, is empty or has an empty entry.
 - Search paths other than PATH are compared by the names directly in their folders, and are never
   ranked as unlikely.
+- A file has changed if its status change time has, so chmod or a new hard link counts too. So does
+  adding or removing a name directly in a subfolder. That goes for two running processes as well.
 - The user and the root folder aren't compared.
 - A thread's ID stands for its process. Comparing a process with itself is refused, but it may be
   compared with its own record.
@@ -113,8 +117,6 @@ None.
   side's copies may show, since saving may have kept some.
 - `--all` makes no difference to saving.
 - A record that lacks even its last newline is cut short.
-- A file that's found at two paths, once by a record, counts as one only if it hasn't changed in
-  between, since a new file may get the number of one that was removed.
 - If a shared ancestor's two readings differ, that's reported only if the two ancestries have no
   value in common. Otherwise the difference is traced from that value as usual.
 - Across machines or boots, two working folders that both have no path aren't compared.

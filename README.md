@@ -116,7 +116,8 @@ that the processes would have given, with a line on when each record was saved, 
 
 - **Programs.** A record has what each search path, and an unset PATH, selected when it was saved.
   Nothing is looked up for it later, so a path that's only named afterwards "may select different"
-  files. Equal paths aren't searched, even if the disk has changed.
+  files. A file that was replaced or changed between the two readings counts as different, even at
+  one path. Equal paths aren't searched, even if the disk has changed.
 - **Options.** `--secret` and `--search-path` carry over from saving, and apply to both sides.
 - **Ancestors.** If a shared ancestor has changed since, as by `cd`, the report says so, and pins no
   step for that change. A process may be compared with its own record.
@@ -194,9 +195,8 @@ The rules are:
   empty or unset.
 - **Selecting the same.** Two searches count as selecting the same only if no look at the disk
   failed, neither side has two different values, and each name that was found has the same device
-  and inode numbers on both sides, as does its folder. Equal numbers don't prove that a record's
-  file is the same, since a new file may get those of a removed one. That can give a wrong answer
-  today (see REVIEWS.md). Only tested: choosing the paths to search, finding the names, noticing
+  and inode numbers and the same time of last change on both sides, in a folder with the same
+  numbers. Only tested: choosing the paths to search, finding the names and those times, noticing
   entries that a program would expand, and that a search across boots is in doubt.
 - **Differences.** Whatever was read on both sides and differs is a finding, and nothing else is. A
   variable differs if its first or its last value does. Only findings ranked as noise are listed as

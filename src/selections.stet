@@ -240,19 +240,15 @@ fn outcome_of(working: Found?, failing: Found?, separation: Separation) -> Outco
     } else {
       :replaced(good.path, bad.path)
     }
-    (some(good), some(bad)) if good.file != bad.file => :replaced(good.path, bad.path)
-    (some(good), some(bad)) if separation is :time and may_be_reused(good, bad) =>
+    // A file keeps its ID when it's rewritten, and a new one may get the ID of one that was
+    // removed.
+    (some(good), some(bad)) if good.file != bad.file or good.changed != bad.changed =>
       :replaced(good.path, bad.path)
     (some(good), some(bad)) if good.folder != bad.folder => :relinked(good.path, bad.path)
     (some(good), none) => :only_working(good.path)
     (none, some(bad)) => :only_failing(bad.path)
     else => none
   }
-}
-
-// A new file may get the ID of one that was removed after the record was saved.
-fn may_be_reused(working: Found, failing: Found) -> Bool {
-  working.path != failing.path and working.changed != failing.changed
 }
 
 table position(outcome: Outcome) -> Int {
