@@ -1892,6 +1892,37 @@ test "just the files that changed between two readings are named" (fates: [Fate;
   })
 }
 
+// Subfolders that several of a path's folders have
+
+fn with_class_paths(good: Str, bad: Str, scene: fn()) {
+  with_environments(["CLASSPATH={good}"], ["CLASSPATH={bad}"], () => {
+    for path in ["/d/c1/com/a/A.class", "/d/c2/com/b/B.class"] { fake_proc.install(path) }
+    scene()
+  })
+}
+
+const overlap_label = "   in more than one folder, and not looked into: "
+
+test "a path whose folders share a subfolder may select different files" with scenarios {
+  with_class_paths("/d/c1:/d/c2", "/d/c1", () => {
+    expect_report(each(either_order), "1. CLASSPATH differs, and may select different files")
+    expect_lines("{overlap_label}com")
+    expect_same_as_running()
+  })
+}
+
+test "that's left out if a difference is found, or the two folders are one" with scenarios {
+  (good, bad, effect) = each(
+    ("/d/c1:/d/c2", "/d/c2:/d/c1", "selects different files"),
+    ("/d/c1:/d/c1/", "/d/c1", "selects the same files"),
+  )
+
+  with_class_paths(good, bad, () => {
+    expect not expect_report("20 30", "1. CLASSPATH differs, and {effect}").contains(overlap_label)
+    expect_same_as_running()
+  })
+}
+
 // Another machine or boot
 
 // Saves process 30 as the file "bad". Then the boot has this ID, and /t has new files.
