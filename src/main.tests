@@ -1923,6 +1923,74 @@ test "that's left out if a difference is found, or the two folders are one" with
   })
 }
 
+// What one folder has under the name com.
+type Inside = nothing | file | subfolder | linked_subfolder
+
+// The last is another spelling of the first.
+table Entry | text: Str | folder: Int {
+  first     | "/d/0"    | 0
+  second    | "/d/1"    | 1
+  third     | "/d/2"    | 2
+  again     | "/d/0/"   | 0
+}
+
+type Entries = List<Entry> where 1 <= it.size <= 4
+
+// The folders from which a loader could take com itself, and then a file below it, in its order.
+fn suppliers(entries: [Entry], insides: [Inside]) -> (Int?, List<Int>) {
+  folders = Set.of(entries.map(entry => entry.folder)).keys()
+  (
+    folders.filter(folder => insides[folder] is not :nothing).first(),
+    folders.filter(folder => insides[folder] is :subfolder | :linked_subfolder),
+  )
+}
+
+fn expect_plain_effect(variable: Str, insides: [Inside], good: Entries, bad: Entries) {
+  paths = [good, bad].map(entries => entries.map(entry => "{entry.text}").join(":"))
+  with_environments(["{variable}={paths[0]}"], ["{variable}={paths[1]}:/none"], () => {
+    for at, inside in insides {
+      io.make_folders("/d/{at}")
+      match inside {
+        :nothing => {}
+        :file => fake_proc.install("/d/{at}/com", mode: 0o644)
+        :subfolder => fake_proc.install("/d/{at}/com/A.class")
+        :linked_subfolder => {
+          fake_proc.install("/e/{at}/A.class")
+          fake_proc.link("/e/{at}", "/d/{at}/com")
+        }
+      }
+    }
+
+    (left, right) = (suppliers(good, insides), suppliers(bad, insides))
+    effect = if variable == "PATH" {
+      "selects the same programs"
+    } else if left.0 != right.0 {
+      "selects different files"
+    } else if left.1.size > 1 or right.1.size > 1 {
+      "may select different files"
+    } else {
+      "selects the same files"
+    }
+
+    report = expect_report("20 30", "1. {variable} differs, and {effect}")
+    expect report.contains("{overlap_label}com\n") == effect.starts_with("may")
+    expect_same_as_running()
+  })
+}
+
+test "what a path is said to select agrees with a plain model of its subfolders" (
+  insides: [Inside; 3],
+  good: Entries,
+  bad: Entries,
+) with scenarios {
+  expect_plain_effect("PERL5LIB", insides, good, bad)
+}
+
+test "subfolders count even behind a file of their name, but never on PATH" with scenarios {
+  insides = [each(Inside.all), :subfolder, :linked_subfolder]
+  expect_plain_effect(each("PATH", "CLASSPATH"), insides, [:first, :second, :third], [:again])
+}
+
 // Another machine or boot
 
 // Saves process 30 as the file "bad". Then the boot has this ID, and /t has new files.
