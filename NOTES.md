@@ -89,6 +89,9 @@ None.
   GEM_PATH, GOPATH, INFOPATH, MANPATH or an XDG path is unset, is empty or has an empty entry.
 - Search paths other than PATH are compared by the names directly in their folders, and are never
   ranked as unlikely.
+- Subfolders that a path's folders share are named only if no name ends differently. A link to a
+  folder counts as a subfolder, and so does one that can't be followed, if an earlier folder has its
+  name. Two spellings of one folder share nothing.
 - A file has changed if its status change time has, so chmod or a new hard link counts too. So does
   adding or removing a name directly in a subfolder. That goes for two running processes as well.
 - The user and the root folder aren't compared.
@@ -117,6 +120,8 @@ None.
   side's copies may show, since saving may have kept some.
 - `--all` makes no difference to saving.
 - A record that lacks even its last newline is cut short.
+- An older record doesn't say which subfolders are shared. Outside PATH, its path "may select
+  different" files in place of "selects the same", if it has several entries and found anything.
 - If a shared ancestor's two readings differ, that's reported only if the two ancestries have no
   value in common. Otherwise the difference is traced from that value as usual.
 - Across machines or boots, two working folders that both have no path aren't compared.

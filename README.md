@@ -57,6 +57,10 @@ the process itself.
 If a variable is given more than once, getenv finds its first value and a shell uses its last. So
 both are compared, and where they differ they're shown as `"1", then "3"`.
 
+A search path other than PATH is compared by the names directly in its folders. If no difference is
+found there, but two of one side's folders each have a subfolder of one name, such as `com`, the
+path "may select different files". The subfolder is named, and isn't looked into.
+
 ## Try each difference
 
 To find the guilty one, paste each `try:` command into bash in turn, and run your command again.
@@ -194,9 +198,9 @@ The rules are:
   which a search ends. Only tested: which variables are search paths, and comparing one that's
   empty or unset.
 - **Selecting the same.** Two searches count as selecting the same only if no look at the disk
-  failed, neither side has two different values, and each name that was found has the same device
+  failed, neither side has two different values or was found to have a shared subfolder, and each name that was found has the same device
   and inode numbers and the same time of last change on both sides, in a folder with the same
-  numbers. Only tested: choosing the paths to search, finding the names and those times, noticing
+  numbers. Only tested: choosing the paths to search, finding the names, those times and shared subfolders, noticing
   entries that a program would expand, and that a search across boots is in doubt.
 - **Differences.** Whatever was read on both sides and differs is a finding, and nothing else is. A
   variable differs if its first or its last value does. Only findings ranked as noise are listed as

@@ -19,7 +19,18 @@ pub table Wanted | noun: Str {
 pub data Found { path: Text, file: FileId, folder: FileId, changed: Text }
 
 // What each name selects. That may be wrong if there are `unread` places.
-pub data Catalog { by_name: Map<Text, Found> = Map(), unread: List<Text> = [] }
+pub data Catalog {
+  by_name: Map<Text, Found> = Map(),
+  unread: List<Text> = [],
+  // The subfolders that several of the folders may have, so that a loader may look in each. It's
+  // none if they weren't looked for, as for programs or in an older record.
+  overlaps: List<Text>? = none,
+}
+
+pub fn Catalog.known_overlaps(self) -> List<Text> { @overlaps else [] }
+
+// The first folder that had each subfolder, and the names that another may have too.
+data Subfolders { holders: Map<Text, FileId> = Map(), overlaps: Set<Text> = Set() }
 
 // `path` leads through /proc/PID/root or /proc/PID/cwd, and then through no link.
 data Place { path: Text, metadata: Metadata }
@@ -28,7 +39,9 @@ data Viewpoint { root: Place, folder: Place, user: User }
 
 pub fn catalog(pid: Int, user: User, entries: [Text], wanted: Wanted) -> Catalog {
   // No failure to look at the disk goes unrecorded.
-  claim if result.unread.is_empty() and not entries.is_empty() {
+  claim if result.unread.is_empty()
+      and result.known_overlaps().is_empty()
+      and not entries.is_empty() {
     io.list_names never failed
       and file_details.metadata never failed
       and file_details.link_target never failed
@@ -39,10 +52,14 @@ pub fn catalog(pid: Int, user: User, entries: [Text], wanted: Wanted) -> Catalog
   claim if viewpoint_of returned none { result.unread == entries }
 
   viewpoint = viewpoint_of(pid, user) else return Catalog { unread: copy entries }
-  var all = Catalog {}
+  var all = Catalog {}, subfolders = Subfolders {}
   for entry in entries {
-    viewpoint.add_folder(edit all, entry, wanted) catch _ { all.unread.push(entry) }
+    viewpoint.add_folder(edit all, edit subfolders, entry, wanted) catch _ {
+      all.unread.push(entry)
+    }
   }
+
+  if wanted is :files { all.overlaps = subfolders.overlaps.keys() }
 
   // If the process exited meanwhile, its folders only seemed to be missing.
   if viewpoint_of(pid, user) is none { Catalog { unread: copy entries } } else { all }
@@ -58,9 +75,18 @@ fn linked_place(path: Str) -> Place? {
   Place { path, metadata: try metadata }
 }
 
-fn Viewpoint.add_folder(self, edit all: Catalog, entry: Str, wanted: Wanted) {
+fn Viewpoint.add_folder(
+  self,
+  edit all: Catalog,
+  edit subfolders: Subfolders,
+  entry: Str,
+  wanted: Wanted,
+) {
   claim all.unread.size >= (old all.unread).size
-  claim if succeeds and all.unread.is_empty() {
+  claim subfolders.overlaps.size >= (old subfolders.overlaps).size
+  claim if succeeds
+      and all.unread.is_empty()
+      and (wanted is :programs or subfolders.overlaps.is_empty()) {
     io.list_names never failed
       and file_details.metadata never failed
       and file_details.link_target never failed
@@ -78,14 +104,22 @@ fn Viewpoint.add_folder(self, edit all: Catalog, entry: Str, wanted: Wanted) {
   if not may_execute(@user, folder.metadata) { return }
   prefix = if entry == "" { "." } else { entry.trim_suffix("/") }
   for name in io.list_names(system.any_path(folder.path)) {
-    if all.by_name.has(name) { continue }
+    is_shadowed = all.by_name.has(name)
+    if is_shadowed and wanted is :programs { continue }
     path = "{prefix}/{name}"
     target = @resolve(folder, name) catch _ {
-      all.unread.push(path)
+      // Behind a name that was already found, it matters only in that it may be a subfolder.
+      if is_shadowed { subfolders.overlaps.add(name) } else { all.unread.push(path) }
       continue
     }
 
-    if target is some(file) and (wanted is :files or @is_program(file.metadata)) {
+    file = target else continue
+    if wanted is :files and file.metadata.kind is :folder {
+      holder = id_of(folder)
+      if subfolders.holders.get_or_insert(name, holder) != holder { subfolders.overlaps.add(name) }
+    }
+
+    if not is_shadowed and (wanted is :files or @is_program(file.metadata)) {
       all.by_name[name] = Found {
         path,
         file: id_of(file),

@@ -1,5 +1,6 @@
 // These tests run the real main on a simulated machine.
 import io
+import system
 import tasks
 import time
 import server/scenarios { CommandResult, main_host, run_command, start_command }
@@ -1920,6 +1921,38 @@ test "that's left out if a difference is found, or the two folders are one" with
   with_class_paths(good, bad, () => {
     expect not expect_report("20 30", "1. CLASSPATH differs, and {effect}").contains(overlap_label)
     expect_same_as_running()
+  })
+}
+
+test "an older record is read, and is in doubt only if its path has several entries"
+    with scenarios {
+  (saved, effect) = each(("/d/c1:/d/c2", "may select different"), ("/d/c1", "selects the same"))
+  with_class_paths(saved, "/d/c1/", () => {
+    var record = records.parse(save_as("good", "20")) else panic("it was just saved")
+    for edit search in record.saving.searches { search.catalog.overlaps = none }
+    expect not record.text().contains("overlaps")
+    scenarios.write_file("good", record.text())
+    report = expect_report(each("good 30", "30 good"), "1. CLASSPATH differs, and {effect} files")
+    expect report.contains("a record is too old to say") == effect.starts_with("may")
+  })
+}
+
+test "a later link that can't be followed may be a subfolder, and hides no difference"
+    with scenarios {
+  (bad, effect) = each(("/d/c1", "may select different"), ("/d/c2", "selects different"))
+  with_class_paths("/d/c1:/d/c3", bad, () => {
+    for path in ["/private/com", "/d/c3"] { io.make_folders(system.any_path(path)) }
+    fake_proc.link("/private/com", "/d/c3/com")
+    deny("/private/com")
+    expect_lines("1. CLASSPATH differs, and {effect} files")
+  })
+}
+
+test "a subfolder's name is masked, and isn't saved, if it holds a secret" with scenarios {
+  with_environments(["PIN=zq7xk", "CPATH=/a:/b"], ["CPATH=/a"], () => {
+    for path in ["/a/zq7xk/one", "/b/zq7xk/two"] { fake_proc.install(path) }
+    expect_lines("{overlap_label}***", "-s PIN")
+    expect not save_as("good", "20 -s PIN").contains("zq7xk")
   })
 }
 

@@ -392,6 +392,10 @@ fn Report.selection(self, finding: Finding) -> List<Text> {
     lines += @display
       .first_few(selection.choices, choice => @choice(choice))
       .map(line => "  {line}")
+  } else if not selection.overlaps.is_empty() {
+    lines.push(@display.list("in more than one folder, and not looked into: ", selection.overlaps))
+  } else if selection.has_unrecorded_overlaps {
+    lines.push("a record is too old to say whether its folders share a subfolder")
   }
 
   if selection.is_unrecorded { lines.push("a record doesn't say what its path selected") }

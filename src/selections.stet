@@ -34,6 +34,10 @@ pub data Selection {
   is_ambiguous: Bool = false,   // a side has two different paths, and a program may use either
   is_unrecorded: Bool = false,  // a side is a record that doesn't say what its path selected
   is_by_path: Bool = false,     // the sides are from different boots, so one path may be two files
+  // These are the subfolders that several of one side's folders have. They matter only if there are
+  // no `choices`, and so does a record that's too old to say.
+  overlaps: List<Text> = [],
+  has_unrecorded_overlaps: Bool = false,
 }
 
 // Returns none if the difference has no bearing on a search.
@@ -97,6 +101,8 @@ fn compare(variable: Str, good: Value, bad: Value, working: Side, failing: Side)
     unread: Set.of(first.unread + last.unread).keys(),
     is_ambiguous: true,
     is_unrecorded: first.is_unrecorded or last.is_unrecorded,
+    overlaps: Set.of(first.overlaps + last.overlaps).keys(),
+    has_unrecorded_overlaps: first.has_unrecorded_overlaps or last.has_unrecorded_overlaps,
   }
 }
 
@@ -127,7 +133,14 @@ fn search(variable: Str, good: [Text], bad: [Text], working: Side, failing: Side
     choices: choices(first, second, named, separation),
     unread,
     is_by_path: separation is :boot,
+    overlaps: Set.of(first.known_overlaps() + second.known_overlaps()).keys(),
+    has_unrecorded_overlaps: wanted_in(variable) is :files
+      and (may_lack_overlaps(first, good) or may_lack_overlaps(second, bad)),
   }
+}
+
+fn may_lack_overlaps(catalog: Catalog, entries: [Text]) -> Bool {
+  catalog.overlaps is none and entries.size > 1 and not catalog.by_name.is_empty()
 }
 
 fn unrecorded(variable: Str) -> Selection {
@@ -137,6 +150,8 @@ fn unrecorded(variable: Str) -> Selection {
 spec fn sums_up(selection: Selection, working: Catalog, failing: Catalog) -> Bool {
   (every place in working.unread { selection.unread.has(place) })
     and (every place in failing.unread { selection.unread.has(place) })
+    and (every name in working.known_overlaps() { selection.overlaps.has(name) })
+    and (every name in failing.known_overlaps() { selection.overlaps.has(name) })
     and (not selection.choices.is_empty()
       or selection.is_by_path
       or select_the_same(working, failing))
@@ -263,9 +278,16 @@ pub type Effect = same | other_links | different | unsure
 pub fn Selection.effect(self) -> Effect {
   claim (result is :same) == (@choices.is_empty() and result is not :unsure)
   claim (result is :unsure)
-    == (@is_ambiguous or @is_unrecorded or @is_by_path or not @unread.is_empty())
+    == (@is_ambiguous
+      or @is_unrecorded
+      or @is_by_path
+      or not @unread.is_empty()
+      or (@choices.is_empty() and (not @overlaps.is_empty() or @has_unrecorded_overlaps)))
 
   if @is_ambiguous or @is_unrecorded or @is_by_path or not @unread.is_empty() { return :unsure }
-  if @choices.is_empty() { return :same }
+  if @choices.is_empty() {
+    return if @overlaps.is_empty() and not @has_unrecorded_overlaps { :same } else { :unsure }
+  }
+
   if @choices.all(choice => choice.outcome is :relinked(_, _)) { :other_links } else { :different }
 }
