@@ -239,6 +239,18 @@ test "paths that strtok has cut up aren't called alike" with scenarios {
   })
 }
 
+test "an empty entry between variables leaves the arguments to be compared" with scenarios {
+  good = Process { ..working, environment: ["A=1"], arguments: ["sleep", "20"] }
+  bad = Process { ..failing, environment: ["A=1", "", "B=2"], arguments: ["sleep", "21"] }
+  with_processes([good, bad], () => {
+    expect_lines("1. The arguments differ")
+    expect not expect_report(
+      "20 30",
+      "Not compared: the failing side's environment (it has an entry that isn't a variable).",
+    ).contains("overwritten")
+  })
+}
+
 test "arguments that a short title has replaced aren't called alike" with scenarios {
   with_processes([working, failing], () => {
     for pid in [20, 30] {
