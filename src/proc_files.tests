@@ -60,6 +60,19 @@ test "an environment is known only if every byte of it is accounted for" {
   expect entries.join("").size == contents.size
 }
 
+test "an empty entry is padding, unless it's between variables, where it's like any other junk" {
+  entries = List.filled_by(each(1..=5), _ => "{each("A=1", "junk", "")}")
+  variables = List.filled_by(entries.size, at => at).filter(at => entries[at] == "A=1")
+  with_junk = List.filled_by(entries.size, at => {
+    is_between = variables.any(other => other < at) and variables.any(other => other > at)
+    if entries[at] == "" and is_between { "junk" } else { entries[at] }
+  })
+
+  found = parse_environment(entries.join("\0") + "\0")
+  expect found == parse_environment(with_junk.join("\0") + "\0")
+  expect (found is :unreadable(:overwritten)) == (with_junk[0] != "A=1" or with_junk.has(""))
+}
+
 test "limits are read by name" {
   parsed = parse_limits(limits) else panic("the sample is valid")
   expect parsed.keys() == ["open files", "nice priority"]
