@@ -57,8 +57,10 @@ None.
 - An environment that a process has overwritten with a title is unreadable, as are its arguments.
 - One word followed by 4 or more empty ones is taken for a title, so those arguments are unreadable.
   Other changes in place, which leave well-formed words or variables, can't be noticed.
-- An environment is also unreadable if an entry has no `=`, as after strtok on PATH. Secrets are
-  still taken from whatever is left of a damaged environment.
+- An environment is also unreadable if an entry has no `=`, as after strtok on PATH, but the
+  arguments are still compared. An empty entry counts as one of those if it has variables before and
+  after it, and otherwise as a title's padding.
+- Secrets are still taken from whatever is left of a damaged environment.
 - A process is taken to be starting or exiting if it's in the middle of an exec, or if less of its
   environment can be read than Linux says it has. Both that and its arguments are then unreadable.
   It isn't waited for.

@@ -70,7 +70,8 @@ pub fn parse_arguments(contents: [u8]) -> Reading<List<Text>> {
 pub fn parse_environment(contents: [u8]) -> Reading<Environment> {
   entries = parse_words(contents)
   if entries.first() is some(first) {
-    if not first.has('=') or not contents.ends_with("\0") or entries.any(entry => entry == "") {
+    is_padded = entries.last_where(entry => entry == "" or entry.has('=')) == ""
+    if not first.has('=') or not contents.ends_with("\0") or is_padded {
       return :unreadable(:overwritten)
     }
   }
