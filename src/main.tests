@@ -1488,6 +1488,20 @@ test "a record gives its process's report, and says when it was saved" with scen
   })
 }
 
+const as_now = "Folders, limits and masks are as they are now, and may have changed since launch."
+
+const as_saved = "Folders, limits and masks are as they were when read or saved, and may have "
+  + "changed since launch."
+
+test "a report on a record doesn't say that masks are as they are now" with scenarios {
+  with_processes([working, Process { ..sibling, umask: "0077" }], () => {
+    for pid in [20, 30] { save_as("{pid}.launch", "{pid}") }
+    pair = each("20.launch 30", "20 30.launch", "20.launch 30.launch")
+    expect not expect_report(pair, as_saved).contains(as_now)
+    expect not expect_report("20 30", as_now).contains(as_saved)
+  })
+}
+
 // One of the things that a process may have to set it apart, or one that can't be read.
 type Trait =
   | variable(Given)
