@@ -1454,7 +1454,13 @@ fn without_times(result: CommandResult) -> CommandResult {
   CommandResult { ..result, stdout: lines.join("\n") }
 }
 
-// Expects the report on 20 and 30 to stay the same when either or both have exited and are records.
+const as_now = "Folders, limits and masks are as they are now, and may have changed since launch."
+
+const as_saved = "Folders, limits and masks are as they were when read or saved, and may have "
+  + "changed since launch."
+
+// Expects the report on 20 and 30 to stay the same when either or both have exited and are records,
+// except that nothing is then said to be as it is now.
 fn expect_same_as_running(options: Str = "") {
   running = run_command("20 30 {options}")
   expect running.exit_code != 2
@@ -1462,11 +1468,12 @@ fn expect_same_as_running(options: Str = "") {
     scenarios.write_file("{pid}.launch", run_command("--save {pid} {options}").stdout)
   }
 
-  expect without_times(run_command("20.launch 30 {options}")) == running
+  expected = CommandResult { ..running, stdout: running.stdout.replace(as_now, as_saved) }
+  expect without_times(run_command("20.launch 30 {options}")) == expected
   end(30)
-  expect without_times(run_command("20 30.launch {options}")) == running
+  expect without_times(run_command("20 30.launch {options}")) == expected
   end(20)
-  expect without_times(run_command("20.launch 30.launch {options}")) == running
+  expect without_times(run_command("20.launch 30.launch {options}")) == expected
 }
 
 const sibling = Process { ..failing, parent: 2 }
@@ -1487,11 +1494,6 @@ test "a record gives its process's report, and says when it was saved" with scen
     expect_same_as_running()
   })
 }
-
-const as_now = "Folders, limits and masks are as they are now, and may have changed since launch."
-
-const as_saved = "Folders, limits and masks are as they were when read or saved, and may have "
-  + "changed since launch."
 
 test "a report on a record doesn't say that masks are as they are now" with scenarios {
   with_processes([working, Process { ..sibling, umask: "0077" }], () => {

@@ -135,7 +135,7 @@ cp job gone/sleep
 (umask 077; exec env -i PATH="$here/gone" B="$(printf 'a\n\033\377')" ./job saved.pid) &
 await saved.pid
 expect_exit 1 "$good" "$pid"
-mv out running
+sed 's/are as they are now,/are as they were when read or saved,/' out > running
 expect_exit 0 --save "$pid"
 mv out bad.launch
 if tr -d '\n' < bad.launch | LC_ALL=C grep -q '[^ -~]'; then exit 1; fi
