@@ -123,6 +123,7 @@ that the processes would have given, with a line on when each record was saved, 
   files. A file that was replaced or changed between the two readings counts as different, even at
   one path. Equal paths aren't searched, even if the disk has changed.
 - **Options.** `--secret` and `--search-path` carry over from saving, and apply to both sides.
+- **Folders, limits and masks.** The closing line says that they're as they were when read or saved.
 - **Ancestors.** If a shared ancestor has changed since, as by `cd`, the report says so, and pins no
   step for that change. A process may be compared with its own record.
 - **Another machine or boot.** The sides have no common ancestor, and folders and programs are

@@ -128,7 +128,9 @@ fn Report.caveats(self) -> List<Text> {
   }
 
   if @account.findings.any(each => each.difference.subject is :limit(_) | :folder | :umask) {
-    lines.push("Folders, limits and masks are as they are now, and may have changed since launch.")
+    are_running = @working.is_running() and @failing.is_running()
+    when = if are_running { "are now" } else { "were when read or saved" }
+    lines.push("Folders, limits and masks are as they {when}, and may have changed since launch.")
   }
 
   lines += @withheld_secrets("working", @working) + @withheld_secrets("failing", @failing)
