@@ -54,6 +54,12 @@ pub fn catalog(pid: Int, user: User, entries: [Text], wanted: Wanted) -> Catalog
   viewpoint = viewpoint_of(pid, user) else return Catalog { unread: copy entries }
   var all = Catalog {}, subfolders = Subfolders {}
   for entry in entries {
+    invariant if all.unread.is_empty() and (wanted is :programs or subfolders.overlaps.is_empty()) {
+      io.list_names never failed
+        and file_details.metadata never failed
+        and file_details.link_target never failed
+    }
+
     viewpoint.add_folder(edit all, edit subfolders, entry, wanted) catch _ {
       all.unread.push(entry)
     }
