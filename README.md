@@ -20,7 +20,9 @@ a ranked account of where in the two ancestries each difference came in. It's fo
 - `--try` ends each finding with a bash command that gives your shell what the failing side has.
 
 It exits with 0 if there's no meaningful difference, 1 if there is, 2 if it couldn't run, and 3 if
-it found none but couldn't read everything. Reading another user's process takes root.
+it found none but couldn't read everything. Reading another user's process takes root. A process
+that's caught in the middle of an exec is "starting or exiting", and its environment and arguments
+count as unread, so try again.
 
 ## Try it
 
@@ -142,8 +144,14 @@ your marks as you typed them.
 
 ## Limits
 
-- A copy of a secret is masked if it's plain or percent-encoded. Other encodings, such as base64 or
-  percent-encoding done twice, aren't recognized, and nor are most partial copies (see NOTES.md).
+- A copy of a secret is masked if it's plain or percent-encoded. Other encodings, such as base64,
+  JSON's escapes or percent-encoding done twice, aren't recognized, so they show, even in a `try:`
+  line. Nor are most partial copies (see NOTES.md).
+- A mask can give a weak secret away, as `"***://h/a"` does for the password `postgres`, and a
+  marked value such as `3` garbles the report and makes saving fail, without saying which variable
+  it is.
+- If the report's own line breaks spell a secret of several lines, shortening may leave those of its
+  lines that have under 6 bytes unmasked.
 - Looking for encoded copies is slow at the extremes. A secret of 1,500 lines against 1.4 MB of
   escapes takes some 13 seconds, and one of 100,000 percent signs can take minutes.
 - A mistake in the command line is reported before any secret is known. That error leaves out
@@ -151,22 +159,37 @@ your marks as you typed them.
 - A secret that only an unreadable ancestor holds can't be known, so a copy of it may show, as in an
   argument. With `--secret`, a closing line names those ancestors. A record may hold such a copy
   too, and saving doesn't warn of it.
-- A record doesn't hold the secrets that it withholds, so the other side's copies of one may show. A
-  closing line says so. Mark a secret when you save, since a later mark can't take it out of the
-  file.
+- A record doesn't hold the secrets that it withholds, so the other side's copies of one may show,
+  even in a `try:` line. Only a closing line says so. Mark a secret when you save, since a later
+  mark can't take it out of the file.
 - A record has no checksum, so one that was edited is believed if it's still well formed.
+- Equal search paths aren't searched, so they're alike even if a program has been replaced since one
+  side was saved.
+- A change to a file is noticed by its status change time, so one within the disk's last clock tick
+  may be missed, and so may one to a file that's inside a subfolder.
+- An unset PATH is taken for /bin:/usr/bin, so it may be said to select the same programs where a
+  shell such as bash would find others.
+- Different scripts that set one title are called alike, if the title fills their arguments' memory
+  and leaves no padding to notice.
+- A parent's `cd` between starting the two jobs is pinned on the first job, which never moved.
+- If a parent execs itself with a new variable between starting the two jobs, that's pinned on the
+  first job too.
 - A step may be pinned though it was an adoption. After `setsid job &`, once the shell exits, the
   job looks just like a service, and is reported as a child of init.
-- The user and the root folder aren't compared, so one PATH in two containers is alike, though it
-  may select different programs.
+- A job that a subreaper adopts within its own session is blamed for what its lost launcher set.
+- The user and the root folder aren't compared, so one PATH in two containers, or inside and outside
+  a chroot, is alike, though it may select different programs.
+- Invisible characters, such as a byte order mark or a zero-width space, aren't spelled out, so two
+  values that differ may look the same.
 
 ## What's proved
 
 The proofs start from the launches as they were read. These steps are only tested, for every rule:
 
 - Reading /proc or a record, and that each process in an ancestry is the child of the next.
-- Noticing a process that was adopted, is exiting, or has overwritten its environment or arguments.
-  That can't always be noticed (see NOTES.md).
+- Noticing a process that was adopted, is in the middle of an exec, is exiting, or has overwritten
+  its environment or arguments. An adoption or an overwriting can't always be noticed (see
+  NOTES.md).
 - Handing the two launches to the comparison, whole and the right way round.
 - Turning the results into the report's words and the exit code. The rules on secrets and control
   codes do hold of the very bytes that are printed.
@@ -182,15 +205,17 @@ The rules are:
   - that no part of a copy is left, and that none shows with backslashes added, as a report or a
     record would spell a quote or a newline
   - copies that were respaced, split, shortened, exported as variables or cut off in a name
+  - that a short report masks all that `--all` does
   - marks with `*`, names that only look secret, and refusing a mark that matches nothing
   - what else is hidden when an environment is damaged or unreadable, and the closing warnings
 - **Records.** If both environments were read, a variable that either record withholds by name is a
   finding, or else is set aside as not compared, and then the launches aren't called alike. A
   record's search is the one that it holds for that variable and path, and nothing is looked up for
   it. With a mark, the record of a process whose environment was unreadable has nobody's arguments
-  or working folder. Only tested: the warning of that, what else a record keeps and withholds,
-  including its marks, that it's the same whatever the secrets are, that it gives its process's
-  report, refusing one that's cut short, changed ancestors, and folders from different boots.
+  or working folder. Only tested: passing the marks on to that rule, its warning, what else a record
+  keeps and withholds, including its marks, that it's the same whatever the secrets are, that it
+  gives its process's report, refusing one that's cut short, changed ancestors, and folders from
+  different boots.
 - **Blame.** A process is named as the place where a difference appears only beside its own parent,
   and only if both could be read and they really differ. A withheld variable differs only from an
   unset or empty one. Only tested: where a trace starts, and that each later change is reported.
@@ -199,10 +224,11 @@ The rules are:
   which a search ends. Only tested: which variables are search paths, and comparing one that's
   empty or unset.
 - **Selecting the same.** Two searches count as selecting the same only if no look at the disk
-  failed, neither side has two different values or was found to have a shared subfolder, and each name that was found has the same device
-  and inode numbers and the same time of last change on both sides, in a folder with the same
-  numbers. Only tested: choosing the paths to search, finding the names, those times and shared subfolders, noticing
-  entries that a program would expand, and that a search across boots is in doubt.
+  failed, neither side has two different values or was found to have a shared subfolder, and each
+  name that was found has the same device and inode numbers and the same time of last change on both
+  sides, in a folder with the same numbers. Only tested: choosing the paths to search, finding the
+  names, those times and shared subfolders, noticing entries that a program would expand, and that a
+  search is in doubt across boots, or if an older record doesn't say which subfolders are shared.
 - **Differences.** Whatever was read on both sides and differs is a finding, and nothing else is. A
   variable differs if its first or its last value does. Only findings ranked as noise are listed as
   noise, and only a variable that isn't a search path is ranked so. Only tested: picking out the

@@ -1,5 +1,8 @@
 # Reviews
 
+The three bugs below have been fixed, and the behavior in questions 1 and 4 has changed. The owner
+has settled the other questions: the behavior stays, and README.md gives each as a limit.
+
 ## 2027-01-07, at 5a65b52
 
 ### Bug: against a record, different programs are said to be the same
