@@ -85,9 +85,14 @@ pub fn Display.excerpts(self, label: Str, own: [Text], others: [Text]) -> Text {
   whole = label + own.join(between_values)
   if @shows_all or own.all(value => value.size <= max_value_bytes) { return whole }
 
-  // A secret that runs past the edge of a value is recognized only in the whole line.
-  masked = own.map(value => @finished(value))
-  if @finished(whole) != @finished(label) + masked.join(@finished(between_values)) { return whole }
+  var masked = copy own
+  if @secrets.are_in(whole) {
+    masked = own.map(value => @finished(value))
+
+    // A secret that runs past the edge of a value is recognized only in the whole line.
+    in_pieces = @finished(label) + masked.join(@finished(between_values))
+    if in_pieces != @finished(whole) { return whole }
+  }
 
   masked_others = others.map(value => @finished(value))
   parts = List.filled_by(masked.size, at => {
