@@ -1,9 +1,5 @@
 # Notes
 
-## Open questions
-- Should rule 16 reach below a subfolder? Subfolders aren't looked into, so if `com/a/A.class` is
-  rewritten after saving, two class paths that have just one `com` still select "the same files".
-
 ## Rules that must always hold
 1. The value of a variable that I marked secret is nowhere in the report or in an error, plain or
    percent-encoded, even where it was copied into an argument, a path or another variable.
@@ -27,8 +23,8 @@
 13. `--try` only adds `try:` lines. The rest of the report and the exit code stay as they are.
 14. A shorter report never shows more of a secret than the full one.
 15. No variable is reported missing, or saved as missing, from a process that had it throughout.
-16. I'm never told that two paths select the same, if a file that they select changed between the
-    two readings.
+16. I'm never told that two paths select the same, if they select a name directly in their folders
+    whose file changed between the two readings. This doesn't reach below a subfolder.
 
 ## Other rules
 - A variable is marked secret by `--secret NAME`. One whose name only looks secret is hidden too.
