@@ -33,19 +33,20 @@ fn with_processes(all: [Process], scene: fn()) {
 
 fn deny(path: Str) { main_host().edit_disk(disk => disk.denied.push(path)) }
 
-// Compares the two processes, and expects the report to have these lines together.
-fn expect_lines(lines: Str, options: Str = "", exit_code: Int = 1) {
-  result = run_command("20 30 {options}")
-  if not result.stdout.contains("{lines}\n") { expect result.stdout == lines }
+// Runs the command, and expects the report to have these lines together. Returns the report.
+fn expect_report(command: Str, lines: Str, exit_code: Int = 1) -> ignorable Text {
+  result = run_command(command)
+  if not result.stdout.contains("{lines}\n") { expect result.stdout + result.stderr == lines }
   expect result.exit_code == exit_code
+  result.stdout
 }
 
 test "paths that differ only by later duplicates are alike" with scenarios {
   good = Process { ..working, environment: ["PATH=/a:/b", "MINE=/a"] }
   bad = Process { ..failing, environment: ["PATH=/a:/b:/a:/b", "MINE=/a:/a"] }
   with_processes([good, bad], () => {
-    expect_lines("No meaningful differences.", "--search-path MINE", exit_code: 0)
-    expect_lines("1. MINE differs")
+    expect_report("20 30 --search-path MINE", "No meaningful differences.", exit_code: 0)
+    expect_report("20 30", "1. MINE differs")
   })
 }
 
@@ -53,18 +54,21 @@ test "the usual search paths need no option" with scenarios {
   name = each("LD_LIBRARY_PATH", "PYTHONPATH", "CLASSPATH", "NODE_PATH")
   good = Process { ..working, environment: ["{name}=/a:/b"] }
   with_processes([good, Process { ..failing, environment: ["{name}=/a:/b:/a"] }], () => {
-    expect_lines("No meaningful differences.", exit_code: 0)
+    expect_report("20 30", "No meaningful differences.", exit_code: 0)
   })
 }
 
 test "a variable that's given twice differs by its last value" with scenarios {
   good = Process { ..working, environment: ["A=1", "A=2"] }
   with_processes([good, Process { ..failing, environment: ["A=1", "A=3"] }], () => {
-    expect_lines("""
-      1. A differs
-         working: "1", then "2"
-         failing: "1", then "3"
-      """)
+    expect_report(
+      "20 30",
+      """
+        1. A differs
+           working: "1", then "2"
+           failing: "1", then "3"
+        """,
+    )
   })
 }
 
@@ -72,7 +76,7 @@ test "values in between don't count, and nor do a last path's later duplicates" 
   good = Process { ..working, environment: ["A=1", "PATH=/usr/bin"] }
   environment: List<Text> = ["A=1", "A=9", "A=1", "PATH=/usr/bin", "PATH=/usr/bin:/usr/bin"]
   with_processes([good, Process { ..failing, environment }], () => {
-    expect_lines("No meaningful differences.", exit_code: 0)
+    expect_report("20 30", "No meaningful differences.", exit_code: 0)
   })
 }
 
@@ -80,13 +84,19 @@ test "a second PATH is traced, and isn't said to select the same" with scenarios
   parent = Process { ..launchers[1], environment: ["PATH=/usr/bin"] }
   bad = Process { ..failing, parent: 2, environment: ["PATH=/usr/bin", "PATH=/opt/x"] }
   with_processes([parent, Process { ..working, environment: ["PATH=/usr/bin"] }, bad], () => {
-    expect_lines("""
-      1. PATH differs, and may select different programs
-         working: "/usr/bin"
-         failing: "/usr/bin", then "/opt/x"
-      """)
+    expect_report(
+      "20 30",
+      """
+        1. PATH differs, and may select different programs
+           working: "/usr/bin"
+           failing: "/usr/bin", then "/opt/x"
+        """,
+    )
 
-    expect_lines("   first appears on the failing side in job (pid 30), a child of bash (pid 2)")
+    expect_report(
+      "20 30",
+      "   first appears on the failing side in job (pid 30), a child of bash (pid 2)",
+    )
   })
 }
 
@@ -144,19 +154,22 @@ test "the programs that either of two paths selects are named" with scenarios {
     [good, Process { ..failing, environment: ["PATH=/more:/old", "PATH=/new"] }],
     () => {
       for path in ["/new/job", "/old/job", "/more/cc"] { fake_proc.install(path) }
-      expect_lines("""
-        == Likely causes ==
+      expect_report(
+        "20 30",
+        """
+          == Likely causes ==
 
-        1. PATH differs, and may select different programs
-           working: "/old"
-           failing: "/more:/old", then "/new"
-           first value, only failing: /more
-           last value, only working: /old
-           last value, only failing: /new
-           programs affected, by the first or the last value:
-             job (in the command): working finds /old/job, failing /new/job
-             cc: working finds nothing, failing /more/cc
-        """)
+          1. PATH differs, and may select different programs
+             working: "/old"
+             failing: "/more:/old", then "/new"
+             first value, only failing: /more
+             last value, only working: /old
+             last value, only failing: /new
+             programs affected, by the first or the last value:
+               job (in the command): working finds /old/job, failing /new/job
+               cc: working finds nothing, failing /more/cc
+          """,
+      )
     },
   )
 }
@@ -165,7 +178,7 @@ test "two paths that both sides have aren't said to select the same either" with
   environment: List<Text> = ["PATH=/a", "PATH=bin"]
   bad = Process { ..failing, environment, folder: "/srv" }
   with_processes([Process { ..working, environment }, bad], () => {
-    expect_lines("1. The working folder differs, and PATH may select different programs")
+    expect_report("20 30", "1. The working folder differs, and PATH may select different programs")
   })
 }
 
@@ -174,7 +187,7 @@ test "a secret in a variable's last value is hidden as one in its first is" with
   (name, last) = each(("PIN", "zq7"), ("PATH", "/zq7:xk"), ("mw4", "pj"))
   bad = Process { ..failing, environment: ["{name}=", "{name}={last}"] }
   with_processes([runner, working, bad], () => {
-    expect_lines("   working: not set\n   failing: hidden", "--secret PIN")
+    expect_report("20 30 --secret PIN", "   working: not set\n   failing: hidden")
     report = run_command("20 30 --secret PIN").stdout
     expect not ["zq7", "xk", "mw4", "pj"].any(piece => report.contains(piece))
   })
@@ -184,7 +197,7 @@ test "two long values are each cut down to where they differ" with scenarios {
   long = "z".repeat(200)
   good = Process { ..working, environment: ["A={long}"] }
   with_processes([good, Process { ..failing, environment: ["A=1{long}", "A={long}2"] }], () => {
-    expect_lines("   failing: \"1{long[..98]}..., then ...{long[..98]}2\"")
+    expect_report("20 30", "   failing: \"1{long[..98]}..., then ...{long[..98]}2\"")
   })
 }
 
@@ -215,27 +228,34 @@ test "each kind of difference is shown" with scenarios {
   }
 
   with_processes([good, bad], () => {
-    expect_lines("A is set only on the working side\n   working: \"1\"\n   failing: not set")
-    expect_lines("   only working: /a\n   only failing: /d")
-    expect_lines("   order: working has /b where failing has /c")
-    expect_lines("   failing: job \"two words\"\n   only failing: \"two words\"")
-    expect_lines("   failing: 64 files, hard limit unlimited")
-    expect_lines("The working folder differs\n   working: /home\n   failing: /srv")
-    expect_lines("The file creation mask differs\n   working: 0022\n   failing: 0077")
+    expect_report(
+      "20 30",
+      "A is set only on the working side\n   working: \"1\"\n   failing: not set",
+    )
+    expect_report("20 30", "   only working: /a\n   only failing: /d")
+    expect_report("20 30", "   order: working has /b where failing has /c")
+    expect_report("20 30", "   failing: job \"two words\"\n   only failing: \"two words\"")
+    expect_report("20 30", "   failing: 64 files, hard limit unlimited")
+    expect_report("20 30", "The working folder differs\n   working: /home\n   failing: /srv")
+    expect_report("20 30", "The file creation mask differs\n   working: 0022\n   failing: 0077")
   })
 }
 
 test "launches aren't called alike if a part couldn't be read" with scenarios {
   with_processes([working, failing], () => {
     deny("/proc/30/environ")
-    expect_lines("Not compared: the failing side's environment (permission denied).", exit_code: 3)
+    expect_report(
+      "20 30",
+      "Not compared: the failing side's environment (permission denied).",
+      exit_code: 3,
+    )
   })
 }
 
 test "paths that strtok has cut up aren't called alike" with scenarios {
   good = Process { ..working, environment: ["PATH=/a", "/usr/bin"] }
   with_processes([good, Process { ..failing, environment: ["PATH=/a", "/opt/bin"] }], () => {
-    expect_lines("No meaningful differences in what could be read.", exit_code: 3)
+    expect_report("20 30", "No meaningful differences in what could be read.", exit_code: 3)
   })
 }
 
@@ -243,7 +263,7 @@ test "an empty entry between variables leaves the arguments to be compared" with
   good = Process { ..working, environment: ["A=1"], arguments: ["sleep", "20"] }
   bad = Process { ..failing, environment: ["A=1", "", "B=2"], arguments: ["sleep", "21"] }
   with_processes([good, bad], () => {
-    expect_lines("1. The arguments differ")
+    expect_report("20 30", "1. The arguments differ")
     expect not expect_report(
       "20 30",
       "Not compared: the failing side's environment (it has an entry that isn't a variable).",
@@ -257,7 +277,8 @@ test "arguments that a short title has replaced aren't called alike" with scenar
       fake_proc.write("/proc/{pid}/cmdline", "job{"\0".repeat(17)}")
     }
 
-    expect_lines(
+    expect_report(
+      "20 30",
       "Not compared: the failing side's arguments (the process has overwritten it).",
       exit_code: 3,
     )
@@ -276,7 +297,8 @@ test "each part that couldn't be read is named, on either side" with scenarios {
 
   with_processes([working, failing], () => {
     deny("/proc/{pid}/{file}")
-    expect_lines(
+    expect_report(
+      "20 30",
       "No meaningful differences in what could be read.\n\n"
         + "Not compared: the {side} side's {part} (permission denied).",
       exit_code: 3,
@@ -363,14 +385,17 @@ test "a password that's percent-encoded in a URL is masked" with scenarios {
     "DB_PW=p@ss/w0rd!x", "A=db://app:[REDACTED]@h", "B=pw=p%40ss%2fw0rd!x",
   ]
   with_processes([working, Process { ..failing, environment }], () => {
-    expect_lines(each(`   failing: "db://app:***@h"`, `   failing: "pw=***"`), "--secret DB_PW")
+    expect_report(
+      "20 30 --secret DB_PW",
+      each(`   failing: "db://app:***@h"`, `   failing: "pw=***"`),
+    )
   })
 }
 
 test "a plus may stand for a space, and part of an encoded copy is shown" with scenarios {
   bad = Process { ..failing, environment: ["PIN=50% off", "A=x50%25+offy", "B=50%25%20of"] }
   with_processes([working, bad], () => {
-    expect_lines(each(`   failing: "x***y"`, `   failing: "50%25%20of"`), "--secret PIN")
+    expect_report("20 30 --secret PIN", each(`   failing: "x***y"`, `   failing: "50%25%20of"`))
   })
 }
 
@@ -456,7 +481,7 @@ test "a secret that a shell split into words is still hidden" with scenarios {
 
 test "a secret of several lines is hidden in a copy that lost its last newline" with scenarios {
   bad = Process { ..failing, environment: ["PIN=BEGIN\nzq7xk\nEND\n", "COPY=BEGIN\nzq7xk\nEND"] }
-  with_processes([working, bad], () => expect_lines(`   failing: "***"`, "--secret PIN"))
+  with_processes([working, bad], () => expect_report("20 30 --secret PIN", `   failing: "***"`))
 }
 
 test "a secret that was exported as variables is hidden" with scenarios {
@@ -500,9 +525,9 @@ test "a secret that was exported is hidden, whichever of its bytes are encoded" 
   runner = Process { ..launchers[2], environment: ["PIN=A=1 zq7='xk'"] }
   entry = each("z%717=xk", "zq7=%78k", "zq7=%27xk%27", "zq7='x%6b%27", "A%3D1+zq7='%78k'")
   with_processes([runner, working, Process { ..failing, environment: [entry] }], () => {
-    expect_lines(
+    expect_report(
+      "20 30 --secret PIN",
       "*** is set only on the failing side\n   working: not set\n   failing: hidden",
-      "--secret PIN",
     )
   })
 }
@@ -510,7 +535,7 @@ test "a secret that was exported is hidden, whichever of its bytes are encoded" 
 test "a secret that only an ancestor holds is masked" with scenarios {
   runner = Process { ..launchers[2], environment: ["API_TOKEN=zq7xk9"] }
   with_processes([runner, working, Process { ..failing, arguments: ["job", "zq7xk9"] }], () => {
-    expect_lines("   failing: job ***")
+    expect_report("20 30", "   failing: job ***")
   })
 }
 
@@ -518,7 +543,10 @@ test "arguments are hidden if the secrets in them can't be known" with scenarios
   bad = Process { ..failing, environment: ["PIN=zq7xk"], arguments: ["job", "zq7xk"] }
   with_processes([working, bad], () => {
     deny("/proc/30/environ")
-    expect_lines("The arguments differ\n   working: hidden\n   failing: hidden", "--secret PIN")
+    expect_report(
+      "20 30 --secret PIN",
+      "The arguments differ\n   working: hidden\n   failing: hidden",
+    )
     expect not run_command("{each(either_order)} --secret PIN").stdout.contains("zq7xk")
   })
 }
@@ -526,7 +554,10 @@ test "arguments are hidden if the secrets in them can't be known" with scenarios
 test "arguments are hidden whatever kept the environment from being read" with scenarios {
   with_processes([working, Process { ..failing, arguments: ["job", "zq7xk"] }], () => {
     io.remove("/proc/30/environ")
-    expect_lines("The arguments differ\n   working: hidden\n   failing: hidden", "--secret PIN")
+    expect_report(
+      "20 30 --secret PIN",
+      "The arguments differ\n   working: hidden\n   failing: hidden",
+    )
   })
 }
 
@@ -534,8 +565,8 @@ test "a process that has put a secret in its title doesn't give it away" with sc
   bad = Process { ..failing, name: "job zq7xk", environment: ["         "], folder: "/srv/zq7xk" }
   with_processes([working, bad], () => {
     expect not run_command("20 30 --secret PIN").stdout.contains("zq7xk")
-    expect_lines("Failing: pid 30 < runner (pid 3) < init (pid 1)", "--secret PIN")
-    expect_lines("   working: /home\n   failing: /srv/zq7xk")
+    expect_report("20 30 --secret PIN", "Failing: pid 30 < runner (pid 3) < init (pid 1)")
+    expect_report("20 30", "   working: /home\n   failing: /srv/zq7xk")
   })
 }
 
@@ -567,7 +598,7 @@ test "the report is the same whatever a process with unknown secrets says" with 
 test "a secret is masked in a name that the kernel cut short" with scenarios {
   bad = Process { ..failing, name: "zq7xk0123456789", environment: ["PIN=zq7xk0123456789A"] }
   with_processes([working, bad], () => {
-    expect_lines("Failing: *** (pid 30) < runner (pid 3) < init (pid 1)", "--secret PIN")
+    expect_report("20 30 --secret PIN", "Failing: *** (pid 30) < runner (pid 3) < init (pid 1)")
   })
 }
 
@@ -576,7 +607,7 @@ test "a name shows none of a secret, wherever the cut leaves four bytes of it" w
   with_processes([working, Process { ..failing, environment: ["PIN={value}"] }], () => {
     name = concat([title, value]).first_items(15)
     fake_proc.write("/proc/3/stat", launchers[2].stat().bytes.replace("runner", name))
-    expect_lines("Failing: job (pid 30) < {title}*** (pid 3) < init (pid 1)", "--secret PIN")
+    expect_report("20 30 --secret PIN", "Failing: job (pid 30) < {title}*** (pid 3) < init (pid 1)")
   })
 }
 
@@ -590,13 +621,13 @@ test "a secret is masked if it's still in an environment that was written over" 
 
   with_processes([working, Process { ..failing, environment: ["URL=db://zq7:xk@host/b"] }], () => {
     fake_proc.write("/proc/3/environ", contents)
-    expect_lines(`   failing: "db://***:***@host/b"`, "--secret PIN")
+    expect_report("20 30 --secret PIN", `   failing: "db://***:***@host/b"`)
   })
 }
 
 test "a secret that is one of the report's own words is masked too" with scenarios {
   with_processes([working, Process { ..failing, environment: ["PIN=hidden"] }], () => {
-    expect_lines("   failing: ***", "--secret PIN")
+    expect_report("20 30 --secret PIN", "   failing: ***")
   })
 }
 
@@ -739,7 +770,7 @@ test "masking can't join the halves of two characters into a control code" with 
       "\0V=£z\u{1}\u{1}Û31m\0".bytes,
     ]))
 
-    expect_lines(`   failing: "31m"`)
+    expect_report("20 30", `   failing: "31m"`)
   })
 }
 
@@ -777,7 +808,10 @@ test "a mark that matches nothing is refused, by its position" with scenarios {
 
 test "a pattern may match nothing, and so may any mark if a side is unreadable" with scenarios {
   with_processes(with_passwords, () => {
-    expect_lines("DB_PW differs\n   working: hidden\n   failing: hidden", "-s db_pw -s AWS_*")
+    expect_report(
+      "20 30 -s db_pw -s AWS_*",
+      "DB_PW differs\n   working: hidden\n   failing: hidden",
+    )
     deny("/proc/30/environ")
     expect run_command("20 30 --secret DBPW").exit_code == 3
   })
@@ -787,7 +821,9 @@ test "a mark may match what's left of a damaged environment" with scenarios {
   runner = Process { ..launchers[2], environment: ["PIN=zq7xk", "junk"] }
   with_processes(
     [runner, working, Process { ..failing, environment: ["URL=db://zq7xk@h"] }],
-    () => { expect_lines(`   failing: "db://***@h"`, "--secret PIN") },
+    () => {
+      expect_report("20 30 --secret PIN", `   failing: "db://***@h"`)
+    },
   )
 }
 
@@ -931,32 +967,40 @@ test "a difference is pinned where it first appears, and followed down" with sce
   wrapper = Process { pid: 4, parent: 3, name: "wrap", environment: ["TZ=UTC"] }
   bad = Process { ..failing, parent: 4, environment: ["TZ=CET"] }
   with_processes([runner, wrapper, working, bad], () => {
-    expect_lines("""
-      Working: job (pid 20) < bash (pid 2) < init (pid 1)
-      Failing: job (pid 30) < wrap (pid 4) < runner (pid 3) < init (pid 1)
-      Their ancestries meet at init (pid 1).
-      """)
+    expect_report(
+      "20 30",
+      """
+        Working: job (pid 20) < bash (pid 2) < init (pid 1)
+        Failing: job (pid 30) < wrap (pid 4) < runner (pid 3) < init (pid 1)
+        Their ancestries meet at init (pid 1).
+        """,
+    )
 
-    expect_lines("""
-         failing: "CET"
-         first appears on the failing side in runner (pid 3), a child of init (pid 1)
-         changes again on the failing side in job (pid 30), a child of wrap (pid 4)
-      """)
+    expect_report(
+      "20 30",
+      """
+           failing: "CET"
+           first appears on the failing side in runner (pid 3), a child of init (pid 1)
+           changes again on the failing side in job (pid 30), a child of wrap (pid 4)
+        """,
+    )
   })
 }
 
 test "nobody is blamed for a step with an unreadable side" with scenarios {
   with_processes([working, Process { ..failing, environment: ["TZ=CET"] }], () => {
     deny("/proc/3/environ")
-    expect_lines(
+    expect_report(
+      "20 30",
       "   failing: \"CET\"\n   not pinned: changes on the failing side between init (pid 1) and "
-        + "job (pid 30); can't read runner (pid 3): permission denied"
+        + "job (pid 30); can't read runner (pid 3): permission denied",
     )
 
     deny("/proc/1/environ")
-    expect_lines(
+    expect_report(
+      "20 30",
       "   failing: \"CET\"\n   not pinned: bash (pid 2) and job (pid 30) already differ, and nothing "
-        + "above could be compared"
+        + "above could be compared",
     )
   })
 }
@@ -968,9 +1012,10 @@ test "nobody is blamed across several unreadable ancestors" with scenarios {
   with_processes(wrappers + [working, bad], () => {
     for wrapper in wrappers { deny("/proc/{wrapper.pid}/environ") }
     unread = wrappers.reversed().map(wrapper => "wrap (pid {wrapper.pid}): permission denied")
-    expect_lines(
+    expect_report(
+      "20 30",
       "   failing: \"CET\"\n   not pinned: changes on the failing side between runner (pid 3) and "
-        + "job (pid 30); can't read {unread.join("; ")}"
+        + "job (pid 30); can't read {unread.join("; ")}",
     )
   })
 }
@@ -978,18 +1023,20 @@ test "nobody is blamed across several unreadable ancestors" with scenarios {
 test "an ancestor that is exiting isn't blamed" with scenarios {
   runner = Process { ..launchers[2], environment: [], arguments: [] }
   with_processes([runner, working, Process { ..failing, environment: ["TZ=CET"] }], () => {
-    expect_lines(
+    expect_report(
+      "20 30",
       "   failing: \"CET\"\n   not pinned: changes on the failing side between init (pid 1) and "
-        + "job (pid 30); can't read runner (pid 3): the process is starting or exiting"
+        + "job (pid 30); can't read runner (pid 3): the process is starting or exiting",
     )
   })
 }
 
 test "the parent that adopted a process isn't blamed" with scenarios {
   with_processes([working, Process { ..failing, parent: 1, session: 9, umask: "0077" }], () => {
-    expect_lines(
+    expect_report(
+      "20 30",
       "   failing: 0077\n   not pinned: changes on the failing side between init (pid 1) and "
-        + "job (pid 30); can't read a lost launcher: the process has exited"
+        + "job (pid 30); can't read a lost launcher: the process has exited",
     )
   })
 }
@@ -1100,7 +1147,10 @@ test "every part is traced on both sides, past an unreadable ancestor" with scen
 test "one process may be the other's parent, or no relation" with scenarios {
   child = Process { ..failing, parent: 20, umask: "0077" }
   with_processes([working, child, Process { pid: 40, umask: "0002" }], () => {
-    expect_lines("   first appears on the failing side in job (pid 30), a child of job (pid 20)")
+    expect_report(
+      "20 30",
+      "   first appears on the failing side in job (pid 30), a child of job (pid 20)",
+    )
     report = run_command("20 40").stdout
     expect report.contains("They have no ancestor in common that can be seen.\n")
     expect report.contains("not pinned: init (pid 1) and job (pid 40) already differ")
@@ -1111,18 +1161,21 @@ test "the programs that a path selects are named, unless it's secret" with scena
   good = Process { ..working, environment: ["PATH=/new:/old"] }
   with_processes([good, Process { ..failing, environment: ["PATH=/old"] }], () => {
     for path in ["/new/job", "/old/job", "/new/cc"] { fake_proc.install(path) }
-    expect_lines("""
-      1. PATH differs, and selects different programs
-         working: "/new:/old"
-         failing: "/old"
-         only working: /new
-         programs affected:
-           job (in the command): working finds /new/job, failing /old/job
-           cc: working finds /new/cc, failing nothing
-      """)
+    expect_report(
+      "20 30",
+      """
+        1. PATH differs, and selects different programs
+           working: "/new:/old"
+           failing: "/old"
+           only working: /new
+           programs affected:
+             job (in the command): working finds /new/job, failing /old/job
+             cc: working finds /new/cc, failing nothing
+        """,
+    )
 
     expect not run_command("20 30 --secret PATH").stdout.contains("/")
-    expect_lines("1. PATH differs\n   working: hidden\n   failing: hidden", "--secret PATH")
+    expect_report("20 30 --secret PATH", "1. PATH differs\n   working: hidden\n   failing: hidden")
   })
 }
 
@@ -1132,16 +1185,22 @@ test "a program that's reached by another link isn't said to be the same" with s
     fake_proc.install("/usr/python")
     fake_proc.write("/venv/notes", "")
     fake_proc.link("/usr/python", "/venv/python")
-    expect_lines("1. PATH differs, and reaches the same programs by other links")
-    expect_lines("     python: one file, as /venv/python and as /usr/python")
+    expect_report("20 30", "1. PATH differs, and reaches the same programs by other links")
+    expect_report("20 30", "     python: one file, as /venv/python and as /usr/python")
   })
 }
 
 test "other search paths select files that needn't be programs" with scenarios {
   with_processes([Process { ..working, environment: ["PYTHONPATH=/lib"] }, failing], () => {
     fake_proc.install("/lib/util.py", mode: 0o644)
-    expect_lines("1. PYTHONPATH is set only on the working side, and selects different files")
-    expect_lines("   files affected:\n     util.py: working finds /lib/util.py, failing nothing")
+    expect_report(
+      "20 30",
+      "1. PYTHONPATH is set only on the working side, and selects different files",
+    )
+    expect_report(
+      "20 30",
+      "   files affected:\n     util.py: working finds /lib/util.py, failing nothing",
+    )
   })
 }
 
@@ -1149,8 +1208,8 @@ test "class paths with wildcards aren't said to select the same" with scenarios 
   good = Process { ..working, environment: ["CLASSPATH=/new/*"] }
   with_processes([good, Process { ..failing, environment: ["CLASSPATH=/old/*"] }], () => {
     for path in ["/new/app.jar", "/old/app.jar"] { fake_proc.install(path) }
-    expect_lines("1. CLASSPATH differs, and may select different files")
-    expect_lines("   couldn't look in: /new/*, /old/*")
+    expect_report("20 30", "1. CLASSPATH differs, and may select different files")
+    expect_report("20 30", "   couldn't look in: /new/*, /old/*")
   })
 }
 
@@ -1189,7 +1248,7 @@ test "a folder that's just missing leaves no doubt" with scenarios {
 test "a path of just the working folder doesn't look empty" with scenarios {
   good = Process { ..working, environment: ["LD_LIBRARY_PATH="] }
   with_processes([good, Process { ..failing, environment: ["LD_LIBRARY_PATH=:"] }], () => {
-    expect_lines("   working: \"\"\n   failing: \":\"")
+    expect_report("20 30", "   working: \"\"\n   failing: \":\"")
   })
 }
 
@@ -1231,14 +1290,15 @@ test "the account is ranked" with scenarios {
 
 test "session noise alone isn't a meaningful difference" with scenarios {
   with_processes([working, Process { ..failing, environment: ["SHLVL=2", "_=job"] }], () => {
-    expect_lines(
+    expect_report(
+      "20 30",
       "No meaningful differences.\n\nSession noise, which --all shows: SHLVL, _",
       exit_code: 0,
     )
 
-    expect_lines(
+    expect_report(
+      "20 30 -a",
       "== Session noise ==\n\n1. SHLVL is set only on the failing side",
-      "-a",
       exit_code: 0,
     )
   })
@@ -1439,14 +1499,6 @@ test "a secret that the saved process was given isn't in anyone's arguments or f
 // After this the process can't be read, and nothing can be looked up for it.
 fn end(pid: Int) {
   for file in ["stat", "root"] { io.remove("/proc/{pid}/{file}") }
-}
-
-// Compares these two, and expects the report to have these lines together. Returns the report.
-fn expect_report(command: Str, lines: Str, exit_code: Int = 1) -> ignorable Text {
-  result = run_command(command)
-  if not result.stdout.contains("{lines}\n") { expect result.stdout + result.stderr == lines }
-  expect result.exit_code == exit_code
-  result.stdout
 }
 
 fn without_times(result: CommandResult) -> CommandResult {
@@ -1935,7 +1987,7 @@ const overlap_label = "   in more than one folder, and not looked into: "
 test "a path whose folders share a subfolder may select different files" with scenarios {
   with_class_paths("/d/c1:/d/c2", "/d/c1", () => {
     expect_report(each(either_order), "1. CLASSPATH differs, and may select different files")
-    expect_lines("{overlap_label}com")
+    expect_report("20 30", "{overlap_label}com")
     expect_same_as_running()
   })
 }
@@ -1972,14 +2024,14 @@ test "a later link that can't be followed may be a subfolder, and hides no diffe
     for path in ["/private/com", "/d/c3"] { io.make_folders(system.any_path(path)) }
     fake_proc.link("/private/com", "/d/c3/com")
     deny("/private/com")
-    expect_lines("1. CLASSPATH differs, and {effect} files")
+    expect_report("20 30", "1. CLASSPATH differs, and {effect} files")
   })
 }
 
 test "a subfolder's name is masked, and isn't saved, if it holds a secret" with scenarios {
   with_environments(["PIN=zq7xk", "CPATH=/a:/b"], ["CPATH=/a"], () => {
     for path in ["/a/zq7xk/one", "/b/zq7xk/two"] { fake_proc.install(path) }
-    expect_lines("{overlap_label}***", "-s PIN")
+    expect_report("20 30 -s PIN", "{overlap_label}***")
     expect not save_as("good", "20 -s PIN").contains("zq7xk")
   })
 }
@@ -2155,7 +2207,8 @@ fn with_environments(good: [Text], bad: [Text], scene: fn()) {
 test "a finding ends with a command that exports or unsets its variable" with scenarios {
   with_environments(["A=1", "C=3"], ["A=2", "B="], () => {
     expect commands_of("20 30") == ["unset C", "export A='2'", "export B=''"]
-    expect_lines(
+    expect_report(
+      "20 30 --try",
       """
         2. A differs
            working: "1"
@@ -2164,7 +2217,6 @@ test "a finding ends with a command that exports or unsets its variable" with sc
            first appears on the failing side in job (pid 30), a child of bash (pid 2)
            try: export A='2'
         """,
-      "--try",
     )
   })
 }
@@ -2193,7 +2245,7 @@ test "the folder and the mask have commands, but arguments and limits don't" wit
 
   with_processes([Process { ..working, folder: "/t/a" }, bad], () => {
     expect commands_of("20 30") == ["cd '/t/my dir'", "umask 0077"]
-    expect_lines("4. The file creation mask differs", "--try")
+    expect_report("20 30 --try", "4. The file creation mask differs")
     expect_same_as_running("--try")
   })
 }
@@ -2309,7 +2361,7 @@ test "there's no cd to a folder that's masked, escaped or hidden" with scenarios
   runner = Process { ..launchers[2], environment: ["PIN=zq7'xk"] }
   with_processes([runner, working, Process { ..failing, folder }], () => {
     deny(denied)
-    expect_lines("1. The working folder differs", "-s PIN")
+    expect_report("20 30 -s PIN", "1. The working folder differs")
     expect commands_of("20 30 -s PIN").is_empty()
   })
 }
