@@ -318,16 +318,21 @@ test "paths aren't said to select the same if either has a folder that's denied"
   })
 }
 
+// Returns process 30, with a copy of the text in each place that a report shows or a record keeps.
+fn process_with_copies(text: Str, host: Str = "host") -> Process {
+  Process {
+    ..failing,
+    name: text.first_bytes(15),
+    environment: ["URL=db://{text}@{host}", "PATH=/a/{text}/b", "N{text}=1"],
+    arguments: "job --pin={text}".split(' ').map(word => "{word}"),
+    folder: "/srv/{text}",
+  }
+}
+
 test "a secret is nowhere in the report, wherever it was copied" with scenarios {
   value = each("zq7xk", "zq7:xk", "zq7 xk", "zq7\"\nxk", "zq7{"y".repeat(200)}xk")
-  bad = Process {
-    ..failing,
-    name: value,
-    environment: ["PIN={value}", "URL=db://{value}@host", "PATH=/a/{value}/b", "N{value}=1"],
-    arguments: "job --pin={value}".split(' ').map(word => "{word}"),
-    folder: "/srv/{value}",
-  }
-
+  var bad = Process { ..process_with_copies(value), name: value }
+  bad.environment.insert(0, "PIN={value}")
   with_processes([Process { ..working, environment: ["PIN=other", "PATH=/a"] }, bad], () => {
     report = run_command("20 30 --secret PIN {each("", "--all")}").stdout
     expect report.contains("PIN differs\n   working: hidden\n   failing: hidden\n")
@@ -355,16 +360,9 @@ test "the report is the same whatever a secret is, whoever holds it" with scenar
   expect first == report_with_secret(another, holder, command)
 }
 
-// Process 30 has a copy of the value in each place that the report shows.
+// The holder has the value as its PIN, and process 30 has copies of it.
 fn report_with_secret(value: Str, holder: Int, command: Str) -> CommandResult {
-  copier = Process {
-    ..failing,
-    name: "n{value}",
-    environment: ["URL=db://{value}@host", "PATH=/a/{value}/b", "N{value}=1"],
-    arguments: "job --pin={value}".split(' ').map(word => "{word}"),
-    folder: "/srv/{value}",
-  }
-
+  copier = Process { ..process_with_copies(value), name: "n{value}" }
   var all = launchers + [Process { ..working, environment: ["PATH=/a"] }, copier]
   for edit process in all {
     if process.pid == holder { process.environment.push("PIN={value}") }
@@ -429,24 +427,20 @@ table Shape | secret: Str    | copied: Str {
   line      | "A\n777888\nB" | "777888"
 }
 
-// The runner holds the secret, and process 30 has a copy in each place that the report shows.
-fn report_with_copy(shape: Shape, spellings: Spellings, letters: Str, options: Str) -> Text {
-  (first, second) = (letters[..1], letters[1..])
-  secret = shape.secret.replace("7", first).replace("8", second)
-  copied = encode(shape.copied.replace("7", first).replace("8", second), spellings)
-  copier = Process {
-    ..failing,
-    name: copied.first_bytes(15),
-    environment: ["URL=db://{copied}@host", "PATH=/a/{copied}/b", "N{copied}=1"],
-    arguments: "job --pin={copied}".split(' ').map(word => "{word}"),
-    folder: "/srv/{copied}",
-  }
+// Returns a secret of this shape, with these letters for its 7s and 8s, and an encoded copy of it.
+fn secret_and_copy(shape: Shape, spellings: Spellings, first: Str, second: Str) -> (Text, Text) {
+  copied = shape.copied.replace("7", first).replace("8", second)
+  (shape.secret.replace("7", first).replace("8", second), encode(copied, spellings))
+}
 
+// The runner holds the secret, and process 30 has encoded copies of it.
+fn report_with_copy(shape: Shape, spellings: Spellings, letters: Str, options: Str) -> Text {
+  (secret, copied) = secret_and_copy(shape, spellings, letters[..1], letters[1..])
+  runner = Process { ..launchers[2], environment: ["PIN={secret}"] }
   var report = ""
-  with_processes(
-    [Process { ..launchers[2], environment: ["PIN={secret}"] }, working, copier],
-    () => { report = run_command("20 30 --secret PIN {options}").stdout },
-  )
+  with_processes([runner, working, process_with_copies(copied)], () => {
+    report = run_command("20 30 --secret PIN {options}").stdout
+  })
 
   report
 }
@@ -912,21 +906,39 @@ test "a closing line names a runner whose secrets can't be known" with scenarios
 
 type Condition = readable | denied | overwritten | damaged
 
-// The conditions are those of the processes in `tall_family`.
-fn expect_plain_warning(conditions: [Condition], pair: Str, ancestors: [Int]) {
-  var all = tall_family(), unreadable = List<Int>()
+// Runs the scene with each process's environment in the condition that's at its position.
+fn with_conditions(family: [Process], conditions: [Condition], scene: fn()) {
+  var all = copy family
   for at, edit process in all {
-    if conditions[at] is not :readable { unreadable.push(process.pid) }
-    if conditions[at] is :overwritten { process.environment = ["title", ""] }
-    if conditions[at] is :damaged { process.environment = ["A=1", "junk"] }
+    match conditions[at] {
+      :overwritten => process.environment = ["title", ""]
+      :damaged => {
+        process.environment.insert(0, "A=1")
+        process.environment.push("junk")
+      }
+      :readable | :denied => {}
+    }
   }
 
-  named = ancestors.filter(pid => unreadable.has(pid)).map(pid => "pid {pid}").join(", ")
   with_processes(all, () => {
     for at, process in all {
       if conditions[at] is :denied { deny("/proc/{process.pid}/environ") }
     }
 
+    scene()
+  })
+}
+
+// The conditions are those of the processes in `tall_family`.
+fn expect_plain_warning(conditions: [Condition], pair: Str, ancestors: [Int]) {
+  all = tall_family()
+  var unreadable = List<Int>()
+  for at, process in all {
+    if conditions[at] is not :readable { unreadable.push(process.pid) }
+  }
+
+  named = ancestors.filter(pid => unreadable.has(pid)).map(pid => "pid {pid}").join(", ")
+  with_conditions(all, conditions, () => {
     (plain, marked) = (run_command(pair), run_command("{pair} --secret PIN*"))
     expect marked.exit_code == plain.exit_code and not plain.stdout.contains("may show")
     expect marked.stdout.count("may show") == if named == "" { 0 } else { 1 }
@@ -1389,27 +1401,17 @@ test "a value that only looks secret may be one of the record's own words" with 
 // The runner holds the secret, and it and process 30 have a copy in each place that's recorded.
 fn record_with_copy(shape: Shape, spellings: Spellings, letters: Str) -> Text {
   (first, second) = (letters[..2], letters[2..])
-  secret = shape.secret.replace("7", first).replace("8", second)
-  copied = encode(shape.copied.replace("7", first).replace("8", second), spellings)
-    .replace("/", "%2F")  // It has to be one name on the disk.
-  copier = Process {
-    ..failing,
-    name: copied.first_bytes(15),
-    environment: [
-      "URL=db://{copied}@{first}",
-      "PATH=/a/{copied}",
-      "N{copied}=1",
-      "CPATH=.",
-      "CDPATH=/lib",
-    ],
-    arguments: "job {first} --pin={copied}".split(' ').map(word => "{word}"),
-    folder: "/srv/{copied}",
-  }
+  (secret, encoded) = secret_and_copy(shape, spellings, first, second)
+  copied = encoded.replace("/", "%2F")  // It has to be one name on the disk.
 
+  // What's beside a copy has some of the secret's letters, so that has to be withheld too.
+  var copier = process_with_copies(copied, host: first)
+  copier.environment += ["CPATH=.", "CDPATH=/lib"]
+  copier.arguments.insert(1, first)
   runner = Process { ..copier, pid: 3, parent: 1, environment: ["PIN={secret}", "B={copied}"] }
   var record = ""
   with_processes([runner, copier], () => {
-    for folder in ["/a/{copied}", "/srv/{copied}", "/lib/{copied}"] {
+    for folder in ["/a/{copied}/b", "/srv/{copied}", "/lib/{copied}"] {
       fake_proc.install("{folder}/{first}")
     }
 
@@ -1471,21 +1473,12 @@ test "a secret that the saved process was given isn't in anyone's arguments or f
   results = ["zq7xk", "mw4"].map(value => {
     var all = tall_family(), result = CommandResult {}
     all[5].environment = ["PIN={value}"]
-    for at, edit process in all {
+    for edit process in all {
       process.arguments.push(value)
       process.folder = "/srv/{value}"
-      if conditions[at] is :overwritten { process.environment = ["title", ""] }
-      if conditions[at] is :damaged { process.environment.push("junk") }
     }
 
-    with_processes(all, () => {
-      for at, process in all {
-        if conditions[at] is :denied { deny("/proc/{process.pid}/environ") }
-      }
-
-      result = run_command("--save 30 --secret PIN")
-    })
-
+    with_conditions(all, conditions, () => { result = run_command("--save 30 --secret PIN") })
     result
   })
 
