@@ -72,7 +72,8 @@ test "a variable that's given twice differs by its last value" with scenarios {
   })
 }
 
-test "values in between don't count, and nor do a last path's later duplicates" with scenarios {
+test "a variable's middle values don't count, nor do its last path's later duplicates"
+    with scenarios {
   good = Process { ..working, environment: ["A=1", "PATH=/usr/bin"] }
   environment: List<Text> = ["A=1", "A=9", "A=1", "PATH=/usr/bin", "PATH=/usr/bin:/usr/bin"]
   with_processes([good, Process { ..failing, environment }], () => {
@@ -101,36 +102,37 @@ test "a second PATH is traced, and isn't said to select the same" with scenarios
 }
 
 // A value, and what it comes to as a search path.
-table Given | text: Str | path: Str {
-  a         | "/a"      | "/a"
-  a_again   | "/a:/a"   | "/a"
-  b         | "/b"      | "/b"
-  empty     | ""        | ""
+table SampleValue | text: Str | path: Str {
+  a               | "/a"      | "/a"
+  a_again         | "/a:/a"   | "/a"
+  b               | "/b"      | "/b"
+  empty           | ""        | ""
 }
 
 // How the report shows a variable that's given these values. Two are alike just if this is.
-fn shown_as(name: Str, values: [Given]) -> Text {
+fn shown_as(name: Str, values: [SampleValue]) -> Text {
   if values.is_empty() { return "not set" }
   quoted = values.map(value => "\"{if name == "PATH" { value.path } else { value.text }}\"")
   (first, last) = (quoted[0], quoted[quoted.size - 1])
   if first == last { first } else { "{first}, then {last}" }
 }
 
-fn given(process: Process, name: Str, values: [Given]) -> Process {
+// Gives the process one variable, once for each of the values.
+fn process_with_values(process: Process, name: Str, values: [SampleValue]) -> Process {
   Process { ..process, environment: values.map(value => "{name}={value.text}") }
 }
 
 test "a variable is compared, shown and traced by just its first and last values" (
   is_path: Bool,
-  good: List<Given>,
-  bad: List<Given>,
-  parent: List<Given>,
+  good: List<SampleValue>,
+  bad: List<SampleValue>,
+  parent: List<SampleValue>,
 ) with scenarios {
   name = if is_path { "PATH" } else { "A" }
   all = [
-    given(launchers[1], name, parent),
-    given(working, name, good),
-    given(Process { ..failing, parent: 2 }, name, bad),
+    process_with_values(launchers[1], name, parent),
+    process_with_values(working, name, good),
+    process_with_values(Process { ..failing, parent: 2 }, name, bad),
   ]
 
   var result = CommandResult {}
@@ -174,7 +176,7 @@ test "the programs that either of two paths selects are named" with scenarios {
   )
 }
 
-test "two paths that both sides have aren't said to select the same either" with scenarios {
+test "a PATH with two values is in doubt, even if both sides have the same two" with scenarios {
   environment: List<Text> = ["PATH=/a", "PATH=bin"]
   bad = Process { ..failing, environment, folder: "/srv" }
   with_processes([Process { ..working, environment }, bad], () => {
@@ -657,7 +659,7 @@ type Joints = List<Joint> where it.size > 0
 
 type Spot = variable | both_values | argument | arguments | path | folder
 
-fn having_text(process: Process, spot: Spot, text: Str) -> Process {
+fn process_with_text(process: Process, spot: Spot, text: Str) -> Process {
   match spot {
     :variable => Process { ..process, environment: ["A={text}"] }
     :both_values => Process { ..process, environment: ["A={text}", "A={text.replace("k", "q")}"] }
@@ -673,8 +675,8 @@ fn having_text(process: Process, spot: Spot, text: Str) -> Process {
 fn expect_no_more_shown(spot: Spot, joints: Joints, shared: Size, start: Size, size: Size) {
   words = List.filled_by(40, at => "k{at.zero_pad(2)}")
   joined = List.filled_by(40, at => "{words[at]}{joints[at % joints.size].text}")
-  good = having_text(working, spot, joined.first_items(shared).join("") + "end")
-  with_processes([good, having_text(failing, spot, joined.join(""))], () => {
+  good = process_with_text(working, spot, joined.first_items(shared).join("") + "end")
+  with_processes([good, process_with_text(failing, spot, joined.join(""))], () => {
     for line in run_command("20 30 --all").stdout.lines().filter(line => line.contains("k39")) {
       secret = line[start % line.size..].first_bytes(size)
       fake_proc.write("/proc/3/environ", "PIN={secret}\0")
@@ -698,7 +700,7 @@ test "a short report shows no word that the full one masks" (
   expect_no_more_shown(spot, joints, Int(shared) % 40, Int(start), Int(size))
 }
 
-test "nor does it for a secret that begins in a label, or runs along a list" with scenarios {
+test "a short report masks a secret that begins in a label, or runs along a list" with scenarios {
   joint = each(Joint.newline, :space, :colon)
   expect_no_more_shown(each(Spot.all), [joint], each(0, 30), each(5, 40), 150)
 }
@@ -714,40 +716,40 @@ test "control codes are spelled out wherever a process holds them" with scenario
 
   // Quotes aside, the report is the one for a plain word in the same places.
   command = "{each(either_order)} {each("", "--all")}"
-  plain = report_with_mark("QQ", command)
+  plain = report_with_text_everywhere("QQ", command)
   for part in [
     "pQQ (pid 30)", "wQQ (pid 4): ", "NQQ is", "order: ", "lQQ: one", "tQQ: ", "in: /uQQ",
   ] {
     expect plain.contains(part)
   }
 
-  expect report_with_mark(code, command) == plain.replace("QQ", spelled)
+  expect report_with_text_everywhere(code, command) == plain.replace("QQ", spelled)
 }
 
-// Returns the report, without its quotes, on a process that has the mark in each of its texts.
-fn report_with_mark(mark: Str, command: Str) -> Text {
-  runner = Process { ..launchers[2], name: "r{mark}" }
-  wrapper = Process { pid: 4, parent: 3, name: "w{mark}" }
-  good = Process { ..working, environment: ["PATH=/a{mark}:/b{mark}"] }
+// Returns the report, without its quotes, on a process that has the text in all that it holds.
+fn report_with_text_everywhere(text: Str, command: Str) -> Text {
+  runner = Process { ..launchers[2], name: "r{text}" }
+  wrapper = Process { pid: 4, parent: 3, name: "w{text}" }
+  good = Process { ..working, environment: ["PATH=/a{text}:/b{text}"] }
   bad = Process {
     ..failing,
     parent: 4,
-    name: "p{mark}",
-    environment: ["N{mark}=v{mark}", "PATH=/b{mark}:/a{mark}:/c{mark}:/u{mark}"],
-    arguments: ["job", "x{mark}"],
-    folder: "/srv/{mark}",
+    name: "p{text}",
+    environment: ["N{text}=v{text}", "PATH=/b{text}:/a{text}:/c{text}:/u{text}"],
+    arguments: ["job", "x{text}"],
+    folder: "/srv/{text}",
   }
 
   var report = ""
   with_processes([runner, wrapper, good, bad], () => {
-    for path in ["/a{mark}/t{mark}", "/b{mark}/t{mark}", "/c{mark}/only", "/u{mark}/unseen"] {
+    for path in ["/a{text}/t{text}", "/b{text}/t{text}", "/c{text}/only", "/u{text}/unseen"] {
       fake_proc.install(path)
     }
 
-    fake_proc.link("/a{mark}/l{mark}", "/b{mark}/l{mark}")
-    fake_proc.install("/a{mark}/l{mark}")
+    fake_proc.link("/a{text}/l{text}", "/b{text}/l{text}")
+    fake_proc.install("/a{text}/l{text}")
     deny("/proc/4/environ")
-    deny("/u{mark}")
+    deny("/u{text}")
     report = run_command(command).stdout.replace("\"", "")
   })
 
@@ -946,18 +948,19 @@ fn expect_plain_warning(conditions: [Condition], pair: Str, ancestors: [Int]) {
   })
 }
 
-test "the warning names each unreadable ancestor once, and nobody else" (conditions: [Condition; 6])
-    with scenarios {
+test "the warning of unknown secrets names each unreadable ancestor once, and nobody else" (
+  conditions: [Condition; 6],
+) with scenarios {
   expect_plain_warning(conditions, "20 30", [2, 1, 9, 3])
 }
 
-test "a compared process is warned of only if it's the other's ancestor" with scenarios {
+test "a compared process's secrets are warned of only if it's the other's ancestor" with scenarios {
   conditions = List.filled(6, each(Condition.all))
   expect_plain_warning(conditions, "30 3", [3, 1, 9])
   expect_plain_warning(conditions, "3 30", [1, 9, 3])
 }
 
-test "the warning isn't shortened, and covers ancestors that are gone" with scenarios {
+test "the warning of unknown secrets is never shortened, and covers lost ancestors" with scenarios {
   wrappers = List.filled_by(12, i => Process { pid: 40 + i, parent: 41 + i, environment: [""] })
   with_processes(wrappers + [working, Process { ..failing, parent: 40, session: 9 }], () => {
     pids = List.filled_by(13, i => "pid {40 + i}").join(", ")
@@ -1072,7 +1075,8 @@ table Held | digit: Int {
 // What a process holds, and then each of its ancestors below init.
 type Line = List<Held> where 1 <= it.size <= 5
 
-fn holding(pid: Int, parent: Int, part: Part, held: Held) -> Process {
+// Returns a usual process, except for what it holds in that one part.
+fn process_with_part(pid: Int, parent: Int, part: Part, held: Held) -> Process {
   usual = Process { pid, parent }
   match part {
     :variable => Process { ..usual, environment: ["TZ={held.digit}"] }
@@ -1110,13 +1114,16 @@ fn expect_plain_blames(part: Part, good: [Held], bad: [Held], init: Held) {
   }
 
   var result = CommandResult {}
-  with_processes(all.map(((pid, parent, held)) => holding(pid, parent, part, held)), () => {
-    for (pid, _, held) in all {
-      if held is :denied { deny("/proc/{pid}/{part.file}") }
-    }
+  with_processes(
+    all.map(((pid, parent, held)) => process_with_part(pid, parent, part, held)),
+    () => {
+      for (pid, _, held) in all {
+        if held is :denied { deny("/proc/{pid}/{part.file}") }
+      }
 
-    result = run_command("20 30")
-  })
+      result = run_command("20 30")
+    },
+  )
 
   exit_code = if good[0] is :denied or bad[0] is :denied {
     3
@@ -1202,7 +1209,7 @@ test "a program that's reached by another link isn't said to be the same" with s
   })
 }
 
-test "other search paths select files that needn't be programs" with scenarios {
+test "a search path other than PATH selects files that needn't be programs" with scenarios {
   with_processes([Process { ..working, environment: ["PYTHONPATH=/lib"] }, failing], () => {
     fake_proc.install("/lib/util.py", mode: 0o644)
     expect_report(
@@ -1248,7 +1255,7 @@ test "a search is in doubt wherever a program would look further" with scenarios
   })
 }
 
-test "a folder that's just missing leaves no doubt" with scenarios {
+test "a missing folder leaves a search in no doubt" with scenarios {
   (name, missing) = each(("PATH", "$HOME/bin"), ("PATH", "/a~/*"), ("CLASSPATH", "/lib/no/such"))
   good = Process { ..working, environment: ["{name}=/lib"] }
   with_processes([good, Process { ..failing, environment: ["{name}={missing}:/lib"] }], () => {
@@ -1490,7 +1497,7 @@ test "a secret that the saved process was given isn't in anyone's arguments or f
 // Comparing with a record
 
 // After this the process can't be read, and nothing can be looked up for it.
-fn end(pid: Int) {
+fn end_process(pid: Int) {
   for file in ["stat", "root"] { io.remove("/proc/{pid}/{file}") }
 }
 
@@ -1515,9 +1522,9 @@ fn expect_same_as_running(options: Str = "") {
 
   expected = CommandResult { ..running, stdout: running.stdout.replace(as_now, as_saved) }
   expect without_times(run_command("20.launch 30 {options}")) == expected
-  end(30)
+  end_process(30)
   expect without_times(run_command("20 30.launch {options}")) == expected
-  end(20)
+  end_process(20)
   expect without_times(run_command("20.launch 30.launch {options}")) == expected
 }
 
@@ -1551,11 +1558,11 @@ test "a report on a record doesn't say that masks are as they are now" with scen
 
 // One of the things that a process may have to set it apart, or one that can't be read.
 type Trait =
-  | variable(Given)
-  | path(Given)
-  | own_path(Given)
+  | variable(SampleValue)
+  | path(SampleValue)
+  | own_path(SampleValue)
   | relative_path
-  | argument(Given)
+  | argument(SampleValue)
   | folder
   | umask
   | limit
@@ -1564,7 +1571,7 @@ type Trait =
   | damaged
   | denied(Part)
 
-fn having(process: Process, traits: [Trait]) -> Process {
+fn process_with_traits(process: Process, traits: [Trait]) -> Process {
   var changed = copy process
   for each in traits {
     match each {
@@ -1589,7 +1596,10 @@ fn having(process: Process, traits: [Trait]) -> Process {
 test "without secrets, a record gives the same report as any process" (traits: [List<Trait>; 6])
     with scenarios {
   var all = tall_family()
-  for at, edit process in all { process = having(process, traits[at].first_items(3)) }
+  for at, edit process in all {
+    process = process_with_traits(process, traits[at].first_items(3))
+  }
+
   with_processes(all, () => {
     for path in ["/a/job", "/b/job", "/b/cc", "/usr/bin/cc"] { fake_proc.install(path) }
     for at, process in all {
@@ -1776,7 +1786,7 @@ test "a mark that's given when comparing applies to a record" with scenarios {
   bad = Process { ..sibling, environment: ["DB_PW=aaa111", "URL=db://aaa111@h"] }
   with_processes([working, bad], () => {
     save_as("bad", "30")
-    end(30)
+    end_process(30)
     expect_report(
       "20 bad -s DB_PW",
       "DB_PW is set only on the failing side\n   working: not set\n   failing: hidden",
@@ -1819,17 +1829,17 @@ test "a mark that saving accepted isn't refused later" with scenarios {
 }
 
 // What a process has for A. With the mark PIN, the last two are withheld from a record.
-table Having | entry: Str {
-  nothing    | "B=1"
-  empty      | "A="
-  one        | "A=1"
-  two        | "A=2"
-  copy_one   | "A=1zq7xk"
-  copy_two   | "A=2zq7xk"
+table ValueOfA | entry: Str {
+  nothing      | "B=1"
+  empty        | "A="
+  one          | "A=1"
+  two          | "A=2"
+  copy_one     | "A=1zq7xk"
+  copy_two     | "A=2zq7xk"
 }
 
 // The values are those of the processes in `tall_family`.
-test "a record never gives a verdict or a pin that its process belies" (values: [Having; 6])
+test "a record never gives a verdict or a pin that its process belies" (values: [ValueOfA; 6])
     with scenarios {
   var all = tall_family()
   for at, edit process in all { process.environment = ["B=1", values[at].entry] }
@@ -1861,17 +1871,20 @@ fn replace_process(process: Process) {
 
 test "a change in a shared ancestor is reported as that, and isn't pinned" with scenarios {
   part = each(Part.all)
-  with_processes([holding(2, 1, part, :one), holding(30, 2, part, :one)], () => {
-    save_as("bad", "30")
-    end(30)
-    replace_process(holding(2, 1, part, :two))
-    fake_proc.add(holding(20, 2, part, :two))
-    report = expect_report(
-      each("20 bad", "bad 20"),
-      "   not pinned: job (pid 2) changed between the two readings",
-    )
-    expect report.contains("1. {part.name} differs") and not report.contains("a child of")
-  })
+  with_processes(
+    [process_with_part(2, 1, part, :one), process_with_part(30, 2, part, :one)],
+    () => {
+      save_as("bad", "30")
+      end_process(30)
+      replace_process(process_with_part(2, 1, part, :two))
+      fake_proc.add(process_with_part(20, 2, part, :two))
+      report = expect_report(
+        each("20 bad", "bad 20"),
+        "   not pinned: job (pid 2) changed between the two readings",
+      )
+      expect report.contains("1. {part.name} differs") and not report.contains("a child of")
+    },
+  )
 }
 
 test "a step below an ancestor that changed is still pinned" with scenarios {
@@ -1932,7 +1945,7 @@ test "a program that was changed in place differs, and those beside it don't" wi
 
 type Fate = untouched | read | appended | overwritten | replaced | removed
 
-fn meet(fate: Fate, name: Str) {
+fn apply_fate(fate: Fate, name: Str) {
   path: Path = "/d/{name}"
   match fate {
     :untouched => {}
@@ -1955,7 +1968,7 @@ test "just the files that changed between two readings are named" (fates: [Fate;
 
     save_as("good", "20")
     _ = tasks.sleep(1ms)
-    for at, name in names { meet(fates[at], name) }
+    for at, name in names { apply_fate(fates[at], name) }
     save_as("bad", "30")
     is_changed = fates.map(fate => fate is not :untouched | :read)
     for pair in ["good 30", "30 good", "good bad"] {
@@ -1985,7 +1998,8 @@ test "a path whose folders share a subfolder may select different files" with sc
   })
 }
 
-test "that's left out if a difference is found, or the two folders are one" with scenarios {
+test "a shared subfolder isn't named if a difference is found, or the folders are one"
+    with scenarios {
   (good, bad, effect) = each(
     ("/d/c1:/d/c2", "/d/c2:/d/c1", "selects different files"),
     ("/d/c1:/d/c1/", "/d/c1", "selects the same files"),
@@ -2102,22 +2116,23 @@ test "subfolders count even behind a file of their name, but never on PATH" with
 // Saves process 30 as the file "bad". Then the boot has this ID, and /t has new files.
 fn save_and_reboot(new_id: Str = "next-boot\n") {
   save_as("bad", "30")
-  end(30)
+  end_process(30)
   fake_proc.write(boot_id, new_id)
   io.rename("/t", "/old")
   fake_proc.install("/t/a/cc")
 }
 
-fn in_t(process: Process, path: Str = "/t/a") -> Process {
+// The process works in /t/a, and has this PATH.
+fn process_in_t(process: Process, path: Str = "/t/a") -> Process {
   Process { ..process, folder: "/t/a", environment: ["PATH={path}"] }
 }
 
 test "sides from different boots are unrelated, and their folders go by path" with scenarios {
-  with_processes([in_t(working), in_t(sibling)], () => {
+  with_processes([process_in_t(working), process_in_t(sibling)], () => {
     save_and_reboot()
     report = expect_report(each("20 bad", "bad 20"), "No meaningful differences.", 0)
     expect report.contains("They have no ancestor in common")
-    replace_process(Process { ..in_t(working), folder: "/t" })
+    replace_process(Process { ..process_in_t(working), folder: "/t" })
     expect_report("20 bad", "The working folder differs\n   working: /t\n   failing: /t/a")
   })
 }
@@ -2128,14 +2143,14 @@ test "in one boot, or one that's unknown, a new folder isn't taken for the old" 
     ("", "Not compared: the failing side's working folder (it may be from another boot).", 3),
   )
 
-  with_processes([in_t(working), in_t(sibling)], () => {
+  with_processes([process_in_t(working), process_in_t(sibling)], () => {
     save_and_reboot(id)
     expect_report("20 bad", line, exit_code)
   })
 }
 
 test "folders without paths aren't called alike across boots" with scenarios {
-  with_processes([in_t(working), in_t(sibling)], () => {
+  with_processes([process_in_t(working), process_in_t(sibling)], () => {
     record = save_as("bad", "30").replace(`"path": "/t/a",`, "")
     scenarios.write_file("bad", record)
     scenarios.write_file("other", record.replace("this-boot", "next-boot"))
@@ -2146,7 +2161,7 @@ test "folders without paths aren't called alike across boots" with scenarios {
 
 test "paths from different boots list only what's on one side or at different paths"
     with scenarios {
-  with_processes([in_t(working), in_t(sibling, "/t/none:/t/a")], () => {
+  with_processes([process_in_t(working), process_in_t(sibling, "/t/none:/t/a")], () => {
     fake_proc.install("/t/a/cc")
     has_others = each(false, true)
     if has_others {
@@ -2245,8 +2260,8 @@ test "the folder and the mask have commands, but arguments and limits don't" wit
 
 test "a variable has a command just if the failing side's first and last values are one" (
   is_path: Bool,
-  good: List<Given>,
-  bad: List<Given>,
+  good: List<SampleValue>,
+  bad: List<SampleValue>,
 ) with scenarios {
   name = if is_path { "PATH" } else { "A" }
   expected: List<Text> = if shown_as(name, good) == shown_as(name, bad) {
@@ -2259,9 +2274,10 @@ test "a variable has a command just if the failing side's first and last values 
     []
   }
 
-  with_processes([given(working, name, good), given(sibling, name, bad)], () => {
-    expect commands_of("20 30") == expected
-  })
+  with_processes(
+    [process_with_values(working, name, good), process_with_values(sibling, name, bad)],
+    () => { expect commands_of("20 30") == expected },
+  )
 }
 
 test "there's no command for noise, or for a name that bash can't set" with scenarios {
@@ -2360,7 +2376,7 @@ test "there's no cd to a folder that's masked, escaped or hidden" with scenarios
 }
 
 test "there's no cd to a path that has ceased to lead to the folder" with scenarios {
-  with_processes([working, in_t(sibling, "")], () => {
+  with_processes([working, process_in_t(sibling, "")], () => {
     save_as("bad", "30")
     expect commands_of("20 bad").has("cd '/t/a'")
     io.rename("/t", "/old")
@@ -2398,7 +2414,7 @@ test "a secret of several lines can't change a command, or the report around one
   })
 }
 
-test "other secrets of several lines leave the commands in" with scenarios {
+test "a secret of several lines that's clear of the commands leaves them in" with scenarios {
   pin = "PIN=BEGIN\nzq7xk9\nEND\n"
   with_environments([pin], [pin, "A=1", "B=zq7xk9"], () => {
     expect commands_of("20 30 -s PIN") == ["export A='1'"]

@@ -28,7 +28,9 @@ test "the side that changed is blamed, at the step that changed it" {
   expect located("bba", "caa") == "[2>1] [1>0]"
 }
 
-test "later changes follow the first" { expect located("aa", "cbba") == "[] [3>2 1>0]" }
+test "a trail lists later changes after the first" {
+  expect located("aa", "cbba") == "[] [3>2 1>0]"
+}
 
 test "a change that both sides made, or that was undone, isn't blamed" {
   expect located("bba", "cbba") == "[] [1>0]"

@@ -27,7 +27,7 @@ test "any bytes are kept, in a text without control codes" (bytes: List<u8>) {
   expect_kept_and_printable(bytes)
 }
 
-test "so are each byte and the characters that JSON doesn't escape" {
+test "each byte is kept without control codes, as are characters that JSON doesn't escape" {
   expect_kept_and_printable(List.filled_by(256, at => u8(at)))
   expect_kept_and_printable("\\\u{7f}\\\u{9b}\u{202e}\u{2028}\u{10feff}")
 }

@@ -77,7 +77,7 @@ test "with a mark, a process whose secrets can't be known keeps no text" {
   }
 }
 
-test "without one, what's left of its environment loses what looks secret" {
+test "without a mark, what's left of a damaged environment loses what looks secret" {
   expect saved(damaged("A=1\0MY_KEY=zq\0xk\0"), []) == Launch {
     ..damaged("A=1\0\0"),
     environment: :unreadable(:cut_up),
