@@ -1,45 +1,25 @@
-// These tests run the real main on a simulated machine.
+// These tests run the real main on a simulated machine, as do those in scenes/.
 import io
 import system
 import tasks
 import time
-import server/scenarios { CommandResult, main_host, run_command, start_command }
+import server/scenarios { CommandResult, run_command, start_command }
 import ./fake_proc { Process }
 import ./records { Record }
-
-const working = Process { pid: 20, parent: 2 }
-const failing = Process { pid: 30, parent: 3 }
-
-const launchers: List<Process> = [
-  Process { pid: 1, name: "init" },
-  Process { pid: 2, parent: 1, name: "bash" },
-  Process { pid: 3, parent: 1, name: "runner" },
-]
-
-const boot_id = "/proc/sys/kernel/random/boot_id"
-
-// Runs the scene with these processes, and with the usual launchers that they don't replace.
-fn with_processes(all: [Process], scene: fn()) {
-  scenarios.run(main, autostart: false, () => {
-    fake_proc.write(boot_id, "this-boot\n")
-    for process in all { fake_proc.add(process) }
-    for usual in launchers {
-      if not all.any(process => process.pid == usual.pid) { fake_proc.add(usual) }
-    }
-
-    scene()
-  })
+import ./scenes/helpers/boots { process_in_t, save_and_reboot }
+import ./scenes/helpers/copies {
+  Shape, Spellings, expect_no_trace, process_with_copies, secret_and_copy,
 }
-
-fn deny(path: Str) { main_host().edit_disk(disk => disk.denied.push(path)) }
-
-// Runs the command, and expects the report to have these lines together. Returns the report.
-fn expect_report(command: Str, lines: Str, exit_code: Int = 1) -> ignorable Text {
-  result = run_command(command)
-  if not result.stdout.contains("{lines}\n") { expect result.stdout + result.stderr == lines }
-  expect result.exit_code == exit_code
-  result.stdout
+import ./scenes/helpers/machine {
+  deny, end_process, failing, launchers, replace_process, sibling, tall_family, with_environments,
+  with_processes, working,
 }
+import ./scenes/helpers/parts { Held, Part, process_with_part }
+import ./scenes/helpers/runs {
+  as_now, as_saved, copies_may_show, either_order, expect_report, expect_same_as_running, refusal,
+  save_as, warning_about,
+}
+import ./scenes/helpers/values { SampleValue, process_with_values, shown_as }
 
 test "paths that differ only by later duplicates are alike" with scenarios {
   good = Process { ..working, environment: ["PATH=/a:/b", "MINE=/a"] }
@@ -99,27 +79,6 @@ test "a second PATH is traced, and isn't said to select the same" with scenarios
       "   first appears on the failing side in job (pid 30), a child of bash (pid 2)",
     )
   })
-}
-
-// A value, and what it comes to as a search path.
-table SampleValue | text: Str | path: Str {
-  a               | "/a"      | "/a"
-  a_again         | "/a:/a"   | "/a"
-  b               | "/b"      | "/b"
-  empty           | ""        | ""
-}
-
-// How the report shows a variable that's given these values. Two are alike just if this is.
-fn shown_as(name: Str, values: [SampleValue]) -> Text {
-  if values.is_empty() { return "not set" }
-  quoted = values.map(value => "\"{if name == "PATH" { value.path } else { value.text }}\"")
-  (first, last) = (quoted[0], quoted[quoted.size - 1])
-  if first == last { first } else { "{first}, then {last}" }
-}
-
-// Gives the process one variable, once for each of the values.
-fn process_with_values(process: Process, name: Str, values: [SampleValue]) -> Process {
-  Process { ..process, environment: values.map(value => "{name}={value.text}") }
 }
 
 test "a variable is compared, shown and traced by just its first and last values" (
@@ -320,17 +279,6 @@ test "paths aren't said to select the same if either has a folder that's denied"
   })
 }
 
-// Returns process 30, with a copy of the text in each place that a report shows or a record keeps.
-fn process_with_copies(text: Str, host: Str = "host") -> Process {
-  Process {
-    ..failing,
-    name: text.first_bytes(15),
-    environment: ["URL=db://{text}@{host}", "PATH=/a/{text}/b", "N{text}=1"],
-    arguments: "job --pin={text}".split(' ').map(word => "{word}"),
-    folder: "/srv/{text}",
-  }
-}
-
 test "a secret is nowhere in the report, wherever it was copied" with scenarios {
   value = each("zq7xk", "zq7:xk", "zq7 xk", "zq7\"\nxk", "zq7{"y".repeat(200)}xk")
   var bad = Process { ..process_with_copies(value), name: value }
@@ -342,9 +290,6 @@ test "a secret is nowhere in the report, wherever it was copied" with scenarios 
     expect not ["zq7", "xk", "other"].any(piece => report.contains(piece))
   })
 }
-
-// Which of the two processes to give first.
-const either_order: List<Text> = ["20 30", "30 20"]
 
 test "the report is the same whatever a secret is, whoever holds it" with scenarios {
   (one, another) = each(
@@ -397,60 +342,6 @@ test "a plus may stand for a space, and part of an encoded copy is shown" with s
   with_processes([working, bad], () => {
     expect_report("20 30 --secret PIN", each(`   failing: "x***y"`, `   failing: "50%25%20of"`))
   })
-}
-
-type Spelling = plain | upper_hex | lower_hex | plus
-
-type Spellings = List<Spelling> where it.size > 0
-
-// Spells the text's bytes in each of these ways in turn.
-fn encode(text: Str, spellings: Spellings) -> Text {
-  var encoded = ""
-  for at, byte in text.bytes {
-    encoded.add(match spellings[at % spellings.size] {
-      :upper_hex => "%{Int(byte).hex(2).upper_ascii()}"
-      :lower_hex => "%{Int(byte).hex(2)}"
-      :plus if byte == ' ' => "+"
-      :plain | :plus => "{Char(byte)}"
-    })
-  }
-
-  encoded
-}
-
-// In each secret, 7 and 8 stand for letters that only it has.
-table Shape | secret: Str    | copied: Str {
-  word      | "7@8/7!8"      | "7@8/7!8"
-  colon     | "77:88"        | "77:88"
-  spaced    | "77 8+8"       | "77 8+8"
-  percent   | "7%8%257%418%" | "7%8%257%418%"
-  equals    | "77=88=7"      | "77=88=7"
-  respaced  | " 77\t88\n"    | "77 88"
-  line      | "A\n777888\nB" | "777888"
-}
-
-// Returns a secret of this shape, with these letters for its 7s and 8s, and an encoded copy of it.
-fn secret_and_copy(shape: Shape, spellings: Spellings, first: Str, second: Str) -> (Text, Text) {
-  copied = shape.copied.replace("7", first).replace("8", second)
-  (shape.secret.replace("7", first).replace("8", second), encode(copied, spellings))
-}
-
-// The runner holds the secret, and process 30 has encoded copies of it.
-fn report_with_copy(shape: Shape, spellings: Spellings, letters: Str, options: Str) -> Text {
-  (secret, copied) = secret_and_copy(shape, spellings, letters[..1], letters[1..])
-  runner = Process { ..launchers[2], environment: ["PIN={secret}"] }
-  var report = ""
-  with_processes([runner, working, process_with_copies(copied)], () => {
-    report = run_command("20 30 --secret PIN {options}").stdout
-  })
-
-  report
-}
-
-fn expect_no_trace(shape: Shape, spellings: Spellings, options: Str) {
-  report = report_with_copy(shape, spellings, "zq", options)
-  expect report.contains(`"db://***@host"`)
-  expect report == report_with_copy(shape, spellings, "jx", options)
 }
 
 test "the report is the same whatever secret is encoded, however it's spelled" (
@@ -846,13 +737,6 @@ table Place | pid: Int {
   bad       | 30
 }
 
-// Process 9 is above the ancestor at which the two sides meet.
-fn tall_family() -> List<Process> {
-  var all = launchers + [Process { pid: 9, name: "top" }, working, failing]
-  all[0].parent = 9
-  all
-}
-
 fn expect_plain_refusal(marks: [Mark], holder: Place, is_damaged: Bool, denied: Place) {
   var all = tall_family(), result = CommandResult {}
   for edit process in all {
@@ -887,11 +771,6 @@ test "a report is printed just when each mark matches or is excused" (
 
 test "a mark is matched in each process, whichever is unreadable" with scenarios {
   expect_plain_refusal([:exact, :part], each(Place.all), each(false, true), each(Place.all))
-}
-
-fn warning_about(ancestors: Str) -> Text {
-  "Copies of a secret that only these ancestors hold may show, since their environments couldn't "
-    + "be read: {ancestors}.\n"
 }
 
 test "a closing line names a runner whose secrets can't be known" with scenarios {
@@ -1056,39 +935,8 @@ test "the parent that adopted a process isn't blamed" with scenarios {
   })
 }
 
-// A part of a launch, and the file that it's read from.
-table Part | file: Str | name: Str {
-  variable | "environ" | "TZ"
-  path     | "environ" | "PATH"
-  limit    | "limits"  | "The limit on open files"
-  folder   | "cwd"     | "The working folder"
-  umask    | "status"  | "The file creation mask"
-}
-
-table Held | digit: Int {
-  one      | 1
-  two      | 2
-  three    | 3
-  denied   | 4
-}
-
 // What a process holds, and then each of its ancestors below init.
 type Line = List<Held> where 1 <= it.size <= 5
-
-// Returns a usual process, except for what it holds in that one part.
-fn process_with_part(pid: Int, parent: Int, part: Part, held: Held) -> Process {
-  usual = Process { pid, parent }
-  match part {
-    :variable => Process { ..usual, environment: ["TZ={held.digit}"] }
-    :path => Process {
-      ..usual,
-      environment: ["PATH=/{held.digit}{":/{held.digit}".repeat(pid % 2)}"],
-    }
-    :limit => Process { ..usual, open_files: "{held.digit} 9" }
-    :folder => Process { ..usual, folder: "/{held.digit}" }
-    :umask => Process { ..usual, umask: "000{held.digit}" }
-  }
-}
 
 // The lines that blame someone on one side, without their verbs. `line` ends with init.
 fn expected_blames(side: Str, first_pid: Int, line: [Held], top: Int) -> List<Text> {
@@ -1331,20 +1179,6 @@ test "a reader that goes away ends the tool with 141" with scenarios {
   })
 }
 
-// Saving
-
-// Saves the process as a file, and returns the record.
-fn save_as(file: Str, arguments: Str, exit_code: Int = 0) -> ignorable Text {
-  result = run_command("--save {arguments}")
-  expect result.stderr == "" and result.exit_code == exit_code
-  scenarios.write_file(file, result.stdout)
-  result.stdout
-}
-
-fn refusal(message: Str) -> CommandResult {
-  CommandResult { exit_code: 2, stderr: "whymine: {message}\n" }
-}
-
 test "a record has the process, all its ancestors and what its paths select" with scenarios {
   var all = tall_family()
   all[3].environment = ["FAR=up"]
@@ -1493,42 +1327,6 @@ test "a secret that the saved process was given isn't in anyone's arguments or f
   expect (results[0].exit_code, results[0].stderr)
     == if conditions[5] is :readable { (0, "") } else { (3, warning_of_copies) }
 }
-
-// Comparing with a record
-
-// After this the process can't be read, and nothing can be looked up for it.
-fn end_process(pid: Int) {
-  for file in ["stat", "root"] { io.remove("/proc/{pid}/{file}") }
-}
-
-fn without_times(result: CommandResult) -> CommandResult {
-  lines = result.stdout.split('\n').filter(line => not line.contains(" was saved at "))
-  CommandResult { ..result, stdout: lines.join("\n") }
-}
-
-const as_now = "Folders, limits and masks are as they are now, and may have changed since launch."
-
-const as_saved = "Folders, limits and masks are as they were when read or saved, and may have "
-  + "changed since launch."
-
-// Expects the report on 20 and 30 to stay the same when either or both have exited and are records,
-// except that nothing is then said to be as it is now.
-fn expect_same_as_running(options: Str = "") {
-  running = run_command("20 30 {options}")
-  expect running.exit_code != 2
-  for pid in [20, 30] {
-    scenarios.write_file("{pid}.launch", run_command("--save {pid} {options}").stdout)
-  }
-
-  expected = CommandResult { ..running, stdout: running.stdout.replace(as_now, as_saved) }
-  expect without_times(run_command("20.launch 30 {options}")) == expected
-  end_process(30)
-  expect without_times(run_command("20 30.launch {options}")) == expected
-  end_process(20)
-  expect without_times(run_command("20.launch 30.launch {options}")) == expected
-}
-
-const sibling = Process { ..failing, parent: 2 }
 
 test "a record gives its process's report, and says when it was saved" with scenarios {
   parent = Process { ..launchers[1], environment: ["A=1"] }
@@ -1683,11 +1481,6 @@ test "a record that was written by hand can't add lines to the report" with scen
       .contains("\nforged")
   })
 }
-
-// Secrets in records
-
-const copies_may_show =
-  "The failing side's record withholds a secret, so the other side's copies of it may show."
 
 test "what a record withholds isn't compared, and is named" with scenarios {
   environment: List<Text> = ["PIN=zq7xk", "URL=db://zq7xk@h"]
@@ -1861,14 +1654,6 @@ test "a record never gives a verdict or a pin that its process belies" (values: 
   })
 }
 
-// What has changed since saving
-
-// Puts the process in place of the one that has its ID.
-fn replace_process(process: Process) {
-  for link in ["cwd", "root"] { io.remove("/proc/{process.pid}/{link}") }
-  fake_proc.add(process)
-}
-
 test "a change in a shared ancestor is reported as that, and isn't pinned" with scenarios {
   part = each(Part.all)
   with_processes(
@@ -1978,8 +1763,6 @@ test "just the files that changed between two readings are named" (fates: [Fate;
     }
   })
 }
-
-// Subfolders that several of a path's folders have
 
 fn with_class_paths(good: Str, bad: Str, scene: fn()) {
   with_environments(["CLASSPATH={good}"], ["CLASSPATH={bad}"], () => {
@@ -2111,22 +1894,6 @@ test "subfolders count even behind a file of their name, but never on PATH" with
   expect_plain_effect(each("PATH", "CLASSPATH"), insides, [:first, :second, :third], [:again])
 }
 
-// Another machine or boot
-
-// Saves process 30 as the file "bad". Then the boot has this ID, and /t has new files.
-fn save_and_reboot(new_id: Str = "next-boot\n") {
-  save_as("bad", "30")
-  end_process(30)
-  fake_proc.write(boot_id, new_id)
-  io.rename("/t", "/old")
-  fake_proc.install("/t/a/cc")
-}
-
-// The process works in /t/a, and has this PATH.
-fn process_in_t(process: Process, path: Str = "/t/a") -> Process {
-  Process { ..process, folder: "/t/a", environment: ["PATH={path}"] }
-}
-
 test "sides from different boots are unrelated, and their folders go by path" with scenarios {
   with_processes([process_in_t(working), process_in_t(sibling)], () => {
     save_and_reboot()
@@ -2187,8 +1954,6 @@ test "paths from different boots list only what's on one side or at different pa
   })
 }
 
-// Commands to try
-
 const try_prefix = "   try: "
 
 // Returns the commands that --try gives, and expects it to change nothing else.
@@ -2203,13 +1968,6 @@ fn commands_of(arguments: Str) -> List<Text> {
   expect CommandResult { ..result, stdout: rest } == run_command(arguments)
   expect result.stderr == ""
   lines.filter_map(line => line.strip_prefix(try_prefix).map(command => "{command}"))
-}
-
-fn with_environments(good: [Text], bad: [Text], scene: fn()) {
-  with_processes(
-    [Process { ..working, environment: copy good }, Process { ..sibling, environment: copy bad }],
-    scene,
-  )
 }
 
 test "a finding ends with a command that exports or unsets its variable" with scenarios {
