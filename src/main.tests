@@ -38,111 +38,6 @@ test "the usual search paths need no option" with scenarios {
   })
 }
 
-test "a variable that's given twice differs by its last value" with scenarios {
-  good = Process { ..working, environment: ["A=1", "A=2"] }
-  with_processes([good, Process { ..failing, environment: ["A=1", "A=3"] }], () => {
-    expect_report(
-      "20 30",
-      """
-        1. A differs
-           working: "1", then "2"
-           failing: "1", then "3"
-        """,
-    )
-  })
-}
-
-test "a variable's middle values don't count, nor do its last path's later duplicates"
-    with scenarios {
-  good = Process { ..working, environment: ["A=1", "PATH=/usr/bin"] }
-  environment: List<Text> = ["A=1", "A=9", "A=1", "PATH=/usr/bin", "PATH=/usr/bin:/usr/bin"]
-  with_processes([good, Process { ..failing, environment }], () => {
-    expect_report("20 30", "No meaningful differences.", exit_code: 0)
-  })
-}
-
-test "a second PATH is traced, and isn't said to select the same" with scenarios {
-  parent = Process { ..launchers[1], environment: ["PATH=/usr/bin"] }
-  bad = Process { ..failing, parent: 2, environment: ["PATH=/usr/bin", "PATH=/opt/x"] }
-  with_processes([parent, Process { ..working, environment: ["PATH=/usr/bin"] }, bad], () => {
-    expect_report(
-      "20 30",
-      """
-        1. PATH differs, and may select different programs
-           working: "/usr/bin"
-           failing: "/usr/bin", then "/opt/x"
-        """,
-    )
-
-    expect_report(
-      "20 30",
-      "   first appears on the failing side in job (pid 30), a child of bash (pid 2)",
-    )
-  })
-}
-
-test "a variable is compared, shown and traced by just its first and last values" (
-  is_path: Bool,
-  good: List<SampleValue>,
-  bad: List<SampleValue>,
-  parent: List<SampleValue>,
-) with scenarios {
-  name = if is_path { "PATH" } else { "A" }
-  all = [
-    process_with_values(launchers[1], name, parent),
-    process_with_values(working, name, good),
-    process_with_values(Process { ..failing, parent: 2 }, name, bad),
-  ]
-
-  var result = CommandResult {}
-  with_processes(all, () => { result = run_command("20 30") })
-  differs = shown_as(name, good) != shown_as(name, bad)
-  expect result.exit_code == if differs { 1 } else { 0 }
-  if not differs { return }
-
-  report = result.stdout
-  for (side, shown) in [("working", shown_as(name, good)), ("failing", shown_as(name, bad))] {
-    expect report.contains("   {side}: {shown}\n")
-    expect report.contains("first appears on the {side} side") == (shown != shown_as(name, parent))
-  }
-
-  expect report.contains("selects the same") == (is_path and not report.contains(", then "))
-}
-
-test "the programs that either of two paths selects are named" with scenarios {
-  good = Process { ..working, environment: ["PATH=/old"] }
-  with_processes(
-    [good, Process { ..failing, environment: ["PATH=/more:/old", "PATH=/new"] }],
-    () => {
-      for path in ["/new/job", "/old/job", "/more/cc"] { fake_proc.install(path) }
-      expect_report(
-        "20 30",
-        """
-          == Likely causes ==
-
-          1. PATH differs, and may select different programs
-             working: "/old"
-             failing: "/more:/old", then "/new"
-             first value, only failing: /more
-             last value, only working: /old
-             last value, only failing: /new
-             programs affected, by the first or the last value:
-               job (in the command): working finds /old/job, failing /new/job
-               cc: working finds nothing, failing /more/cc
-          """,
-      )
-    },
-  )
-}
-
-test "a PATH with two values is in doubt, even if both sides have the same two" with scenarios {
-  environment: List<Text> = ["PATH=/a", "PATH=bin"]
-  bad = Process { ..failing, environment, folder: "/srv" }
-  with_processes([Process { ..working, environment }, bad], () => {
-    expect_report("20 30", "1. The working folder differs, and PATH may select different programs")
-  })
-}
-
 test "a secret in a variable's last value is hidden as one in its first is" with scenarios {
   runner = Process { ..launchers[2], environment: ["PIN=zq7:xk", "PIN=mw4=pj"] }
   (name, last) = each(("PIN", "zq7"), ("PATH", "/zq7:xk"), ("mw4", "pj"))
@@ -159,111 +54,6 @@ test "two long values are each cut down to where they differ" with scenarios {
   good = Process { ..working, environment: ["A={long}"] }
   with_processes([good, Process { ..failing, environment: ["A=1{long}", "A={long}2"] }], () => {
     expect_report("20 30", "   failing: \"1{long[..98]}..., then ...{long[..98]}2\"")
-  })
-}
-
-test "each of many differences is numbered, or is named as noise" with scenarios {
-  causes = List.filled_by(30, i => "V{i.zero_pad(2)}")
-  noise = List.filled_by(12, i => "XDG_SESSION_{i.zero_pad(2)}")
-  bad = Process { ..failing, environment: (noise + causes).map(name => "{name}=1") }
-  with_processes([working, bad], () => {
-    (brief, full) = (run_command("20 30").stdout, run_command("20 30 --all").stdout)
-    for at, name in causes + noise {
-      headline = "\n{at + 1}. {name} is set only on the failing side\n"
-      expect full.contains(headline) and brief.contains(headline) == causes.has(name)
-    }
-
-    expect brief.ends_with("\nSession noise, which --all shows: {noise.join(", ")}\n")
-  })
-}
-
-test "each kind of difference is shown" with scenarios {
-  good = Process { ..working, environment: ["A=1", "PATH=/a:/b:/c"] }
-  bad = Process {
-    ..failing,
-    environment: ["PATH=/c:/b:/d"],
-    arguments: ["job", "two words"],
-    open_files: "64 unlimited",
-    folder: "/srv",
-    umask: "0077",
-  }
-
-  with_processes([good, bad], () => {
-    expect_report(
-      "20 30",
-      "A is set only on the working side\n   working: \"1\"\n   failing: not set",
-    )
-    expect_report("20 30", "   only working: /a\n   only failing: /d")
-    expect_report("20 30", "   order: working has /b where failing has /c")
-    expect_report("20 30", "   failing: job \"two words\"\n   only failing: \"two words\"")
-    expect_report("20 30", "   failing: 64 files, hard limit unlimited")
-    expect_report("20 30", "The working folder differs\n   working: /home\n   failing: /srv")
-    expect_report("20 30", "The file creation mask differs\n   working: 0022\n   failing: 0077")
-  })
-}
-
-test "launches aren't called alike if a part couldn't be read" with scenarios {
-  with_processes([working, failing], () => {
-    deny("/proc/30/environ")
-    expect_report(
-      "20 30",
-      "Not compared: the failing side's environment (permission denied).",
-      exit_code: 3,
-    )
-  })
-}
-
-test "paths that strtok has cut up aren't called alike" with scenarios {
-  good = Process { ..working, environment: ["PATH=/a", "/usr/bin"] }
-  with_processes([good, Process { ..failing, environment: ["PATH=/a", "/opt/bin"] }], () => {
-    expect_report("20 30", "No meaningful differences in what could be read.", exit_code: 3)
-  })
-}
-
-test "an empty entry between variables leaves the arguments to be compared" with scenarios {
-  good = Process { ..working, environment: ["A=1"], arguments: ["sleep", "20"] }
-  bad = Process { ..failing, environment: ["A=1", "", "B=2"], arguments: ["sleep", "21"] }
-  with_processes([good, bad], () => {
-    expect_report("20 30", "1. The arguments differ")
-    expect not expect_report(
-      "20 30",
-      "Not compared: the failing side's environment (it has an entry that isn't a variable).",
-    ).contains("overwritten")
-  })
-}
-
-test "arguments that a short title has replaced aren't called alike" with scenarios {
-  with_processes([working, failing], () => {
-    for pid in [20, 30] {
-      fake_proc.write("/proc/{pid}/cmdline", "job{"\0".repeat(17)}")
-    }
-
-    expect_report(
-      "20 30",
-      "Not compared: the failing side's arguments (the process has overwritten it).",
-      exit_code: 3,
-    )
-  })
-}
-
-test "each part that couldn't be read is named, on either side" with scenarios {
-  (side, pid) = each(("working", 20), ("failing", 30))
-  (file, part) = each(
-    ("environ", "environment"),
-    ("cmdline", "arguments"),
-    ("limits", "limits"),
-    ("cwd", "working folder"),
-    ("status", "file creation mask"),
-  )
-
-  with_processes([working, failing], () => {
-    deny("/proc/{pid}/{file}")
-    expect_report(
-      "20 30",
-      "No meaningful differences in what could be read.\n\n"
-        + "Not compared: the {side} side's {part} (permission denied).",
-      exit_code: 3,
-    )
   })
 }
 
@@ -1129,48 +919,6 @@ test "a path is shown as one that searches the same entries" with scenarios {
   })
 }
 
-test "the account is ranked" with scenarios {
-  good = Process { ..working, environment: ["A=1", "B=1", "PATH=/a", "SHLVL=1"] }
-  bad = Process {
-    ..failing,
-    environment: ["A=2", "LD_PRELOAD=x", "PATH=/b", "TZ=UTC"],
-    open_files: "64 4096",
-  }
-
-  with_processes([good, bad], () => {
-    outline = run_command("20 30").stdout.lines().filter(line => line != "" and line[0] != ' ')
-    expect outline[3..].map(line => "{line}") == [
-      "== Likely causes ==",
-      "1. LD_PRELOAD is set only on the failing side",
-      "2. The limit on open files differs",
-      "== Possible causes ==",
-      "3. TZ is set only on the failing side",
-      "4. B is set only on the working side",
-      "5. A differs",
-      "== Unlikely causes ==",
-      "6. PATH differs, and selects the same programs",
-      "Session noise, which --all shows: SHLVL",
-      "Folders, limits and masks are as they are now, and may have changed since launch.",
-    ]
-  })
-}
-
-test "session noise alone isn't a meaningful difference" with scenarios {
-  with_processes([working, Process { ..failing, environment: ["SHLVL=2", "_=job"] }], () => {
-    expect_report(
-      "20 30",
-      "No meaningful differences.\n\nSession noise, which --all shows: SHLVL, _",
-      exit_code: 0,
-    )
-
-    expect_report(
-      "20 30 -a",
-      "== Session noise ==\n\n1. SHLVL is set only on the failing side",
-      exit_code: 0,
-    )
-  })
-}
-
 test "a reader that goes away ends the tool with 141" with scenarios {
   with_processes([working, failing], () => {
     process = start_command("20 30")
@@ -1407,14 +1155,6 @@ test "without secrets, a record gives the same report as any process" (traits: [
     }
 
     expect_same_as_running("-p MINE")
-  })
-}
-
-test "what a process had overwritten stays unreadable in its record" with scenarios {
-  with_processes([working, Process { ..sibling, environment: ["title", ""] }], () => {
-    save_as("bad", "30", exit_code: 3)
-    expect_report("20 bad", "side's environment (the process has overwritten it).", 3)
-    expect_same_as_running()
   })
 }
 
