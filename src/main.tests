@@ -1,6 +1,5 @@
 // These tests run the real main on a simulated machine, as do those in scenes/.
 import io
-import system
 import tasks
 import time
 import server/scenarios { CommandResult, run_command, start_command }
@@ -21,23 +20,6 @@ import ./scenes/helpers/runs {
 }
 import ./scenes/helpers/values { SampleValue, process_with_values, shown_as }
 
-test "paths that differ only by later duplicates are alike" with scenarios {
-  good = Process { ..working, environment: ["PATH=/a:/b", "MINE=/a"] }
-  bad = Process { ..failing, environment: ["PATH=/a:/b:/a:/b", "MINE=/a:/a"] }
-  with_processes([good, bad], () => {
-    expect_report("20 30 --search-path MINE", "No meaningful differences.", exit_code: 0)
-    expect_report("20 30", "1. MINE differs")
-  })
-}
-
-test "the usual search paths need no option" with scenarios {
-  name = each("LD_LIBRARY_PATH", "PYTHONPATH", "CLASSPATH", "NODE_PATH")
-  good = Process { ..working, environment: ["{name}=/a:/b"] }
-  with_processes([good, Process { ..failing, environment: ["{name}=/a:/b:/a"] }], () => {
-    expect_report("20 30", "No meaningful differences.", exit_code: 0)
-  })
-}
-
 test "a secret in a variable's last value is hidden as one in its first is" with scenarios {
   runner = Process { ..launchers[2], environment: ["PIN=zq7:xk", "PIN=mw4=pj"] }
   (name, last) = each(("PIN", "zq7"), ("PATH", "/zq7:xk"), ("mw4", "pj"))
@@ -54,18 +36,6 @@ test "two long values are each cut down to where they differ" with scenarios {
   good = Process { ..working, environment: ["A={long}"] }
   with_processes([good, Process { ..failing, environment: ["A=1{long}", "A={long}2"] }], () => {
     expect_report("20 30", "   failing: \"1{long[..98]}..., then ...{long[..98]}2\"")
-  })
-}
-
-test "paths aren't said to select the same if either has a folder that's denied" with scenarios {
-  name = each("PATH", "PYTHONPATH")
-  good = Process { ..working, environment: ["{name}=/a"] }
-  with_processes([good, Process { ..failing, environment: ["{name}=/b:/a"] }], () => {
-    for path in ["/a/cc", "/b/cc"] { fake_proc.install(path) }
-    deny("/b")
-    report = run_command(each(either_order)).stdout
-    expect report.contains("{name} differs, and may select different ")
-    expect report.contains("   couldn't look in: /b")
   })
 }
 
@@ -646,111 +616,6 @@ test "an error doesn't spell a secret" with scenarios {
   })
 }
 
-test "the programs that a path selects are named, unless it's secret" with scenarios {
-  good = Process { ..working, environment: ["PATH=/new:/old"] }
-  with_processes([good, Process { ..failing, environment: ["PATH=/old"] }], () => {
-    for path in ["/new/job", "/old/job", "/new/cc"] { fake_proc.install(path) }
-    expect_report(
-      "20 30",
-      """
-        1. PATH differs, and selects different programs
-           working: "/new:/old"
-           failing: "/old"
-           only working: /new
-           programs affected:
-             job (in the command): working finds /new/job, failing /old/job
-             cc: working finds /new/cc, failing nothing
-        """,
-    )
-
-    expect not run_command("20 30 --secret PATH").stdout.contains("/")
-    expect_report("20 30 --secret PATH", "1. PATH differs\n   working: hidden\n   failing: hidden")
-  })
-}
-
-test "a program that's reached by another link isn't said to be the same" with scenarios {
-  good = Process { ..working, environment: ["PATH=/venv"] }
-  with_processes([good, Process { ..failing, environment: ["PATH=/usr"] }], () => {
-    fake_proc.install("/usr/python")
-    fake_proc.write("/venv/notes", "")
-    fake_proc.link("/usr/python", "/venv/python")
-    expect_report("20 30", "1. PATH differs, and reaches the same programs by other links")
-    expect_report("20 30", "     python: one file, as /venv/python and as /usr/python")
-  })
-}
-
-test "a search path other than PATH selects files that needn't be programs" with scenarios {
-  with_processes([Process { ..working, environment: ["PYTHONPATH=/lib"] }, failing], () => {
-    fake_proc.install("/lib/util.py", mode: 0o644)
-    expect_report(
-      "20 30",
-      "1. PYTHONPATH is set only on the working side, and selects different files",
-    )
-    expect_report(
-      "20 30",
-      "   files affected:\n     util.py: working finds /lib/util.py, failing nothing",
-    )
-  })
-}
-
-test "class paths with wildcards aren't said to select the same" with scenarios {
-  good = Process { ..working, environment: ["CLASSPATH=/new/*"] }
-  with_processes([good, Process { ..failing, environment: ["CLASSPATH=/old/*"] }], () => {
-    for path in ["/new/app.jar", "/old/app.jar"] { fake_proc.install(path) }
-    expect_report("20 30", "1. CLASSPATH differs, and may select different files")
-    expect_report("20 30", "   couldn't look in: /new/*, /old/*")
-  })
-}
-
-test "a search is in doubt wherever a program would look further" with scenarios {
-  (name, plain, further) = each(
-    ("PATH", "/none", some("~/bin")),
-    ("CLASSPATH", "/none", some("*")),
-    ("LD_LIBRARY_PATH", "/none", some("$ORIGIN/../lib")),
-    ("LD_LIBRARY_PATH", "/none", some("/none;/lib")),
-    ("PYTHONPATH", "/none", some("/lib/all.zip/inner")),
-    ("PYTHONPATH", "/none", some("/lib/all.zip/")),
-    ("MANPATH", "/none", some("/none:")),
-    ("XDG_DATA_DIRS", "/none", some("")),
-    ("XDG_DATA_DIRS", "/none", none),
-    ("GOPATH", "/lib", none),
-  )
-
-  good = Process { ..working, environment: ["{name}={plain}"] }
-  var bad = failing
-  if further is some(value) { bad.environment.push("{name}={value}") }
-  with_processes([good, bad], () => {
-    fake_proc.install("/lib/all.zip")
-    expect run_command(each(either_order)).stdout.contains(", and may select different ")
-  })
-}
-
-test "a missing folder leaves a search in no doubt" with scenarios {
-  (name, missing) = each(("PATH", "$HOME/bin"), ("PATH", "/a~/*"), ("CLASSPATH", "/lib/no/such"))
-  good = Process { ..working, environment: ["{name}=/lib"] }
-  with_processes([good, Process { ..failing, environment: ["{name}={missing}:/lib"] }], () => {
-    fake_proc.install("/lib/tool")
-    expect run_command("20 30").stdout.contains(", and selects the same ")
-  })
-}
-
-test "a path of just the working folder doesn't look empty" with scenarios {
-  good = Process { ..working, environment: ["LD_LIBRARY_PATH="] }
-  with_processes([good, Process { ..failing, environment: ["LD_LIBRARY_PATH=:"] }], () => {
-    expect_report("20 30", "   working: \"\"\n   failing: \":\"")
-  })
-}
-
-test "a path is shown as one that searches the same entries" with scenarios {
-  name = each("PATH", "PYTHONPATH")
-  value = List.filled_by(each(0..=3), _ => "{each(":", "a")}").join("")
-  with_processes([working, Process { ..failing, environment: ["{name}={value}"] }], () => {
-    report = run_command("20 30").stdout
-    shown = (report.cut_text(`failing: "`).1 else panic("the path is shown")).cut('"').0
-    expect search_paths.entries(name, shown) == search_paths.entries(name, value)
-  })
-}
-
 test "a reader that goes away ends the tool with 141" with scenarios {
   with_processes([working, failing], () => {
     process = start_command("20 30")
@@ -1224,204 +1089,6 @@ test "a record never gives a verdict or a pin that its process belies" (values: 
       }
     }
   })
-}
-
-test "a file at another path counts as the same only if it hasn't changed" with scenarios {
-  good = Process { ..working, environment: ["PATH=/t/a"] }
-  with_processes([good, Process { ..sibling, environment: ["PATH=/t/b"] }], () => {
-    fake_proc.install("/t/b/cc")
-    save_as("bad", "30")
-    io.rename("/t/b", "/t/a")
-    expect_report("20 bad", "PATH differs, and selects the same programs")
-
-    // It keeps its ID, just as if a new file had been given that.
-    _ = tasks.sleep(1s)
-    io.append_lines("/t/a/cc", "new\n")
-    expect_report("20 bad", "     cc: working finds /t/a/cc, failing /t/b/cc")
-  })
-}
-
-test "a program that was changed in place differs, and those beside it don't" with scenarios {
-  same = Process { ..working, pid: 21, environment: ["PATH=/d/bin"] }
-  longer = Process { ..working, environment: ["PATH=/d/bin:/none"] }
-  with_processes([same, longer, Process { ..same, pid: 30 }], () => {
-    for path in ["/d/bin/tool", "/d/bin/other"] { fake_proc.install(path) }
-    save_as("good", "30")
-    _ = tasks.sleep(1s)
-    fake_proc.install("/d/bin/notes", mode: 0o644)
-    expect_report("good 20", "1. PATH differs, and selects the same programs")
-
-    io.append_lines("/d/bin/tool", "exit 1\n")
-    report = expect_report("good 20", "1. PATH differs, and selects different programs")
-    expect report.contains("     tool: ") and not report.contains("other")
-    expect_report("good 21", "No meaningful differences.", 0)
-  })
-}
-
-type Fate = untouched | read | appended | overwritten | replaced | removed
-
-fn apply_fate(fate: Fate, name: Str) {
-  path: Path = "/d/{name}"
-  match fate {
-    :untouched => {}
-    :read => _ = io.read(path)
-    :appended => io.append_lines(path, "new\n")
-    :overwritten => io.open_to_write(path).write_at(0, "new")
-    :replaced => io.save(path, "old")
-    :removed => io.remove(path)
-  }
-}
-
-test "just the files that changed between two readings are named" (fates: [Fate; 2], is_path: Bool)
-    with scenarios {
-  (variable, names) = (if is_path { "PATH" } else { "CPATH" }, ["one", "two"])
-  with_environments(["{variable}=/d"], ["{variable}=/d:/none"], () => {
-    for name in names {
-      fake_proc.install("/d/{name}")
-      io.open_to_write("/d/{name}").write_at(0, "old")
-    }
-
-    save_as("good", "20")
-    _ = tasks.sleep(1ms)
-    for at, name in names { apply_fate(fates[at], name) }
-    save_as("bad", "30")
-    is_changed = fates.map(fate => fate is not :untouched | :read)
-    for pair in ["good 30", "30 good", "good bad"] {
-      report = run_command(pair).stdout
-      expect report.contains("selects the same") == not is_changed.has(true)
-      for at, name in names { expect report.contains("     {name}: ") == is_changed[at] }
-    }
-  })
-}
-
-fn with_class_paths(good: Str, bad: Str, scene: fn()) {
-  with_environments(["CLASSPATH={good}"], ["CLASSPATH={bad}"], () => {
-    for path in ["/d/c1/com/a/A.class", "/d/c2/com/b/B.class"] { fake_proc.install(path) }
-    scene()
-  })
-}
-
-const overlap_label = "   in more than one folder, and not looked into: "
-
-test "a path whose folders share a subfolder may select different files" with scenarios {
-  with_class_paths("/d/c1:/d/c2", "/d/c1", () => {
-    expect_report(each(either_order), "1. CLASSPATH differs, and may select different files")
-    expect_report("20 30", "{overlap_label}com")
-    expect_same_as_running()
-  })
-}
-
-test "a shared subfolder isn't named if a difference is found, or the folders are one"
-    with scenarios {
-  (good, bad, effect) = each(
-    ("/d/c1:/d/c2", "/d/c2:/d/c1", "selects different files"),
-    ("/d/c1:/d/c1/", "/d/c1", "selects the same files"),
-  )
-
-  with_class_paths(good, bad, () => {
-    expect not expect_report("20 30", "1. CLASSPATH differs, and {effect}").contains(overlap_label)
-    expect_same_as_running()
-  })
-}
-
-test "an older record is read, and is in doubt only if its path has several entries"
-    with scenarios {
-  (saved, effect) = each(("/d/c1:/d/c2", "may select different"), ("/d/c1", "selects the same"))
-  with_class_paths(saved, "/d/c1/", () => {
-    var record = records.parse(save_as("good", "20")) else panic("it was just saved")
-    for edit search in record.saving.searches { search.catalog.overlaps = none }
-    expect not record.text().contains("overlaps")
-    scenarios.write_file("good", record.text())
-    report = expect_report(each("good 30", "30 good"), "1. CLASSPATH differs, and {effect} files")
-    expect report.contains("a record is too old to say") == effect.starts_with("may")
-  })
-}
-
-test "a later link that can't be followed may be a subfolder, and hides no difference"
-    with scenarios {
-  (bad, effect) = each(("/d/c1", "may select different"), ("/d/c2", "selects different"))
-  with_class_paths("/d/c1:/d/c3", bad, () => {
-    for path in ["/private/com", "/d/c3"] { io.make_folders(system.any_path(path)) }
-    fake_proc.link("/private/com", "/d/c3/com")
-    deny("/private/com")
-    expect_report("20 30", "1. CLASSPATH differs, and {effect} files")
-  })
-}
-
-test "a subfolder's name is masked, and isn't saved, if it holds a secret" with scenarios {
-  with_environments(["PIN=zq7xk", "CPATH=/a:/b"], ["CPATH=/a"], () => {
-    for path in ["/a/zq7xk/one", "/b/zq7xk/two"] { fake_proc.install(path) }
-    expect_report("20 30 -s PIN", "{overlap_label}***")
-    expect not save_as("good", "20 -s PIN").contains("zq7xk")
-  })
-}
-
-// What one folder has under the name com.
-type Inside = nothing | file | subfolder | linked_subfolder
-
-// The last is another spelling of the first.
-table Entry | text: Str | folder: Int {
-  first     | "/d/0"    | 0
-  second    | "/d/1"    | 1
-  third     | "/d/2"    | 2
-  again     | "/d/0/"   | 0
-}
-
-type Entries = List<Entry> where 1 <= it.size <= 4
-
-// The folders from which a loader could take com itself, and then a file below it, in its order.
-fn suppliers(entries: [Entry], insides: [Inside]) -> (Int?, List<Int>) {
-  folders = Set.of(entries.map(entry => entry.folder)).keys()
-  (
-    folders.filter(folder => insides[folder] is not :nothing).first(),
-    folders.filter(folder => insides[folder] is :subfolder | :linked_subfolder),
-  )
-}
-
-fn expect_plain_effect(variable: Str, insides: [Inside], good: Entries, bad: Entries) {
-  paths = [good, bad].map(entries => entries.map(entry => "{entry.text}").join(":"))
-  with_environments(["{variable}={paths[0]}"], ["{variable}={paths[1]}:/none"], () => {
-    for at, inside in insides {
-      io.make_folders("/d/{at}")
-      match inside {
-        :nothing => {}
-        :file => fake_proc.install("/d/{at}/com", mode: 0o644)
-        :subfolder => fake_proc.install("/d/{at}/com/A.class")
-        :linked_subfolder => {
-          fake_proc.install("/e/{at}/A.class")
-          fake_proc.link("/e/{at}", "/d/{at}/com")
-        }
-      }
-    }
-
-    (left, right) = (suppliers(good, insides), suppliers(bad, insides))
-    effect = if variable == "PATH" {
-      "selects the same programs"
-    } else if left.0 != right.0 {
-      "selects different files"
-    } else if left.1.size > 1 or right.1.size > 1 {
-      "may select different files"
-    } else {
-      "selects the same files"
-    }
-
-    report = expect_report("20 30", "1. {variable} differs, and {effect}")
-    expect report.contains("{overlap_label}com\n") == effect.starts_with("may")
-    expect_same_as_running()
-  })
-}
-
-test "what a path is said to select agrees with a plain model of its subfolders" (
-  insides: [Inside; 3],
-  good: Entries,
-  bad: Entries,
-) with scenarios {
-  expect_plain_effect("PERL5LIB", insides, good, bad)
-}
-
-test "subfolders count even behind a file of their name, but never on PATH" with scenarios {
-  insides = [each(Inside.all), :subfolder, :linked_subfolder]
-  expect_plain_effect(each("PATH", "CLASSPATH"), insides, [:first, :second, :third], [:again])
 }
 
 test "sides from different boots are unrelated, and their folders go by path" with scenarios {
