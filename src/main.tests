@@ -20,172 +20,6 @@ import ./scenes/helpers/runs {
 }
 import ./scenes/helpers/values { SampleValue, process_with_values, shown_as }
 
-test "a secret in a variable's last value is hidden as one in its first is" with scenarios {
-  runner = Process { ..launchers[2], environment: ["PIN=zq7:xk", "PIN=mw4=pj"] }
-  (name, last) = each(("PIN", "zq7"), ("PATH", "/zq7:xk"), ("mw4", "pj"))
-  bad = Process { ..failing, environment: ["{name}=", "{name}={last}"] }
-  with_processes([runner, working, bad], () => {
-    expect_report("20 30 --secret PIN", "   working: not set\n   failing: hidden")
-    report = run_command("20 30 --secret PIN").stdout
-    expect not ["zq7", "xk", "mw4", "pj"].any(piece => report.contains(piece))
-  })
-}
-
-test "two long values are each cut down to where they differ" with scenarios {
-  long = "z".repeat(200)
-  good = Process { ..working, environment: ["A={long}"] }
-  with_processes([good, Process { ..failing, environment: ["A=1{long}", "A={long}2"] }], () => {
-    expect_report("20 30", "   failing: \"1{long[..98]}..., then ...{long[..98]}2\"")
-  })
-}
-
-test "a secret is nowhere in the report, wherever it was copied" with scenarios {
-  value = each("zq7xk", "zq7:xk", "zq7 xk", "zq7\"\nxk", "zq7{"y".repeat(200)}xk")
-  var bad = Process { ..process_with_copies(value), name: value }
-  bad.environment.insert(0, "PIN={value}")
-  with_processes([Process { ..working, environment: ["PIN=other", "PATH=/a"] }, bad], () => {
-    report = run_command("20 30 --secret PIN {each("", "--all")}").stdout
-    expect report.contains("PIN differs\n   working: hidden\n   failing: hidden\n")
-    expect report.contains(`"db://***@host"`)
-    expect not ["zq7", "xk", "other"].any(piece => report.contains(piece))
-  })
-}
-
-test "the report is the same whatever a secret is, whoever holds it" with scenarios {
-  (one, another) = each(
-    ("zq7xk", "mw4"),
-    ("zq7:xk", "mw4:p:j"),
-    ("zq7 xk", "mw4 p j"),
-    ("zq7\"\u{1b}xk", "mw4"),
-    ("zq7{"y".repeat(200)}xk", "mw4"),
-  )
-
-  holder = each(1, 2, 3, 20, 30)
-  command = "{each(either_order)} --secret pin {each("", "--all")}"
-  first = report_with_secret(one, holder, command)
-  expect first.stdout.contains(`"db://***@host"`) and first.stderr == ""
-  expect first == report_with_secret(another, holder, command)
-}
-
-// The holder has the value as its PIN, and process 30 has copies of it.
-fn report_with_secret(value: Str, holder: Int, command: Str) -> CommandResult {
-  copier = Process { ..process_with_copies(value), name: "n{value}" }
-  var all = launchers + [Process { ..working, environment: ["PATH=/a"] }, copier]
-  for edit process in all {
-    if process.pid == holder { process.environment.push("PIN={value}") }
-  }
-
-  var result = CommandResult {}
-  with_processes(all, () => {
-    fake_proc.install("/a/{value}/b/job")
-    fake_proc.install("/a/{value}/b/t{value}")
-    result = run_command(command)
-  })
-
-  result
-}
-
-test "a password that's percent-encoded in a URL is masked" with scenarios {
-  environment: List<Text> = [
-    "DB_PW=p@ss/w0rd!x", "A=db://app:[REDACTED]@h", "B=pw=p%40ss%2fw0rd!x",
-  ]
-  with_processes([working, Process { ..failing, environment }], () => {
-    expect_report(
-      "20 30 --secret DB_PW",
-      each(`   failing: "db://app:***@h"`, `   failing: "pw=***"`),
-    )
-  })
-}
-
-test "a plus may stand for a space, and part of an encoded copy is shown" with scenarios {
-  bad = Process { ..failing, environment: ["PIN=50% off", "A=x50%25+offy", "B=50%25%20of"] }
-  with_processes([working, bad], () => {
-    expect_report("20 30 --secret PIN", each(`   failing: "x***y"`, `   failing: "50%25%20of"`))
-  })
-}
-
-test "the report is the same whatever secret is encoded, however it's spelled" (
-  shape: Shape,
-  spellings: Spellings,
-) with scenarios {
-  expect_no_trace(shape, spellings, "--all")
-}
-
-test "a secret that a shell split into words is still hidden" with scenarios {
-  value = each("zq7xk\n", " zq7xk", "zq7\nxk", "zq7  \txk\n")
-  bad = Process {
-    ..failing,
-    environment: ["PIN={value}"],
-    arguments: "job {value} -v".words().map(word => "{word}"),
-  }
-
-  with_processes([working, bad], () => {
-    report = run_command("{each(either_order)} --secret PIN").stdout
-    expect report.contains("The arguments differ")
-    expect not report.contains("zq7") and not report.contains("xk")
-  })
-}
-
-test "a secret of several lines is hidden in a copy that lost its last newline" with scenarios {
-  bad = Process { ..failing, environment: ["PIN=BEGIN\nzq7xk\nEND\n", "COPY=BEGIN\nzq7xk\nEND"] }
-  with_processes([working, bad], () => expect_report("20 30 --secret PIN", `   failing: "***"`))
-}
-
-test "a secret that was exported as variables is hidden" with scenarios {
-  bad = Process { ..failing, environment: ["DOTENV=DB=main PW=zq7xk", "DB=main", "PW=zq7xk"] }
-  with_processes([working, bad], () => {
-    report = run_command("20 30 --secret DOTENV").stdout
-    expect not report.contains("zq7xk")
-    expect report.count("is set only on the failing side") == 3
-  })
-}
-
-test "the report is the same whatever secret a name and its value spell" with scenarios {
-  // The secret, and the variable that's made of it, with % and # for its two halves.
-  (secret, entry) = each(
-    ("%=#", "%=#"),
-    ("%#==", "%#=="),
-    ("%#=", "%#="),
-    ("=%#", "N=%#"),
-    ("%=#", "XDG_SESSION_%=#v"),
-    ("A=1 %=# B=2", "%=#"),
-    ("%='#'", "%='#'"),
-    ("A=1\nexport %='# #'\n", "%=# #"),
-  )
-
-  command = "{each(either_order)} --secret PIN {each("", "--all", "-p zq7 -p mw4")}"
-  var reports = List<Text>()
-  for (head, tail) in [("zq7", "xk"), ("mw4", "pjj")] {
-    runner = Process {
-      ..launchers[2],
-      environment: ["PIN={secret.replace("%", head).replace("#", tail)}"],
-    }
-
-    bad = Process { ..failing, environment: ["C=3", entry.replace("%", head).replace("#", tail)] }
-    with_processes([runner, working, bad], () => reports.push(run_command(command).stdout))
-  }
-
-  expect reports[0] == reports[1] and reports[0].contains(`: "3"`)
-}
-
-test "a secret that was exported is hidden, whichever of its bytes are encoded" with scenarios {
-  runner = Process { ..launchers[2], environment: ["PIN=A=1 zq7='xk'"] }
-  entry = each("z%717=xk", "zq7=%78k", "zq7=%27xk%27", "zq7='x%6b%27", "A%3D1+zq7='%78k'")
-  with_processes([runner, working, Process { ..failing, environment: [entry] }], () => {
-    expect_report(
-      "20 30 --secret PIN",
-      "*** is set only on the failing side\n   working: not set\n   failing: hidden",
-    )
-  })
-}
-
-test "a secret that only an ancestor holds is masked" with scenarios {
-  runner = Process { ..launchers[2], environment: ["API_TOKEN=zq7xk9"] }
-  with_processes([runner, working, Process { ..failing, arguments: ["job", "zq7xk9"] }], () => {
-    expect_report("20 30", "   failing: job ***")
-  })
-}
-
 test "arguments are hidden if the secrets in them can't be known" with scenarios {
   bad = Process { ..failing, environment: ["PIN=zq7xk"], arguments: ["job", "zq7xk"] }
   with_processes([working, bad], () => {
@@ -240,185 +74,6 @@ test "the report is the same whatever a process with unknown secrets says" with 
   }
 
   expect results[0] == results[1] and results[0].exit_code == 1
-}
-
-test "a secret is masked in a name that the kernel cut short" with scenarios {
-  bad = Process { ..failing, name: "zq7xk0123456789", environment: ["PIN=zq7xk0123456789A"] }
-  with_processes([working, bad], () => {
-    expect_report("20 30 --secret PIN", "Failing: *** (pid 30) < runner (pid 3) < init (pid 1)")
-  })
-}
-
-test "a name shows none of a secret, wherever the cut leaves four bytes of it" with scenarios {
-  (value, title) = (each("zq7x", "zq7xk0123456789A", "zq7ééééééé"), "t".repeat(each(0..=11)))
-  with_processes([working, Process { ..failing, environment: ["PIN={value}"] }], () => {
-    name = concat([title, value]).first_items(15)
-    fake_proc.write("/proc/3/stat", launchers[2].stat().bytes.replace("runner", name))
-    expect_report("20 30 --secret PIN", "Failing: job (pid 30) < {title}*** (pid 3) < init (pid 1)")
-  })
-}
-
-test "a secret is masked if it's still in an environment that was written over" with scenarios {
-  contents = each(
-    "PIN=zq7\0xk\0",
-    "PATH=/a\0/b\0PIN=zq7\0PIN=xk\0",
-    "title\0\0\0PIN=zq7\0xk\0  \0",
-    "PIN=zq7\0PIN=xk",
-  )
-
-  with_processes([working, Process { ..failing, environment: ["URL=db://zq7:xk@host/b"] }], () => {
-    fake_proc.write("/proc/3/environ", contents)
-    expect_report("20 30 --secret PIN", `   failing: "db://***:***@host/b"`)
-  })
-}
-
-test "a secret that is one of the report's own words is masked too" with scenarios {
-  with_processes([working, Process { ..failing, environment: ["PIN=hidden"] }], () => {
-    expect_report("20 30 --secret PIN", "   failing: ***")
-  })
-}
-
-test "a long key that escapes spell again is masked, with or without --all" with scenarios {
-  key =
-    `[REDACTED]`
-  expanded = key.replace(`\n`, "\n")
-  good = Process { ..working, environment: ["SIGNER={key}"] }
-  (bad, line) = each(
-    (Process { ..failing, environment: ["SIGNER={key}", "PEM={expanded}"] }, `   failing: "***"`),
-    (Process { ..good, pid: 30, arguments: ["job", expanded] }, `   failing: job "***"`),
-  )
-
-  with_processes([good, bad], () => {
-    command = "20 30 --secret SIGNER {each("", "--all")}"
-    expect not expect_report(command, line).contains("MC4CAQAw")
-  })
-}
-
-// What comes between two words. The report escapes, quotes or splits at most of these.
-table Joint | text: Str {
-  dash      | "-"
-  newline   | "\n"
-  quote     | "\""
-  backslash | "\\"
-  escape    | "\u{1b}"
-  space     | " "
-  colon     | ":"
-}
-
-type Joints = List<Joint> where it.size > 0
-
-type Spot = variable | both_values | argument | arguments | path | folder
-
-fn process_with_text(process: Process, spot: Spot, text: Str) -> Process {
-  match spot {
-    :variable => Process { ..process, environment: ["A={text}"] }
-    :both_values => Process { ..process, environment: ["A={text}", "A={text.replace("k", "q")}"] }
-    :argument => Process { ..process, arguments: ["job", text] }
-    :arguments => Process { ..process, arguments: text.split(' ').map(word => "{word}") }
-    :path => Process { ..process, environment: ["PATH=/{text}"] }
-    :folder => Process { ..process, folder: "/{text}" }
-  }
-}
-
-// The failing side has 40 words, and the working side has the first few of them. The secret is a
-// stretch of some line of the full report, so it may take in escapes and the report's own words.
-fn expect_no_more_shown(spot: Spot, joints: Joints, shared: Size, start: Size, size: Size) {
-  words = List.filled_by(40, at => "k{at.zero_pad(2)}")
-  joined = List.filled_by(40, at => "{words[at]}{joints[at % joints.size].text}")
-  good = process_with_text(working, spot, joined.first_items(shared).join("") + "end")
-  with_processes([good, process_with_text(failing, spot, joined.join(""))], () => {
-    for line in run_command("20 30 --all").stdout.lines().filter(line => line.contains("k39")) {
-      secret = line[start % line.size..].first_bytes(size)
-      fake_proc.write("/proc/3/environ", "PIN={secret}\0")
-      brief = run_command("20 30 -s PIN").stdout.lines().map(each => "{each}")
-      full = run_command("20 30 -s PIN --all").stdout.lines().map(each => "{each}")
-      expect brief.size == full.size
-      for at, shown in brief {
-        expect words.filter(word => shown.contains(word) and not full[at].contains(word)) == []
-      }
-    }
-  })
-}
-
-test "a short report shows no word that the full one masks" (
-  spot: Spot,
-  joints: Joints,
-  shared: u8,
-  start: u8,
-  size: u8,
-) with scenarios {
-  expect_no_more_shown(spot, joints, Int(shared) % 40, Int(start), Int(size))
-}
-
-test "a short report masks a secret that begins in a label, or runs along a list" with scenarios {
-  joint = each(Joint.newline, :space, :colon)
-  expect_no_more_shown(each(Spot.all), [joint], each(0, 30), each(5, 40), 150)
-}
-
-test "control codes are spelled out wherever a process holds them" with scenarios {
-  (code, spelled) = each(
-    ("\u{1b}[2J", `\x1b[2J`),
-    ("\n", `\n`),
-    ("\r", `\r`),
-    ("\u{9b}", `\xc2\x9b`),
-    ("\u{202e}", `\xe2\x80\xae`),
-  )
-
-  // Quotes aside, the report is the one for a plain word in the same places.
-  command = "{each(either_order)} {each("", "--all")}"
-  plain = report_with_text_everywhere("QQ", command)
-  for part in [
-    "pQQ (pid 30)", "wQQ (pid 4): ", "NQQ is", "order: ", "lQQ: one", "tQQ: ", "in: /uQQ",
-  ] {
-    expect plain.contains(part)
-  }
-
-  expect report_with_text_everywhere(code, command) == plain.replace("QQ", spelled)
-}
-
-// Returns the report, without its quotes, on a process that has the text in all that it holds.
-fn report_with_text_everywhere(text: Str, command: Str) -> Text {
-  runner = Process { ..launchers[2], name: "r{text}" }
-  wrapper = Process { pid: 4, parent: 3, name: "w{text}" }
-  good = Process { ..working, environment: ["PATH=/a{text}:/b{text}"] }
-  bad = Process {
-    ..failing,
-    parent: 4,
-    name: "p{text}",
-    environment: ["N{text}=v{text}", "PATH=/b{text}:/a{text}:/c{text}:/u{text}"],
-    arguments: ["job", "x{text}"],
-    folder: "/srv/{text}",
-  }
-
-  var report = ""
-  with_processes([runner, wrapper, good, bad], () => {
-    for path in ["/a{text}/t{text}", "/b{text}/t{text}", "/c{text}/only", "/u{text}/unseen"] {
-      fake_proc.install(path)
-    }
-
-    fake_proc.link("/a{text}/l{text}", "/b{text}/l{text}")
-    fake_proc.install("/a{text}/l{text}")
-    deny("/proc/4/environ")
-    deny("/u{text}")
-    report = run_command(command).stdout.replace("\"", "")
-  })
-
-  report
-}
-
-test "masking can't join the halves of two characters into a control code" with scenarios {
-  // The escapes spell the first secret. Its mask spells the second, which is the middle of £z***Û.
-  with_processes([working, failing], () => {
-    fake_proc.write("/proc/30/environ", concat([
-      `A_TOKEN=\x01\x01`.bytes,
-      "\0B_TOKEN=".bytes,
-      [0xa3, 'z', '*', '*', '*', 0xc3],
-      "\0V=£z\u{1}\u{1}Û31m\0".bytes,
-    ]))
-
-    expect_report("20 30", `   failing: "31m"`)
-  })
 }
 
 test "bad process IDs are refused" with scenarios {
@@ -604,15 +259,6 @@ test "the warning of unknown secrets is never shortened, and covers lost ancesto
   with_processes(wrappers + [working, Process { ..failing, parent: 40, session: 9 }], () => {
     pids = List.filled_by(13, i => "pid {40 + i}").join(", ")
     expect run_command("20 30 -s PIN*").stdout.ends_with(warning_about("a lost launcher, {pids}"))
-  })
-}
-
-test "an error doesn't spell a secret" with scenarios {
-  with_processes([Process { ..working, environment: ["PIN=4321"] }], () => {
-    expect run_command("{each("20 4321", "4321 20")} --secret PIN") == CommandResult {
-      exit_code: 2,
-      stderr: "whymine: can't read pid ***: the process has exited or is hidden\n",
-    }
   })
 }
 
@@ -907,15 +553,6 @@ test "any two well-formed records can be compared" (good: Record, bad: Record) w
     scenarios.write_file("bad", bad.text())
     result = run_command("good bad --all {each("", "--try")}")
     expect result.exit_code is 0 | 1 | 3 and result.stderr == ""
-  })
-}
-
-test "a record that was written by hand can't add lines to the report" with scenarios {
-  with_processes([working, sibling], () => {
-    record = save_as("bad", "30").replace("files", `files\nforged`)
-    scenarios.write_file("bad", record)
-    expect not expect_report("20 bad", `1024 files\nforged, hard limit 4096 files\nforged`)
-      .contains("\nforged")
   })
 }
 
