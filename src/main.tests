@@ -10,71 +10,15 @@ import ./scenes/helpers/copies {
   Shape, Spellings, expect_no_trace, process_with_copies, secret_and_copy,
 }
 import ./scenes/helpers/machine {
-  deny, end_process, failing, launchers, replace_process, sibling, tall_family, with_environments,
+  deny, failing, launchers, replace_process, sibling, tall_family, with_environments,
   with_processes, working,
 }
 import ./scenes/helpers/parts { Part }
 import ./scenes/helpers/runs {
   as_now, as_saved, copies_may_show, either_order, expect_report, expect_same_as_running, refusal,
-  save_as, warning_about,
+  save_as,
 }
 import ./scenes/helpers/values { SampleValue, process_with_values, shown_as }
-
-test "arguments are hidden if the secrets in them can't be known" with scenarios {
-  bad = Process { ..failing, environment: ["PIN=zq7xk"], arguments: ["job", "zq7xk"] }
-  with_processes([working, bad], () => {
-    deny("/proc/30/environ")
-    expect_report(
-      "20 30 --secret PIN",
-      "The arguments differ\n   working: hidden\n   failing: hidden",
-    )
-    expect not run_command("{each(either_order)} --secret PIN").stdout.contains("zq7xk")
-  })
-}
-
-test "arguments are hidden whatever kept the environment from being read" with scenarios {
-  with_processes([working, Process { ..failing, arguments: ["job", "zq7xk"] }], () => {
-    io.remove("/proc/30/environ")
-    expect_report(
-      "20 30 --secret PIN",
-      "The arguments differ\n   working: hidden\n   failing: hidden",
-    )
-  })
-}
-
-test "a process that has put a secret in its title doesn't give it away" with scenarios {
-  bad = Process { ..failing, name: "job zq7xk", environment: ["         "], folder: "/srv/zq7xk" }
-  with_processes([working, bad], () => {
-    expect not run_command("20 30 --secret PIN").stdout.contains("zq7xk")
-    expect_report("20 30 --secret PIN", "Failing: pid 30 < runner (pid 3) < init (pid 1)")
-    expect_report("20 30", "   working: /home\n   failing: /srv/zq7xk")
-  })
-}
-
-test "the report is the same whatever a process with unknown secrets says" with scenarios {
-  holder = each(1, 2, 3, 20, 30)
-  obstacle = each("denied", "gone", "overwritten")
-  command = "20 30 --secret PIN* {each("", "--all")}"
-  var results = List<CommandResult>()
-  for value in ["zq7xk", "mw4"] {
-    var all = launchers + [working, Process { ..failing, environment: ["TZ=CET"], umask: "0077" }]
-    for edit process in all {
-      if process.pid != holder { continue }
-      process.name = value
-      process.arguments.push(value)
-      process.folder = "/srv/{value}"
-      process.environment = [if obstacle == "overwritten" { "   " } else { "PIN={value}" }]
-    }
-
-    with_processes(all, () => {
-      if obstacle == "denied" { deny("/proc/{holder}/environ") }
-      if obstacle == "gone" { io.remove("/proc/{holder}/environ") }
-      results.push(run_command(command))
-    })
-  }
-
-  expect results[0] == results[1] and results[0].exit_code == 1
-}
 
 test "bad process IDs are refused" with scenarios {
   with_processes([working], () => {
@@ -84,181 +28,6 @@ test "bad process IDs are refused" with scenarios {
     }
 
     expect run_command(each("20 20", "20", "20 0", "20 x")).exit_code == 2
-  })
-}
-
-const with_passwords: List<Process> = [
-  Process { ..working, environment: ["DB_PW=aaa111"] },
-  Process { ..failing, environment: ["DB_PW=bbb222"] },
-]
-
-fn refusal_of_mark(position: Int) -> CommandResult {
-  CommandResult {
-    exit_code: 2,
-    stderr: "whymine: --secret number {position} matches no variable in either process or their "
-      + "ancestors (give each name its own --secret)\n",
-  }
-}
-
-test "a mark that matches nothing is refused, by its position" with scenarios {
-  with_processes(with_passwords, () => {
-    mark = each("DBPW", "DB_PW,PIN", "DB_*,PIN", "")
-    expect run_command("20 30 --secret={mark}") == refusal_of_mark(1)
-    expect run_command("20 30 --secret DB_PW --secret bbb222") == refusal_of_mark(2)
-  })
-}
-
-test "a pattern may match nothing, and so may any mark if a side is unreadable" with scenarios {
-  with_processes(with_passwords, () => {
-    expect_report(
-      "20 30 -s db_pw -s AWS_*",
-      "DB_PW differs\n   working: hidden\n   failing: hidden",
-    )
-    deny("/proc/30/environ")
-    expect run_command("20 30 --secret DBPW").exit_code == 3
-  })
-}
-
-test "a mark may match what's left of a damaged environment" with scenarios {
-  runner = Process { ..launchers[2], environment: ["PIN=zq7xk", "junk"] }
-  with_processes(
-    [runner, working, Process { ..failing, environment: ["URL=db://zq7xk@h"] }],
-    () => {
-      expect_report("20 30 --secret PIN", `   failing: "db://***@h"`)
-    },
-  )
-}
-
-// What a mark does if DB_PW is the only variable.
-table Mark     | text: Str   | fits: Bool | may_miss: Bool {
-  exact        | "DB_PW"     | true       | false
-  lower_case   | "db_pw"     | true       | false
-  pattern      | "D*W"       | true       | true
-  idle_pattern | "AWS_*"     | false      | true
-  part         | "DB_P"      | false      | false
-  list         | "DB_PW,PIN" | false      | false
-  pattern_list | "DB_*,*"    | false      | false
-  empty        | ""          | false      | false
-  value        | "zq7xk"     | false      | false
-}
-
-table Place | pid: Int {
-  nobody    | 0
-  top       | 9
-  common    | 1
-  bash      | 2
-  runner    | 3
-  good      | 20
-  bad       | 30
-}
-
-fn expect_plain_refusal(marks: [Mark], holder: Place, is_damaged: Bool, denied: Place) {
-  var all = tall_family(), result = CommandResult {}
-  for edit process in all {
-    if process.pid != holder.pid { continue }
-    process.environment.push("DB_PW=zq7xk")
-    if is_damaged { process.environment.push("junk") }
-  }
-
-  with_processes(all, () => {
-    deny("/proc/{denied.pid}/environ")
-    result = run_command("20 30{marks.map(mark => " --secret={mark.text}").join("")}")
-  })
-
-  is_seen = holder is not :nobody and holder != denied
-  is_excused = denied is :good | :bad or (is_damaged and holder is :good | :bad)
-  idle = marks.find_where(mark => not mark.may_miss and not (mark.fits and is_seen))
-  if idle is some(at) and not is_excused {
-    expect result == refusal_of_mark(at + 1)
-  } else {
-    expect result.exit_code != 2 and result.stderr == "" and result.stdout != ""
-  }
-}
-
-test "a report is printed just when each mark matches or is excused" (
-  marks: List<Mark>,
-  holder: Place,
-  is_damaged: Bool,
-  denied: Place,
-) with scenarios {
-  expect_plain_refusal(marks.first_items(3), holder, is_damaged, denied)
-}
-
-test "a mark is matched in each process, whichever is unreadable" with scenarios {
-  expect_plain_refusal([:exact, :part], each(Place.all), each(false, true), each(Place.all))
-}
-
-test "a closing line names a runner whose secrets can't be known" with scenarios {
-  runner = Process { ..launchers[2], environment: ["runner: idle", ""] }
-  with_processes([runner, Process { ..working, environment: ["DB_PW=dev111"] }, failing], () => {
-    marked = run_command("20 30 --secret DB_PW")
-    expect marked.exit_code == 1 and marked.stdout.ends_with("\n{warning_about("pid 3")}")
-    expect not run_command("20 30").stdout.contains("may show")
-
-    replace_process(working)
-    expect run_command("20 30 --secret DB_PW") == refusal_of_mark(1)
-  })
-}
-
-type Condition = readable | denied | overwritten | damaged
-
-// Runs the scene with each process's environment in the condition that's at its position.
-fn with_conditions(family: [Process], conditions: [Condition], scene: fn()) {
-  var all = copy family
-  for at, edit process in all {
-    match conditions[at] {
-      :overwritten => process.environment = ["title", ""]
-      :damaged => {
-        process.environment.insert(0, "A=1")
-        process.environment.push("junk")
-      }
-      :readable | :denied => {}
-    }
-  }
-
-  with_processes(all, () => {
-    for at, process in all {
-      if conditions[at] is :denied { deny("/proc/{process.pid}/environ") }
-    }
-
-    scene()
-  })
-}
-
-// The conditions are those of the processes in `tall_family`.
-fn expect_plain_warning(conditions: [Condition], pair: Str, ancestors: [Int]) {
-  all = tall_family()
-  var unreadable = List<Int>()
-  for at, process in all {
-    if conditions[at] is not :readable { unreadable.push(process.pid) }
-  }
-
-  named = ancestors.filter(pid => unreadable.has(pid)).map(pid => "pid {pid}").join(", ")
-  with_conditions(all, conditions, () => {
-    (plain, marked) = (run_command(pair), run_command("{pair} --secret PIN*"))
-    expect marked.exit_code == plain.exit_code and not plain.stdout.contains("may show")
-    expect marked.stdout.count("may show") == if named == "" { 0 } else { 1 }
-    expect named == "" or marked.stdout.ends_with(warning_about(named))
-  })
-}
-
-test "the warning of unknown secrets names each unreadable ancestor once, and nobody else" (
-  conditions: [Condition; 6],
-) with scenarios {
-  expect_plain_warning(conditions, "20 30", [2, 1, 9, 3])
-}
-
-test "a compared process's secrets are warned of only if it's the other's ancestor" with scenarios {
-  conditions = List.filled(6, each(Condition.all))
-  expect_plain_warning(conditions, "30 3", [3, 1, 9])
-  expect_plain_warning(conditions, "3 30", [1, 9, 3])
-}
-
-test "the warning of unknown secrets is never shortened, and covers lost ancestors" with scenarios {
-  wrappers = List.filled_by(12, i => Process { pid: 40 + i, parent: 41 + i, environment: [""] })
-  with_processes(wrappers + [working, Process { ..failing, parent: 40, session: 9 }], () => {
-    pids = List.filled_by(13, i => "pid {40 + i}").join(", ")
-    expect run_command("20 30 -s PIN*").stdout.ends_with(warning_about("a lost launcher, {pids}"))
   })
 }
 
@@ -358,65 +127,6 @@ test "a record is the same whatever a secret is, however it's spelled" (
   spellings: Spellings,
 ) with scenarios {
   expect record_with_copy(shape, spellings, "zzqq") == record_with_copy(shape, spellings, "jjxxx")
-}
-
-test "a record is the same whatever a process with unknown secrets says" with scenarios {
-  holder = each(3, 30)
-  records = ["zq7xk", "mw4"].map(value => {
-    process = Process {
-      pid: holder,
-      parent: if holder == 30 { 3 } else { 1 },
-      name: value,
-      environment: ["job {value}={value}", "PIN={value}", "junk"],
-      arguments: ["job", value],
-      folder: "/srv/{value}",
-    }
-
-    var record = ""
-    with_processes(if holder == 30 { [process] } else { [process, failing] }, () => {
-      record = run_command("--save 30 --secret PIN").stdout
-    })
-
-    record
-  })
-
-  expect records[0] == records[1] and records[0] != ""
-}
-
-const warning_of_copies = "whymine: the process's environment couldn't be read, so other copies "
-  + "of a secret may remain in the record\n"
-
-test "a job with a title is saved without its parent's arguments, given a mark" with scenarios {
-  runner = Process { ..launchers[2], arguments: ["sh", "-c", "PIN=zq7xk perl job & wait"] }
-  with_processes([runner, working, Process { ..failing, environment: ["      "] }], () => {
-    result = run_command("--save 30 --secret PIN")
-    expect not result.stdout.contains("zq7xk")
-    expect result.exit_code == 3 and result.stderr == warning_of_copies
-    scenarios.write_file("bad", result.stdout)
-    expect_report("20 bad", "No meaningful differences in what could be read.", 3)
-    expect save_as("plain", "30", exit_code: 3).contains("PIN=zq7xk perl job")
-  })
-}
-
-// The conditions are those of the processes in `tall_family`, where process 30 is the last.
-test "a secret that the saved process was given isn't in anyone's arguments or folder" (
-  conditions: [Condition; 6],
-) with scenarios {
-  results = ["zq7xk", "mw4"].map(value => {
-    var all = tall_family(), result = CommandResult {}
-    all[5].environment = ["PIN={value}"]
-    for edit process in all {
-      process.arguments.push(value)
-      process.folder = "/srv/{value}"
-    }
-
-    with_conditions(all, conditions, () => { result = run_command("--save 30 --secret PIN") })
-    result
-  })
-
-  expect results[0] == results[1] and results[0].stdout != ""
-  expect (results[0].exit_code, results[0].stderr)
-    == if conditions[5] is :readable { (0, "") } else { (3, warning_of_copies) }
 }
 
 test "a record gives its process's report, and says when it was saved" with scenarios {
@@ -649,49 +359,12 @@ test "withheld arguments, folders, names and searches count as unreadable" with 
   })
 }
 
-test "a mark that's given when comparing applies to a record" with scenarios {
-  bad = Process { ..sibling, environment: ["DB_PW=aaa111", "URL=db://aaa111@h"] }
-  with_processes([working, bad], () => {
-    save_as("bad", "30")
-    end_process(30)
-    expect_report(
-      "20 bad -s DB_PW",
-      "DB_PW is set only on the failing side\n   working: not set\n   failing: hidden",
-    )
-    expect not expect_report("20 bad -s DB_PW", `   failing: "db://***@h"`).contains("may show")
-    expect run_command("20 bad -s DBPW") == refusal_of_mark(1)
-  })
-}
-
 test "a withheld variable matches a mark, and copies that saving kept are warned of"
     with scenarios {
   with_processes([working, Process { ..sibling, environment: ["MY_KEY=abc", "A=abc"] }], () => {
     save_as("bad", "30")
     expect_report("20 bad", copies_may_show)
     expect_report("20 bad -s my_key", "so either side's copies of it may show.")
-  })
-}
-
-test "a record's marks hide the other side's values, in the report and in errors" with scenarios {
-  good = Process { ..working, environment: ["PIN=mw4", "AWS_ID=pjj", "URL=db://mw4:pjj"] }
-  with_processes([good, Process { ..failing, environment: ["PIN=zq7xk"] }], () => {
-    save_as("bad", "30 -s pin -s AWS_*")
-    save_as("good", "20")
-    for pair in ["20 bad", "bad 20", "good bad", "bad good"] {
-      report = expect_report(pair, `: "db://***:***"`)
-      expect not report.contains("mw4") and not report.contains("pjj")
-    }
-
-    expect run_command("good mw4 -s PIN") == refusal("can't read ***: no such file or folder")
-  })
-}
-
-test "a mark that saving accepted isn't refused later" with scenarios {
-  runner = Process { ..launchers[2], environment: ["PIN=zq7xk", "junk"] }
-  with_processes([runner, working, failing], () => {
-    save_as("bad", "30 -s PIN")
-    report = expect_report("20 bad -s PIN", copies_may_show, 0)
-    expect report.ends_with(warning_about("pid 3"))
   })
 }
 

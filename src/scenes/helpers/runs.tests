@@ -17,6 +17,13 @@ pub fn refusal(message: Str) -> CommandResult {
   CommandResult { exit_code: 2, stderr: "whymine: {message}\n" }
 }
 
+pub fn refusal_of_mark(position: Int) -> CommandResult {
+  refusal(
+    "--secret number {position} matches no variable in either process or their ancestors "
+      + "(give each name its own --secret)"
+  )
+}
+
 pub fn warning_about(ancestors: Str) -> Text {
   "Copies of a secret that only these ancestors hold may show, since their environments couldn't "
     + "be read: {ancestors}.\n"
