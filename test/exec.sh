@@ -1,28 +1,13 @@
 #!/bin/sh
 # Reads a process that execs over and over. A large environment makes each exec slow enough to hit.
 set -eu
-
-started=
-trap 'kill $started 2> /dev/null || :' EXIT
-
-fail() { echo "$1"; head -n 40 out; exit 1; }
-
-# Waits until the process has become sleep, and has gone to sleep.
-await() {
-  tries=0
-  until grep -q '(sleep) S' "/proc/$1/stat"; do
-    tries=$((tries + 1))
-    [ "$tries" -lt 600 ] || { echo "$1 never started"; exit 1; }
-    sleep 0.05
-  done
-}
+. "$(dirname "$0")/helpers.sh"
 
 services=$(seq -f 'SVC_%g_PORT=tcp://10.0.0.1:80' 2000)
 echo ': > running; exec sh again "$@"' > again
 env $services PIN=other sleep 600 &
-good=$!
-started=$good
-await "$good"
+await $!
+good=$pid
 
 # The arguments are a command to start the job with.
 expect_no_variable_lost() {
@@ -58,12 +43,11 @@ if setarch -R true 2> /dev/null; then expect_no_variable_lost setarch -R; fi
 
 # A process that really has no variables is still read as having none.
 env -i A=1 /bin/sleep 60 &
-one=$!
+await $!
+one=$pid
 env -i /bin/sleep 60 &
-none=$!
-started="$started $one $none"
-await "$one"
-await "$none"
-"$PROGRAM" "$one" "$none" > out || :
-grep -q 'A is set only on the working side' out || fail 'A was not missed'
-"$PROGRAM" --save "$none" > out
+await $!
+none=$pid
+expect_exit 1 "$one" "$none"
+expect_text 'A is set only on the working side'
+expect_exit 0 --save "$none"

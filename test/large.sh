@@ -2,9 +2,7 @@
 # Compares launches that are near the kernel's limit on arguments and environment, which is usually
 # 2 MiB, with one of them under 100 ancestors.
 set -eu
-
-started=
-trap 'kill $started 2> /dev/null || :' EXIT
+. "$(dirname "$0")/helpers.sh"
 
 # Stays alive as the parent of another copy, until the last one becomes a job.
 cat > nest <<'END'
@@ -24,32 +22,25 @@ done
 
 ./nest 0 good &
 ./nest 100 bad &
-tries=0
-until [ -s good.pids ] && [ -s bad.pids ]; do
-  tries=$((tries + 1))
-  [ "$tries" -lt 1200 ] || { echo 'the jobs never started'; exit 1; }
-  sleep 0.05
-done
-started="$(cat good.pids bad.pids)"
 
-code=0
-"$PROGRAM" "$(cut -d ' ' -f 1 good.pids)" "$(cut -d ' ' -f 1 bad.pids)" --all --secret 'PIN_*' > out \
-  || code=$?
-[ "$code" = 1 ]
+# Each file has the ID of a job, and then that of its sleep.
+started="$(id_in good.pids) $(id_in bad.pids)"
+good=$(cut -d ' ' -f 1 good.pids)
+bad=$(cut -d ' ' -f 1 bad.pids)
+
+expect_exit 1 "$good" "$bad" --all --secret 'PIN_*'
 [ "$(grep -c '^[0-9]*\. V[0-9]* differs$' out)" = 30000 ]
 [ "$(grep -c '^   failing: hidden$' out)" -ge 1000 ]
-grep -q 'PATH differs, and selects the same programs' out
-grep -qF 'failing: "db://***@host"' out
-if grep -q zq7 out; then exit 1; fi
+expect_text 'PATH differs, and selects the same programs'
+expect_text 'failing: "db://***@host"'
+expect_no_text zq7
 
 # Each variable but the secrets and their copy has a command, and nothing else changes.
-code=0
-"$PROGRAM" "$(cut -d ' ' -f 1 good.pids)" "$(cut -d ' ' -f 1 bad.pids)" --all --secret 'PIN_*' --try \
-  > tried || code=$?
-[ "$code" = 1 ]
-grep -v '^   try: ' tried | cmp - out
+mv out plain
+expect_exit 1 "$good" "$bad" --all --secret 'PIN_*' --try
+grep -v '^   try: ' out | cmp - plain
 grep -E '^(V|PATH=)' bad.env | sort > wanted
-sed -n 's/^   try: export //p' tried | tr -d "'" | sort | cmp - wanted
+sed -n 's/^   try: export //p' out | tr -d "'" | sort | cmp - wanted
 
 # Records of both give the same report, apart from what they withhold.
 for side in good bad; do
@@ -57,9 +48,7 @@ for side in good bad; do
   if grep -q q7$side $side.launch; then exit 1; fi
 done
 
-code=0
-"$PROGRAM" good.launch bad.launch --all > out || code=$?
-[ "$code" = 1 ]
+expect_exit 1 good.launch bad.launch --all
 [ "$(grep -c '^[0-9]*\. V[0-9]* differs$' out)" = 30000 ]
-grep -q 'PATH differs, and selects the same programs' out
+expect_text 'PATH differs, and selects the same programs'
 grep -q '^Not compared: PIN_1, PIN_10, .*, PIN_999, URL ' out

@@ -1,34 +1,7 @@
 #!/bin/sh
 # Runs the built program, $PROGRAM, on real processes. It starts in an empty folder.
 set -eu
-
-started=
-trap 'kill $started 2> /dev/null || :' EXIT
-
-# Waits until a job has written its ID to the file, and has become sleep. Sets $pid to that ID.
-await() {
-  tries=0
-  until [ -s "$1" ] && [ "$(cat "/proc/$(cat "$1")/comm")" = sleep ]; do
-    tries=$((tries + 1))
-    [ "$tries" -lt 600 ] || { echo "$1 never started"; exit 1; }
-    sleep 0.05
-  done
-  pid=$(cat "$1")
-  started="$started $pid"
-}
-
-# Runs the program, saves its report in the file out, and checks its exit code.
-expect_exit() {
-  expected=$1
-  shift
-  code=0
-  "$PROGRAM" "$@" > out || code=$?
-  [ "$code" = "$expected" ] || { echo "$*: expected $expected, got $code"; cat out; exit 1; }
-}
-
-expect_text() {
-  grep -qF -- "$1" out || { echo "expected '$1' in:"; cat out; exit 1; }
-}
+. "$(dirname "$0")/helpers.sh"
 
 here=$(pwd -P)
 printf '#!/bin/sh\necho $$ > "$1"\nexec /bin/sleep 60\n' > job
@@ -37,15 +10,15 @@ mkdir elsewhere
 umask 022
 
 env -i PATH=/usr/bin:/bin ./job good.pid &
-await good.pid
+await "$(id_in good.pid)"
 good=$pid
 
 env -i PATH=/usr/bin:/bin:/usr/bin ./job twin.pid &
-await twin.pid
+await "$(id_in twin.pid)"
 expect_exit 0 "$good" "$pid"
 
 (cd elsewhere; umask 077; ulimit -S -n 64; exec env -i PIN=zq7xk URL=db://zq7xk ../job ../bad.pid) &
-await bad.pid
+await "$(id_in bad.pid)"
 expect_exit 1 "$good" "$pid" --secret PIN
 expect_text "failing: $here/elsewhere"
 expect_text 'failing: 0077'
@@ -61,14 +34,14 @@ expect_text 'failing: a folder that was removed'
 printf '#!/bin/sh\necho $$ > runner.pid\n./job "$1" &\nwait\n' > runner
 chmod +x runner
 env -i PATH=/usr/bin:/bin ONLY_IN_RUNNER=1 ./runner run.pid &
-await run.pid
+await "$(id_in run.pid)"
 expect_exit 1 "$good" "$pid"
 expect_text "first appears on the failing side in runner (pid $(cat runner.pid)), a child of"
 
 mkdir tools
 cp job tools/sleep
 env -i PATH="$here/tools:/usr/bin:/bin" ./job shadowed.pid &
-await shadowed.pid
+await "$(id_in shadowed.pid)"
 expect_exit 1 "$good" "$pid"
 expect_text 'PATH differs, and selects different programs'
 expect_text "sleep (in the command): working finds /usr/bin/sleep, failing $here/tools/sleep"
@@ -93,7 +66,7 @@ done
 
 # The launcher exits at once, so the job is adopted by a process in another session.
 env -i PATH=/usr/bin:/bin setsid sh -c 'umask 027; ./job orphan.pid &'
-await orphan.pid
+await "$(id_in orphan.pid)"
 expect_exit 1 "$good" "$pid"
 expect_text '< a lost launcher <'
 if grep 'on the failing side in' out; then exit 1; fi
@@ -113,9 +86,9 @@ expect_one_parent() {
   ./restless "$1" "$2" &
   parent=$!
   started="$started $parent"
-  await first.pid
+  await "$(id_in first.pid)"
   first=$pid
-  await second.pid
+  await "$(id_in second.pid)"
   for _ in $(seq 50); do
     expect_exit 1 "$first" "$pid"
     if grep 'already differ' out; then exit 1; fi
@@ -133,7 +106,7 @@ expect_exit 2 "$good" 99999999
 mkdir gone
 cp job gone/sleep
 (umask 077; exec env -i PATH="$here/gone" B="$(printf 'a\n\033\377')" ./job saved.pid) &
-await saved.pid
+await "$(id_in saved.pid)"
 expect_exit 1 "$good" "$pid"
 sed 's/are as they are now,/are as they were when read or saved,/' out > running
 expect_exit 0 --save "$pid"
@@ -155,7 +128,7 @@ sed '$d' bad.launch > cut.launch
 for file in cut.launch none.launch tools /dev/zero; do expect_exit 2 "$good" "$file"; done
 
 env -i PATH=/usr/bin:/bin PIN=zq7xk URL=db://zq7xk@h ./job secret.pid &
-await secret.pid
+await "$(id_in secret.pid)"
 expect_exit 0 --save "$pid" --secret PIN
 mv out secret.launch
 if grep -e zq7xk -e db:// secret.launch; then exit 1; fi
@@ -164,7 +137,7 @@ expect_text 'Not compared: PIN, URL'
 
 # The job's title takes the place of its PIN, which is still in its parent's arguments.
 sh -c 'PIN=zq7xk perl -e "\$0=q(sleep); sleep 60" & echo $! > titled.pid; wait' &
-await titled.pid
+await "$(id_in titled.pid)"
 expect_exit 3 --save "$pid" --secret PIN 2> warning
 grep -q 'other copies of a secret may remain in the record' warning
 if grep zq7xk out warning; then exit 1; fi
@@ -191,7 +164,7 @@ install_tool() {
 # So no other file is made or removed in between.
 install_tool job1 'echo ok'
 env -i -C job1 PATH=bin ../job ../job1.pid &
-await job1.pid
+await "$(id_in job1.pid)"
 expect_exit 0 --save "$pid"
 cp out job1.launch
 kill "$pid"
@@ -199,7 +172,7 @@ wait "$pid" || :
 rm -r job1
 install_tool job2 'exit 1'
 env -i -C job2 PATH=bin ../job ../job2.pid &
-await job2.pid
+await "$(id_in job2.pid)"
 expect_exit 1 job1.launch "$pid"
 expect_text 'The working folder differs, and PATH selects different programs'
 expect_text ' tool: '
@@ -207,14 +180,14 @@ expect_text ' tool: '
 install_tool rel/1 'echo ok'
 ln -s rel/1 current
 env -i PATH="$here/current/bin" ./job rel1.pid &
-await rel1.pid
+await "$(id_in rel1.pid)"
 expect_exit 0 --save "$pid"
 cp out rel1.launch
 rm -r rel/1
 install_tool rel/2 'exit 1'
 ln -sfn rel/2 current
 env -i PATH="$here/current/bin:/none" ./job rel2.pid &
-await rel2.pid
+await "$(id_in rel2.pid)"
 expect_exit 1 rel1.launch "$pid"
 expect_text '== Likely causes =='
 expect_text '1. PATH differs, and selects different programs'

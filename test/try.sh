@@ -1,24 +1,10 @@
 #!/bin/bash
 # Pastes the commands that --try gives for real processes into a real bash.
 set -eu
+. "$(dirname "$0")/helpers.sh"
 
-started=
-trap 'kill $started 2> /dev/null || :' EXIT
 here=$(pwd -P)
 umask 022
-
-fail() { echo "$1"; cat out; exit 1; }
-
-# Waits until the last background job has become sleep, and sets $pid to its ID.
-await() {
-  pid=$!
-  started="$started $pid"
-  for _ in $(seq 600); do
-    if [ "$(cat "/proc/$pid/comm")" = sleep ]; then return; fi
-    sleep 0.05
-  done
-  fail 'a job never started'
-}
 
 # Compares two sides, and leaves the commands in a file. The rest has to be as without --try.
 compare() {
@@ -37,7 +23,7 @@ type_in() {
   env -i HOME="$here" LC_CTYPE=C.UTF-8 "$@" setsid -w "$BASH" --norc -i 2> /dev/null
 }
 
-env -i /bin/sleep 60 & await
+env -i /bin/sleep 60 & await $!
 bare=$pid
 
 # Each printable character, and each pair of those that mean something to bash, arrives as it was.
@@ -48,9 +34,9 @@ for a in "${!signs[@]}"; do
   for b in "${!signs[@]}"; do variables+=("P${a}_$b=${signs[a]}${signs[b]}x${signs[a]}"); done
 done
 
-env -i GONE=1 /bin/sleep 60 & await
+env -i GONE=1 /bin/sleep 60 & await $!
 good=$pid
-env -i "${variables[@]}" /bin/sleep 60 & await
+env -i "${variables[@]}" /bin/sleep 60 & await $!
 compare "$good" "$pid"
 { cat commands; echo /usr/bin/env; } | type_in GONE=1 > got
 grep -Ev '^(HOME|LC_CTYPE|PWD|SHLVL|_)=' got | sort | diff <(printf '%s\n' "${variables[@]}" | sort) -
@@ -61,7 +47,7 @@ grep -Ev '^(HOME|LC_CTYPE|PWD|SHLVL|_)=' got | sort | diff <(printf '%s\n' "${va
 names="$(echo 'true | [[ a =~ a ]]; f() { compgen -v; }; f' | type_in) PROMPT_COMMAND PS0 BASH_ENV"
 options=$(printf -- '-p %s ' $names)
 for value in 007 'a[$(>ran)]' '\044(>ran)'; do
-  env -i $(for name in $names; do echo "$name=$value"; done) /bin/sleep 60 & await
+  env -i $(for name in $names; do echo "$name=$value"; done) /bin/sleep 60 & await $!
   compare $options "$bare" "$pid"
   grep -q '^export HOSTNAME=' commands || fail 'HOSTNAME has no command'
   while IFS= read -r command; do
@@ -74,7 +60,7 @@ done
 
 # The folder and the mask, from a process and from its record.
 mkdir "it's my dir"
-(cd "it's my dir"; umask 077; ulimit -S -n 64; exec env -i /bin/sleep 61) & await
+(cd "it's my dir"; umask 077; ulimit -S -n 64; exec env -i /bin/sleep 61) & await $!
 "$PROGRAM" --save "$pid" > bad.launch
 for side in "$pid" bad.launch; do
   compare "$bare" "$side"
@@ -93,7 +79,7 @@ done
 
 # A shell can't give a variable twice, so the record is edited to have A=2, then A=3.
 mkdir gone
-(cd gone; exec env -i A=2 a.b=1 SHLVL=4 /bin/sleep 60) & await
+(cd gone; exec env -i A=2 a.b=1 SHLVL=4 /bin/sleep 60) & await $!
 rmdir gone
 "$PROGRAM" --save "$pid" | sed 's/"last": "2"/"last": "3"/' > twice.launch
 compare --all "$bare" twice.launch
