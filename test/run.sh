@@ -208,6 +208,18 @@ saving_a_titled_job_warns_of_copies() {
   [ ! -s warning ]
 }
 
+a_lost_record_is_not_warned_of() {
+  PIN=zq7xk perl -e '$0="job"; sleep 60' &
+  pid=$!
+  started="$started $pid"
+  wait_until grep -q '(job) S' "/proc/$pid/stat"
+  code=0
+  "$PROGRAM" --save "$pid" --secret PIN > /dev/full 2> out || code=$?
+  [ "$code" = 2 ] || fail "saving gave $code"
+  [ "$(wc -l < out)" = 1 ] || fail 'expected one line in:'
+  grep -q '^whymine: the output is incomplete' out || fail 'expected another error than:'
+}
+
 # On a disk such as ext4, the new workspace gets the inode numbers of the one that was removed.
 # So no other file is made or removed in between.
 a_new_workspace_has_different_programs() {
@@ -255,5 +267,6 @@ play what_is_not_a_record_is_refused
 play the_program_does_not_save_itself
 play a_record_withholds_a_secret
 play saving_a_titled_job_warns_of_copies
+play a_lost_record_is_not_warned_of
 play a_new_workspace_has_different_programs
 play a_new_release_has_different_programs

@@ -1,4 +1,5 @@
 // A file that changed between the two readings isn't called the same.
+import file_details
 import io
 import tasks
 import server/scenarios { run_command }
@@ -35,6 +36,35 @@ test "a program that was changed in place differs, and those beside it don't" wi
     report = expect_report("good 20", "1. PATH differs, and selects different programs")
     expect report.contains("     tool: ") and not report.contains("other")
     expect_report("good 21", "No meaningful differences.", 0)
+  })
+}
+
+test "a file that's rewritten in a subfolder isn't noticed, but a new name there is"
+    with scenarios {
+  with_environments(["CLASSPATH=/d/c1"], ["CLASSPATH=/d/c1:/none"], () => {
+    fake_proc.install("/d/c1/com/a/A.class")
+    save_as("good", "20")
+    _ = tasks.sleep(1s)
+    io.open_to_write("/d/c1/com/a/A.class").write_at(0, "other")
+    expect_report("good 30", "1. CLASSPATH differs, and selects the same files")
+
+    fake_proc.install("/d/c1/com/B.class")
+    expect_report("good 30", "1. CLASSPATH differs, and selects different files")
+    expect_report("good 30", "     com: working finds /d/c1/com, failing /d/c1/com")
+  })
+}
+
+test "a program whose mode has changed differs from its record, though it still runs"
+    with scenarios {
+  with_environments(["PATH=/d/bin"], ["PATH=/d/bin:/none"], () => {
+    fake_proc.install("/d/bin/tool")
+    file_details.chown("/d/bin/tool", user: working.user, group: working.user)
+    save_as("good", "20")
+    _ = tasks.sleep(1s)
+    file_details.chmod("/d/bin/tool", 0o700)
+    expect_report("good 30", "1. PATH differs, and selects different programs")
+    expect_report("good 30", "     tool: working finds /d/bin/tool, failing /d/bin/tool")
+    expect_report("20 30", "1. PATH differs, and selects the same programs")
   })
 }
 

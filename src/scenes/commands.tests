@@ -56,6 +56,27 @@ test "a command keeps a path's duplicates, and is never shortened" with scenario
   })
 }
 
+test "a PATH that's just the default is an unlikely cause, and is still unset" with scenarios {
+  with_environments(["PATH=/bin:/usr/bin"], [], () => {
+    for path in ["/bin/sh", "/usr/bin/cc"] { fake_proc.install(path) }
+    report = expect_report(
+      "20 30 --try",
+      """
+        == Unlikely causes ==
+
+        1. PATH is set only on the working side, and selects the same programs
+           working: "/bin:/usr/bin"
+           failing: not set
+           without PATH, the search is taken to be /bin:/usr/bin
+           first appears on the working side in job (pid 20), a child of bash (pid 2)
+           try: unset PATH
+        """,
+    )
+
+    expect report.ends_with("   try: unset PATH\n")
+  })
+}
+
 test "the folder and the mask have commands, but arguments and limits don't" with scenarios {
   bad = Process {
     ..sibling,

@@ -1,7 +1,7 @@
 // A short report leaves out parts of long values and lists, but never shows more of a secret.
 import server/scenarios { run_command }
 import /src/fake_proc { Process }
-import ./helpers/machine { failing, with_processes, working }
+import ./helpers/machine { failing, with_environments, with_processes, working }
 import ./helpers/runs { expect_report }
 
 test "two long values are each cut down to where they differ" with scenarios {
@@ -9,6 +9,16 @@ test "two long values are each cut down to where they differ" with scenarios {
   good = Process { ..working, environment: ["A={long}"] }
   with_processes([good, Process { ..failing, environment: ["A=1{long}", "A={long}2"] }], () => {
     expect_report("20 30", "   failing: \"1{long[..98]}..., then ...{long[..98]}2\"")
+  })
+}
+
+test "only eight affected programs are listed, unless --all is given" with scenarios {
+  with_environments(["PATH=/d/ten"], ["PATH=/none"], () => {
+    for at in 0..10 { fake_proc.install("/d/ten/t{at}") }
+    lines = List.filled_by(10, at => "     t{at}: working finds /d/ten/t{at}, failing nothing")
+    expect_report("20 30", "   programs affected:\n{lines[..8].join("\n")}\n     and 2 more")
+    full = expect_report("20 30 --all", "   programs affected:\n{lines.join("\n")}")
+    expect not full.contains(" more\n")
   })
 }
 

@@ -37,6 +37,17 @@ test "a shared subfolder isn't named if a difference is found, or the folders ar
   })
 }
 
+test "a shared subfolder and a place that couldn't be looked in are both named" with scenarios {
+  with_environments(["CLASSPATH=/d/p1:/d/p2:/d/p1/app.jar"], ["CLASSPATH=/d/p1"], () => {
+    io.make_folders("/d/p1/com")
+    io.make_folders("/d/p2/com")
+    fake_proc.install("/d/p1/app.jar", mode: 0o644)
+    expect_report("20 30", "1. CLASSPATH differs, and may select different files")
+    expect_report("20 30", "{overlap_label}com\n   couldn't look in: /d/p1/app.jar")
+    expect_same_as_running()
+  })
+}
+
 test "an older record is read, and is in doubt only if its path has several entries"
     with scenarios {
   (saved, effect) = each(("/d/c1:/d/c2", "may select different"), ("/d/c1", "selects the same"))
