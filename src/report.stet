@@ -1,10 +1,12 @@
-// Puts an account into words. All text from a process goes through a Display.
+// Puts an account into words. All text from a process goes through a Display, and hiding.stet says
+// what has to be left out altogether.
 import system
 import time
 import ./account { Account, Finding }
 import ./bash { Command }
 import ./differences { Difference, Subject, Unread, Value, only_in }
 import ./display { Display }
+import ./hiding
 import ./launch { Ends, Folder, Launch }
 import ./origins { Change, Origin, Trail }
 import ./secrets
@@ -185,7 +187,7 @@ fn Report.finding(self, number: Int, finding: Finding) -> List<Text> {
 fn Report.try_line(self, subject: Subject) -> Text? {
   // A value that the finding hides isn't given away by its command.
   claim if @commands.get(subject) is some(:export(_, value) | :cd(value))
-      and @is_withheld(subject) {
+      and @hides_values(subject) {
     result is none or value == ""
   }
 
@@ -195,13 +197,7 @@ fn Report.try_line(self, subject: Subject) -> Text? {
   }
 
   command = try @commands.get(subject)
-  if subject is :variable(name) | :search_path(name) and @spells_secret(name) { return none }
-
-  // Quoting can disguise a secret that has an apostrophe, and can also spell one.
-  if command is :export(_, value) | :cd(value) and value != "" {
-    if @is_withheld(subject) or @display.would_mask(value) { return none }
-  }
-
+  if hiding.hides_command(subject, command, @account, @display) { return none }
   line = "{try_label}{command.text()}"
   if @display.can_show_as_is(line) { line } else { none }
 }
@@ -228,8 +224,8 @@ fn Report.consequence(self, finding: Finding) -> Text {
 }
 
 fn Report.subject(self, subject: Subject) -> Text {
+  if hiding.hides_name(subject, @account, @display.secrets) { return secrets.mask_text }
   match subject {
-    :variable(name) | :search_path(name) if @spells_secret(name) => secrets.mask_text
     :variable(name) | :search_path(name) => @display.word(name)
     :arguments => "The arguments"
     :limit(name) => "The limit on {@display.safe(name)}"
@@ -238,57 +234,19 @@ fn Report.subject(self, subject: Subject) -> Text {
   }
 }
 
-// Returns whether, on either side, the variable's name and value are the two halves of a secret.
-fn Report.spells_secret(self, name: Str) -> Bool {
-  @holds_halves(@account.working[0], name) or @holds_halves(@account.failing[0], name)
-}
-
-fn Report.holds_halves(self, process: Launch, name: Str) -> Bool {
-  process.environment is :known(environment)
-    and environment.values.get(name) is some(values)
-    and values.either(value => @display.secrets.spans(name, value))
-}
-
-// Returns whether the subject's values, and all that's worked out from them, have to be left out.
-fn Report.is_withheld(self, subject: Subject) -> Bool {
-  claim if subject is :variable(name) | :search_path(name) and @display.secrets.is_secret(name) {
-    result
-  }
-
-  // What's unsafe to show of either side is left out for both.
-  claim every process in [@account.working[0], @account.failing[0]] {
-    if @would_leak(subject, process) { result }
-  }
-
-  @would_leak(subject, @account.working[0]) or @would_leak(subject, @account.failing[0])
-}
-
-fn Report.would_leak(self, subject: Subject, process: Launch) -> Bool {
-  if differences.withholds(process, subject) { return true }
-
-  hidden = @display.secrets
-  match subject {
-    :variable(name) => hidden.is_secret(name) or @holds_halves(process, name)
-    :search_path(name) => hidden.is_secret(name)
-      or @holds_halves(process, name)
-      or (differences.value_of(process, :variable(name)) is :known(:text(paths))
-        and paths.either(path => hidden.would_be_cut(path, ':')))
-    :arguments => hidden.are_unknown_in(process)
-      or (process.arguments is :known(words) and hidden.would_be_cut(words.join(" "), ' '))
-    :folder => hidden.are_unknown_in(process)
-    :limit(_) | :umask => false
-  }
+fn Report.hides_values(self, subject: Subject) -> Bool {
+  hiding.hides_values(subject, @account, @display.secrets)
 }
 
 fn Report.values(self, difference: Difference) -> List<Text> {
-  claim if @is_withheld(difference.subject) {
+  claim if @hides_values(difference.subject) {
     result.size == 2
       and ["working: not set", "working: empty", "working: hidden"].has(result[0])
       and ["failing: not set", "failing: empty", "failing: hidden"].has(result[1])
   }
 
-  if @is_withheld(difference.subject) {
-    return ["working: {withheld(difference.working)}", "failing: {withheld(difference.failing)}"]
+  if @hides_values(difference.subject) {
+    return ["working: {presence(difference.working)}", "failing: {presence(difference.failing)}"]
   }
 
   good = @value(difference.subject, difference.working)
@@ -306,7 +264,8 @@ fn Report.values(self, difference: Difference) -> List<Text> {
   }
 }
 
-fn withheld(value: Value) -> Str {
+// Says all that may be said of a value that's hidden.
+fn presence(value: Value) -> Str {
   match value {
     :unset => "not set"
     :text(texts) if texts.first == "" and texts.last == "" => "empty"
@@ -374,12 +333,12 @@ fn Report.list_changes(self, working: [Text], failing: [Text], prefix: Str = "")
 }
 
 fn Report.selection(self, finding: Finding) -> List<Text> {
-  claim if finding.selection is some(found) and @is_withheld(:search_path(found.variable)) {
+  claim if finding.selection is some(found) and @hides_values(:search_path(found.variable)) {
     result.is_empty()
   }
 
   selection = finding.selection else return []
-  if @is_withheld(:search_path(selection.variable)) { return [] }
+  if @hides_values(:search_path(selection.variable)) { return [] }
 
   var lines = List<Text>()
   difference = finding.difference

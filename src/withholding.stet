@@ -25,9 +25,9 @@ fn withhold(process: Launch, display: Display) -> Launch {
   var withheld = Withheld {}, unnamed_variables = Set<Text>()
   var unsafe = Set<Variable>()
   for variable in process.variables() {
-    if hides_name(display, variable) {
+    if withholds_name(display, variable) {
       unnamed_variables.add(variable.name)
-    } else if hides_value(display, variable) {
+    } else if withholds_value(display, variable) {
       unsafe.add(variable)
       withheld.names.add(variable.name)
     }
@@ -72,11 +72,11 @@ pub fn would_reveal(search: Search, saved: Launch, display: Display) -> Bool {
     or texts.any(text => display.would_mask(text))
 }
 
-fn hides_name(display: Display, variable: Variable) -> Bool {
+fn withholds_name(display: Display, variable: Variable) -> Bool {
   display.would_mask(variable.name) or display.secrets.spans(variable.name, variable.value)
 }
 
-fn hides_value(display: Display, variable: Variable) -> Bool {
+fn withholds_value(display: Display, variable: Variable) -> Bool {
   variable.value != ""
     and (display.secrets.is_secret(variable.name) or display.would_mask(variable.value))
 }
@@ -100,6 +100,6 @@ fn unnamed(identity: Identity) -> Identity {
 }
 
 // What was unreadable keeps its own reason.
-fn unless<T: Copy + Owned>(reading: Reading<T>, is_hidden: fn(T) -> Bool) -> Reading<T> {
-  if reading is :known(value) and is_hidden(value) { :unreadable(:withheld) } else { reading }
+fn unless<T: Copy + Owned>(reading: Reading<T>, is_withheld: fn(T) -> Bool) -> Reading<T> {
+  if reading is :known(value) and is_withheld(value) { :unreadable(:withheld) } else { reading }
 }
