@@ -45,6 +45,29 @@ pub fn hides_command(
     and (hides_values(subject, account, display.secrets) or display.would_mask(value))
 }
 
+// Returns whether all of a report's try lines have to go. `full` is the report with them, and
+// `plain` is the same without. A secret of several lines may be spelled across the edge of a try
+// line, or across the place where one goes. The last masking would then change a command, or what's
+// around it.
+pub fn hides_try_lines(try_lines: [Text], full: Str, plain: Str, display: Display) -> Bool {
+  display.secrets.values.any(value => value.has('\n'))
+    and not only_adds(try_lines, display.finished(full), display.finished(plain))
+}
+
+// Returns whether `longer` is `shorter` with just these lines put in, in this order.
+fn only_adds(added: [Text], longer: Str, shorter: Str) -> Bool {
+  var others = List<Str>(), seen = 0
+  for line in longer.split('\n') {
+    if seen < added.size and added[seen] == line { seen += 1 } else { others.push(line) }
+  }
+
+  seen == added.size and others.join("\n") == shorter
+}
+
+expect only_adds(["b", "d"], "a\nb\nc\nd\n", "a\nc\n")
+expect not only_adds(["b"], "a\nb*\n", "a\nb*\n")
+expect not only_adds(["b"], "a\nb\nc\n", "a*c\n")
+
 // Returns whether the process's value may show a secret even once it's masked.
 fn would_leak(subject: Subject, process: Launch, secrets: Secrets) -> Bool {
   match subject {

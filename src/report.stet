@@ -13,8 +13,6 @@ import ./secrets
 import ./selections { Choice }
 import ./sides { Side }
 
-const try_label = "   try: "
-
 pub data Report {
   account: Account,
   display: Display,
@@ -23,47 +21,58 @@ pub data Report {
   commands: Map<Subject, Command>,  // to end the findings with, where they can be shown
 }
 
+// A finding's paragraph may end with a command to try.
+data Paragraph { lines: List<Text>, try_line: Text? = none }
+
 pub fn Report.text(self) -> Text {
-  text = @draft()
-  if @commands.is_empty() or not @display.secrets.values.any(value => value.has('\n')) {
-    return text
+  paragraphs = @paragraphs()
+  plain = lay_out(paragraphs, with_tries: false)
+  try_lines = paragraphs.filter_map(paragraph => paragraph.try_line)
+  if try_lines.is_empty() { return plain }
+
+  full = lay_out(paragraphs, with_tries: true)
+  if hiding.hides_try_lines(try_lines, full, plain, @display) { plain } else { full }
+}
+
+fn lay_out(paragraphs: [Paragraph], with_tries: Bool) -> Text {
+  var text = ""
+  for paragraph in paragraphs {
+    if paragraph.lines.is_empty() { continue }
+    if text != "" { text.add("\n") }
+    for line in paragraph.lines { text.add("{line}\n") }
+    if with_tries and paragraph.try_line is some(line) { text.add("{line}\n") }
   }
 
-  // A secret of several lines may be spelled across the edge of a try line, or across the place
-  // where one goes. The last masking would then change a command, or what's around it.
-  (tries, rest) = take_out_tries(text)
-  is_unchanged = take_out_tries(@display.finished(text)) == (tries, @display.finished(rest))
-  if is_unchanged { text } else { rest }
+  text
 }
 
-fn take_out_tries(text: Str) -> (List<Text>, Text) {
-  lines = text.split('\n').map(line => "{line}")
-  rest = lines.filter(line => not line.starts_with(try_label))
-  (lines.filter(line => line.starts_with(try_label)), rest.join("\n"))
-}
+fn one_line(take line: Text) -> Paragraph { Paragraph { lines: [line] } }
 
-fn Report.draft(self) -> Text {
-  var paragraphs: List<List<Text>> = [@heading()]
+fn Report.paragraphs(self) -> List<Paragraph> {
+  var paragraphs: List<Paragraph> = [Paragraph { lines: @heading() }]
   match @account.verdict() {
-    :alike => paragraphs.push(["No meaningful differences."])
-    :unsure => paragraphs.push(["No meaningful differences in what could be read."])
+    :alike => paragraphs.push(one_line("No meaningful differences."))
+    :unsure => paragraphs.push(one_line("No meaningful differences in what could be read."))
     :different => {}
   }
 
   findings = @account.findings
   for at, finding in findings {
     if not finding.is_meaningful() and not @display.shows_all {
-      paragraphs.push([@noise(findings[at..])])
+      paragraphs.push(one_line(@noise(findings[at..])))
       break
     }
 
     tier = finding.concern.tier
-    if at == 0 or findings[at - 1].concern.tier != tier { paragraphs.push(["== {tier.title} =="]) }
+    if at == 0 or findings[at - 1].concern.tier != tier {
+      paragraphs.push(one_line("== {tier.title} =="))
+    }
+
     paragraphs.push(@finding(at + 1, finding))
   }
 
-  paragraphs.push(@caveats())
-  paragraphs.filter(lines => not lines.is_empty()).map(lines => lines.join("\n") + "\n").join("\n")
+  paragraphs.push(Paragraph { lines: @caveats() })
+  paragraphs
 }
 
 fn Report.heading(self) -> List<Text> {
@@ -173,14 +182,13 @@ fn not_compared(side: Str, unread: Unread) -> Text {
   "Not compared: the {side} side's {unread.part} ({unread.obstacle.explanation})."
 }
 
-fn Report.finding(self, number: Int, finding: Finding) -> List<Text> {
+fn Report.finding(self, number: Int, finding: Finding) -> Paragraph {
   proved require finding.is_founded(@account.working, @account.failing)
 
   details = @values(finding.difference) + @selection(finding) + @origin(finding)
   var lines: List<Text> = ["{number}. {@headline(finding.difference)}{@consequence(finding)}"]
   for detail in details { lines.push("   {detail}") }
-  if @try_line(finding.difference.subject) is some(line) { lines.push(line) }
-  lines
+  Paragraph { lines, try_line: @try_line(finding.difference.subject) }
 }
 
 // A command that was masked or escaped would set something else, so it's shown whole or not at all.
@@ -198,7 +206,7 @@ fn Report.try_line(self, subject: Subject) -> Text? {
 
   command = try @commands.get(subject)
   if hiding.hides_command(subject, command, @account, @display) { return none }
-  line = "{try_label}{command.text()}"
+  line = "   try: {command.text()}"
   if @display.can_show_as_is(line) { line } else { none }
 }
 
