@@ -76,7 +76,11 @@ pub fn Display.series<T>(
 
   kept = label + items[..max_items].map(show).join(separator)
   rest = separator + items[max_items..].map(show).join(separator)
-  if @finished(kept + rest) == @finished(kept) + @finished(rest) { brief } else { kept + rest }
+  if @final_text(kept + rest) == @final_text(kept) + @final_text(rest) {
+    brief
+  } else {
+    kept + rest
+  }
 }
 
 // Puts a side's values, which are already fit to show, on one line. Each is shortened to where it
@@ -87,14 +91,14 @@ pub fn Display.excerpts(self, label: Str, own: [Text], others: [Text]) -> Text {
 
   var masked = copy own
   if @secrets.are_in(whole) {
-    masked = own.map(value => @finished(value))
+    masked = own.map(value => @final_text(value))
 
     // A secret that runs past the edge of a value is recognized only in the whole line.
-    in_pieces = @finished(label) + masked.join(@finished(between_values))
-    if in_pieces != @finished(whole) { return whole }
+    in_pieces = @final_text(label) + masked.join(@final_text(between_values))
+    if in_pieces != @final_text(whole) { return whole }
   }
 
-  masked_others = others.map(value => @finished(value))
+  masked_others = others.map(value => @final_text(value))
   parts = List.filled_by(masked.size, at => {
     rivals = (if at == 0 { copy masked_others } else { masked_others.reversed() }) + masked[..]
     excerpt(masked[at], rivals.first_where(rival => rival != masked[at]) else masked[at])
@@ -116,7 +120,7 @@ fn excerpt(shown: Str, other: Str) -> Text {
 
 // The last step before printing. Each value is masked already, but escapes or the report's own
 // words could spell a secret.
-pub fn Display.finish(self, text: Str) -> List<u8> {
+pub fn Display.final_bytes(self, text: Str) -> List<u8> {
   claim secrets.is_free_of(result, @secrets.values)
   claim has_no_control_codes(result)
   claim if is_printable(text) and secrets.is_free_of(text, @secrets.values) { result == text }
@@ -128,8 +132,9 @@ pub fn Display.finish(self, text: Str) -> List<u8> {
   shown
 }
 
-pub fn Display.finished(self, text: Str) -> Text {
-  @finish(text).into_text() else panic("a finished text is UTF-8")
+// Returns `final_bytes` as a Text, for code that has to know how something will be printed.
+pub fn Display.final_text(self, text: Str) -> Text {
+  @final_bytes(text).into_text() else panic("the final bytes are UTF-8")
 }
 
 // The bytes are UTF-8, and hold none of Unicode's control characters but the newline.

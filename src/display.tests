@@ -26,12 +26,16 @@ table Piece   | byte: u8 {
   letter      | 'z'
 }
 
-test "finishing ends, whatever it has to take out" (values: List<List<Piece>>, text: List<Piece>) {
+test "the last masking ends, whatever it has to take out" (
+  values: List<List<Piece>>,
+  text: List<Piece>,
+) {
   spelled =
     values.map(value => system.decode_file_name(value.first_items(3).map(each => each.byte)))
   hidden = Secrets.collect(["S"], [sample(spelled.map(value => "S={value}"))])
-  shown =
-    Display { secrets: hidden, shows_all: false }.finish(text.map(piece => piece.byte).utf8_lossy())
+  shown = Display { secrets: hidden, shows_all: false }.final_bytes(
+    text.map(piece => piece.byte).utf8_lossy()
+  )
   expect shown.utf8() is some(whole) and not whole.contains("\u{9b}")
   expect not hidden.values.any(value => not value.is_empty() and shown.contains(value))
 }

@@ -51,7 +51,7 @@ pub fn hides_command(
 // around it.
 pub fn hides_try_lines(try_lines: [Text], full: Str, plain: Str, display: Display) -> Bool {
   display.secrets.values.any(value => value.has('\n'))
-    and not only_adds(try_lines, display.finished(full), display.finished(plain))
+    and not only_adds(try_lines, display.final_text(full), display.final_text(plain))
 }
 
 // Returns whether `longer` is `shorter` with just these lines put in, in this order.

@@ -122,7 +122,7 @@ fn save(pid: Pid, options: Options) -> u8 {
   // Masking would spoil the record, and show where the secret was.
   text = saving.record(ancestry, options.secret, options.search_path, style).text()
   output =
-    Display { ..style, secrets: Secrets.collect_marked(options.secret, ancestry) }.finish(text)
+    Display { ..style, secrets: Secrets.collect_marked(options.secret, ancestry) }.final_bytes(text)
   if output != text.bytes or options.secret.any(mark => style.would_mask(mark)) {
     return complain(style, "the record would spell a secret value, so it can't be saved")
   }
@@ -175,7 +175,7 @@ fn compare(working_operand: cli.File, failing_operand: cli.File, options: Option
   exit_code = found.verdict().exit_code
   commands = if options.with_commands { trials.commands(found) } else { Map() }
   report = Report { account: found, display: style, working, failing, commands }
-  print(style, style.finish(report.text()), exit_code)
+  print(style, style.final_bytes(report.text()), exit_code)
 }
 
 // Returns `exit_code`, unless the output is lost.
@@ -235,7 +235,9 @@ fn complain(style: Display, message: Str) -> u8 {
   trouble
 }
 
-fn warn(style: Display, message: Str) { _ = Stderr.write(style.finish("whymine: {message}\n")) }
+fn warn(style: Display, message: Str) {
+  _ = Stderr.write(style.final_bytes("whymine: {message}\n"))
+}
 
 fn main() -> u8 {
   claim never uses files except [files.read]
