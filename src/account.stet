@@ -70,10 +70,10 @@ pub fn investigate(working: Side, failing: Side, path_names: [Text]) -> Account 
   }
 
   // Process IDs and start times come round again in each boot.
-  common = if sides.separation(working, failing) is :boot {
-    none
-  } else {
+  common = if sides.share_a_boot(working, failing) {
     origins.common_ancestor(working.ancestry, failing.ancestry)
+  } else {
+    none
   }
 
   (good, bad) = if common is some((working_height, failing_height)) {

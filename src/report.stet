@@ -87,7 +87,7 @@ fn Report.heading(self) -> List<Text> {
   ]
 
   lines += when_saved("Working", @working) + when_saved("Failing", @failing)
-  if sides.separation(@working, @failing) is :boot {
+  if not sides.share_a_boot(@working, @failing) {
     lines.push("They aren't known to share a machine and a boot, so files are compared by path.")
   }
 

@@ -3,7 +3,7 @@ import ./differences { Difference, Value }
 import ./launch { Ends, Launch, once }
 import ./lookup { Catalog, Found, Wanted }
 import ./records { Search }
-import ./sides { Separation, Side }
+import ./sides { Side }
 
 // What the C library searches when PATH isn't set. A shell may search more.
 pub const default_path: List<Text> = ["/bin", "/usr/bin"]
@@ -126,13 +126,13 @@ fn search(variable: Str, good: [Text], bad: [Text], working: Side, failing: Side
   }
 
   named = Set.of(command_names(working.ancestry[0]) + command_names(failing.ancestry[0]))
-  separation = sides.separation(working, failing)
+  is_by_path = not sides.share_a_boot(working, failing)
   Selection {
     variable,
     wanted: wanted_in(variable),
-    choices: choices(first, second, named, separation),
+    choices: choices(first, second, named, is_by_path),
     unread,
-    is_by_path: separation is :boot,
+    is_by_path,
     overlaps: Set.of(first.known_overlaps() + second.known_overlaps()).keys(),
     has_unrecorded_overlaps: wanted_in(variable) is :files
       and (may_lack_overlaps(first, good) or may_lack_overlaps(second, bad)),
@@ -223,16 +223,12 @@ fn command_names(process: Launch) -> List<Text> {
   })
 }
 
-fn choices(
-  working: Catalog,
-  failing: Catalog,
-  named: Set<Text>,
-  separation: Separation,
-) -> List<Choice> {
-  claim if result.is_empty() and separation is not :boot { select_the_same(working, failing) }
+// Across boots, files can only be compared by path.
+fn choices(working: Catalog, failing: Catalog, named: Set<Text>, is_by_path: Bool) -> List<Choice> {
+  claim if result.is_empty() and not is_by_path { select_the_same(working, failing) }
 
   in_order(differences.sorted_names(working.by_name, failing.by_name).filter_map(name => {
-    outcome = try outcome_of(working.by_name.get(name), failing.by_name.get(name), separation)
+    outcome = try outcome_of(working.by_name.get(name), failing.by_name.get(name), is_by_path)
     Choice { name, outcome, is_named: named.has(name) }
   }))
 }
@@ -242,15 +238,15 @@ fn in_order(all: [Choice]) -> List<Choice> {
 }
 
 // Returns none if the searches end alike, however the folder is spelled.
-fn outcome_of(working: Found?, failing: Found?, separation: Separation) -> Outcome? {
-  claim if separation is :boot {
+fn outcome_of(working: Found?, failing: Found?, is_by_path: Bool) -> Outcome? {
+  claim if is_by_path {
     (result is none) == (working?.path == failing?.path)
   } else {
     (result is none) == end_alike(working, failing)
   }
 
   match (working, failing) {
-    (some(good), some(bad)) if separation is :boot => if good.path == bad.path {
+    (some(good), some(bad)) if is_by_path => if good.path == bad.path {
       none
     } else {
       :replaced(good.path, bad.path)

@@ -42,18 +42,16 @@ pub fn Side.marks(self) -> List<Text> { @saving?.marks else [] }
 
 pub fn Side.path_names(self) -> List<Text> { @saving?.path_names else [] }
 
-// What lies between the two sides' readings. Sides whose boots aren't known count as from different
-// ones.
-pub type Separation = nothing | time | boot
-
-pub fn separation(working: Side, failing: Side) -> Separation {
-  if working.is_running() and failing.is_running() { return :nothing }
-  if working.boot is not none and working.boot == failing.boot { :time } else { :boot }
+// Process IDs and the IDs of files can be compared only if this is so. If either side is a record,
+// a boot that isn't known counts as another one.
+pub fn share_a_boot(working: Side, failing: Side) -> Bool {
+  (working.is_running() and failing.is_running())
+    or (working.boot is not none and working.boot == failing.boot)
 }
 
 // Returns the side as it can be compared with the other. Across boots, a folder is just its path.
 pub fn Side.against(self, other: Side) -> Side {
-  if separation(self, other) is not :boot { return self }
+  if share_a_boot(self, other) { return self }
 
   var ancestry =
     @ancestry.map(process => Launch { ..process, folder: process.folder.and_then(by_path) })
