@@ -1,6 +1,6 @@
 import ./launch { Limit }
 import ./lookup { Wanted }
-import ./selections { Choice, Outcome }
+import ./selections { Choice, Doubt, Outcome }
 
 fn of_name(name: Str) -> Concern { of_variable(name, :text(launch.once("x"))) }
 
@@ -30,15 +30,15 @@ fn of_outcomes(
   wanted: Wanted,
   outcomes: [Outcome],
   is_named: Bool = false,
-  unread: [Text] = [],
+  doubts: [Doubt] = [],
 ) -> Concern {
   choices = outcomes.map(outcome => Choice { name: "cc", outcome, is_named })
-  of_search(Selection { variable: "P", wanted, choices, unread: copy unread })
+  of_search(Selection { variable: "P", wanted, choices, doubts: copy doubts })
 }
 
 expect of_outcomes(:programs, [:relinked("a", "b")], is_named: true) == :command_replaced
 expect of_outcomes(:programs, [:only_working("a")]) == :selection_changed
 expect of_outcomes(:programs, [:only_failing("a")]) == :search_path
 expect of_outcomes(:programs, []) == :same_programs
-expect of_outcomes(:programs, [], unread: ["/a"]) == :search_path
+expect of_outcomes(:programs, [], doubts: [:unread("/a")]) == :search_path
 expect of_outcomes(:files, []) == :search_path

@@ -10,7 +10,7 @@ import ./hiding
 import ./launch { Ends, Folder, Launch }
 import ./origins { Change, Origin, Trail }
 import ./secrets
-import ./selections { Choice }
+import ./selections { Choice, Doubt }
 import ./sides { Side }
 
 pub data Report {
@@ -356,22 +356,33 @@ fn Report.selection(self, finding: Finding) -> List<Text> {
   }
 
   if not selection.choices.is_empty() {
-    cause = if selection.is_ambiguous { ", by the first or the last value" } else { "" }
+    cause = if selection.doubts.has(:two_values) { ", by the first or the last value" } else { "" }
     lines.push("{selection.wanted.noun} affected{cause}:")
     lines += @display
       .first_few(selection.choices, choice => @choice(choice))
       .map(line => "  {line}")
-  } else if not selection.overlaps.is_empty() {
-    lines.push(@display.list("in more than one folder, and not looked into: ", selection.overlaps))
-  } else if selection.has_unrecorded_overlaps {
+  }
+
+  lines + @doubts(selection.open_doubts())
+}
+
+// Two values and another boot need no line here, since the values and the heading show them.
+fn Report.doubts(self, doubts: [Doubt]) -> List<Text> {
+  var subfolders = List<Text>(), places = List<Text>()
+  for doubt in doubts {
+    if doubt is :shared_subfolder(name) { subfolders.push(name) }
+    if doubt is :unread(place) { places.push(place) }
+  }
+
+  var lines = List<Text>()
+  if not subfolders.is_empty() {
+    lines.push(@display.list("in more than one folder, and not looked into: ", subfolders))
+  } else if doubts.has(:unrecorded_subfolders) {
     lines.push("a record is too old to say whether its folders share a subfolder")
   }
 
-  if selection.is_unrecorded { lines.push("a record doesn't say what its path selected") }
-  if not selection.unread.is_empty() {
-    lines.push(@display.list("couldn't look in: ", selection.unread))
-  }
-
+  if doubts.has(:unrecorded) { lines.push("a record doesn't say what its path selected") }
+  if not places.is_empty() { lines.push(@display.list("couldn't look in: ", places)) }
   lines
 }
 

@@ -25,19 +25,23 @@ pub type Outcome =
 // `is_named` means that the name is in either process's command line.
 pub data Choice { name: Text, outcome: Outcome, is_named: Bool }
 
-// Names that aren't in `choices` select the same on both sides, unless something is `unread`.
-pub data Selection {
-  variable: Text,
-  wanted: Wanted,
-  choices: List<Choice>,
-  unread: List<Text>,
-  is_ambiguous: Bool = false,   // a side has two different paths, and a program may use either
-  is_unrecorded: Bool = false,  // a side is a record that doesn't say what its path selected
-  is_by_path: Bool = false,     // the sides are from different boots, so one path may be two files
-  // These are the subfolders that several of one side's folders have. They matter only if there are
-  // no `choices`, and so does a record that's too old to say.
-  overlaps: List<Text> = [],
-  has_unrecorded_overlaps: Bool = false,
+// A reason why two searches may differ in more than was found.
+pub type Doubt =
+  | unread(place: Text)
+  | two_values  // a side has two different paths, and a program may use either
+  | unrecorded  // a side is a record that doesn't say what its path selected
+  | other_boot  // the sides are from different boots, so one path may be two files
+  | shared_subfolder(name: Text)  // several of one side's folders may have it
+  | unrecorded_subfolders  // a side is a record that's too old to say whether any is shared
+
+// Names that aren't in `choices` select the same on both sides, unless there are `doubts`.
+pub data Selection { variable: Text, wanted: Wanted, choices: List<Choice>, doubts: List<Doubt> }
+
+// A doubt about what's in a subfolder matters only if no difference was found above it.
+pub fn Selection.open_doubts(self) -> List<Doubt> {
+  @doubts.filter(doubt => {
+    @choices.is_empty() or doubt is not :shared_subfolder(_) | :unrecorded_subfolders
+  })
 }
 
 // Returns none if the difference has no bearing on a search.
@@ -98,17 +102,13 @@ fn compare(variable: Str, good: Value, bad: Value, working: Side, failing: Side)
   Selection {
     ..first,
     choices: in_order(Set.of(first.choices + last.choices).keys()),
-    unread: Set.of(first.unread + last.unread).keys(),
-    is_ambiguous: true,
-    is_unrecorded: first.is_unrecorded or last.is_unrecorded,
-    overlaps: Set.of(first.overlaps + last.overlaps).keys(),
-    has_unrecorded_overlaps: first.has_unrecorded_overlaps or last.has_unrecorded_overlaps,
+    doubts: Set.of(first.doubts + last.doubts).keys() + [Doubt.two_values],
   }
 }
 
 fn search(variable: Str, good: [Text], bad: [Text], working: Side, failing: Side) -> Selection {
   // Each side's own path is searched, and whatever either search couldn't read is kept.
-  claim result.is_unrecorded or any catalog_for(side, _, entries) returned some(first) {
+  claim result.doubts.has(:unrecorded) or any catalog_for(side, _, entries) returned some(first) {
     any catalog_for(other, _, other_entries) returned some(second) {
       identical(side, working)
         and entries == good
@@ -120,41 +120,52 @@ fn search(variable: Str, good: [Text], bad: [Text], working: Side, failing: Side
 
   first = catalog_for(working, variable, good) else return unrecorded(variable)
   second = catalog_for(failing, variable, bad) else return unrecorded(variable)
-  var unread = Set.of(first.unread + second.unread).keys()
+  var doubts = Set.of(doubts_of(first, variable, good) + doubts_of(second, variable, bad)).keys()
   if uses_default(variable, good) or uses_default(variable, bad) {
-    unread.push("the default folders")
+    doubts.push(:unread("the default folders"))
   }
 
-  named = Set.of(command_names(working.ancestry[0]) + command_names(failing.ancestry[0]))
   is_by_path = not sides.share_a_boot(working, failing)
+  if is_by_path { doubts.push(:other_boot) }
+  prove keeps_doubts(doubts, first) and keeps_doubts(doubts, second)
+
+  named = Set.of(command_names(working.ancestry[0]) + command_names(failing.ancestry[0]))
   Selection {
     variable,
     wanted: wanted_in(variable),
     choices: choices(first, second, named, is_by_path),
-    unread,
-    is_by_path,
-    overlaps: Set.of(first.known_overlaps() + second.known_overlaps()).keys(),
-    has_unrecorded_overlaps: wanted_in(variable) is :files
-      and (may_lack_overlaps(first, good) or may_lack_overlaps(second, bad)),
+    doubts,
   }
 }
 
-fn may_lack_overlaps(catalog: Catalog, entries: [Text]) -> Bool {
-  catalog.overlaps is none and entries.size > 1 and not catalog.by_name.is_empty()
+// Returns the doubts that one side's search leaves.
+fn doubts_of(catalog: Catalog, variable: Str, entries: [Text]) -> List<Doubt> {
+  claim keeps_doubts(result, catalog)
+
+  var doubts = catalog.unread.map(place => Doubt.unread(place))
+    + catalog.known_overlaps().map(name => Doubt.shared_subfolder(name))
+
+  could_share =
+    wanted_in(variable) is :files and entries.size > 1 and not catalog.by_name.is_empty()
+  if could_share and catalog.overlaps is none { doubts.push(:unrecorded_subfolders) }
+  doubts
 }
 
 fn unrecorded(variable: Str) -> Selection {
-  Selection { variable, wanted: wanted_in(variable), choices: [], unread: [], is_unrecorded: true }
+  Selection { variable, wanted: wanted_in(variable), choices: [], doubts: [:unrecorded] }
 }
 
 spec fn sums_up(selection: Selection, working: Catalog, failing: Catalog) -> Bool {
-  (every place in working.unread { selection.unread.has(place) })
-    and (every place in failing.unread { selection.unread.has(place) })
-    and (every name in working.known_overlaps() { selection.overlaps.has(name) })
-    and (every name in failing.known_overlaps() { selection.overlaps.has(name) })
+  keeps_doubts(selection.doubts, working)
+    and keeps_doubts(selection.doubts, failing)
     and (not selection.choices.is_empty()
-      or selection.is_by_path
+      or selection.doubts.has(:other_boot)
       or select_the_same(working, failing))
+}
+
+spec fn keeps_doubts(doubts: [Doubt], catalog: Catalog) -> Bool {
+  (every place in catalog.unread { doubts.has(:unread(place)) })
+    and (every name in catalog.known_overlaps() { doubts.has(:shared_subfolder(name)) })
 }
 
 // Each name is found by neither search, or as the same file in the same folder, unchanged.
@@ -273,17 +284,11 @@ pub type Effect = same | other_links | different | unsure
 
 pub fn Selection.effect(self) -> Effect {
   claim (result is :same) == (@choices.is_empty() and result is not :unsure)
-  claim (result is :unsure)
-    == (@is_ambiguous
-      or @is_unrecorded
-      or @is_by_path
-      or not @unread.is_empty()
-      or (@choices.is_empty() and (not @overlaps.is_empty() or @has_unrecorded_overlaps)))
-
-  if @is_ambiguous or @is_unrecorded or @is_by_path or not @unread.is_empty() { return :unsure }
-  if @choices.is_empty() {
-    return if @overlaps.is_empty() and not @has_unrecorded_overlaps { :same } else { :unsure }
+  claim (result is :unsure) == any doubt in @doubts {
+    doubt is :unread(_) | :two_values | :unrecorded | :other_boot or @choices.is_empty()
   }
 
+  if not @open_doubts().is_empty() { return :unsure }
+  if @choices.is_empty() { return :same }
   if @choices.all(choice => choice.outcome is :relinked(_, _)) { :other_links } else { :different }
 }
