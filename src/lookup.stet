@@ -18,19 +18,37 @@ pub table Wanted | noun: Str {
 // `changed` stands for the time of the file's last change.
 pub data Found { path: Text, file: FileId, folder: FileId, changed: Text }
 
-// What each name selects. That may be wrong if there are `unread` places.
+// What each name selects. That may be wrong if there are `unread` places. Records keep this, so
+// its fields keep their names.
 pub data Catalog {
   by_name: Map<Text, Found> = Map(),
   unread: List<Text> = [],
-  // The subfolders that several of the folders may have, so that a loader may look in each. It's
-  // none if they weren't looked for, as for programs or in an older record.
+  // These are the names of `Subfolders.maybe_shared`. It's none if they weren't looked for, as for
+  // programs or in an older record.
   overlaps: List<Text>? = none,
 }
 
-pub fn Catalog.known_overlaps(self) -> List<Text> { @overlaps else [] }
+pub fn Catalog.maybe_shared_subfolders(self) -> List<Text> { @overlaps else [] }
 
-// The first folder that had each subfolder, and the names that another may have too.
-data Subfolders { holders: Map<Text, FileId> = Map(), overlaps: Set<Text> = Set() }
+// A loader may look in every subfolder of one name, and not just in the first.
+data Subfolders {
+  holders: Map<Text, FileId> = Map(),  // the first folder that had each
+  // Another folder has each of these too, either as a subfolder or as a link that couldn't be
+  // followed, and so may lead to one.
+  maybe_shared: Set<Text> = Set(),
+}
+
+// A name in one of the search path's folders.
+data Candidate {
+  name: Text,
+  path: Text,
+  folder: FileId,
+  file: Metadata?,    // none if a look at the disk failed on the way to it
+  is_shadowed: Bool,  // an earlier folder already supplies this name
+}
+
+// The entry isn't a folder, but a program may still find something through it.
+data LeadsFurther {}
 
 // `path` leads through /proc/PID/root or /proc/PID/cwd, and then through no link.
 data Place { path: Text, metadata: Metadata }
@@ -38,9 +56,11 @@ data Place { path: Text, metadata: Metadata }
 data Viewpoint { root: Place, folder: Place, user: User }
 
 pub fn catalog(pid: Int, user: User, entries: [Text], wanted: Wanted) -> Catalog {
-  // No failure to look at the disk goes unrecorded.
+  // No failure to look at the disk goes unrecorded. Most are `unread`. But a name that an earlier
+  // folder supplies can only matter as a subfolder, so a failure there is recorded with those. That
+  // way it can't turn a difference that was found into a doubt.
   claim if result.unread.is_empty()
-      and result.known_overlaps().is_empty()
+      and result.maybe_shared_subfolders().is_empty()
       and not entries.is_empty() {
     io.list_names never failed
       and file_details.metadata never failed
@@ -48,27 +68,69 @@ pub fn catalog(pid: Int, user: User, entries: [Text], wanted: Wanted) -> Catalog
   }
 
   // The process was still there after each folder had been searched.
-  claim after Viewpoint.add_folder returned _ { viewpoint_of called }
+  claim after Viewpoint.candidates returned _ { viewpoint_of called }
   claim if viewpoint_of returned none { result.unread == entries }
 
   viewpoint = viewpoint_of(pid, user) else return Catalog { unread: copy entries }
   var all = Catalog {}, subfolders = Subfolders {}
   for entry in entries {
-    invariant if all.unread.is_empty() and (wanted is :programs or subfolders.overlaps.is_empty()) {
+    invariant if all.unread.is_empty()
+        and (wanted is :programs or subfolders.maybe_shared.is_empty()) {
       io.list_names never failed
         and file_details.metadata never failed
         and file_details.link_target never failed
     }
 
-    viewpoint.add_folder(edit all, edit subfolders, entry, wanted) catch _ {
+    candidates = viewpoint.candidates(entry, wanted, all.by_name) catch _ {
       all.unread.push(entry)
+      continue
     }
+
+    if wanted is :files { subfolders.add(candidates) }
+    all.add_first_files(candidates)
   }
 
-  if wanted is :files { all.overlaps = subfolders.overlaps.keys() }
+  if wanted is :files { all.overlaps = subfolders.maybe_shared.keys() }
 
   // If the process exited meanwhile, its folders only seemed to be missing.
   if viewpoint_of(pid, user) is none { Catalog { unread: copy entries } } else { all }
+}
+
+// Gives each name that's new its file, or records that it couldn't be followed.
+fn Catalog.add_first_files(edit self, take candidates: List<Candidate>) {
+  claim @unread.size >= (old @unread).size
+  claim if @unread.is_empty() {
+    every each in old candidates { each.file is not none or each.is_shadowed }
+  }
+
+  for each in take candidates {
+    if each.is_shadowed { continue }
+    if each.file is some(file) {
+      @by_name[take each.name] = Found {
+        path: take each.path,
+        file: id_of(file),
+        folder: take each.folder,
+        changed: last_change(file),
+      }
+    } else {
+      @unread.push(each.path)
+    }
+  }
+}
+
+fn Subfolders.add(edit self, candidates: [Candidate]) {
+  claim @maybe_shared.size >= (old @maybe_shared).size
+  claim if @maybe_shared.is_empty() {
+    every each in candidates { each.file is not none or not each.is_shadowed }
+  }
+
+  for each in candidates {
+    if each.file is none and each.is_shadowed { @maybe_shared.add(each.name) }
+    if each.file is some(file) and file.kind is :folder {
+      holder = @holders.get_or_insert(each.name, each.folder)
+      if holder != each.folder { @maybe_shared.add(each.name) }
+    }
+  }
 }
 
 fn viewpoint_of(pid: Int, user: User) -> Viewpoint? {
@@ -81,59 +143,53 @@ fn linked_place(path: Str) -> Place? {
   Place { path, metadata: try metadata }
 }
 
-fn Viewpoint.add_folder(
+// Lists the names in the entry that may be what's wanted, or fails if those can't be known.
+// `earlier` is what the entries before it supply.
+fn Viewpoint.candidates(
   self,
-  edit all: Catalog,
-  edit subfolders: Subfolders,
   entry: Str,
   wanted: Wanted,
-) {
-  claim all.unread.size >= (old all.unread).size
-  claim subfolders.overlaps.size >= (old subfolders.overlaps).size
-  claim if succeeds
-      and all.unread.is_empty()
-      and (wanted is :programs or subfolders.overlaps.is_empty()) {
+  earlier: Map<Text, Found>,
+) -> List<Candidate> {
+  claim if succeeds and every each in result { each.file is not none } {
     io.list_names never failed
       and file_details.metadata never failed
       and file_details.link_target never failed
   }
 
+  // A program that's shadowed is never run, so it isn't even looked at.
+  claim if succeeds and wanted is :programs {
+    every each in result { not each.is_shadowed }
+  }
+
   folder = @find_folder(entry) else {
     // An archive, such as a jar, may hold what's wanted, but never a program.
     if may_be_expanded(entry, wanted) or (wanted is :files and @leads_into_file(entry)) {
-      all.unread.push(entry)
+      fail LeadsFurther {}
     }
 
-    return
+    return []
   }
 
-  if not may_execute(@user, folder.metadata) { return }
+  if not may_execute(@user, folder.metadata) { return [] }
   prefix = if entry == "" { "." } else { entry.trim_suffix("/") }
+  folder_id = id_of(folder.metadata)
+  var all = List<Candidate>()
   for name in io.list_names(system.any_path(folder.path)) {
-    is_shadowed = all.by_name.has(name)
+    is_shadowed = earlier.has(name)
     if is_shadowed and wanted is :programs { continue }
     path = "{prefix}/{name}"
     target = @resolve(folder, name) catch _ {
-      // Behind a name that was already found, it matters only in that it may be a subfolder.
-      if is_shadowed { subfolders.overlaps.add(name) } else { all.unread.push(path) }
+      all.push(Candidate { name, path, folder: folder_id, file: none, is_shadowed })
       continue
     }
 
-    file = target else continue
-    if wanted is :files and file.metadata.kind is :folder {
-      holder = id_of(folder)
-      if subfolders.holders.get_or_insert(name, holder) != holder { subfolders.overlaps.add(name) }
-    }
-
-    if not is_shadowed and (wanted is :files or @is_program(file.metadata)) {
-      all.by_name[name] = Found {
-        path,
-        file: id_of(file),
-        folder: id_of(folder),
-        changed: last_change(file),
-      }
+    if target is some(place) and (wanted is :files or @is_program(place.metadata)) {
+      all.push(Candidate { name, path, folder: folder_id, file: place.metadata, is_shadowed })
     }
   }
+
+  all
 }
 
 fn Viewpoint.find_folder(self, entry: Str) -> Place? {
@@ -172,7 +228,7 @@ fn Viewpoint.resolve(self, start: Place, path: Str) -> Place? {
   var pending = names_in_reverse(path), links = 0
   while pending.pop() is some(name) {
     if place.metadata.kind is not :folder or not may_execute(@user, place.metadata) { return none }
-    if name == "." or (name == ".." and id_of(place) == id_of(@root)) { continue }
+    if name == "." or (name == ".." and id_of(place.metadata) == id_of(@root.metadata)) { continue }
 
     next = "{place.path}/{name}"
     metadata = try file_details.metadata(system.any_path(next), follow: false)
@@ -196,11 +252,11 @@ fn names_in_reverse(path: Str) -> List<Text> {
   names.reversed()
 }
 
-fn id_of(place: Place) -> FileId { launch.file_id(place.metadata.device, place.metadata.inode) }
+fn id_of(file: Metadata) -> FileId { launch.file_id(file.device, file.inode) }
 
 // This isn't in decimal, for the same reason that a file's ID isn't.
-fn last_change(place: Place) -> Text {
-  time = place.metadata.changed
+fn last_change(file: Metadata) -> Text {
+  time = file.changed
   "{time.seconds.to_radix(36)}.{time.subsecond_nanos.to_radix(36)}"
 }
 

@@ -143,7 +143,7 @@ fn doubts_of(catalog: Catalog, variable: Str, entries: [Text]) -> List<Doubt> {
   claim keeps_doubts(result, catalog)
 
   var doubts = catalog.unread.map(place => Doubt.unread(place))
-    + catalog.known_overlaps().map(name => Doubt.shared_subfolder(name))
+    + catalog.maybe_shared_subfolders().map(name => Doubt.shared_subfolder(name))
 
   could_share =
     wanted_in(variable) is :files and entries.size > 1 and not catalog.by_name.is_empty()
@@ -165,7 +165,7 @@ spec fn sums_up(selection: Selection, working: Catalog, failing: Catalog) -> Boo
 
 spec fn keeps_doubts(doubts: [Doubt], catalog: Catalog) -> Bool {
   (every place in catalog.unread { doubts.has(:unread(place)) })
-    and (every name in catalog.known_overlaps() { doubts.has(:shared_subfolder(name)) })
+    and (every name in catalog.maybe_shared_subfolders() { doubts.has(:shared_subfolder(name)) })
 }
 
 // Each name is found by neither search, or as the same file in the same folder, unchanged.
