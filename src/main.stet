@@ -6,6 +6,7 @@ import unix { Stderr }
 import ./account
 import ./differences
 import ./display { Display }
+import ./idle_marks
 import ./processes
 import ./report { Report }
 import ./saving
@@ -115,7 +116,7 @@ fn save(pid: Pid, options: Options) -> u8 {
     return complain(style, "PID is this program itself, as after exec")
   }
 
-  if secrets.first_idle_mark(options.secret, [side]) is some(at) {
+  if idle_marks.find_first(options.secret, [side]) is some(at) {
     return complain(style, idle_mark(at, "the process or its ancestors"))
   }
 
@@ -165,7 +166,7 @@ fn compare(working_operand: cli.File, failing_operand: cli.File, options: Option
     return complain(style, "WORKING and FAILING are the same process")
   }
 
-  if secrets.first_idle_mark(options.secret, both) is some(at) {
+  if idle_marks.find_first(options.secret, both) is some(at) {
     return complain(style, idle_mark(at, "either process or their ancestors"))
   }
 
