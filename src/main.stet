@@ -120,10 +120,14 @@ fn save(pid: Pid, options: Options) -> u8 {
     return complain(style, idle_mark(at, "the process or its ancestors"))
   }
 
-  // Masking would spoil the record, and show where the secret was.
   text = saving.record(ancestry, options.secret, options.search_path, style).text()
-  output =
-    Display { ..style, secrets: Secrets.collect_marked(options.secret, ancestry) }.final_bytes(text)
+
+  // Only a marked value stops a save. One whose name just looks secret has had its copies withheld,
+  // but the record's own words may still spell it, as they do DB_PASSWORD=running.
+  marked = Secrets.collect(options.secret, ancestry, :marked_only)
+  output = Display { ..style, secrets: marked }.final_bytes(text)
+
+  // Masking would spoil the record, and show where the secret was.
   if output != text.bytes or options.secret.any(mark => style.would_mask(mark)) {
     return complain(style, "the record would spell a secret value, so it can't be saved")
   }

@@ -26,28 +26,20 @@ pub type Secrets {
   assignments: List<List<u8>>,
 }
 
+// Whether to collect the values whose names only look secret, as well as the marked ones.
+pub type Scope = marked_and_guessed | marked_only
+
 // Takes the values from every ancestor too, since one may have turned a variable into an argument.
-pub fn Secrets.collect(marks: [Text], launches: [Launch]) -> Secrets {
+pub fn Secrets.collect(
+  marks: [Text],
+  launches: [Launch],
+  scope: Scope = :marked_and_guessed,
+) -> Secrets {
   claim every each in launches { has_marked(result.values, marks, each) }
 
-  values = Set.of(launches.flat_map(each => values_to_mask(marks, each))).keys()
+  values = Set.of(launches.flat_map(each => values_to_mask(marks, each, scope))).keys()
   assignments = Set.of(values.flat_map(value => assignments_in(value))).keys()
   Secrets { marks: copy marks, values, assignments }
-}
-
-// Leaves out the values whose names only look secret.
-pub fn Secrets.collect_marked(marks: [Text], launches: [Launch]) -> Secrets {
-  claim every each in launches { has_marked(result.values, marks, each) }
-
-  values = Set.of(launches.flat_map(each => marked_values(marks, each))).keys()
-  Secrets { marks: copy marks, values, assignments: [] }
-}
-
-fn marked_values(marks: [Text], process: Launch) -> List<List<u8>> {
-  claim has_marked(result, marks, process)
-
-  marked = process.variables().filter(each => is_marked(marks, each.name))
-  marked.flat_map(each => spellings_to_mask(marks, each.name, each.value))
 }
 
 // Returns the words that `export $SECRET` would make variables of, with and without their quotes.
@@ -62,10 +54,12 @@ fn assignments_in(secret: [u8]) -> List<List<u8>> {
   all
 }
 
-fn values_to_mask(marks: [Text], process: Launch) -> List<List<u8>> {
+fn values_to_mask(marks: [Text], process: Launch, scope: Scope) -> List<List<u8>> {
   claim has_marked(result, marks, process)
 
-  process.variables().flat_map(each => spellings_to_mask(marks, each.name, each.value))
+  var variables = process.variables()
+  if scope is :marked_only { variables.retain(each => is_marked(marks, each.name)) }
+  variables.flat_map(each => spellings_to_mask(marks, each.name, each.value))
 }
 
 fn spellings_to_mask(marks: [Text], name: Str, value: Str) -> List<List<u8>> {
