@@ -70,8 +70,7 @@ pub fn parse_arguments(contents: [u8]) -> Reading<List<Text>> {
 pub fn parse_environment(contents: [u8]) -> Reading<Environment> {
   entries = parse_words(contents)
   if entries.first() is some(first) {
-    is_padded = entries.last_where(entry => entry == "" or entry.has('=')) == ""
-    if not first.has('=') or not contents.ends_with("\0") or is_padded {
+    if not first.has('=') or not contents.ends_with("\0") or ends_in_padding(entries) {
       return :unreadable(:overwritten)
     }
   }
@@ -89,6 +88,13 @@ pub fn parse_environment(contents: [u8]) -> Reading<Environment> {
   }
 
   :known(environment)
+}
+
+// Padding runs to the end of the memory, so only an empty entry after the last variable counts. One
+// between two variables is no sign of a title, and mustn't make the arguments unreadable too.
+fn ends_in_padding(entries: [Text]) -> Bool {
+  last_variable = entries.find_last_where(entry => entry.has('=')) else return entries.has("")
+  entries[last_variable + 1..].has("")
 }
 
 // Returns what can be made out in an environment that `parse_environment` refuses. An entry without

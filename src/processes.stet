@@ -118,22 +118,21 @@ fn running_thread(pid: Int) -> (Int, Stat)? {
 fn read_parts(pid: Int, stat: Stat, take identity: launch.Identity) -> Launch {
   status = read_file(pid, "status")
   environ = read_file(pid, "environ")
-  var environment = whole(environ, stat, stat.environment_size)
-    .and_then(contents => proc_files.parse_environment(contents))
-
-  // A title reaches the environment's memory only by filling that of the arguments first. And an
-  // exec fills in the arguments first, which may hold a secret that isn't yet known to be one.
-  var arguments: Reading<List<Text>> = match environment {
-    :unreadable(obstacle) if obstacle is :overwritten | :no_memory => :unreadable(obstacle)
-    else => whole(read_file(pid, "cmdline"), stat, stat.arguments_size)
-      .and_then(contents => proc_files.parse_arguments(contents))
+  cmdline = read_file(pid, "cmdline")
+  missing = missing_memory(stat, environ, cmdline)
+  environment: Reading<Environment> = if missing is :all {
+    :unreadable(:no_memory)
+  } else {
+    environ.and_then(contents => proc_files.parse_environment(contents))
   }
 
-  // Every program is started with a word. Without one, the process has given up its memory or has
-  // yet to fill it, and then its environment reads as empty too.
-  if arguments == :known([]) {
-    arguments = :unreadable(:no_memory)
-    if environment == :known(Environment {}) { environment = :unreadable(:no_memory) }
+  // A title reaches the environment's memory only by filling that of the arguments first.
+  arguments: Reading<List<Text>> = if environment is :unreadable(:overwritten) {
+    :unreadable(:overwritten)
+  } else if missing is not :nothing {
+    :unreadable(:no_memory)
+  } else {
+    cmdline.and_then(contents => proc_files.parse_arguments(contents))
   }
 
   Launch {
@@ -151,11 +150,25 @@ fn read_parts(pid: Int, stat: Stat, take identity: launch.Identity) -> Launch {
   }
 }
 
+// What can't be read of a process because it's starting or exiting.
+type Missing = nothing | arguments | all
+
+fn missing_memory(stat: Stat, environ: Reading<List<u8>>, cmdline: Reading<List<u8>>) -> Missing {
+  // The arguments go too, even if they're whole. An exec fills them in first, and they may hold a
+  // secret that only the environment would have made known.
+  if is_cut_short(environ, stat, stat.environment_size) { return :all }
+  if is_cut_short(cmdline, stat, stat.arguments_size) { return :arguments }
+
+  // Stat may give no sizes, but every program is started with a word. Without one, the process has
+  // given up its memory or has yet to fill it, so an empty environment can't be believed either.
+  if cmdline != :known([]) { return :nothing }
+  if environ == :known([]) { :all } else { :arguments }
+}
+
 // During an exec or an exit, a file that shows the process's memory is empty or ends early, with no
 // error. The second look at stat may miss that, since one exec can leave it just as the last did.
-fn whole(file: Reading<List<u8>>, stat: Stat, size: Int) -> Reading<List<u8>> {
-  is_cut_short = file is :known(contents) and (not stat.is_loaded or contents.size < size)
-  if is_cut_short { :unreadable(:no_memory) } else { file }
+fn is_cut_short(file: Reading<List<u8>>, stat: Stat, size: Int) -> Bool {
+  file is :known(contents) and (not stat.is_loaded or contents.size < size)
 }
 
 fn read_folder(pid: Int) -> Reading<Folder> {
