@@ -57,9 +57,10 @@ fn assignments_in(secret: [u8]) -> List<List<u8>> {
 fn values_to_mask(marks: [Text], process: Launch, scope: Scope) -> List<List<u8>> {
   claim has_marked(result, marks, process)
 
-  var variables = process.variables()
-  if scope is :marked_only { variables.retain(each => is_marked(marks, each.name)) }
-  variables.flat_map(each => spellings_to_mask(marks, each.name, each.value))
+  process.variables().flat_map(each => {
+    if scope is :marked_only and not is_marked(marks, each.name) { return [] }
+    spellings_to_mask(marks, each.name, each.value)
+  })
 }
 
 fn spellings_to_mask(marks: [Text], name: Str, value: Str) -> List<List<u8>> {
