@@ -38,14 +38,11 @@ data Subfolders {
   maybe_shared: Set<Text> = Set(),
 }
 
-// A name in one of the search path's folders.
-data Candidate {
-  name: Text,
-  path: Text,
-  folder: FileId,
-  file: Metadata?,    // none if a look at the disk failed on the way to it
-  is_shadowed: Bool,  // an earlier folder already supplies this name
-}
+// A name in one of the search path's folders. It's shadowed if an earlier folder supplies it.
+data Candidate { name: Text, target: Target, is_shadowed: Bool }
+
+// A name is `unfollowed` if a look at the disk failed on the way to its file.
+type Target = file(Found) | subfolder(Found) | unfollowed(path: Text)
 
 // The entry isn't a folder, but a program may still find something through it.
 data LeadsFurther {}
@@ -100,20 +97,14 @@ pub fn catalog(pid: Int, user: User, entries: [Text], wanted: Wanted) -> Catalog
 fn Catalog.add_first_files(edit self, take candidates: List<Candidate>) {
   claim @unread.size >= (old @unread).size
   claim if @unread.is_empty() {
-    every each in old candidates { each.file is not none or each.is_shadowed }
+    every each in old candidates { each.target is not :unfollowed(_) or each.is_shadowed }
   }
 
   for each in take candidates {
     if each.is_shadowed { continue }
-    if each.file is some(file) {
-      @by_name[take each.name] = Found {
-        path: take each.path,
-        file: id_of(file),
-        folder: take each.folder,
-        changed: last_change(file),
-      }
-    } else {
-      @unread.push(each.path)
+    match take each.target {
+      :file(found) | :subfolder(found) => @by_name[take each.name] = found
+      :unfollowed(path) => @unread.push(path)
     }
   }
 }
@@ -121,14 +112,17 @@ fn Catalog.add_first_files(edit self, take candidates: List<Candidate>) {
 fn Subfolders.add(edit self, candidates: [Candidate]) {
   claim @maybe_shared.size >= (old @maybe_shared).size
   claim if @maybe_shared.is_empty() {
-    every each in candidates { each.file is not none or not each.is_shadowed }
+    every each in candidates { each.target is not :unfollowed(_) or not each.is_shadowed }
   }
 
   for each in candidates {
-    if each.file is none and each.is_shadowed { @maybe_shared.add(each.name) }
-    if each.file is some(file) and file.kind is :folder {
-      holder = @holders.get_or_insert(each.name, each.folder)
-      if holder != each.folder { @maybe_shared.add(each.name) }
+    match each.target {
+      :subfolder(found) => {
+        holder = @holders.get_or_insert(each.name, found.folder)
+        if holder != found.folder { @maybe_shared.add(each.name) }
+      }
+      :unfollowed(_) => if each.is_shadowed { @maybe_shared.add(each.name) }
+      :file(_) => {}
     }
   }
 }
@@ -151,7 +145,7 @@ fn Viewpoint.candidates(
   wanted: Wanted,
   earlier: Map<Text, Found>,
 ) -> List<Candidate> {
-  claim if succeeds and every each in result { each.file is not none } {
+  claim if succeeds and every each in result { each.target is not :unfollowed(_) } {
     io.list_names never failed
       and file_details.metadata never failed
       and file_details.link_target never failed
@@ -173,20 +167,27 @@ fn Viewpoint.candidates(
 
   if not may_execute(@user, folder.metadata) { return [] }
   prefix = if entry == "" { "." } else { entry.trim_suffix("/") }
-  folder_id = id_of(folder.metadata)
+  folder_id = id_of(folder)
+  names = io.list_names(system.any_path(folder.path))
   var all = List<Candidate>()
-  for name in io.list_names(system.any_path(folder.path)) {
+  all.reserve(names.size)
+  for name in take names {
     is_shadowed = earlier.has(name)
     if is_shadowed and wanted is :programs { continue }
     path = "{prefix}/{name}"
-    target = @resolve(folder, name) catch _ {
-      all.push(Candidate { name, path, folder: folder_id, file: none, is_shadowed })
+    resolved = @resolve(folder, name) catch _ {
+      all.push(Candidate { name, target: :unfollowed(path), is_shadowed })
       continue
     }
 
-    if target is some(place) and (wanted is :files or @is_program(place.metadata)) {
-      all.push(Candidate { name, path, folder: folder_id, file: place.metadata, is_shadowed })
-    }
+    file = resolved else continue
+    is_subfolder = file.metadata.kind is :folder
+    if wanted is :programs and not @is_program(file.metadata) { continue }
+    if is_shadowed and not is_subfolder { continue }
+
+    found = Found { path, file: id_of(file), folder: folder_id, changed: last_change(file) }
+    target: Target = if is_subfolder { :subfolder(found) } else { :file(found) }
+    all.push(Candidate { name, target, is_shadowed })
   }
 
   all
@@ -228,7 +229,7 @@ fn Viewpoint.resolve(self, start: Place, path: Str) -> Place? {
   var pending = names_in_reverse(path), links = 0
   while pending.pop() is some(name) {
     if place.metadata.kind is not :folder or not may_execute(@user, place.metadata) { return none }
-    if name == "." or (name == ".." and id_of(place.metadata) == id_of(@root.metadata)) { continue }
+    if name == "." or (name == ".." and id_of(place) == id_of(@root)) { continue }
 
     next = "{place.path}/{name}"
     metadata = try file_details.metadata(system.any_path(next), follow: false)
@@ -252,11 +253,11 @@ fn names_in_reverse(path: Str) -> List<Text> {
   names.reversed()
 }
 
-fn id_of(file: Metadata) -> FileId { launch.file_id(file.device, file.inode) }
+fn id_of(place: Place) -> FileId { launch.file_id(place.metadata.device, place.metadata.inode) }
 
 // This isn't in decimal, for the same reason that a file's ID isn't.
-fn last_change(file: Metadata) -> Text {
-  time = file.changed
+fn last_change(place: Place) -> Text {
+  time = place.metadata.changed
   "{time.seconds.to_radix(36)}.{time.subsecond_nanos.to_radix(36)}"
 }
 
