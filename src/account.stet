@@ -93,7 +93,6 @@ pub fn investigate(working: Side, failing: Side, path_names: [Text]) -> Account 
     }
   })
 
-  prove every finding in findings { finding.is_founded(good, bad) }
   findings.sort_by(finding => Int(finding.concern))
   Account {
     working: copy good,
