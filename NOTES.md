@@ -6,7 +6,7 @@
    could be read, it isn't in a record either, and nor is anything to work it out from. A shorter
    report never shows more of a secret than the full one.
 2. An ancestor is blamed only if it and its parent could both be read, and they really differ.
-   Nothing that was withheld or cut off counts as read.
+   No step is pinned on the strength of something that was withheld or cut off.
 3. Search paths that differ only by later duplicates aren't reported. Any other difference is, even
    one of order.
 4. I'm never told that two launches match, or select the same programs, on the strength of
