@@ -195,7 +195,7 @@ fn Report.finding(self, number: Int, finding: Finding) -> Paragraph {
 fn Report.try_line(self, subject: Subject) -> Text? {
   // A value that the finding hides isn't given away by its command.
   claim if @commands.get(subject) is some(:export(_, value) | :cd(value))
-      and @hides_values(subject) {
+      and hiding.hides_values(subject, @account, @display.secrets) {
     result is none or value == ""
   }
 
@@ -242,18 +242,14 @@ fn Report.subject(self, subject: Subject) -> Text {
   }
 }
 
-fn Report.hides_values(self, subject: Subject) -> Bool {
-  hiding.hides_values(subject, @account, @display.secrets)
-}
-
 fn Report.values(self, difference: Difference) -> List<Text> {
-  claim if @hides_values(difference.subject) {
+  claim if hiding.hides_values(difference.subject, @account, @display.secrets) {
     result.size == 2
       and ["working: not set", "working: empty", "working: hidden"].has(result[0])
       and ["failing: not set", "failing: empty", "failing: hidden"].has(result[1])
   }
 
-  if @hides_values(difference.subject) {
+  if hiding.hides_values(difference.subject, @account, @display.secrets) {
     return ["working: {presence(difference.working)}", "failing: {presence(difference.failing)}"]
   }
 
@@ -341,12 +337,13 @@ fn Report.list_changes(self, working: [Text], failing: [Text], prefix: Str = "")
 }
 
 fn Report.selection(self, finding: Finding) -> List<Text> {
-  claim if finding.selection is some(found) and @hides_values(:search_path(found.variable)) {
+  claim if finding.selection is some(found)
+      and hiding.hides_values(:search_path(found.variable), @account, @display.secrets) {
     result.is_empty()
   }
 
   selection = finding.selection else return []
-  if @hides_values(:search_path(selection.variable)) { return [] }
+  if hiding.hides_values(:search_path(selection.variable), @account, @display.secrets) { return [] }
 
   var lines = List<Text>()
   difference = finding.difference
